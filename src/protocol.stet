@@ -1,0 +1,30 @@
+// The messages on the wire. Each is a JSON object on one line, and its "type" says what it is.
+import json { Json }
+
+pub const max_line_size = 4_096
+
+// What a client sends. Each request gets one reply, in order.
+pub type Request = ping(Ping)
+pub Request is Json { tag = :member("type") }
+
+pub data Ping {}
+
+// What the broker sends.
+pub type Message = ok | error(Problem)
+pub Message is Json { tag = :member("type") }
+
+pub data Problem { code: Refusal, detail: Text }
+
+// Why a request or a connection was refused.
+pub table Refusal | detail: Str {
+  bad_request     | "the line isn't a request"
+  too_long        | "a line may have at most 4096 bytes"
+  full            | "the broker has no room for this connection"
+}
+
+pub fn Refusal.message(self) -> Message { :error(Problem { code: self, detail: @detail }) }
+
+pub fn Message.line(self) -> Text { "{json.encode(self)}\n" }
+
+// A misspelled field is refused, since it would otherwise silently get its default.
+pub fn parse(line: [u8]) -> Request { json.decode_strict<Request>(line) }
