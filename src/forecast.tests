@@ -1,0 +1,95 @@
+fn call(arrival: Int, departure: Int, is_timed: Bool, starts_trip: Bool = false) -> Call {
+  Call { scheduled: Times { arrival, departure }, is_timed, starts_trip }
+}
+
+// Two trips, with a layover of 10 between them. The first waits 2 at an untimed stop, and 3 at a
+// timed one.
+fn two_trips() -> Forecast {
+  Forecast([
+    call(100, 100, true, starts_trip: true),
+    call(110, 112, false),
+    call(120, 123, true),
+    call(130, 130, false),
+    call(140, 140, true, starts_trip: true),
+    call(150, 150, false),
+  ])
+}
+
+// Returns each call's arrival and departure, once the bus has made these reports.
+fn after(reports: [(Size, Phase, Int)]) -> Text {
+  var forecast = two_trips()
+  for (call, phase, time) in reports { _ = forecast.report(Progress { call, phase, time }) }
+  forecast.times.map(times => "{times.arrival}-{times.departure}").join(" ")
+}
+
+test "a bus that's on time keeps its timetable" {
+  expect after([]) == "100-100 110-112 120-123 130-130 140-140 150-150"
+  expect after([(0, :departed, 100), (1, :approaching, 105), (1, :at_stop, 110)]) == after([])
+}
+
+test "waits absorb a delay, and what's left goes into the next trip" {
+  expect after([(0, :departed, 104)]) == "104-104 114-114 122-123 130-130 140-140 150-150"
+  expect after([(0, :departed, 115)]) == "115-115 125-125 133-133 140-140 140-140 150-150"
+  expect after([(0, :departed, 116)]) == "116-116 126-126 134-134 141-141 141-141 151-151"
+}
+
+test "an early bus stays early until a timed stop" {
+  expect after([(1, :at_stop, 106)]) == "100-100 106-108 116-123 130-130 140-140 150-150"
+}
+
+test "a bus that did leave a timed stop early is believed, but starts its next trip on time" {
+  expect after([(2, :departed, 119)]) == "100-100 110-112 119-119 126-126 140-140 150-150"
+}
+
+test "a bus that's stuck gets later with each report" {
+  expect after([(2, :approaching, 125), (2, :approaching, 135)])
+    == "100-100 110-112 135-135 142-142 142-142 152-152"
+  expect after([(2, :at_stop, 120), (2, :at_stop, 127)])
+    == "100-100 110-112 120-127 134-134 140-140 150-150"
+}
+
+test "a late departure implies a late arrival, unless the arrival was reported" {
+  expect after([(2, :departed, 128)]) == "100-100 110-112 125-128 135-135 140-140 150-150"
+  expect after([(2, :at_stop, 120), (2, :departed, 128)])
+    == "100-100 110-112 120-128 135-135 140-140 150-150"
+}
+
+test "calls that the bus passed without reporting are never later than the one it reports" {
+  expect after([(0, :departed, 116), (3, :at_stop, 130)])
+    == "116-116 126-126 130-130 130-130 140-140 150-150"
+}
+
+test "a stale report changes nothing" {
+  var forecast = two_trips()
+  expect forecast.report(Progress { call: 2, phase: :departed, time: 128 })
+
+  before = forecast
+  expect not forecast.report(
+    each(
+      Progress { call: 3, phase: :at_stop, time: 127 },
+      Progress { call: 2, phase: :at_stop, time: 128 },
+      Progress { call: 1, phase: :departed, time: 128 },
+    )
+  )
+  expect forecast == before
+}
+
+test "a newer report corrects one that named the wrong trip" {
+  expect after([(5, :at_stop, 113), (1, :departed, 114)])
+    == "100-100 112-114 122-123 130-130 140-140 150-150"
+}
+
+type CallIndex = Int where 0 <= it <= 5
+type ReportTime = Int where 80 <= it <= 180
+
+test "sending a report twice is the same as sending it once" (
+  reports: List<(CallIndex, Phase, ReportTime)>,
+) {
+  var forecast = two_trips()
+  for (call, phase, time) in reports {
+    _ = forecast.report(Progress { call, phase, time })
+    once = forecast
+    _ = forecast.report(Progress { call, phase, time })
+    expect forecast == once
+  }
+}
