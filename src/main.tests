@@ -1,13 +1,20 @@
 // These tests run the real main on a simulated network and clock.
 import server/scenarios { checkpoint, send_sigterm, write_bytes }
+import ./samples
 
 with scenarios
 
 const ok = `{"type":"ok"}`
 const ping = `{"type":"ping"}`
 
-fn with_broker(scenario: fn()) {
-  scenarios.run(main, settings: ["--listen", "127.0.0.1:8090"], scenario)
+fn with_broker(feed: gtfs.Feed = samples.feed(), scenario: fn()) {
+  files = feed.map((name, text) => ("gtfs/{name}", copy text.bytes))
+  scenarios.run(
+    main,
+    settings: ["--listen", "127.0.0.1:8090", "--timetable", "gtfs"],
+    files: files.map(((path, bytes)) => (path[..], bytes[..])),
+    scenario,
+  )
 }
 
 // Sends a request on the named connection, which stays open, and returns the lines that arrive.

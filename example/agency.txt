@@ -1,0 +1,2 @@
+agency_name,agency_timezone
+Transporte de Ejemplo,America/Merida

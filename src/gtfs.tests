@@ -1,0 +1,94 @@
+import ./samples { feed_with }
+
+fn problem(feed: Feed) -> Text {
+  _ = parse(feed) catch e { return "{e}" }
+  "none"
+}
+
+// Returns the first trip's stops, with their minutes after 08:00. A star marks a timed stop.
+fn first_trip(feed: Feed) -> Text {
+  parse(feed).trips[0].stop_times
+    .map(line => {
+      minutes =
+        [line.times.arrival, line.times.departure].map(time => "{time / 60 - 480}").join("-")
+      "{line.stop} {minutes}{if line.is_timed { "*" } else { "" }}"
+    })
+    .join(", ")
+}
+
+test "blank times are spread evenly, and those stops are untimed" {
+  expect first_trip(samples.feed()) == "CENTRO 0-0*, PARQUE 5-5, MERCADO 10-12*, UNIVERSIDAD 30-30*"
+  expect first_trip(feed_with("stop_times.txt", "08:10:00,08:12:00,1", ",,"))
+    == "CENTRO 0-0*, PARQUE 10-10, MERCADO 20-20, UNIVERSIDAD 30-30*"
+}
+
+test "rows may be in any order, optional columns may be missing, and times may pass midnight" {
+  var feed = samples.feed()
+  feed["trips.txt"] = "\u{feff}trip_id,route_id,service_id\r\nT,R,weekdays\r\n"
+  feed["stop_times.txt"] = """
+    stop_id,trip_id,arrival_time,departure_time,stop_sequence,shape_dist_traveled
+    Estación Sur,T,24:10:00,24:20:00,20,9.5
+    A,T,7:50:00,8:00:00,3,0
+    """
+  expect first_trip(feed) == "A 0-0*, Estación Sur 970-970*"
+}
+
+test "a trip's first stop is timed, whatever the file says" {
+  expect first_trip(feed_with("stop_times.txt", "08:00:00,1", "08:00:00,0"))
+    .starts_with("CENTRO 0-0*")
+}
+
+test "a block has only the trips that run on the date, and those of other dates may overlap them" {
+  var feed = feed_with("trips.txt", "weekdays,R2-0805,bus-2", "holiday,R2-0805,bus-1")
+  feed["calendar_dates.txt"] = "service_id,date,exception_type\nholiday,20270201,1\n"
+  expect problem(feed) == "trips.txt: trips R1-0800 and R2-0805 overlap, but share a block"
+
+  feed.get_or_insert("calendar_dates.txt", "").add("weekdays,20270201,2\n")
+  timetable = parse(feed)
+  expect timetable.block_on(0, Date { year: 2027, month: 2, day: 1 }) == [2]
+  expect timetable.block_on(0, Date { year: 2027, month: 2, day: 2 }) == [0, 1]
+}
+
+test "trips with no block have a vehicle each" {
+  expect parse(feed_with("trips.txt", "bus-1", "")).trips.map(trip => trip.block) == [0, 1, 2, 3]
+}
+
+test "a mistake in the stop times is named" {
+  for (original, replacement, expected) in [
+    ("08:10:00,08:12:00", "08:13:00,08:12:00", "trip R1-0800 runs backward at stop_sequence 3"),
+    ("08:10:00,08:12:00", "07:59:59,08:12:00", "trip R1-0800 runs backward at stop_sequence 3"),
+    ("R1-0800,2", "R1-0800,3", "trip R1-0800 repeats stop_sequence 3"),
+    ("08:30:00,08:30:00,1", ",,", "trip R1-0800 needs times at its first and last stops"),
+    ("R2-0935,", "R9,", "line 12: trip R9 isn't in trips.txt"),
+    ("08:12:00", "08:60:00", "line 4: 08:60:00 isn't a time like 08:05:00"),
+    ("08:12:00", "08:12", "line 4: 08:12 isn't a time like 08:05:00"),
+    ("08:12:00", "", "line 4: it needs both an arrival_time and a departure_time"),
+    ("PARQUE,,,0", "PARQUE,,,1", "line 3: it needs both an arrival_time and a departure_time"),
+  ] {
+    expect problem(feed_with("stop_times.txt", original, replacement))
+      == "stop_times.txt: {expected}"
+  }
+}
+
+test "a mistake in another file is named" {
+  for (file, original, replacement, expected) in [
+    ("agency.txt", "Merida", "Meridda", "America/Meridda isn't a time zone"),
+    ("calendar.txt", "20271231", "20270231", "line 2: 20270231 isn't a date like 20270107"),
+    ("calendar.txt", "20271231", "20261231", "line 2: the service ends before it starts"),
+    ("trips.txt", "R1-0835", "R1-0800", "line 3: trip R1-0800 is repeated"),
+    ("trips.txt", "R2,weekdays", "R2,daily", "line 4: service daily isn't in the calendar"),
+  ] {
+    expect problem(feed_with(file, original, replacement)) == "{file}: {expected}"
+  }
+
+  expect problem(Feed()) == "agency.txt: it's missing"
+  expect problem(feed_with("trips.txt", "bus-3\n", "bus-3\nR2,weekdays,R2-1000,\n"))
+    == "stop_times.txt: trip R2-1000 needs at least two stops"
+}
+
+test "a feed with frequencies is refused, and not read as a single trip" {
+  var feed = samples.feed()
+  feed["frequencies.txt"] = "trip_id,headway_secs\nR1-0800,600\n"
+  expect problem(feed)
+    == "frequencies.txt: line 2: trip R1-0800 has to be written out in stop_times.txt instead"
+}
