@@ -16,10 +16,15 @@ pub Message is Json { tag = :member("type") }
 pub data Problem { code: Refusal, detail: Text }
 
 // Why a request or a connection was refused.
-pub table Refusal | detail: Str {
-  bad_request     | "the line isn't a request"
-  too_long        | "a line may have at most 4096 bytes"
-  full            | "the broker has no room for this connection"
+pub table Refusal  | detail: Str {
+  bad_request      | "the line isn't a request"
+  too_long         | "a line may have at most 4096 bytes"
+  full             | "the broker has no room for this connection"
+  unknown_trip     | "the timetable has no such trip"
+  unknown_sequence | "the trip has no such stop_sequence"
+  not_running      | "the trip isn't due there within 12 hours of that time"
+  bad_time         | "the time is over a minute ahead of the broker's clock, or over an hour behind"
+  stale            | "the bus has already made a newer report"
 }
 
 pub fn Refusal.message(self) -> Message { :error(Problem { code: self, detail: @detail }) }

@@ -1,4 +1,5 @@
 // The timetable in example/, for tests to share.
+import time
 import ./gtfs { Feed }
 import ./timetable { Timetable }
 
@@ -18,3 +19,8 @@ pub fn feed_with(file: Str, original: Str, replacement: Str) -> Feed {
 }
 
 pub fn example() -> Timetable { gtfs.parse(feed()) }
+
+// Reads a local time such as 08:10:00, on Thursday 7 January 2027 unless a date is given.
+pub fn at(clock: Str, date: Str = "2027-01-07") -> Int {
+  (time.parse("{date}T{clock}-06:00") else panic("that isn't a time")).seconds()
+}

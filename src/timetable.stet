@@ -2,8 +2,12 @@
 // another by their positions in its lists.
 import time { Date }
 import zone { Zone }
-import ./calendar { Service }
+import ./calendar { Service, ServiceDay, hour }
 import ./forecast { Times }
+
+// The furthest that a bus may be from its timetable. A trip runs at most once a day, so within half
+// a day either way there's no doubt about which run is meant.
+pub const reach = 12 * hour
 
 // One line of a trip. Its times are in seconds from the start of the service day.
 pub data StopTime {
@@ -25,7 +29,9 @@ pub type Timetable {
   pub readonly time_zone: Zone,
   pub readonly trips: List<Trip>,
   services: List<Service>,
-  blocks: List<List<Size>> = [],  // The trips that one vehicle may run, in the order they start.
+  trips_by_id: Map<Text, Size>,
+  pub readonly latest_time: Int,
+  blocks: List<List<Size>>,  // The trips that one vehicle may run, in the order they start.
 }
 
 pub fn Timetable.new(
@@ -33,8 +39,10 @@ pub fn Timetable.new(
   take services: List<Service>,
   take trips: List<Trip>,
 ) -> Timetable {
-  var blocks = List<List<Size>>()
+  var trips_by_id = Map<Text, Size>(), blocks = List<List<Size>>(), latest_time = 0
   for index, trip in trips {
+    trips_by_id[trip.id] = index
+    latest_time = max(latest_time, trip.end())
     blocks.grow_to(trip.block + 1, [])
     blocks[trip.block].push(index)
   }
@@ -43,7 +51,19 @@ pub fn Timetable.new(
     block.sort_by(index => (trips[index].start(), trips[index].end()))
   }
 
-  Timetable { time_zone, trips, services, blocks }
+  Timetable { time_zone, trips, services, trips_by_id, latest_time, blocks }
+}
+
+pub fn Timetable.find_trip(self, id: Str) -> Size? { @trips_by_id.get(id) }
+
+// The service days that may have a call between two times, in order.
+pub fn Timetable.days_between(self, from: Int, to: Int) -> List<ServiceDay> {
+  // A day starts less than 24 hours from midnight in UTC, whatever the time zone.
+  first = time.date(Moment.from_seconds(from - @latest_time - 24 * hour))
+  last = time.date(Moment.from_seconds(to + 24 * hour))
+  first.through(last)
+    .map(date => ServiceDay(date, @time_zone))
+    .filter(day => day.start <= to and day.start + @latest_time >= from)
 }
 
 pub fn Timetable.runs_on(self, trip: Size, date: Date) -> Bool {

@@ -1,0 +1,89 @@
+import ./gtfs
+import ./samples { at, example, feed_with }
+
+// Reports that a bus has just left a stop, and returns the stops that changed.
+fn Fleet.depart(
+  edit self,
+  timetable: Timetable,
+  trip: Str,
+  sequence: Int,
+  time: Int,
+) -> List<Text> {
+  @report(timetable, Report { trip, sequence, phase: :departed, time }, time).keys().sorted()
+}
+
+fn Fleet.delay(
+  self,
+  timetable: Timetable,
+  trip: Str,
+  index: Size,
+  date: Str = "2027-01-07",
+) -> Int {
+  day = ServiceDay(Date.parse(date) else panic("that isn't a date"), timetable.time_zone)
+  visit = @look_up(timetable, VisitId {
+    day,
+    trip: timetable.find_trip(trip) else panic("no trip"),
+    index,
+  })
+
+  visit.expected.arrival - visit.scheduled.arrival
+}
+
+test "a delay reaches the same bus's next trip, and no other bus or day" {
+  timetable = example()
+  var fleet = Fleet()
+  expect fleet.depart(timetable, "R1-0800", 1, at("08:10:00"))
+    == ["CENTRO", "HOSPITAL", "MERCADO", "PARQUE", "UNIVERSIDAD"]
+  expect fleet.delay(timetable, "R1-0800", 3) == 8 * 60
+  expect fleet.delay(timetable, "R1-0835", 1) == 3 * 60
+  expect fleet.delay(timetable, "R2-0805", 1) == 0
+  expect fleet.delay(timetable, "R1-0835", 1, date: "2027-01-08") == 0
+}
+
+test "the stops beyond where a delay is absorbed don't count as changed" {
+  var fleet = Fleet()
+  expect fleet.depart(example(), "R1-0800", 1, at("08:02:00")) == ["CENTRO", "MERCADO", "PARQUE"]
+}
+
+test "a report after midnight is about the day that the trip belongs to" {
+  var feed = feed_with("stop_times.txt", "09:35:00,09:35:00", "23:55:00,23:55:00")
+  feed["stop_times.txt"] =
+    (feed.get("stop_times.txt") else "").replace("09:45", "24:05").replace("10:10", "24:30")
+  timetable = gtfs.parse(feed)
+
+  var fleet = Fleet()
+  _ = fleet.depart(timetable, "R2-0935", 1, at("00:02:00", date: "2027-01-09"))
+  expect fleet.delay(timetable, "R2-0935", 2, date: "2027-01-08") == 7 * 60
+}
+
+test "a report has to name a call that's due within half a day" {
+  timetable = example()
+  var fleet = Fleet()
+  expect fleet.depart(timetable, "R9", 1, at("08:00:00")) fails :unknown_trip
+  expect fleet.depart(timetable, "R1-0800", each(0, 5, -1), at("08:00:00")) fails :unknown_sequence
+  expect fleet.depart(
+    timetable,
+    "R1-0800",
+    1,
+    at("20:00:01", date: "2027-01-08"),
+  ) fails :not_running
+  _ = fleet.depart(timetable, "R1-0800", 1, at("20:00:00", date: "2027-01-08"))
+  expect fleet.delay(timetable, "R1-0800", 1, date: "2027-01-08") == 12 * hour
+}
+
+test "a report's time may be an hour behind the broker's, or a minute ahead" {
+  var fleet = Fleet()
+  report = Report { trip: "R1-0800", sequence: 1, phase: :departed, time: at("08:00:00") }
+  expect fleet.report(example(), report, at(each("07:58:59", "09:00:01"))) fails :bad_time
+  expect fleet.report(example(), report, at(each("07:59:00", "09:00:00"))).has("CENTRO")
+}
+
+test "a day is forgotten only once all of it is out of reach" {
+  timetable = example()
+  var fleet = Fleet()
+  _ = fleet.depart(timetable, "R2-0935", 1, at("09:36:00"))
+  fleet.forget_past(timetable, at("23:10:00"))
+  expect fleet.delay(timetable, "R2-0935", 2) == 60
+  fleet.forget_past(timetable, at("23:10:01"))
+  expect fleet.duties.is_empty()
+}
