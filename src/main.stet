@@ -1,31 +1,48 @@
-// busfeed --listen HOST:PORT --timetable FOLDER
+// busfeed --listen HOST:PORT --timetable FOLDER [--start-at TIME]
 //
 // A broker that carries a bus's delay forward to the stops and transfers that subscribers watch.
+// BUS_TOKENS has the tokens that buses sign in with, as name:token,name:token.
 import cli
 import net
 import tasks
+import time
+import server/config
 import server/listener
 import ./gtfs
-import ./talk
+import ./hub { Shared }
+import ./talk { Broker }
+
+const tick_interval = 30s
 
 data Options is cli.Cli {
-  listen: net.Address,  // where buses and subscribers connect
-  timetable: cli.File,  // the folder that has the GTFS files
+  listen: net.Address,        // where buses and subscribers connect
+  timetable: cli.File,        // the folder that has the GTFS files
+  start_at: time.Timestamp?,  // for a rehearsal, the time that the broker's clock starts at
 }
 
 // The exit code is 2 for a bad option, and 1 for any other failure.
 fn main() {
   options = cli.read<Options>("busfeed")
-  timetable = gtfs.load(options.timetable.path())
-  Log.line("loaded {timetable.trips.size} trips")
+  broker = Broker {
+    tokens: config.tokens_from_env("BUS_TOKENS"),
+    timetable: gtfs.load(options.timetable.path()),
+    clock_offset: options.start_at.map(start => start.moment() - Clock.now()) else 0s,
+  }
 
-  has_listened = listener.serve(
-    options.listen.host,
-    options.listen.port,
-    talk.options,
-    port => Console.line("listening on {options.listen.line_with_port(port)}"),
-    connection => talk.handle_connection(edit connection),
-    talk.send_goodbye,
-  )
-  if not has_listened { tasks.quit(1) }
+  Log.line("loaded {broker.timetable.trips.size} trips")
+
+  with Shared = hub.new() {
+    has_listened = listener.serve(
+      options.listen.host,
+      options.listen.port,
+      talk.options,
+      port => Console.line("listening on {options.listen.line_with_port(port)}"),
+      connection => talk.handle_connection(edit connection, broker),
+      talk.send_goodbye,
+      background: () => {
+        while tasks.sleep(tick_interval) is :woke { hub.tick(broker.timetable, broker.now()) }
+      },
+    )
+    if not has_listened { tasks.quit(1) }
+  }
 }

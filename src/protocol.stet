@@ -1,13 +1,17 @@
 // The messages on the wire. Each is a JSON object on one line, and its "type" says what it is.
 import json { Json }
+import ./forecast { Phase }
 
 pub const max_line_size = 4_096
 
 // What a client sends. Each request gets one reply, in order.
-pub type Request = ping(Ping)
+pub type Request = ping | sign_in(SignIn) | report(BusReport)
 pub Request is Json { tag = :member("type") }
 
-pub data Ping {}
+pub data SignIn { token: Text }
+
+// The bus was at this phase of this stop at this time. `sequence` is the stop_sequence.
+pub data BusReport { trip: Text, sequence: Int, phase: Phase, time: Moment }
 
 // What the broker sends.
 pub type Message = ok | error(Problem)
@@ -20,6 +24,9 @@ pub table Refusal  | detail: Str {
   bad_request      | "the line isn't a request"
   too_long         | "a line may have at most 4096 bytes"
   full             | "the broker has no room for this connection"
+  bad_token        | "the token is wrong"
+  try_later        | "this address has tried too many wrong tokens"
+  not_signed_in    | "a bus has to sign in before it reports"
   unknown_trip     | "the timetable has no such trip"
   unknown_sequence | "the trip has no such stop_sequence"
   not_running      | "the trip isn't due there within 12 hours of that time"

@@ -1,16 +1,31 @@
 // Handles one connection: it reads each request, and sends the reply.
 import net
 import tasks
+import server/auth_throttle
+import server/config
 import server/listener
-import ./protocol { Message, Problem, Refusal, Request }
+import ./fleet { Report }
+import ./hub
+import ./protocol { BusReport, Message, Problem, Refusal, Request, SignIn }
+import ./timetable { Timetable }
 
 pub const options: listener.Options = listener.Options {
+  idle_timeout: 10m,
   request_read_timeout: 30s,
   shutdown_timeout: 4s,
   files_per_connection: 0,
 }
 
-pub fn handle_connection(edit connection: listener.Connection) {
+// What every connection needs, and none changes.
+pub data Broker { timetable: Timetable, tokens: config.Tokens, clock_offset: Duration }
+
+// In seconds since 1970.
+pub fn Broker.now(self) -> Int { (Clock.now() + @clock_offset).seconds() }
+
+type Session { is_bus: Bool = false }
+
+pub fn handle_connection(edit connection: listener.Connection, broker: Broker) {
+  var session = Session {}
   loop {
     connection.mark_idle()  // A shutdown doesn't wait for a connection that is between requests.
     line = connection.read_line(protocol.max_line_size)
@@ -20,14 +35,34 @@ pub fn handle_connection(edit connection: listener.Connection) {
       return connection.send(Message.error(Problem { code: :bad_request, detail: "{e}" }).line())
     }
 
-    connection.send(respond(request).line())
+    reply = session.respond(request, broker, connection.socket) catch refusal {
+      if refusal is :bad_token | :try_later { return connection.send(refusal.message().line()) }
+      refusal.message()
+    }
+
+    connection.send(reply.line())
   }
 }
 
-fn respond(request: Request) -> Message {
+fn Session.respond(edit self, request: Request, broker: Broker, socket: net.Conn) -> Message
+    fails Refusal {
   match request {
-    :ping(_) => :ok
+    :ping => {}
+    :sign_in(SignIn { token }) => match auth_throttle.verify_token_text(
+      socket, token, broker.tokens,
+    ) {
+      :valid(_) => @is_bus = true
+      :invalid => fail Refusal.bad_token
+      :try_later => fail Refusal.try_later
+    }
+    :report(BusReport { trip, sequence, phase, time }) => {
+      if not @is_bus { fail Refusal.not_signed_in }
+      report = Report { trip, sequence, phase, time: time.seconds() }
+      hub.publish(broker.timetable, report, broker.now())
+    }
   }
+
+  :ok
 }
 
 pub fn send_goodbye(socket: net.Conn, reason: listener.EndReason) {
