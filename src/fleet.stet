@@ -4,7 +4,7 @@ import time { Date }
 import ./calendar { ServiceDay, hour }
 import ./forecast { Call, Forecast, Phase, Progress, Times }
 import ./protocol { Refusal }
-import ./timetable { StopTime, Timetable, reach }
+import ./timetable { StopTime, Timetable, VisitId, reach }
 
 // A report from the future would make every true one stale until then.
 const max_seconds_ahead = 60
@@ -20,10 +20,7 @@ pub fn Fleet.new() -> Fleet { Fleet {} }
 
 pub fn Fleet.visit_tables(edit self, edit visitor: Visitor) { @duties.visit(edit visitor) }
 
-// One stop of one trip on one day. `index` is a position in the trip's stop times.
-pub data VisitId { day: ServiceDay, trip: Size, index: Size }
-
-// What's known of it. `is_live` is false until the bus has reported.
+// What's known of a visit. `is_live` is false until the bus has reported.
 pub data Visit { id: VisitId, scheduled: Times, expected: Times, is_live: Bool, has_left: Bool }
 
 fn scheduled_times(day: ServiceDay, stop_time: StopTime) -> Times {

@@ -1,5 +1,6 @@
 // The timetable in example/, for tests to share.
 import time
+import zone
 import ./gtfs { Feed }
 import ./timetable { Timetable }
 
@@ -24,3 +25,6 @@ pub fn example() -> Timetable { gtfs.parse(feed()) }
 pub fn at(clock: Str, date: Str = "2027-01-07") -> Int {
   (time.parse("{date}T{clock}-06:00") else panic("that isn't a time")).seconds()
 }
+
+// Writes a time as `at` reads it.
+pub fn clock(time: Int) -> Text { zone.format("%T", Moment.from_seconds(time) - 6h) }

@@ -25,11 +25,17 @@ pub data Trip { id: Text, route: Text, service: Size, block: Size, stop_times: L
 pub fn Trip.start(self) -> Int { @stop_times[0].times.departure }
 pub fn Trip.end(self) -> Int { @stop_times[@stop_times.size - 1].times.arrival }
 
+// One stop of one trip on one day. `index` is a position in the trip's stop times.
+pub data VisitId { day: ServiceDay, trip: Size, index: Size }
+
+data StopCall { trip: Size, index: Size, departure: Int }
+
 pub type Timetable {
   pub readonly time_zone: Zone,
   pub readonly trips: List<Trip>,
   services: List<Service>,
   trips_by_id: Map<Text, Size>,
+  stops: Map<Text, List<StopCall>>,  // Each list is in order of departure.
   pub readonly latest_time: Int,
   blocks: List<List<Size>>,  // The trips that one vehicle may run, in the order they start.
 }
@@ -51,8 +57,32 @@ pub fn Timetable.new(
     block.sort_by(index => (trips[index].start(), trips[index].end()))
   }
 
-  Timetable { time_zone, trips, services, trips_by_id, latest_time, blocks }
+  Timetable {
+    time_zone,
+    trips,
+    services,
+    trips_by_id,
+    stops: calls_by_stop(trips),
+    latest_time,
+    blocks,
+  }
 }
+
+fn calls_by_stop(trips: [Trip]) -> Map<Text, List<StopCall>> {
+  var stops = Map<Text, List<StopCall>>()
+  for trip, Trip { stop_times, .. } in trips {
+    for index, line in stop_times {
+      stops.get_or_insert(line.stop, [])
+        .push(StopCall { trip, index, departure: line.times.departure })
+    }
+  }
+
+  for _, edit calls in stops { calls.sort_by_int(call => call.departure) }
+
+  stops
+}
+
+pub fn Timetable.has_stop(self, stop: Str) -> Bool { @stops.has(stop) }
 
 pub fn Timetable.find_trip(self, id: Str) -> Size? { @trips_by_id.get(id) }
 
@@ -64,6 +94,23 @@ pub fn Timetable.days_between(self, from: Int, to: Int) -> List<ServiceDay> {
   first.through(last)
     .map(date => ServiceDay(date, @time_zone))
     .filter(day => day.start <= to and day.start + @latest_time >= from)
+}
+
+// The visits that are scheduled to leave a stop between two times, both included.
+pub fn Timetable.visits_between(self, stop: Str, from: Int, to: Int) -> List<VisitId> {
+  calls = @stops.get(stop) else return []
+  var visits = List<VisitId>()
+  for day in @days_between(from, to) {
+    first = calls.partition_point(call => day.start + call.departure < from)
+    for call in calls[first..] {
+      if day.start + call.departure > to { break }
+      if @runs_on(call.trip, day.date) {
+        visits.push(VisitId { day, trip: call.trip, index: call.index })
+      }
+    }
+  }
+
+  visits
 }
 
 pub fn Timetable.runs_on(self, trip: Size, date: Date) -> Bool {

@@ -1,0 +1,18 @@
+// What stop watches and transfer watches agree on: which times are worth a notice.
+import ./calendar { hour }
+
+// How many seconds a time has to shift before a subscriber hears of it.
+pub type Threshold = Int where it >= 1
+
+const lookahead = hour
+const grace = 5 * 60
+
+pub fn has_shifted(from: Int, to: Int, threshold: Threshold) -> Bool {
+  (to - from).abs() >= threshold
+}
+
+// A subscriber hears of what's coming soon even if it's on time.
+pub fn is_soon(time: Int, now: Int) -> Bool { time <= now + lookahead }
+
+// What's long past isn't brought up, though a subscriber who has heard of it is still corrected.
+pub fn is_long_past(time: Int, now: Int) -> Bool { time < now - grace }
