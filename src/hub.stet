@@ -1,23 +1,108 @@
 // The state that all connections share. A change runs on a draft, so if it fails or panics, the
 // state stays as it was and the other connections carry on.
-import shared_state { SharedState, Visitor }
+//
+// The hub queues no notices. It only tells a subscriber which of its stops to look at again, so a
+// slow one skips to the latest forecast, holds up nobody and needs no more memory than a fast one.
+import shared_state { SharedState, Table, Tx, Visitor }
+import tasks
 import ./fleet { Fleet, Report }
 import ./protocol { Refusal }
 import ./timetable { Timetable }
 
+const inbox_changed = tasks.Notify.new()
+
 pub shared port Shared = SharedState<Hub>
 
-pub type Hub { pub readonly fleet: Fleet = Fleet() }
+// What has happened since a subscriber last looked.
+pub data Inbox { changed_stops: Set<Text> = Set(), has_ticked: Bool = false }
 
-fn Hub.visit_tables(edit self, edit visitor: Visitor) { @fleet.visit_tables(edit visitor) }
+pub type Hub {
+  pub readonly fleet: Fleet = Fleet(),
+  next_id: Int = 0,
+  stops_by_subscriber: Table<Int, Set<Text>> = Table(),
+  subscribers_by_stop: Table<Text, Set<Int>> = Table(),
+  inboxes: Table<Int, Inbox> = Table(),  // An empty inbox has no row.
+}
+
+fn Hub.visit_tables(edit self, edit visitor: Visitor) {
+  @fleet.visit_tables(edit visitor)
+  @stops_by_subscriber.visit(edit visitor)
+  @subscribers_by_stop.visit(edit visitor)
+  @inboxes.visit(edit visitor)
+}
 
 pub fn new() -> SharedState<Hub> { shared_state.new(Hub {}, Hub.visit_tables) }
 
 pub fn publish(timetable: Timetable, report: Report, now: Int) fails Refusal {
-  shared_state.change(Shared, (hub, _) => { _ = hub.fleet.report(timetable, report, now) })
+  shared_state.change(Shared, (hub, tx) => {
+    for stop in hub.fleet.report(timetable, report, now) { hub.mark_changed(edit tx, stop) }
+  })
 }
 
-// Catches up with the passing of time.
+// Catches up with the passing of time, which brings later buses into view at every stop.
 pub fn tick(timetable: Timetable, now: Int) {
-  shared_state.change(Shared, (hub, _) => hub.fleet.forget_past(timetable, now))
+  shared_state.change(Shared, (hub, tx) => {
+    hub.fleet.forget_past(timetable, now)
+    for id in hub.stops_by_subscriber.keys() {
+      hub.inboxes.get_or_insert(id, Inbox {}).has_ticked = true
+      tx.wake_all(inbox_changed.derive(id))
+    }
+  })
+}
+
+fn Hub.mark_changed(edit self, edit tx: Tx, stop: Str) {
+  for id in @subscribers_by_stop.get(stop) else return {
+    @inboxes.get_or_insert(id, Inbox {}).changed_stops.add(stop)
+    tx.wake_all(inbox_changed.derive(id))
+  }
+}
+
+// ## Subscribers
+
+// However a connection ends, its Subscriber is dropped, and that runs the cleanup.
+pub unique type Subscriber { id: Int } cleanup leave(id)
+
+pub fn Subscriber.new() -> Subscriber {
+  id = shared_state.change(Shared, (hub, _) => {
+    hub.next_id += 1
+    hub.next_id
+  })
+
+  Subscriber { id }
+}
+
+// The stop starts out as changed, since the subscriber hasn't looked at it yet.
+pub fn Subscriber.follow(self, stop: Str) {
+  shared_state.change(Shared, (hub, _) => {
+    hub.stops_by_subscriber.get_or_insert(@id, Set()).add(stop)
+    hub.subscribers_by_stop.get_or_insert(stop, Set()).add(@id)
+    _ = hub.inboxes.get_or_insert(@id, Inbox {}).changed_stops.add(stop)
+  })
+}
+
+// This is woken whenever `has_news` may have become true.
+pub fn Subscriber.news_key(self) -> tasks.Notify { inbox_changed.derive(@id) }
+
+pub fn Subscriber.has_news(self) -> Bool { shared_state.read(Shared, hub => hub.inboxes.has(@id)) }
+
+pub fn Subscriber.take_inbox(self) -> Inbox? {
+  if not @has_news() { return none }
+  shared_state.change(Shared, (hub, _) => {
+    inbox = copy hub.inboxes.at(@id)
+    hub.inboxes.remove(@id)
+    inbox
+  })
+}
+
+fn leave(id: Int) {
+  shared_state.change(Shared, (hub, _) => hub.remove_subscriber(id))
+}
+
+fn Hub.remove_subscriber(edit self, id: Int) {
+  for stop in @stops_by_subscriber.get(id) else return {
+    @subscribers_by_stop.at_to_edit(stop).swap_remove(id)
+  }
+
+  @stops_by_subscriber.remove(id)
+  @inboxes.remove(id)
 }

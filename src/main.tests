@@ -1,6 +1,7 @@
 // These tests run the real main on a simulated network and clock.
 import json
-import server/scenarios { checkpoint, send_sigterm, wait, write_bytes }
+import tasks
+import server/scenarios { checkpoint, close, send_sigterm, wait, write_bytes }
 import ./protocol { Refusal }
 import ./samples
 
@@ -123,5 +124,96 @@ test "a refused report leaves the connection open" {
     wait(5m)
     expect send("bus", report("R1-0800", 2, "at_stop", "08:05:00")) == [ok]
     expect refusal("bus", report("R1-0800", 1, "departed", "08:00:00")) == "stale"
+  })
+}
+
+// ## Stops
+
+// Returns the notices that have arrived, without the heartbeats.
+fn notices(client: Str) -> List<Text> {
+  exchange(client, "").filter(line => not is_heartbeat(line))
+}
+
+fn is_heartbeat(line: Str) -> Bool { line.starts_with(`{"type":"heartbeat"`) }
+
+// Returns the time of day that each line has in this field.
+fn times(lines: [Text], field: Str) -> List<Text> {
+  lines.map(line => copy json.parse(line).at(field).text()[11..19])
+}
+
+fn watch_stop(stop: Str) -> Text { `{"type":"watch_stop","stop":"` + stop + `"}` }
+
+test "a display gets the timetable, and then a delay from the bus's previous trip" {
+  with_broker(() => {
+    expect send("display", watch_stop("HOSPITAL")) == [
+      `{"type":"watching","watch":1}`,
+      `{"type":"stop","watch":1,"route":"R1","trip":"R1-0835","date":"2027-01-07","sequence":2,`
+        + `"arrival":"2027-01-07T08:45:00-06:00","departure":"2027-01-07T08:45:00-06:00",`
+        + `"delay":0,"live":false,"departed":false}`,
+    ]
+
+    sign_in("bus")
+    wait(10m)
+    expect send("bus", report("R1-0800", 1, "at_stop", "08:07:59")) == [ok]
+    expect notices("display") == []
+
+    expect send("bus", report("R1-0800", 1, "departed", "08:10:00")) == [ok]
+    expect notices("display") == [
+      `{"type":"stop","watch":1,"route":"R1","trip":"R1-0835","date":"2027-01-07","sequence":2,`
+        + `"arrival":"2027-01-07T08:48:00-06:00","departure":"2027-01-07T08:48:00-06:00",`
+        + `"delay":180,"live":true,"departed":false}`,
+    ]
+  })
+}
+
+test "each watch has its own threshold" {
+  with_broker(() => {
+    _ = send("display", watch_stop("PARQUE"))
+    _ = send("display", `{"type":"watch_stop","stop":"PARQUE","threshold":10}`)
+    sign_in("bus")
+    expect send("bus", report("R1-0800", 1, "departed", "08:00:10")) == [ok]
+    expect notices("display").map(line => json.parse(line).at("watch").int()) == [2]
+  })
+}
+
+test "a display that only listens stays connected, and gets heartbeats and later buses" {
+  with_broker(() => {
+    expect times(send("display", watch_stop("MERCADO-SUR"))[1..], "arrival") == ["08:15:00"]
+    wait(1m)
+    expect times(exchange("display", ""), "time") == ["08:00:30", "08:01:00"]
+    wait(45m)
+    expect times(notices("display"), "arrival") == ["09:45:00"]
+  })
+}
+
+test "a watch needs a real stop, a threshold of a second or more, and room" {
+  with_broker(() => {
+    expect refusal("a", watch_stop("NOWHERE")) == "unknown_stop"
+    expect refusal("b", `{"type":"watch_stop","stop":"PARQUE","threshold":0}`) == "bad_request"
+
+    replies = exchange("a", "{watch_stop("PARQUE")}\n".repeat(100))
+    expect replies.has(`{"type":"watching","watch":100}`)
+    expect refusal("a", watch_stop("PARQUE")) == "too_many_watches"
+  })
+}
+
+test "when reports race with new watches and a lost one, every display ends on the newest report" {
+  with_broker(() => {
+    for bus in 0..2 { sign_in("bus-{bus}") }
+    _ = send("gone", watch_stop("PARQUE"))
+
+    heard = simulate(only: [], () => tasks.map_index(5, i => match i {
+      0 => send("bus-0", report("R1-0800", 1, "departed", "08:00:40"))
+      1 => send("bus-1", report("R1-0800", 1, "at_stop", "08:00:20"))
+      2 => {
+        close("gone")
+        []
+      }
+      else => send("display-{i}", `{"type":"watch_stop","stop":"PARQUE","threshold":1}`)
+    }))
+
+    for i in 3..5 {
+      expect times(heard[i][1..] + notices("display-{i}"), "arrival").last() == "08:05:40"
+    }
   })
 }

@@ -1,11 +1,14 @@
 // The messages on the wire. Each is a JSON object on one line, and its "type" says what it is.
 import json { Json }
+import time { Date }
 import ./forecast { Phase }
+import ./news { Threshold }
 
 pub const max_line_size = 4_096
+pub const max_watches = 100
 
 // What a client sends. Each request gets one reply, in order.
-pub type Request = ping | sign_in(SignIn) | report(BusReport)
+pub type Request = ping | sign_in(SignIn) | report(BusReport) | watch_stop(WatchStop)
 pub Request is Json { tag = :member("type") }
 
 pub data SignIn { token: Text }
@@ -13,17 +16,41 @@ pub data SignIn { token: Text }
 // The bus was at this phase of this stop at this time. `sequence` is the stop_sequence.
 pub data BusReport { trip: Text, sequence: Int, phase: Phase, time: Moment }
 
-// What the broker sends.
-pub type Message = ok | error(Problem)
+pub data WatchStop { stop: Text, threshold: Threshold = 60 }
+
+// What the broker sends. The first three are replies, and the rest are for subscribers.
+pub type Message =
+  | ok
+  | error(Problem)
+  | watching(Watching)
+  | stop(StopNotice)
+  | heartbeat(Heartbeat)
+
 pub Message is Json { tag = :member("type") }
 
 pub data Problem { code: Refusal, detail: Text }
+pub data Watching { watch: Int }
+pub data Heartbeat { time: Text }
+
+// It replaces any earlier notice with the same watch, trip, date and sequence.
+pub data StopNotice {
+  watch: Int,
+  route: Text,
+  trip: Text,
+  date: Date,
+  sequence: u32,
+  arrival: Text,
+  departure: Text?,  // A trip's last stop has none.
+  delay: Int,
+  live: Bool,
+  departed: Bool,
+}
 
 // Why a request or a connection was refused.
 pub table Refusal  | detail: Str {
   bad_request      | "the line isn't a request"
   too_long         | "a line may have at most 4096 bytes"
-  full             | "the broker has no room for this connection"
+  full             | "the broker has no room for more"
   bad_token        | "the token is wrong"
   try_later        | "this address has tried too many wrong tokens"
   not_signed_in    | "a bus has to sign in before it reports"
@@ -32,6 +59,8 @@ pub table Refusal  | detail: Str {
   not_running      | "the trip isn't due there within 12 hours of that time"
   bad_time         | "the time is over a minute ahead of the broker's clock, or over an hour behind"
   stale            | "the bus has already made a newer report"
+  unknown_stop     | "no trip calls at that stop"
+  too_many_watches | "a connection may have at most 100 watches"
 }
 
 pub fn Refusal.message(self) -> Message { :error(Problem { code: self, detail: @detail }) }

@@ -14,13 +14,17 @@ pub type StopWatch {
 
 pub fn StopWatch.new(stop: Str, threshold: Threshold) -> StopWatch { StopWatch { stop, threshold } }
 
+// Every visit to the stop that's within reach.
+pub fn StopWatch.look(self, timetable: Timetable, fleet: Fleet, now: Int) -> List<Visit> {
+  timetable.visits_between(@stop, now - reach, now + reach).map(id => fleet.look_up(timetable, id))
+}
+
 // Returns the visits that the subscriber has to be told of now, and takes them as told.
-pub fn StopWatch.catch_up(edit self, timetable: Timetable, fleet: Fleet, now: Int) -> List<Visit> {
+pub fn StopWatch.catch_up(edit self, visits: [Visit], now: Int) -> List<Visit> {
   @told.retain((_, visit) => visit.scheduled.departure >= now - reach)
 
   var notices = List<Visit>()
-  for id in timetable.visits_between(@stop, now - reach, now + reach) {
-    visit = fleet.look_up(timetable, id)
+  for visit in visits {
     if @tell(visit, now) { notices.push(visit) }
   }
 

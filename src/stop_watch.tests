@@ -10,7 +10,7 @@ fn watching(stop: Str, threshold: Threshold = 60) -> Scene {
 }
 
 fn Scene.notices(edit self, now: Int) -> List<Text> {
-  @watch.catch_up(@timetable, @fleet, now).map(visit => {
+  @watch.catch_up(@watch.look(@timetable, @fleet, now), now).map(visit => {
     times = "{clock(visit.expected.arrival)} {clock(visit.expected.departure)}"
     "{@timetable.trips[visit.id.trip].id} {times}{if visit.has_left { " left" } else { "" }}"
   })

@@ -1,4 +1,4 @@
-// Handles one connection: it reads each request, and sends the reply.
+// Handles one connection: it answers each request, and sends notices between the replies.
 import net
 import tasks
 import server/auth_throttle
@@ -6,14 +6,15 @@ import server/config
 import server/listener
 import ./fleet { Report }
 import ./hub
-import ./protocol { BusReport, Message, Problem, Refusal, Request, SignIn }
+import ./protocol { BusReport, Message, Problem, Refusal, Request, SignIn, Watching }
+import ./subscription { Subscription }
 import ./timetable { Timetable }
 
 pub const options: listener.Options = listener.Options {
-  idle_timeout: 10m,
   request_read_timeout: 30s,
   shutdown_timeout: 4s,
   files_per_connection: 0,
+  memory_per_connection: 64 << 10,
 }
 
 // What every connection needs, and none changes.
@@ -22,13 +23,20 @@ pub data Broker { timetable: Timetable, tokens: config.Tokens, clock_offset: Dur
 // In seconds since 1970.
 pub fn Broker.now(self) -> Int { (Clock.now() + @clock_offset).seconds() }
 
-type Session { is_bus: Bool = false }
+unique type Session { subscription: Subscription, is_bus: Bool = false }
 
 pub fn handle_connection(edit connection: listener.Connection, broker: Broker) {
-  var session = Session {}
+  var session = Session { subscription: Subscription() }
   loop {
+    notices = session.subscription.catch_up(broker.timetable, broker.now())
+    if not notices.is_empty() { connection.send(notices) }
+
     connection.mark_idle()  // A shutdown doesn't wait for a connection that is between requests.
-    line = connection.read_line(protocol.max_line_size)
+    line = connection.read_line_or(
+      protocol.max_line_size,
+      session.subscription.subscriber.news_key(),
+      () => session.subscription.subscriber.has_news(),
+    ) else continue
 
     // A bad line closes the connection, since the client may be speaking some other protocol.
     request = protocol.parse(line) catch e {
@@ -40,6 +48,8 @@ pub fn handle_connection(edit connection: listener.Connection, broker: Broker) {
       refusal.message()
     }
 
+    // A bus may rest, and a subscriber may only listen. TCP drops one that has gone.
+    if session.is_bus or reply is :watching(_) { connection.idle_timeout = forever }
     connection.send(reply.line())
   }
 }
@@ -59,6 +69,9 @@ fn Session.respond(edit self, request: Request, broker: Broker, socket: net.Conn
       if not @is_bus { fail Refusal.not_signed_in }
       report = Report { trip, sequence, phase, time: time.seconds() }
       hub.publish(broker.timetable, report, broker.now())
+    }
+    :watch_stop(wanted) => {
+      return :watching(Watching { watch: @subscription.watch_stop(broker.timetable, wanted) })
     }
   }
 

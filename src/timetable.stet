@@ -86,6 +86,11 @@ pub fn Timetable.has_stop(self, stop: Str) -> Bool { @stops.has(stop) }
 
 pub fn Timetable.find_trip(self, id: Str) -> Size? { @trips_by_id.get(id) }
 
+// Writes a time as the city's clocks show it, as in 2027-01-07T08:10:00-06:00.
+pub fn Timetable.local_time(self, time: Int) -> Text {
+  @time_zone.format("%FT%T%:z", Moment.from_seconds(time))
+}
+
 // The service days that may have a call between two times, in order.
 pub fn Timetable.days_between(self, from: Int, to: Int) -> List<ServiceDay> {
   // A day starts less than 24 hours from midnight in UTC, whatever the time zone.

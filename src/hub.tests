@@ -1,0 +1,37 @@
+import ./samples { at, example }
+
+with Shared = new()
+
+fn depart(time: Str) {
+  publish(
+    example(),
+    Report { trip: "R1-0800", sequence: 1, phase: :departed, time: at(time) },
+    at(time),
+  )
+}
+
+test "a subscriber is told once of each of its stops that changed, and of no others" {
+  subscriber = Subscriber()
+  for stop in ["PARQUE", "HOSPITAL", "TERMINAL"] { subscriber.follow(stop) }
+  _ = subscriber.take_inbox()
+
+  depart("08:01:00")
+  depart("08:02:00")
+  expect subscriber.take_inbox() == Inbox { changed_stops: Set.of(["PARQUE"]) }
+  expect subscriber.take_inbox() is none
+}
+
+fn follow_and_leave() {
+  subscriber = Subscriber()
+  subscriber.follow("PARQUE")
+}
+
+test "a subscriber that has left leaves nothing behind" {
+  follow_and_leave()
+  depart("08:01:00")
+  tick(example(), at("08:01:00"))
+  expect shared_state.read(
+    Shared,
+    hub => hub.inboxes.is_empty() and hub.stops_by_subscriber.is_empty(),
+  )
+}
