@@ -7,14 +7,14 @@ import tzdata
 import zone { Zone }
 import ./calendar { Service, Weekly, hour }
 import ./forecast { Times }
-import ./timetable { StopTime, Timetable, Trip }
+import ./timetable { StopTime, Timetable, Trip, Walk }
 
 // The text of each file, by its name.
 pub type Feed = Map<Text, Text>
 
 const file_names: List<Text> = [
   "agency.txt", "calendar.txt", "calendar_dates.txt", "trips.txt", "stop_times.txt",
-  "frequencies.txt",
+  "frequencies.txt", "transfers.txt",
 ]
 
 pub data Invalid { file: Text, problem: Text }
@@ -45,7 +45,7 @@ pub fn parse(feed: Feed) -> Timetable fails Invalid {
   var trips = read_trips(feed, services.keys())
   read_stop_times(feed, edit trips)
 
-  timetable = Timetable(read_time_zone(feed), services.values(), trips.values())
+  timetable = Timetable(read_time_zone(feed), services.values(), trips.values(), read_walks(feed))
   if timetable.find_overlap() is some((earlier, later)) {
     names = "{timetable.trips[earlier].id} and {timetable.trips[later].id}"
     fail Invalid { file: "trips.txt", problem: "trips {names} overlap, but share a block" }
@@ -60,6 +60,7 @@ type Id = Text where not it.is_empty(), "can't be blank"
 type Flag = Int where 0 <= it <= 1
 type ExceptionType = Int where 1 <= it <= 2  // 1 adds a date, and 2 removes it.
 type BoardingType = Int where 0 <= it <= 3   // 1 means that riders can't get on, or can't get off.
+type TransferType = Int where 0 <= it <= 5
 
 data AgencyRow is csv.Csv { agency_timezone: Id }
 data FrequencyRow is csv.Csv { trip_id: Id }
@@ -90,13 +91,20 @@ data StopTimeRow is csv.Csv {
   drop_off_type: BoardingType?,
 }
 
+data TransferRow is csv.Csv {
+  from_stop_id: Text?,
+  to_stop_id: Text?,
+  transfer_type: TransferType?,
+  min_transfer_time: u32?,
+}
+
 data BadRow { problem: Text }
 
 // A file that's missing has no rows.
 fn each_row<T: csv.Csv + Owned>(feed: Feed, file: Str, visit: fn(T) fails BadRow) fails Invalid {
   text = feed.get(file) else return
   options = csv.RecordOptions {
-    allow_missing: ["block_id", "timepoint", "pickup_type", "drop_off_type"],
+    allow_missing: ["block_id", "timepoint", "pickup_type", "drop_off_type", "min_transfer_time"],
     trim_cells: true,
   }
 
@@ -182,6 +190,30 @@ fn read_services(feed: Feed) -> Map<Text, Service> {
   })
 
   services
+}
+
+// Of several rows for the same two stops, the strictest holds for every route and trip.
+fn read_walks(feed: Feed) -> Map<(Text, Text), Walk> {
+  var walks = Map<(Text, Text), Walk>()
+  each_row<TransferRow>(feed, "transfers.txt", row => {
+    walk: Walk = match (row.transfer_type, row.min_transfer_time) {
+      (some(4 | 5), _) => return  // These are about staying on board.
+      (some(3), _) => :forbidden
+      (_, some(seconds)) => :seconds(seconds)
+      (some(2), none) => fail BadRow { problem: "it needs a min_transfer_time" }
+      (_, none) => return
+    }
+
+    (some(from), some(to)) = (row.from_stop_id, row.to_stop_id)
+      else fail BadRow { problem: "it needs both stops" }
+    edit known = walks.get_or_insert((from, to), walk)
+    known = match (known, walk) {
+      (:seconds(a), :seconds(b)) => :seconds(max(a, b))
+      (:forbidden, _) | (_, :forbidden) => :forbidden
+    }
+  })
+
+  walks
 }
 
 // A trip that names no block has a vehicle to itself.

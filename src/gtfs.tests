@@ -75,6 +75,8 @@ test "a mistake in another file is named" {
     ("agency.txt", "Merida", "Meridda", "America/Meridda isn't a time zone"),
     ("calendar.txt", "20271231", "20270231", "line 2: 20270231 isn't a date like 20270107"),
     ("calendar.txt", "20271231", "20261231", "line 2: the service ends before it starts"),
+    ("transfers.txt", "270", "", "line 2: it needs a min_transfer_time"),
+    ("transfers.txt", "MERCADO-SUR", "", "line 2: it needs both stops"),
     ("trips.txt", "R1-0835", "R1-0800", "line 3: trip R1-0800 is repeated"),
     ("trips.txt", "R2,weekdays", "R2,daily", "line 4: service daily isn't in the calendar"),
   ] {
@@ -91,4 +93,40 @@ test "a feed with frequencies is refused, and not read as a single trip" {
   feed["frequencies.txt"] = "trip_id,headway_secs\nR1-0800,600\n"
   expect problem(feed)
     == "frequencies.txt: line 2: trip R1-0800 has to be written out in stop_times.txt instead"
+}
+
+test "a walking time is for one direction, and is never guessed between two stops" {
+  timetable = samples.example()
+  expect timetable.walking_time("MERCADO", "MERCADO-SUR") == 270
+  expect timetable.walking_time("MERCADO-SUR", "MERCADO") is none
+  expect timetable.walking_time("MERCADO", "MERCADO") == 0
+}
+
+fn walk_given(rows: Str, to: Str) -> u32? {
+  parse(feed_with("transfers.txt", "MERCADO,MERCADO-SUR,2,270", rows)).walking_time("A", to)
+}
+
+test "the strictest row about a transfer holds" {
+  expect walk_given(each("A,B,2,60\nA,B,,90", "A,B,1,90\nA,B,2,60"), "B") == 90
+  expect walk_given(each("A,B,2,60\nA,B,3,", "A,B,3,\nA,B,2,60"), "B") is none
+  expect walk_given("A,B,0,\nA,B,4,10\n,,5,", "B") is none
+  expect walk_given("A,A,2,45", "A") == 45
+  expect walk_given("A,A,3,", "A") is none
+}
+
+test "riders can't get on at a trip's end or off at its start, or where the file says so" {
+  var feed = samples.feed()
+  feed["trips.txt"] = "trip_id,route_id,service_id\nT,R,weekdays\n"
+  feed["stop_times.txt"] = """
+    trip_id,stop_sequence,stop_id,arrival_time,departure_time,pickup_type,drop_off_type
+    T,1,A,8:00:00,8:00:00,,
+    T,2,B,,,1,0
+    T,3,C,,,3,1
+    T,4,D,9:00:00,9:00:00,0,2
+    """
+  timetable = parse(feed)
+  stops = ["A", "B", "C", "D"]
+  expect stops.filter(stop => timetable.picks_up_at("R", stop)) == ["A", "C"]
+  expect stops.filter(stop => timetable.drops_off_at("R", stop)) == ["B", "D"]
+  expect not timetable.picks_up_at("other", "A")
 }

@@ -28,12 +28,16 @@ pub fn Trip.end(self) -> Int { @stop_times[@stop_times.size - 1].times.arrival }
 // One stop of one trip on one day. `index` is a position in the trip's stop times.
 pub data VisitId { day: ServiceDay, trip: Size, index: Size }
 
+// What the planners say about changing buses from one stop to another.
+pub type Walk = seconds(u32) | forbidden
+
 data StopCall { trip: Size, index: Size, departure: Int }
 
 pub type Timetable {
   pub readonly time_zone: Zone,
   pub readonly trips: List<Trip>,
   services: List<Service>,
+  walks: Map<(Text, Text), Walk>,
   trips_by_id: Map<Text, Size>,
   stops: Map<Text, List<StopCall>>,  // Each list is in order of departure.
   pub readonly latest_time: Int,
@@ -44,6 +48,7 @@ pub fn Timetable.new(
   take time_zone: Zone,
   take services: List<Service>,
   take trips: List<Trip>,
+  take walks: Map<(Text, Text), Walk>,
 ) -> Timetable {
   var trips_by_id = Map<Text, Size>(), blocks = List<List<Size>>(), latest_time = 0
   for index, trip in trips {
@@ -61,6 +66,7 @@ pub fn Timetable.new(
     time_zone,
     trips,
     services,
+    walks,
     trips_by_id,
     stops: calls_by_stop(trips),
     latest_time,
@@ -85,6 +91,32 @@ fn calls_by_stop(trips: [Trip]) -> Map<Text, List<StopCall>> {
 pub fn Timetable.has_stop(self, stop: Str) -> Bool { @stops.has(stop) }
 
 pub fn Timetable.find_trip(self, id: Str) -> Size? { @trips_by_id.get(id) }
+
+// Returns none if the planners forbid the transfer or give no time for it. That's never guessed,
+// except that staying at one stop takes no time.
+pub fn Timetable.walking_time(self, from: Str, to: Str) -> u32? {
+  match @walks.get((copy from, copy to)) {
+    some(:seconds(seconds)) => seconds
+    some(:forbidden) => none
+    none => if from == to { 0 } else { none }
+  }
+}
+
+// Whether a route ever lets riders on at a stop, and whether it ever lets them off.
+pub fn Timetable.picks_up_at(self, route: Str, stop: Str) -> Bool {
+  @has_call(route, stop, line => line.can_board)
+}
+
+pub fn Timetable.drops_off_at(self, route: Str, stop: Str) -> Bool {
+  @has_call(route, stop, line => line.can_alight)
+}
+
+fn Timetable.has_call(self, route: Str, stop: Str, matches: fn(StopTime) -> Bool) -> Bool {
+  calls = @stops.get(stop) else return false
+  calls.any(
+    call => @trips[call.trip].route == route and matches(@trips[call.trip].stop_times[call.index])
+  )
+}
 
 // Writes a time as the city's clocks show it, as in 2027-01-07T08:10:00-06:00.
 pub fn Timetable.local_time(self, time: Int) -> Text {
