@@ -6,6 +6,7 @@ import ./news { Threshold }
 
 pub const max_line_size = 4_096
 pub const max_watches = 100
+const default_threshold = 60
 
 // What a client sends. Each request gets one reply, in order.
 pub type Request = ping | sign_in(SignIn) | report(BusReport) | watch_stop(WatchStop)
@@ -16,7 +17,15 @@ pub data SignIn { token: Text }
 // The bus was at this phase of this stop at this time. `sequence` is the stop_sequence.
 pub data BusReport { trip: Text, sequence: Int, phase: Phase, time: Moment }
 
-pub data WatchStop { stop: Text, threshold: Threshold = 60 }
+pub data WatchStop { stop: Text, threshold: Threshold = default_threshold }
+
+pub data WatchTransfer {
+  from_route: Text,
+  from_stop: Text,
+  to_route: Text,
+  to_stop: Text,
+  threshold: Threshold = default_threshold,
+}
 
 // What the broker sends. The first three are replies, and the rest are for subscribers.
 pub type Message =
@@ -60,6 +69,8 @@ pub table Refusal  | detail: Str {
   bad_time         | "the time is over a minute ahead of the broker's clock, or over an hour behind"
   stale            | "the bus has already made a newer report"
   unknown_stop     | "no trip calls at that stop"
+  not_served       | "the routes don't let riders off and on at those stops"
+  no_walk          | "the timetable forbids that transfer, or gives no walking time for it"
   too_many_watches | "a connection may have at most 100 watches"
 }
 

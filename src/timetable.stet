@@ -88,6 +88,10 @@ fn calls_by_stop(trips: [Trip]) -> Map<Text, List<StopCall>> {
   stops
 }
 
+pub fn Timetable.stop_time(self, id: VisitId) -> read StopTime {
+  @trips[id.trip].stop_times[id.index]
+}
+
 pub fn Timetable.has_stop(self, stop: Str) -> Bool { @stops.has(stop) }
 
 pub fn Timetable.find_trip(self, id: Str) -> Size? { @trips_by_id.get(id) }

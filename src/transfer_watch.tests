@@ -1,0 +1,120 @@
+import ./fleet { Report }
+import ./forecast { Phase }
+import ./gtfs { Feed }
+import ./samples { at, clock, example, feed_with }
+
+// R1-0800 arrives at 08:10, and R2-0805 leaves at 08:15. The walk leaves 30 seconds to spare.
+const at_the_market = WatchTransfer {
+  from_route: "R1",
+  from_stop: "MERCADO",
+  to_route: "R2",
+  to_stop: "MERCADO-SUR",
+  threshold: 600,
+}
+
+type Scene { watch: TransferWatch, timetable: Timetable, fleet: Fleet = Fleet() }
+
+fn watching(feed: Feed = samples.feed()) -> Scene {
+  timetable = gtfs.parse(feed)
+  Scene { watch: TransferWatch(timetable, at_the_market), timetable }
+}
+
+fn Scene.notices(edit self, now: Int) -> List<Text> {
+  @watch.catch_up(@watch.look(@timetable, @fleet, now), now).map(transfer => {
+    verdict = if transfer.is_possible { "possible" } else { "broken" }
+    "{clock(transfer.arrival())} {clock(transfer.departure())} {verdict}"
+  })
+}
+
+// Returns the notices that follow from a report.
+fn Scene.report(edit self, trip: Str, sequence: Int, phase: Phase, time: Str) -> List<Text> {
+  _ = @fleet.report(@timetable, Report { trip, sequence, phase, time: at(time) }, at(time))
+  @notices(at(time))
+}
+
+test "one second too many breaks a transfer, which is announced once" {
+  var scene = watching()
+  expect scene.notices(at("08:00:00")) == ["08:10:00 08:15:00 possible"]
+  expect scene.report("R1-0800", 1, :at_stop, "08:00:30") == []
+  expect scene.report("R1-0800", 1, :at_stop, "08:00:31") == ["08:10:31 08:15:00 broken"]
+  expect scene.report("R1-0800", 1, :departed, "08:01:00") == []
+}
+
+test "a transfer is possible again if the other bus is late too" {
+  var scene = watching()
+  expect scene.report("R1-0800", 1, :departed, "08:02:00") == ["08:12:00 08:15:00 broken"]
+  expect scene.report("R2-0805", 1, :at_stop, "08:06:29") == []
+  expect scene.report("R2-0805", 1, :departed, "08:06:30") == ["08:12:00 08:16:30 possible"]
+  expect scene.report("R2-0805", 2, :approaching, "08:26:29") == []
+  expect scene.report("R2-0805", 2, :approaching, "08:26:30") == ["08:12:00 08:26:30 possible"]
+}
+
+test "a bus that leaves early breaks a transfer, even after the first bus has gone on" {
+  var scene = watching()
+  _ = scene.report("R1-0800", 3, :at_stop, "08:10:00")
+  expect scene.report("R1-0800", 3, :departed, "08:14:00") == []
+  expect scene.report("R2-0805", 2, :departed, "08:14:29") == ["08:10:00 08:14:29 broken"]
+}
+
+test "a subscriber who was told of a transfer hears that it broke, however late that comes out" {
+  var scene = watching()
+  _ = scene.notices(at("08:00:00"))
+  expect scene.notices(at("08:55:00")) == []
+
+  report = Report { trip: "R1-0800", sequence: 3, phase: :at_stop, time: at("08:11:00") }
+  _ = scene.fleet.report(scene.timetable, report, at("09:00:00"))
+  expect scene.notices(at("09:00:00")) == ["08:11:00 08:15:00 broken"]
+}
+
+test "a transfer that's hours away is announced only if it breaks" {
+  var scene = watching(feed_with("stop_times.txt", "08:00:00,08:00:00", "05:00:00,05:00:00"))
+  expect scene.report("R1-0800", 1, :at_stop, "05:00:30") == []
+  expect scene.report("R1-0800", 1, :departed, "05:00:31") == ["08:10:31 08:15:00 broken"]
+}
+
+test "a bus is paired with the first that the timetable leaves time to walk to" {
+  expect watching(feed_with("transfers.txt", "270", "300")).notices(at("08:00:00"))
+    == ["08:10:00 08:15:00 possible"]
+  expect watching(feed_with("transfers.txt", "270", "301")).notices(at("08:00:00"))
+    == ["08:10:00 09:45:00 possible"]
+
+  // The next bus after that is tomorrow's, which is too long to wait.
+  expect watching(feed_with("transfers.txt", "270", "5701")).notices(at("08:00:00")) == []
+}
+
+test "a transfer may be from one service day to the next" {
+  var feed = samples.feed()
+  feed["trips.txt"] = "trip_id,route_id,service_id\nlast,R1,weekdays\nfirst,R2,weekdays\n"
+  feed["stop_times.txt"] = """
+    trip_id,stop_sequence,stop_id,arrival_time,departure_time
+    last,1,CENTRO,24:00:00,24:00:00
+    last,2,MERCADO,24:10:00,24:10:00
+    first,1,MERCADO-SUR,00:15:00,00:15:00
+    first,2,AEROPUERTO,00:40:00,00:40:00
+    """
+  var scene = watching(feed)
+  expect scene.notices(at("00:00:00")) == ["00:10:00 00:15:00 possible"]
+  expect scene.report("last", 1, :departed, "00:00:31") == ["00:10:31 00:15:00 broken"]
+}
+
+test "a watch needs routes that serve its stops, and a walking time" {
+  expect TransferWatch(example(), WatchTransfer {
+    ..at_the_market,
+    to_stop: "X",
+  }) fails :unknown_stop
+
+  expect TransferWatch(example(), WatchTransfer {
+    ..at_the_market,
+    from_route: "R2",
+  }) fails :not_served
+
+  expect TransferWatch(example(), WatchTransfer {
+    ..at_the_market,
+    to_stop: "AEROPUERTO",
+  }) fails :not_served
+
+  expect TransferWatch(example(), WatchTransfer {
+    ..at_the_market,
+    to_stop: "TERMINAL",
+  }) fails :no_walk
+}
