@@ -1,7 +1,7 @@
 // These tests run the real main on a simulated network and clock.
 import json
 import tasks
-import server/scenarios { checkpoint, close, send_sigterm, wait, write_bytes }
+import server/scenarios { checkpoint, close, kill, send_sigterm, start, wait, write_bytes }
 import ./protocol { Refusal }
 import ./samples
 
@@ -215,5 +215,85 @@ test "when reports race with new watches and a lost one, every display ends on t
     for i in 3..5 {
       expect times(heard[i][1..] + notices("display-{i}"), "arrival").last() == "08:05:40"
     }
+  })
+}
+
+// ## Transfers
+
+const watch_transfer = `{"type":"watch_transfer","from_route":"R1","from_stop":"MERCADO",`
+  + `"to_route":"R2","to_stop":"MERCADO-SUR","threshold":600}`
+
+fn verdicts(lines: [Text]) -> List<Bool> {
+  lines.map(line => json.parse(line).at("possible").bool())
+}
+
+test "a rider hears that a transfer broke by a second, and that the other bus's delay mended it" {
+  with_broker(() => {
+    expect verdicts(send("rider", watch_transfer)[1..]) == [true]
+
+    sign_in("bus")
+    expect send("bus", report("R1-0800", 1, "departed", "08:00:31")) == [ok]
+    expect notices("rider") == [
+      `{"type":"transfer","watch":1,"from_trip":"R1-0800","date":"2027-01-07","sequence":3,`
+        + `"to_trip":"R2-0805","arrival":"2027-01-07T08:10:31-06:00",`
+        + `"departure":"2027-01-07T08:15:00-06:00","walk":270,"possible":false}`,
+    ]
+    expect verdicts(send("latecomer", watch_transfer)[1..]) == [false]
+
+    wait(5m)
+    expect send("bus", report("R2-0805", 1, "departed", "08:05:01")) == [ok]
+    expect verdicts(notices("rider")) == [true]
+  })
+}
+
+test "a transfer with no walking time can't be watched" {
+  with_broker(() => {
+    expect refusal("rider", watch_transfer.replace("MERCADO-SUR", "TERMINAL")) == "no_walk"
+  })
+}
+
+test "a rider who subscribes just as the transfer breaks hears of it once" {
+  with_broker(() => {
+    sign_in("bus")
+    (heard, _) = simulate(
+      only: [],
+      () => tasks.all(
+        () => send("rider", watch_transfer),
+        () => send("bus", report("R1-0800", 1, "departed", "08:00:31")),
+      ),
+    )
+    expect verdicts(heard[1..] + notices("rider")) is [false] | [true, false]
+  })
+}
+
+// ## Slow clients and restarts
+
+test "a display that stops reading holds up nobody, and then catches up" {
+  with_broker(() => {
+    _ = exchange("slow", (`{"type":"watch_stop","stop":"PARQUE","threshold":1}` + "\n").repeat(100))
+    sign_in("bus")
+
+    // These make far more notices than the connection can hold.
+    for second in 1..=20 {
+      expect send("bus", report("R1-0800", 1, "at_stop", "08:00:{second.zero_pad(2)}")) == [ok]
+    }
+
+    heard = times(notices("slow"), "arrival")
+    expect heard.size < 20 * 100
+    expect heard.last_items(100).all(time => time == "08:05:20")
+  })
+}
+
+test "after a crash, a bus's next report restores its delay" {
+  with_broker(() => {
+    sign_in("bus")
+    expect send("bus", report("R1-0800", 1, "departed", "08:00:31")) == [ok]
+    kill()
+    start([])
+
+    expect verdicts(send("rider", watch_transfer)[1..]) == [true]
+    sign_in("bus again")
+    expect send("bus again", report("R1-0800", 1, "departed", "08:00:31")) == [ok]
+    expect verdicts(notices("rider")) == [false]
   })
 }

@@ -9,7 +9,13 @@ pub const max_watches = 100
 const default_threshold = 60
 
 // What a client sends. Each request gets one reply, in order.
-pub type Request = ping | sign_in(SignIn) | report(BusReport) | watch_stop(WatchStop)
+pub type Request =
+  | ping
+  | sign_in(SignIn)
+  | report(BusReport)
+  | watch_stop(WatchStop)
+  | watch_transfer(WatchTransfer)
+
 pub Request is Json { tag = :member("type") }
 
 pub data SignIn { token: Text }
@@ -33,6 +39,7 @@ pub type Message =
   | error(Problem)
   | watching(Watching)
   | stop(StopNotice)
+  | transfer(TransferNotice)
   | heartbeat(Heartbeat)
 
 pub Message is Json { tag = :member("type") }
@@ -53,6 +60,19 @@ pub data StopNotice {
   delay: Int,
   live: Bool,
   departed: Bool,
+}
+
+// It replaces any earlier notice with the same watch, from_trip, date and sequence.
+pub data TransferNotice {
+  watch: Int,
+  from_trip: Text,
+  date: Date,
+  sequence: u32,
+  to_trip: Text,
+  arrival: Text,
+  departure: Text,
+  walk: u32,
+  possible: Bool,
 }
 
 // Why a request or a connection was refused.

@@ -2,6 +2,7 @@
 import ./fleet { Fleet, Visit }
 import ./forecast { Times }
 import ./news { Threshold, has_shifted, is_long_past, is_soon }
+import ./protocol { Refusal, WatchStop }
 import ./timetable { Timetable, VisitId, reach }
 
 pub type StopWatch {
@@ -12,7 +13,10 @@ pub type StopWatch {
   told: Map<VisitId, Visit> = Map(),
 }
 
-pub fn StopWatch.new(stop: Str, threshold: Threshold) -> StopWatch { StopWatch { stop, threshold } }
+pub fn StopWatch.new(timetable: Timetable, request: WatchStop) -> StopWatch fails Refusal {
+  if not timetable.has_stop(request.stop) { fail Refusal.unknown_stop }
+  StopWatch { stop: request.stop, threshold: request.threshold }
+}
 
 // Every visit to the stop that's within reach.
 pub fn StopWatch.look(self, timetable: Timetable, fleet: Fleet, now: Int) -> List<Visit> {

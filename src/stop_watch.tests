@@ -3,10 +3,10 @@ import ./forecast { Phase }
 import ./gtfs
 import ./samples { at, clock, example, feed_with }
 
-type Scene { watch: StopWatch, timetable: Timetable = example(), fleet: Fleet = Fleet() }
+type Scene { watch: StopWatch, timetable: Timetable, fleet: Fleet = Fleet() }
 
-fn watching(stop: Str, threshold: Threshold = 60) -> Scene {
-  Scene { watch: StopWatch(stop, threshold) }
+fn watching(stop: Str, timetable: Timetable = example()) -> Scene {
+  Scene { watch: StopWatch(timetable, WatchStop { stop, threshold: 60 }), timetable }
 }
 
 fn Scene.notices(edit self, now: Int) -> List<Text> {
@@ -50,7 +50,7 @@ test "small shifts add up until they reach the threshold, in either direction" {
 
 test "a delay is announced even if the bus is over an hour away" {
   timetable = gtfs.parse(feed_with("stop_times.txt", "09:00:00,09:00:00", "11:00:00,11:00:00"))
-  var scene = Scene { watch: StopWatch("CENTRO", 60), timetable }
+  var scene = watching("CENTRO", timetable)
   expect scene.report(2, :at_stop, "08:12:59") == []
   expect scene.report(2, :at_stop, "08:13:00") == ["R1-0835 11:01:00 11:01:00"]
 }

@@ -6,9 +6,11 @@ import server/config
 import server/listener
 import ./fleet { Report }
 import ./hub
-import ./protocol { BusReport, Message, Problem, Refusal, Request, SignIn, Watching }
+import ./protocol { BusReport, Message, Problem, Refusal, Request, SignIn }
+import ./stop_watch { StopWatch }
 import ./subscription { Subscription }
 import ./timetable { Timetable }
+import ./transfer_watch { TransferWatch }
 
 pub const options: listener.Options = listener.Options {
   request_read_timeout: 30s,
@@ -70,8 +72,9 @@ fn Session.respond(edit self, request: Request, broker: Broker, socket: net.Conn
       report = Report { trip, sequence, phase, time: time.seconds() }
       hub.publish(broker.timetable, report, broker.now())
     }
-    :watch_stop(wanted) => {
-      return :watching(Watching { watch: @subscription.watch_stop(broker.timetable, wanted) })
+    :watch_stop(wanted) => return @subscription.add(:stop(StopWatch(broker.timetable, wanted)))
+    :watch_transfer(wanted) => {
+      return @subscription.add(:transfer(TransferWatch(broker.timetable, wanted)))
     }
   }
 
