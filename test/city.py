@@ -1,0 +1,168 @@
+#!/usr/bin/env python3
+"""Runs the built broker on a large city's timetable, over real sockets.
+
+1,000 buses run 14,000 trips past 2,500 stops, and each stop has a display. Every bus then reports
+a delay at once. The script checks that each display and each transfer ends up right.
+"""
+import asyncio
+import json
+import os
+import resource
+import subprocess
+import time
+
+ROUTES, BUSES_PER_ROUTE, TRIPS_PER_BUS, STOPS_PER_ROUTE = 100, 10, 14, 50
+ROUNDS = 5
+TOKEN = "0123456789abcdef"
+NOON = 12 * 3600
+
+
+def clock(seconds):
+    return f"{seconds // 3600:02}:{seconds // 60 % 60:02}:{seconds % 60:02}"
+
+
+def local_time(seconds):
+    return f"2027-01-07T{clock(seconds)}-06:00"
+
+
+def stop_name(route, index):
+    """Routes 0 and 1 share their stops, as do 2 and 3, and so on."""
+    return f"S{route // 2}-{index}"
+
+
+def due(route, bus, trip, index):
+    """A trip takes 49 minutes, and is followed by a layover of 11."""
+    return 5 * 3600 + trip * 3600 + bus * 360 + route % 2 * 120 + index * 60
+
+
+def write_timetable():
+    files = {
+        "agency": ["agency_timezone", "America/Mexico_City"],
+        "calendar_dates": ["service_id,date,exception_type"] + [f"s,2027010{d},1" for d in (6, 7, 8)],
+        "trips": ["route_id,service_id,trip_id,block_id"],
+        "stop_times": ["trip_id,stop_sequence,stop_id,arrival_time,departure_time"],
+    }
+    for route in range(ROUTES):
+        for bus in range(BUSES_PER_ROUTE):
+            for trip in range(TRIPS_PER_BUS):
+                name = f"{route}-{bus}-{trip}"
+                files["trips"].append(f"R{route},s,{name},{route}-{bus}")
+                for index in range(STOPS_PER_ROUTE):
+                    at = clock(due(route, bus, trip, index))
+                    files["stop_times"].append(f"{name},{index},{stop_name(route, index)},{at},{at}")
+
+    os.mkdir("gtfs")
+    for name, rows in files.items():
+        with open(f"gtfs/{name}.txt", "w") as file:
+            file.write("\n".join(rows) + "\n")
+
+
+class Client:
+    """Keeps the latest notice of each trip."""
+
+    @classmethod
+    async def connect(cls, first_request):
+        client = cls()
+        reader, client.writer = await asyncio.open_connection("127.0.0.1", os.environ["PORT"])
+        client.replies, client.latest = asyncio.Queue(), {}
+        client.task = asyncio.create_task(client.listen(reader))
+        await client.ask(first_request)
+        return client
+
+    async def listen(self, reader):
+        async for line in reader:
+            message = json.loads(line)
+            if message["type"] in ("stop", "transfer"):
+                self.latest[message.get("trip") or message["from_trip"]] = message
+            elif message["type"] != "heartbeat":
+                self.replies.put_nowait(message)
+
+    async def ask(self, request):
+        self.writer.write(json.dumps(request).encode() + b"\n")
+        reply = await self.replies.get()
+        assert reply["type"] != "error", (request, reply)
+
+
+def departure(route, bus, round):
+    """When a bus says that it began its 11:00 trip. Odd routes are always on time."""
+    return due(route, bus, 6, 0) + (0 if route % 2 else 60 + 60 * round)
+
+
+async def drive(client, route, bus):
+    for round in range(1, ROUNDS + 1):
+        await client.ask({
+            "type": "report", "trip": f"{route}-{bus}-6", "sequence": 0, "phase": "departed",
+            "time": local_time(departure(route, bus, round)),
+        })
+
+
+async def run_clients():
+    pairs = range(0, ROUTES, 2)
+    displays, riders, buses = {}, [], {}
+    for route in pairs:
+        for index in range(STOPS_PER_ROUTE):
+            request = {"type": "watch_stop", "stop": stop_name(route, index)}
+            displays[route, index] = await Client.connect(request)
+
+        stop = stop_name(route, STOPS_PER_ROUTE - 2)
+        riders.append((route, await Client.connect({
+            "type": "watch_transfer", "threshold": 3600,
+            "from_route": f"R{route}", "from_stop": stop, "to_route": f"R{route + 1}", "to_stop": stop,
+        })))
+
+    for route in range(ROUTES):
+        for bus in range(BUSES_PER_ROUTE):
+            buses[route, bus] = await Client.connect({"type": "sign_in", "token": TOKEN})
+
+    began = time.monotonic()
+    await asyncio.gather(*(drive(client, *key) for key, client in buses.items()))
+
+    # Notices that were due before a request are sent before the next one is answered.
+    for _ in range(2):
+        subscribers = [*displays.values(), *(client for _, client in riders)]
+        await asyncio.gather(*(client.ask({"type": "ping"}) for client in subscribers))
+    print(f"delivered {len(buses) * ROUNDS} reports in {time.monotonic() - began:.1f} s")
+
+    # A route's last bus is still on its late trip, and its first has made up the time in a layover.
+    bus = BUSES_PER_ROUTE - 1
+    for (route, index), display in displays.items():
+        if index > 0:
+            expected = local_time(departure(route, bus, ROUNDS) + index * 60)
+            assert display.latest[f"{route}-{bus}-6"]["arrival"] == expected, (route, index)
+        assert display.latest[f"{route}-0-7"]["delay"] == 0, (route, index)
+
+    for route, rider in riders:
+        assert not rider.latest[f"{route}-{bus}-6"]["possible"], route
+        assert rider.latest[f"{route}-0-7"]["possible"], route
+
+
+def main():
+    _, most_files = resource.getrlimit(resource.RLIMIT_NOFILE)
+    if most_files < 8192:
+        with open(os.environ["SKIP_FILE"], "w") as file:
+            file.write("this needs 8,192 open files")
+        return
+
+    resource.setrlimit(resource.RLIMIT_NOFILE, (8192, most_files))
+    write_timetable()
+
+    began = time.monotonic()
+    broker = subprocess.Popen(
+        [os.environ["PROGRAM"], "--listen", f"127.0.0.1:{os.environ['PORT']}",
+         "--timetable", "gtfs", "--start-at", local_time(NOON)],
+        env={**os.environ, "BUS_TOKENS": f"fleet:{TOKEN}"},
+        stdout=subprocess.PIPE,
+    )
+    try:
+        assert broker.stdout.readline().startswith(b"listening on")
+        print(f"loaded the timetable in {time.monotonic() - began:.1f} s")
+        asyncio.run(asyncio.wait_for(run_clients(), 120))
+        broker.terminate()
+        assert broker.wait(10) == 0
+        usage = resource.getrusage(resource.RUSAGE_CHILDREN)
+        print(f"the broker used {usage.ru_utime + usage.ru_stime:.1f} s of CPU and {usage.ru_maxrss >> 10} MB")
+    finally:
+        broker.kill()
+
+
+main()
