@@ -26,7 +26,7 @@ pub type Forecast {
 
   // **A bus is never predicted to leave a timed stop early.**
   claim every i in 0..@times.size {
-    if @calls[i].is_timed and not has_left(@latest, i) {
+    if @calls[i].is_timed and is_still_to_leave(@latest, i) {
       @times[i].departure >= @calls[i].scheduled.departure
     }
   }
@@ -39,6 +39,8 @@ fn is_in_order(calls: [Call]) -> Bool {
 }
 
 pub fn has_left(latest: Progress?, call: Int) -> Bool {
+  claim result == not is_still_to_leave(latest, call)
+
   progress = latest else return false
   call < progress.call or (call == progress.call and progress.phase is :departed)
 }
@@ -157,6 +159,14 @@ fn departure_after(call: Call, arrival: Int) -> Int {
 }
 
 // ## What the claims mean
+
+spec fn is_still_to_leave(latest: Progress?, call: Int) -> Bool {
+  progress = latest else return true
+  match progress.phase {
+    :approaching | :at_stop => call >= progress.call
+    :departed => call > progress.call
+  }
+}
 
 spec fn agrees_with(times: Times, progress: Progress) -> Bool {
   match progress.phase {
