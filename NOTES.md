@@ -16,3 +16,29 @@ SPEC.md is a short brief. These are the choices in it that the owner is likelies
 5. **I hear that my transfer is broken, however small the delay.**
 6. **My display is never off by my threshold or more,** even if the delay grew a second at a time, and smaller shifts don't bother me.
 7. **Only the operator's buses can change a prediction,** and an old report never undoes a newer one.
+
+## Other rules
+### The timetable
+- A trip's first stop is always timed, and a wait at either end of a trip counts as layover.
+- Blank times are spread evenly between the stops that have times.
+- A trip with no `block_id` has a vehicle to itself. Trips of one block may not overlap on any date.
+- A feed with rows in frequencies.txt is refused. Stations in stops.txt aren't read, so transfers.txt has to name the stops themselves.
+- Of several rows in transfers.txt for the same two stops, the strictest holds for all routes and trips.
+- Changing buses at one stop takes no time unless transfers.txt says so. A transfer between two stops can't be watched without a walking time.
+- Riders can't transfer from a bus where `drop_off_type` is 1, or to one where `pickup_type` is 1.
+
+### Reports
+- Any token may report on any trip, and a report is taken to be from the vehicle of that trip's block.
+- A report is about the run of its trip that's due nearest to its time, within 12 hours. Its time may be up to an hour behind the broker's clock, or a minute ahead.
+- The newest report wins, even if it puts the bus further back. Of two from the same second, the one that's further along wins.
+- Driving is taken to last as long as the timetable says. An early bus stays early until a timed stop.
+- A bus that reports leaving late, but didn't report arriving, is taken to have arrived as late.
+- A stop that a bus passed without reporting keeps its last prediction, or the time of the later report if that's earlier.
+- A delay isn't carried from one service day into the next.
+
+### Subscribers
+- A bus that has left, or a bus or a transfer that was due over five minutes ago, isn't announced for the first time. One that was announced is still corrected.
+- A watch covers the buses that are scheduled within 12 hours of now. A transfer with a scheduled wait of over 12 hours doesn't count as one.
+- A broken transfer isn't paired again with a later bus.
+- A subscriber that falls behind skips to the latest forecast. So it may not hear of a transfer that broke and was mended meanwhile.
+- A client that has neither signed in nor subscribed is disconnected after a minute of silence, and any client that's being sent data and reads none of it for a minute is too.
