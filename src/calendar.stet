@@ -21,7 +21,7 @@ pub fn ServiceDay.new(date: Date, time_zone: Zone) -> ServiceDay {
 pub data Service { weekly: Weekly? = none, exceptions: Map<Date, Bool> = Map() }
 
 // `weekdays` begins with Monday, and both dates are included.
-pub data Weekly { weekdays: [Bool; 7], first: Date, last: Date }
+pub data Weekly { weekdays: List<Bool>, first: Date, last: Date } where weekdays.size == 7
 
 pub fn Service.runs_on(self, date: Date) -> Bool {
   if @exceptions.get(date) is some(runs) { return runs }

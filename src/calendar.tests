@@ -40,7 +40,7 @@ data Sketch { weekly: ([Bool; 7], January, January)?, exceptions: List<(January,
 fn Sketch.service(self) -> Service {
   Service {
     weekly: @weekly.map(((weekdays, first, last)) => {
-      Weekly { weekdays, first: january(first), last: january(last) }
+      Weekly { weekdays: copy weekdays[..], first: january(first), last: january(last) }
     }),
     exceptions: Map.of(@exceptions, ((day, runs)) => (january(day), runs)),
   }

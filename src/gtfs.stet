@@ -1,5 +1,4 @@
 // Reads a timetable from the files of a GTFS feed, and refuses one that can't be projected.
-import arrays
 import csv
 import io
 import time { Date }
@@ -173,7 +172,7 @@ fn read_services(feed: Feed) -> Map<Text, Service> {
       row.sunday,
     ]
     weekly = Weekly {
-      weekdays: arrays.map(flags, flag => flag == 1),
+      weekdays: flags.map(flag => flag == 1),
       first: parse_date(row.start_date),
       last: parse_date(row.end_date),
     }
