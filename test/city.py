@@ -110,6 +110,10 @@ async def run_clients():
             "from_route": f"R{route}", "from_stop": stop, "to_route": f"R{route + 1}", "to_stop": stop,
         })))
 
+    # One display has as many watches as are allowed, each of which hears of every second.
+    for _ in range(99):
+        await displays[0, 25].ask({"type": "watch_stop", "stop": stop_name(0, 25), "threshold": 1})
+
     for route in range(ROUTES):
         for bus in range(BUSES_PER_ROUTE):
             buses[route, bus] = await Client.connect({"type": "sign_in", "token": TOKEN})
