@@ -82,6 +82,71 @@ test "a bus is paired with the first that the timetable leaves time to walk to" 
   expect watching(feed_with("transfers.txt", "270", "5701")).notices(at("08:00:00")) == []
 }
 
+// Each trip is written as its route, its id and its call at the market: the stop, the time, the
+// pickup_type and the drop_off_type. It runs from CENTRO at 07:00 to AEROPUERTO at 23:00.
+fn market_feed(trips: [(Str, Str, Str, Str, Int, Int)]) -> Feed {
+  var trip_rows = "route_id,trip_id,service_id\n"
+  var call_rows =
+    "trip_id,stop_sequence,stop_id,arrival_time,departure_time,pickup_type,drop_off_type\n"
+  for (route, trip, stop, time, pickup, drop_off) in trips {
+    trip_rows.add("{route},{trip},weekdays\n")
+    call_rows.add("{trip},1,CENTRO,07:00:00,07:00:00,,\n")
+    call_rows.add("{trip},2,{stop},{time},{time},{pickup},{drop_off}\n")
+    call_rows.add("{trip},3,AEROPUERTO,23:00:00,23:00:00,,\n")
+  }
+
+  var feed = samples.feed()
+  feed["trips.txt"] = trip_rows
+  feed["stop_times.txt"] = call_rows
+  feed
+}
+
+// The pairs of trips that a watch on the market has in view on Monday morning.
+fn pairs(feed: Feed) -> List<Text> {
+  Scene { watch, timetable, fleet } = watching(feed)
+  watch.look(timetable, fleet, at("08:00:00", date: "2027-01-11")).map(transfer => {
+    [transfer.incoming, transfer.outgoing]
+      .map(visit => copy timetable.trips[visit.id.trip].id)
+      .join(" to ")
+  })
+}
+
+test "a transfer is only from a bus of the first route that riders can get off" {
+  feed = market_feed([
+    ("R1", "no-drop-off", "MERCADO", "08:01:00", 0, 1),
+    ("R3", "other-route", "MERCADO", "08:02:00", 0, 0),
+    ("R1", "other-stop", "MERCADO-SUR", "08:03:00", 0, 0),
+    ("R1", "no-pickup", "MERCADO", "08:04:00", 1, 0),
+    ("R1", "on-request", "MERCADO", "08:05:00", 0, 3),
+    ("R2", "out", "MERCADO-SUR", "08:30:00", 0, 0),
+  ])
+  expect pairs(feed) == ["no-pickup to out", "on-request to out"]
+}
+
+test "a transfer is only to a bus of the second route that riders can get on" {
+  feed = market_feed([
+    ("R1", "in", "MERCADO", "08:00:00", 0, 0),
+    ("R2", "no-pickup", "MERCADO-SUR", "08:11:00", 1, 0),
+    ("R3", "other-route", "MERCADO-SUR", "08:12:00", 0, 0),
+    ("R2", "other-stop", "MERCADO", "08:13:00", 0, 0),
+    ("R2", "no-drop-off", "MERCADO-SUR", "08:14:00", 0, 1),
+    ("R2", "later", "MERCADO-SUR", "08:15:00", 0, 0),
+  ])
+  expect pairs(feed) == ["in to no-drop-off"]
+}
+
+test "a transfer may have a scheduled wait of 12 hours, and no more" {
+  incoming = ("R1", "in", "MERCADO", "08:00:00", 0, 0)
+  expect pairs(market_feed([incoming, ("R2", "out", "MERCADO-SUR", "20:00:00", 0, 0)]))
+    == ["in to out"]
+  expect pairs(market_feed([incoming, ("R2", "out", "MERCADO-SUR", "20:00:01", 0, 0)])) == []
+}
+
+test "a transfer that was over five minutes ago isn't announced for the first time" {
+  expect watching().notices(at("08:20:00")) == ["08:10:00 08:15:00 possible"]
+  expect watching().notices(at("08:20:01")) == []
+}
+
 test "a transfer may be from one service day to the next" {
   var feed = samples.feed()
   feed["trips.txt"] = "trip_id,route_id,service_id\nlast,R1,weekdays\nfirst,R2,weekdays\n"
