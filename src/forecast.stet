@@ -31,6 +31,11 @@ pub type Forecast {
     }
   }
 
+  // **The forecast agrees with the latest report.**
+  claim if @latest is some(latest) {
+    latest.call < @times.size and agrees_with(@times[latest.call], latest)
+  }
+
 fn is_in_order(calls: [Call]) -> Bool {
   (every i in 0..calls.size { calls[i].scheduled.arrival <= calls[i].scheduled.departure })
     and every i in 1..calls.size {
@@ -69,11 +74,26 @@ pub fn Forecast.report(edit self, progress: Progress) -> Bool {
     result == (progress.time > latest.time)
   }
 
+  // Within one second, a report is refused only if it puts the bus further back.
+  claim if old @latest is some(latest) and progress.time == latest.time {
+    result == (position(progress) >= position(latest))
+  }
+
   claim if old @latest is none { result }
   claim if result { @latest == progress and @calls == old @calls } else { self == old self }
 
-  // **The forecast agrees with the report.**
-  claim if result { agrees_with(@times[progress.call], progress) }
+  // **The reported call has exactly the times that follow from the report.**
+  claim if result {
+    follows_from_report(old self, progress, @times[progress.call])
+  }
+
+  // A call that the bus has passed keeps its times, unless they're later than the report.
+  claim if result {
+    every i in 0..progress.call {
+      @times[i].arrival == min((old @times)[i].arrival, progress.time)
+        and @times[i].departure == min((old @times)[i].departure, progress.time)
+    }
+  }
 
   // **The delay follows the bus,** and only waiting time shrinks it.
   claim if result {
@@ -84,6 +104,15 @@ pub fn Forecast.report(edit self, progress: Progress) -> Bool {
   claim if result {
     every i in progress.call..@calls.size {
       departure_delay(@calls, @times, i) <= max(departure_delay(@calls, @times, progress.call), 0)
+    }
+  }
+
+  // **Nor is it later anywhere than the report shows,** going by the timetable and the clock.
+  claim if result {
+    every i in progress.call..@calls.size {
+      departure_delay(@calls, @times, i) <= most_delay_shown(old self, progress)
+        and (i == progress.call
+          or arrival_delay(@calls, @times, i) <= most_delay_shown(old self, progress))
     }
   }
 
@@ -176,22 +205,79 @@ spec fn agrees_with(times: Times, progress: Progress) -> Bool {
   }
 }
 
+// How far along its day a report puts the bus.
+spec fn position(progress: Progress) -> Int {
+  3 * progress.call + match progress.phase {
+    :approaching => 0
+    :at_stop => 1
+    :departed => 2
+  }
+}
+
+spec fn arrival_delay(calls: [Call], times: [Times], i: Int) -> Int {
+  times[i].arrival - calls[i].scheduled.arrival
+}
+
 spec fn departure_delay(calls: [Call], times: [Times], i: Int) -> Int {
   times[i].departure - calls[i].scheduled.departure
 }
 
+// The delay on reaching call i, of a bus that brought this one from the call before.
+spec fn delay_on_arrival(calls: [Call], i: Int, brought: Int) -> Int {
+  layover = calls[i].scheduled.arrival - calls[i - 1].scheduled.departure
+  if calls[i].starts_trip { max(brought - layover, 0) } else { brought }
+}
+
+spec fn delay_on_leaving(call: Call, on_arrival: Int) -> Int {
+  if on_arrival < 0 and not call.is_timed { return on_arrival }
+  max(on_arrival - (call.scheduled.departure - call.scheduled.arrival), 0)
+}
+
 // Whether call i has the delay that the bus had on leaving the call before, less any waiting time.
 spec fn carries_delay(calls: [Call], times: [Times], i: Int) -> Bool {
-  scheduled = calls[i].scheduled
-  brought = departure_delay(calls, times, i - 1)
-  layover = scheduled.arrival - calls[i - 1].scheduled.departure
-  on_arrival = if calls[i].starts_trip { max(brought - layover, 0) } else { brought }
-  on_leaving = if on_arrival < 0 and not calls[i].is_timed {
-    on_arrival
-  } else {
-    max(on_arrival - (scheduled.departure - scheduled.arrival), 0)
-  }
+  on_arrival = delay_on_arrival(calls, i, departure_delay(calls, times, i - 1))
+  arrival_delay(calls, times, i) == on_arrival
+    and departure_delay(calls, times, i) == delay_on_leaving(calls[i], on_arrival)
+}
 
-  times[i].arrival - scheduled.arrival == on_arrival
-    and departure_delay(calls, times, i) == on_leaving
+// Whether these are the times of the call that a report names, given the forecast before it.
+spec fn follows_from_report(before: Forecast, progress: Progress, times: Times) -> Bool {
+  Progress { call: i, phase, time } = progress
+  call = before.calls[i]
+  due = call.scheduled
+  ready_to_leave = due.departure + delay_on_leaving(call, times.arrival - due.arrival)
+  known_arrival = before.times[i].arrival
+  had_arrived =
+    before.latest is some(latest) and latest.call == i and latest.phase is :at_stop | :departed
+
+  match phase {
+    // The bus has left the call before, if there is one, and hasn't got here yet.
+    :approaching => {
+      delay = if i == 0 {
+        0
+      } else {
+        left_at = min(before.times[i - 1].departure, time)
+        delay_on_arrival(before.calls, i, left_at - before.calls[i - 1].scheduled.departure)
+      }
+
+      times.arrival == max(due.arrival + delay, time) and times.departure == ready_to_leave
+    }
+    :at_stop => times.arrival == (if had_arrived { known_arrival } else { time })
+      and times.departure == max(ready_to_leave, time)
+    :departed => {
+      arrived_as_late = max(known_arrival, due.arrival + (time - due.departure))
+      times.arrival == (if had_arrived { known_arrival } else { min(arrived_as_late, time) })
+        and times.departure == time
+    }
+  }
+}
+
+// A report shows that a bus is late by as long as it's overdue. One that's still approaching may
+// also have the delay that it was already known to have at the call before.
+spec fn most_delay_shown(before: Forecast, progress: Progress) -> Int {
+  Progress { call: i, phase, time } = progress
+  due = before.calls[i].scheduled
+  if phase is not :approaching { return max(time - due.departure, 0) }
+  known = if i == 0 { 0 } else { departure_delay(before.calls, before.times, i - 1) }
+  max(max(time - due.arrival, known), 0)
 }

@@ -48,6 +48,19 @@ test "a bus that's stuck gets later with each report" {
     == "100-100 110-112 120-127 134-134 140-140 150-150"
 }
 
+test "a bus that's approaching the start of a trip is on time until it's overdue" {
+  expect after([(0, :approaching, each(60, 100))]) == after([])
+  expect after([(0, :approaching, 101)]) == "101-101 111-112 120-123 130-130 140-140 150-150"
+  expect after([(4, :approaching, each(135, 140))]) == after([])
+  expect after([(4, :approaching, 141)]) == "100-100 110-112 120-123 130-130 141-141 151-151"
+}
+
+test "a bus that's approaching a stop keeps its delay, unless it left the last one sooner" {
+  expect after([(0, :departed, 107), (1, :approaching, 108)]) == after([(0, :departed, 107)])
+  expect after([(0, :departed, 107), (2, :approaching, 115)])
+    == "107-107 115-115 123-123 130-130 140-140 150-150"
+}
+
 test "a late departure implies a late arrival, unless the arrival was reported" {
   expect after([(2, :departed, 128)]) == "100-100 110-112 125-128 135-135 140-140 150-150"
   expect after([(2, :at_stop, 120), (2, :departed, 128)])
