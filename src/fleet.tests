@@ -1,5 +1,8 @@
+import random
 import ./gtfs
+import ./model { Model }
 import ./samples { at, example, feed_with }
+import ./towns { Town }
 
 // Reports that a bus has just left a stop, and returns the stops that changed.
 fn Fleet.depart(
@@ -86,4 +89,52 @@ test "a day is forgotten only once all of it is out of reach" {
   expect fleet.delay(timetable, "R2-0935", 2) == 60
   fleet.forget_past(timetable, at("23:10:01"))
   expect fleet.duties.is_empty()
+}
+
+// ## Against the plain model
+
+// A visit's trip, date and sequence, its arrival and departure, and whether it's live and has left.
+type Seen = (Text, Int, Int, Bool, Bool)
+
+fn Fleet.seen_at(self, timetable: Timetable, stop: Str, now: Int) -> List<Seen> {
+  timetable.visits_between(stop, now - reach, now + reach).map(id => {
+    Visit { expected, is_live, has_left, .. } = @look_up(timetable, id)
+    name = "{timetable.trips[id.trip].id} {id.day.date} {timetable.stop_time(id).sequence}"
+    (name, expected.arrival, expected.departure, is_live, has_left)
+  })
+}
+
+fn Model.seen_at(self, stop: Str, now: Int) -> List<Seen> {
+  @in_view(stop, now).map(call => {
+    name = "{call.trip.id} {towns.date_of(call.day)} {call.row().sequence}"
+    (name, call.arrival, call.shown_departure(), call.is_live, call.has_left)
+  })
+}
+
+fn Fleet.refusal(edit self, timetable: Timetable, report: towns.Report, now: Int) -> Refusal? {
+  towns.Report { trip, sequence, phase, time } = report
+  _ = @report(timetable, Report { trip, sequence, phase, time }, now) catch refusal {
+    return refusal
+  }
+
+  none
+}
+
+test "in any town, and after any reports, every stop has the plain model's times" (seed: u64) {
+  var rng = random.new(seed)
+  town = Town(edit rng)
+  timetable = gtfs.parse(town.feed())
+  var fleet = Fleet(), model = Model(town), now = town.start(edit rng)
+  for _ in 0..40 {
+    if rng.chance(0.4) {
+      now = towns.later(edit rng, now)
+      fleet.forget_past(timetable, now)
+    }
+
+    report = town.report(edit rng, now)
+    expect fleet.refusal(timetable, report, now) == model.report(report, now)
+    for stop in towns.stops {
+      expect fleet.seen_at(timetable, stop, now).sorted() == model.seen_at(stop, now).sorted()
+    }
+  }
 }
