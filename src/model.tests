@@ -1,6 +1,8 @@
 // A slow, plain broker to test the real one against. It's written from README.md and NOTES.md, and
 // has to share no code with the real one, or a slip would change both.
-import ./protocol { Refusal }
+import time { Date }
+import zone
+import ./protocol { Message, Refusal, StopNotice, TransferNotice, WatchStop, WatchTransfer }
 import ./towns { Report, Row, Town, Trip, midnight }
 
 const hour = 3_600
@@ -128,4 +130,146 @@ pub fn Model.report(edit self, report: Report, now: Int) -> Refusal? {
 // The calls that a watch on a stop covers.
 pub fn Model.in_view(self, stop: Str, now: Int) -> List<Call> {
   @calls.filter(call => call.row().stop == stop and (call.due_out() - now).abs() <= 12 * hour)
+}
+
+// ## Watches
+
+pub type Request = stop(WatchStop) | transfer(WatchTransfer)
+
+// What a notice says. A stop's flag is `departed`, and a transfer's is `possible`.
+data Said { arrival: Int, departure: Int, flag: Bool }
+
+// `said` is by trip, day and sequence.
+pub data Watch { number: Int, request: Request, said: Map<(Text, Int, Int), Said> = Map() }
+
+fn Call.key(self) -> (Text, Int, Int) { (@trip.id, @day, @row().sequence) }
+fn Call.date(self) -> Date { Date.parse(towns.date_of(@day)) else panic("that's a date") }
+
+fn Call.lets_off(self, route: Str) -> Bool {
+  @trip.route == route and @row().drops_off and @index > 0
+}
+
+fn Call.lets_on(self, route: Str) -> Bool {
+  @trip.route == route and @row().picks_up and not @is_last()
+}
+
+fn Said.differs_from(self, other: Said, threshold: Int) -> Bool {
+  @flag != other.flag
+    or max((@arrival - other.arrival).abs(), (@departure - other.departure).abs()) >= threshold
+}
+
+fn local(time: Int) -> Text {
+  zone.format("%FT%T-06:00", Moment.from_seconds(time - 6 * hour))
+}
+
+fn Model.walk(self, request: WatchTransfer) -> Int? {
+  if @town.walks.get((request.from_stop, request.to_stop)) is some(walk) { return walk }
+  if request.from_stop == request.to_stop { 0 } else { none }
+}
+
+// Returns none if the watch is allowed.
+pub fn Model.refusal_of(self, request: Request) -> Refusal? {
+  match request {
+    :stop(wanted) => if @has_stop(wanted.stop) { none } else { :unknown_stop }
+    :transfer(wanted) => {
+      if not (@has_stop(wanted.from_stop) and @has_stop(wanted.to_stop)) { return :unknown_stop }
+      is_served = @calls.any(
+        call => call.row().stop == wanted.from_stop and call.lets_off(wanted.from_route)
+      ) and @calls.any(call => call.row().stop == wanted.to_stop and call.lets_on(wanted.to_route))
+      if not is_served { :not_served } else if @walk(wanted) is none { :no_walk } else { none }
+    }
+  }
+}
+
+fn Model.has_stop(self, stop: Str) -> Bool { @calls.any(call => call.row().stop == stop) }
+
+// The notices that are due now, in no particular order.
+pub fn Watch.notices(edit self, model: Model, now: Int) -> List<Message> {
+  match copy @request {
+    :stop(wanted) => @stop_notices(model, wanted, now)
+    :transfer(wanted) => @transfer_notices(model, wanted, now)
+  }
+}
+
+fn Watch.stop_notices(edit self, model: Model, wanted: WatchStop, now: Int) -> List<Message> {
+  var notices = List<Message>()
+  for call in model.in_view(wanted.stop, now) {
+    truth = Said { arrival: call.arrival, departure: call.shown_departure(), flag: call.has_left }
+    planned = Said { arrival: call.due_in(), departure: call.due_out(), flag: false }
+    is_due = if @said.get(call.key()) is some(said) {
+      truth.differs_from(said, wanted.threshold)
+    } else {
+      not call.has_left
+        and truth.departure >= now - 300
+        and (truth.arrival <= now + hour or truth.differs_from(planned, wanted.threshold))
+    }
+
+    if not is_due { continue }
+    @said[call.key()] = truth
+    notices.push(:stop(StopNotice {
+      watch: @number,
+      route: call.trip.route,
+      trip: call.trip.id,
+      date: call.date(),
+      sequence: u32(call.row().sequence),
+      arrival: local(truth.arrival),
+      departure: if call.is_last() { none } else { local(truth.departure) },
+      delay: if call.is_last() {
+        call.arrival - call.due_in()
+      } else {
+        call.departure - call.due_out()
+      },
+      live: call.is_live,
+      departed: call.has_left,
+    }))
+  }
+
+  notices
+}
+
+fn Watch.transfer_notices(
+  edit self,
+  model: Model,
+  wanted: WatchTransfer,
+  now: Int,
+) -> List<Message> {
+  walk = model.walk(wanted) else panic("the watch was allowed")
+  departures =
+    model.calls.filter(call => call.row().stop == wanted.to_stop and call.lets_on(wanted.to_route))
+
+  var notices = List<Message>()
+  for from in model.in_view(wanted.from_stop, now)
+      .filter(call => call.lets_off(wanted.from_route)) {
+    in_time = departures.filter(call => walk <= call.due_out() - from.due_in() <= 12 * hour)
+    to = in_time.min_by(call => call.due_out()) else continue
+    truth = Said {
+      arrival: from.arrival,
+      departure: to.departure,
+      flag: from.arrival + walk <= to.departure,
+    }
+
+    planned = Said { arrival: from.due_in(), departure: to.due_out(), flag: true }
+    is_due = if @said.get(from.key()) is some(said) {
+      truth.differs_from(said, wanted.threshold)
+    } else {
+      max(truth.arrival, truth.departure) >= now - 300
+        and (truth.arrival <= now + hour or truth.differs_from(planned, wanted.threshold))
+    }
+
+    if not is_due { continue }
+    @said[from.key()] = truth
+    notices.push(:transfer(TransferNotice {
+      watch: @number,
+      from_trip: from.trip.id,
+      date: from.date(),
+      sequence: u32(from.row().sequence),
+      to_trip: to.trip.id,
+      arrival: local(truth.arrival),
+      departure: local(truth.departure),
+      walk: u32(walk),
+      possible: truth.flag,
+    }))
+  }
+
+  notices
 }

@@ -1,10 +1,15 @@
 // Feeds random reports through the hub, and checks what subscribers make of their notices.
 import json
+import random { Rng }
 import time
 import ./fleet { Report }
 import ./forecast { Phase }
+import ./gtfs
+import ./model { Model }
+import ./news { Threshold }
 import ./protocol { WatchStop, WatchTransfer }
 import ./samples { at, example }
+import ./towns { Town, pick }
 
 with Shared = hub.new()
 
@@ -113,5 +118,83 @@ test "whatever buses report, subscribers know what they asked to" (
 
     has_time_to_walk = exact.shown(:c).arrival + 270 <= exact.shown(:i).departure
     expect rough.is_possible == has_time_to_walk
+  }
+}
+
+// ## Against the plain model
+
+// A real subscription, beside the model's version of its watches.
+unique type Pair { real: Subscription, plain: List<model.Watch> = [] }
+
+fn any_request(edit rng: Rng) -> model.Request {
+  threshold: Threshold = pick(edit rng, [1, 60, 120, 600, 100_000])
+  stop = pick(edit rng, towns.stops)
+  if rng.chance(0.3) { return :stop(WatchStop { stop, threshold }) }
+  :transfer(WatchTransfer {
+    from_route: pick(edit rng, towns.routes),
+    from_stop: stop,
+    to_route: pick(edit rng, towns.routes),
+    to_stop: pick(edit rng, towns.stops),
+    threshold,
+  })
+}
+
+fn real_watch(timetable: Timetable, request: model.Request) -> Watch {
+  match request {
+    :stop(wanted) => :stop(StopWatch(timetable, wanted))
+    :transfer(wanted) => :transfer(TransferWatch(timetable, wanted))
+  }
+}
+
+fn Pair.watch(edit self, timetable: Timetable, plain: Model, request: model.Request) {
+  if plain.refusal_of(request) is some(expected) {
+    expect real_watch(timetable, request) fails refusal and refusal == expected
+    return
+  }
+
+  number = @plain.size + 1
+  expect @real.add(real_watch(timetable, request)) == :watching(Watching { watch: number })
+  @plain.push(model.Watch { number, request })
+}
+
+fn Pair.listen(edit self, timetable: Timetable, plain: Model, now: Int) {
+  var expected = List<Text>()
+  for edit watch in @plain {
+    for notice in watch.notices(plain, now) { expected.push(json.encode(notice)) }
+  }
+
+  sent = @real.catch_up(timetable, now)
+  heard = sent.lines().filter(line => not line.contains("heartbeat")).map(line => copy line)
+  expect heard.sorted() == expected.sorted()
+}
+
+test "in any town, subscribers are sent exactly the plain model's notices" (seed: u64) {
+  var rng = random.new(seed)
+  town = Town(edit rng)
+  timetable = gtfs.parse(town.feed())
+  var plain = Model(town), now = town.start(edit rng)
+  var prompt = Pair { real: Subscription() }, slow = Pair { real: Subscription() }
+  for _ in 0..4 { prompt.watch(timetable, plain, any_request(edit rng)) }
+
+  for _ in 0..50 {
+    match rng.below(10) {
+      0 => prompt.watch(timetable, plain, any_request(edit rng))
+      1 => slow.watch(timetable, plain, any_request(edit rng))
+      2 | 3 => {
+        now = towns.later(edit rng, now)
+        hub.tick(timetable, now)
+      }
+
+      // No tick follows a report, so it has to reach each watch by itself.
+      else => {
+        report = town.report(edit rng, now)
+        towns.Report { trip, sequence, phase, time } = report
+        is_taken = hub.publish(timetable, Report { trip, sequence, phase, time }, now) succeeds
+        expect is_taken == (plain.report(report, now) is none)
+      }
+    }
+
+    prompt.listen(timetable, plain, now)
+    if rng.chance(0.2) { slow.listen(timetable, plain, now) }
   }
 }
