@@ -29,9 +29,12 @@ pub type TransferWatch {
   // The latest notice of each transfer, by its incoming bus.
   told: Map<VisitId, Transfer> = Map(),
 }
+  claim every method { @request == old @request and @walk == old @walk }
 
 pub fn TransferWatch.new(timetable: Timetable, request: WatchTransfer) -> TransferWatch
     fails Refusal {
+  claim if succeeds { result.request == request and result.told.is_empty() }
+
   if not (timetable.has_stop(request.from_stop) and timetable.has_stop(request.to_stop)) {
     fail Refusal.unknown_stop
   }
@@ -47,6 +50,13 @@ pub fn TransferWatch.new(timetable: Timetable, request: WatchTransfer) -> Transf
 // Every transfer that's within reach. Buses are paired by the timetable alone, so a rider who
 // misses one hears that the transfer broke, and isn't silently moved to a later bus.
 pub fn TransferWatch.look(self, timetable: Timetable, fleet: Fleet, now: Int) -> List<Transfer> {
+  claim agree_on_each_id(result)
+  claim every transfer in result {
+    transfer.incoming == fleet.look_up(timetable, transfer.incoming.id)
+      and transfer.outgoing == fleet.look_up(timetable, transfer.outgoing.id)
+      and transfer.walk == @walk
+  }
+
   arrivals = timetable.visits_between(@request.from_stop, now - reach, now + reach)
     .filter(
       id => timetable.trips[id.trip].route == @request.from_route
@@ -63,21 +73,120 @@ pub fn TransferWatch.look(self, timetable: Timetable, fleet: Fleet, now: Int) ->
     .map(id => fleet.look_up(timetable, id))
     .sorted_by(visit => visit.scheduled.departure)
 
-  arrivals.filter_map(incoming => {
-    ready = incoming.scheduled.arrival + @walk
-    outgoing =
-      try departures.get(departures.partition_point(visit => visit.scheduled.departure < ready))
-    if outgoing.scheduled.departure - incoming.scheduled.arrival > reach { return none }
-    Transfer(incoming, outgoing, @walk)
-  })
+  pair_up(arrivals, departures, @walk)
+}
+
+fn pair_up(arrivals: [Visit], departures: [Visit], walk: u32) -> List<Transfer> {
+  proved require every j in 0..departures.size {
+    every i in 0..j {
+      departures[i].scheduled.departure <= departures[j].scheduled.departure
+    }
+  }
+
+  // **A bus is paired with the first that the timetable leaves time to walk to.**
+  claim every transfer in result {
+    arrivals.has(transfer.incoming)
+      and transfer.walk == walk
+      and is_first_in_time(departures, transfer)
+  }
+
+  // **No bus that has a connection is left out.**
+  claim every incoming in arrivals {
+    if any outgoing in departures { is_planned(incoming, outgoing, walk) } {
+      any transfer in result { transfer.incoming == incoming }
+    }
+  }
+
+  var transfers = List<Transfer>()
+  for at, incoming in arrivals {
+    invariant every transfer in transfers {
+      arrivals.has(transfer.incoming)
+        and transfer.walk == walk
+        and is_first_in_time(departures, transfer)
+    }
+
+    invariant every i in 0..at {
+      if any outgoing in departures { is_planned(arrivals[i], outgoing, walk) } {
+        any transfer in transfers { transfer.incoming == arrivals[i] }
+      }
+    }
+
+    ready = incoming.scheduled.arrival + walk
+    first = departures.partition_point(visit => visit.scheduled.departure < ready)
+    outgoing = departures.get(first) else continue
+    if outgoing.scheduled.departure - incoming.scheduled.arrival <= reach {
+      transfers.push(Transfer(incoming, outgoing, walk))
+    }
+  }
+
+  transfers
 }
 
 // Returns the transfers that the subscriber has to be told of now, and takes them as told.
 pub fn TransferWatch.catch_up(edit self, transfers: [Transfer], now: Int) -> List<Transfer> {
+  proved require agree_on_each_id(transfers)
+
+  // **What's taken as told is exactly what's returned,** on top of what was told before.
+  claim every transfer in result {
+    transfers.has(transfer) and @told.get(transfer.incoming.id) == transfer
+  }
+
+  claim every id: VisitId {
+    if @told.get(id) is some(shown) { result.has(shown) or (old @told).get(id) == shown }
+  }
+
+  // A notice is remembered for as long as its incoming bus is in view.
+  claim every id: VisitId {
+    if (old self).shown(id, now) is not none { @told.has(id) }
+  }
+
+  // **Every transfer that needs a notice is returned,** and no other.
+  claim every transfer in transfers {
+    result.has(transfer) == needs_notice(
+      (old self).shown(transfer.incoming.id, now),
+      transfer,
+      old @request.threshold,
+      now,
+    )
+  }
+
+  // **No rider goes unwarned.** A transfer that leaves no time to walk is returned if it was last
+  // called possible, or hasn't been mentioned and has a bus still to come.
+  claim every transfer in transfers {
+    arrival = transfer.incoming.expected.arrival
+    departure = transfer.outgoing.expected.departure
+    needs_warning = match (old self).shown(transfer.incoming.id, now) {
+      some(shown) => shown.is_possible
+      none => arrival >= now or departure >= now
+    }
+
+    if arrival + transfer.walk > departure and needs_warning { result.has(transfer) }
+  }
+
   @told.retain((_, transfer) => transfer.incoming.scheduled.departure >= now - reach)
 
+  spec start = self
   var notices = List<Transfer>()
-  for transfer in transfers {
+  for at, transfer in transfers {
+    invariant @request == start.request and @walk == start.walk
+    invariant every notice in notices {
+      transfers[..at].has(notice) and @told.get(notice.incoming.id) == notice
+    }
+
+    invariant every id: VisitId {
+      @told.get(id) == start.told.get(id)
+        or (@told.get(id) is some(shown) and shown.incoming.id == id and notices.has(shown))
+    }
+
+    invariant every i in 0..at {
+      notices.has(transfers[i]) == needs_notice(
+        start.told.get(transfers[i].incoming.id),
+        transfers[i],
+        @request.threshold,
+        now,
+      )
+    }
+
     if @tell(transfer, now) { notices.push(transfer) }
   }
 
@@ -90,6 +199,9 @@ fn TransferWatch.tell(edit self, transfer: Transfer, now: Int) -> Bool {
 
   // What's taken as told is exactly what was announced.
   claim if result { @told.get(id) == transfer } else { identical(self, old self) }
+
+  claim every other: VisitId { other == id or @told.get(other) == (old @told).get(other) }
+  claim result == needs_notice((old @told).get(id), transfer, old @request.threshold, now)
 
   // **A broken transfer is announced, however small the delay,** if either bus is still to come.
   claim if not transfer.is_possible and max(transfer.arrival(), transfer.departure()) >= now {
@@ -126,6 +238,47 @@ fn TransferWatch.tell(edit self, transfer: Transfer, now: Int) -> Bool {
 fn TransferWatch.has_moved(self, arrival: Int, departure: Int, to: Transfer) -> Bool {
   has_shifted(arrival, to.arrival(), @request.threshold)
     or has_shifted(departure, to.departure(), @request.threshold)
+}
+
+// ## What the claims mean
+
+// The latest notice of a transfer, unless its incoming bus was due to leave over 12 hours ago.
+spec fn TransferWatch.shown(self, id: VisitId, now: Int) -> Transfer? {
+  notice = try @told.get(id)
+  if notice.incoming.scheduled.departure >= now - 43_200 { notice } else { none }
+}
+
+// Whether the timetable leaves time to walk from one bus to the other, and at most 12 hours.
+spec fn is_planned(incoming: Visit, outgoing: Visit, walk: Int) -> Bool {
+  walk <= outgoing.scheduled.departure - incoming.scheduled.arrival <= 43_200
+}
+
+spec fn is_first_in_time(departures: [Visit], transfer: Transfer) -> Bool {
+  is_planned(transfer.incoming, transfer.outgoing, transfer.walk)
+    and any first in 0..departures.size {
+      departures[first] == transfer.outgoing and every i in 0..first {
+        not is_planned(transfer.incoming, departures[i], transfer.walk)
+      }
+    }
+}
+
+spec fn agree_on_each_id(transfers: [Transfer]) -> Bool {
+  every a in transfers {
+    every b in transfers { a.incoming.id != b.incoming.id or a == b }
+  }
+}
+
+spec fn needs_notice(shown: Transfer?, transfer: Transfer, threshold: Int, now: Int) -> Bool {
+  if shown is some(last) {
+    return last.is_possible != transfer.is_possible or not is_close(last, transfer, threshold)
+  }
+
+  arrival = transfer.incoming.expected.arrival
+  departure = transfer.outgoing.expected.departure
+  is_as_planned = transfer.is_possible
+    and -threshold < arrival - transfer.incoming.scheduled.arrival < threshold
+    and -threshold < departure - transfer.outgoing.scheduled.departure < threshold
+  max(arrival, departure) >= now - 300 and (arrival <= now + 3_600 or not is_as_planned)
 }
 
 spec fn is_close(a: Transfer, b: Transfer, threshold: Int) -> Bool {
