@@ -25,8 +25,11 @@ pub fn StopWatch.new(timetable: Timetable, request: WatchStop) -> StopWatch fail
 
 // Every visit to the stop that's within reach.
 pub fn StopWatch.look(self, timetable: Timetable, fleet: Fleet, now: Int) -> List<Visit> {
-  claim every visit in result { visit == fleet.look_up(timetable, visit.id) }
   claim agree_on_each_id(result)
+
+  // **They're the timetable's visits to this stop, with the fleet's times.**
+  claim result.map(visit => visit.id) == timetable.visits_between(@stop, now - 43_200, now + 43_200)
+  claim every visit in result { visit == fleet.look_up(timetable, visit.id) }
 
   timetable.visits_between(@stop, now - reach, now + reach).map(id => fleet.look_up(timetable, id))
 }

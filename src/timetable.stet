@@ -43,6 +43,7 @@ pub type Timetable {
   pub readonly latest_time: Int,
   blocks: List<List<Size>>,  // The trips that one vehicle may run, in the order they start.
 }
+  claim is_index_of(@stops, @trips)
 
 pub fn Timetable.new(
   take time_zone: Zone,
@@ -75,9 +76,17 @@ pub fn Timetable.new(
 }
 
 fn calls_by_stop(trips: [Trip]) -> Map<Text, List<StopCall>> {
+  claim is_index_of(result, trips)
+
   var stops = Map<Text, List<StopCall>>()
   for trip, Trip { stop_times, .. } in trips {
+    invariant has_only_real_calls(stops, trips)
+    invariant has_calls_before(stops, trips, trip, 0)
+
     for index, line in stop_times {
+      invariant has_only_real_calls(stops, trips)
+      invariant has_calls_before(stops, trips, trip, index)
+
       stops.get_or_insert(line.stop, [])
         .push(StopCall { trip, index, departure: line.times.departure })
     }
@@ -99,6 +108,15 @@ pub fn Timetable.find_trip(self, id: Str) -> Size? { @trips_by_id.get(id) }
 // Returns none if the planners forbid the transfer or give no time for it. That's never guessed,
 // except that staying at one stop takes no time.
 pub fn Timetable.walking_time(self, from: Str, to: Str) -> u32? {
+  claim match @walks.get((copy from, copy to)) {
+    some(walk) => if result is some(seconds) {
+      walk == :seconds(seconds)
+    } else {
+      walk is :forbidden
+    }
+    none => if from == to { result == 0 } else { result is none }
+  }
+
   match @walks.get((copy from, copy to)) {
     some(:seconds(seconds)) => seconds
     some(:forbidden) => none
@@ -139,11 +157,34 @@ pub fn Timetable.days_between(self, from: Int, to: Int) -> List<ServiceDay> {
 
 // The visits that are scheduled to leave a stop between two times, both included.
 pub fn Timetable.visits_between(self, stop: Str, from: Int, to: Int) -> List<VisitId> {
+  // **It finds every such visit on the days that `days_between` gives,** and nothing else.
+  claim every id in result { @leaves_between(id, stop, from, to) }
+  claim if @days_between(from, to) returns days {
+    every day in days {
+      every trip in 0..@trips.size {
+        every index in 0..@trips[trip].stop_times.size {
+          id = VisitId { day, trip, index }
+          if @leaves_between(id, stop, from, to) { result.has(id) }
+        }
+      }
+    }
+  }
+
   calls = @stops.get(stop) else return []
   var visits = List<VisitId>()
-  for day in @days_between(from, to) {
-    first = calls.partition_point(call => day.start + call.departure < from)
-    for call in calls[first..] {
+  days = @days_between(from, to)
+  for at, day in days {
+    invariant every id in visits { @leaves_between(id, stop, from, to) }
+    invariant every i in 0..at { @has_all_of(visits, days[i], calls, stop, from, to) }
+
+    earliest = from - day.start
+    first = calls.partition_point(call => call.departure < earliest)
+    prove every i in 0..calls.size { (i < first) == (calls[i].departure < earliest) }
+    for done, call in calls[first..] {
+      invariant every id in visits { @leaves_between(id, stop, from, to) }
+      invariant every i in 0..at { @has_all_of(visits, days[i], calls, stop, from, to) }
+      invariant @has_all_of(visits, day, calls[..first + done], stop, from, to)
+
       if day.start + call.departure > to { break }
       if @runs_on(call.trip, day.date) {
         visits.push(VisitId { day, trip: call.trip, index: call.index })
@@ -176,4 +217,73 @@ pub fn Timetable.find_overlap(self) -> (Size, Size)? {
   }
 
   none
+}
+
+// ## What the claims mean
+
+// A visit's line of the timetable, if there is one and its trip runs on that day.
+pub spec fn Timetable.line_of(self, id: VisitId) -> StopTime? {
+  trip = try @trips.get(id.trip)
+  service = try @services.get(trip.service)
+  if service.runs_on(id.day.date) { trip.stop_times.get(id.index) } else { none }
+}
+
+pub spec fn Timetable.leaves_between(self, id: VisitId, stop: Str, from: Int, to: Int) -> Bool {
+  @line_of(id) is some(line)
+    and line.stop == stop
+    and from <= id.day.start + line.times.departure <= to
+}
+
+spec fn Timetable.has_all_of(
+  self,
+  visits: [VisitId],
+  day: ServiceDay,
+  calls: [StopCall],
+  stop: Str,
+  from: Int,
+  to: Int,
+) -> Bool {
+  every call in calls {
+    id = VisitId { day, trip: call.trip, index: call.index }
+    if @leaves_between(id, stop, from, to) { visits.has(id) }
+  }
+}
+
+spec fn is_index_of(stops: Map<Text, List<StopCall>>, trips: [Trip]) -> Bool {
+  has_only_real_calls(stops, trips)
+    and has_calls_before(stops, trips, trips.size, 0)
+    and every _, calls in stops {
+      every j in 0..calls.size {
+        every i in 0..j { calls[i].departure <= calls[j].departure }
+      }
+    }
+}
+
+spec fn has_only_real_calls(stops: Map<Text, List<StopCall>>, trips: [Trip]) -> Bool {
+  every stop, calls in stops {
+    every call in calls {
+      trips.get(call.trip) is some(trip)
+        and trip.stop_times.get(call.index) is some(line)
+        and line.stop == stop
+        and line.times.departure == call.departure
+    }
+  }
+}
+
+// Whether each stop time that comes before this one of this trip is listed under its stop.
+spec fn has_calls_before(
+  stops: Map<Text, List<StopCall>>,
+  trips: [Trip],
+  end_trip: Int,
+  end_index: Int,
+) -> Bool {
+  every trip in 0..trips.size {
+    every index in 0..trips[trip].stop_times.size {
+      line = trips[trip].stop_times[index]
+      if trip < end_trip or (trip == end_trip and index < end_index) {
+        stops.get(line.stop) is some(calls)
+          and calls.has(StopCall { trip, index, departure: line.times.departure })
+      }
+    }
+  }
 }

@@ -35,6 +35,11 @@ pub fn TransferWatch.new(timetable: Timetable, request: WatchTransfer) -> Transf
     fails Refusal {
   claim if succeeds { result.request == request and result.told.is_empty() }
 
+  // **The walking time is the timetable's.**
+  claim if succeeds {
+    timetable.walking_time(request.from_stop, request.to_stop) == result.walk
+  }
+
   if not (timetable.has_stop(request.from_stop) and timetable.has_stop(request.to_stop)) {
     fail Refusal.unknown_stop
   }
@@ -51,6 +56,15 @@ pub fn TransferWatch.new(timetable: Timetable, request: WatchTransfer) -> Transf
 // misses one hears that the transfer broke, and isn't silently moved to a later bus.
 pub fn TransferWatch.look(self, timetable: Timetable, fleet: Fleet, now: Int) -> List<Transfer> {
   claim agree_on_each_id(result)
+
+  // **Riders can get off the first bus and on the second,** at the stops and on the routes that
+  // they asked about.
+  claim every transfer in result {
+    lets_off(timetable, transfer.incoming.id, @request)
+      and lets_on(timetable, transfer.outgoing.id, @request)
+  }
+
+  // **The times are the fleet's,** and the walk is the one that the watch began with.
   claim every transfer in result {
     transfer.incoming == fleet.look_up(timetable, transfer.incoming.id)
       and transfer.outgoing == fleet.look_up(timetable, transfer.outgoing.id)
@@ -246,6 +260,20 @@ fn TransferWatch.has_moved(self, arrival: Int, departure: Int, to: Transfer) -> 
 spec fn TransferWatch.shown(self, id: VisitId, now: Int) -> Transfer? {
   notice = try @told.get(id)
   if notice.incoming.scheduled.departure >= now - 43_200 { notice } else { none }
+}
+
+spec fn lets_off(timetable: Timetable, id: VisitId, request: WatchTransfer) -> Bool {
+  timetable.line_of(id) is some(line)
+    and timetable.trips[id.trip].route == request.from_route
+    and line.stop == request.from_stop
+    and line.can_alight
+}
+
+spec fn lets_on(timetable: Timetable, id: VisitId, request: WatchTransfer) -> Bool {
+  timetable.line_of(id) is some(line)
+    and timetable.trips[id.trip].route == request.to_route
+    and line.stop == request.to_stop
+    and line.can_board
 }
 
 // Whether the timetable leaves time to walk from one bus to the other, and at most 12 hours.
