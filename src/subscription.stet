@@ -18,6 +18,28 @@ fn Watch.stops(self) -> List<Text> {
 }
 
 fn Watch.catch_up(edit self, number: Int, timetable: Timetable, now: Int) -> List<Message> {
+  // A watch decides once, on what it has just seen.
+  claim StopWatch.catch_up.calls.size + TransferWatch.catch_up.calls.size == 1
+  claim before StopWatch.catch_up(_, visits, time) {
+    time == now and last StopWatch.look returned seen and seen == visits
+  }
+
+  claim before TransferWatch.catch_up(_, transfers, time) {
+    time == now and last TransferWatch.look returned seen and seen == transfers
+  }
+
+  // **Each thing that it takes as told becomes one notice,** which says just that.
+  claim every StopWatch.catch_up(_, _, _) returned visits {
+    result.size == visits.size
+      and every i in 0..visits.size { announces_visit(result[i], number, visits[i], timetable) }
+  }
+
+  claim every TransferWatch.catch_up(_, _, _) returned transfers {
+    result.size == transfers.size and every i in 0..transfers.size {
+      announces_transfer(result[i], number, transfers[i], timetable)
+    }
+  }
+
   match edit self {
     :stop(watch) => {
       visits = shared_state.read(Shared, hub => watch.look(timetable, hub.fleet, now))
@@ -62,6 +84,8 @@ pub fn Subscription.catch_up(edit self, timetable: Timetable, now: Int) -> Text 
 }
 
 fn stop_notice(timetable: Timetable, watch: Int, visit: Visit) -> Message {
+  claim announces_visit(result, watch, visit, timetable)
+
   trip = timetable.trips[visit.id.trip]
   is_last = visit.id.index == trip.stop_times.size - 1
   :stop(StopNotice {
@@ -79,6 +103,8 @@ fn stop_notice(timetable: Timetable, watch: Int, visit: Visit) -> Message {
 }
 
 fn transfer_notice(timetable: Timetable, watch: Int, transfer: Transfer) -> Message {
+  claim announces_transfer(result, watch, transfer, timetable)
+
   // What goes out says "possible" exactly when there's time to walk.
   claim result is :transfer(notice)
     and notice.possible == (transfer.arrival() + transfer.walk <= transfer.departure())
@@ -95,4 +121,50 @@ fn transfer_notice(timetable: Timetable, watch: Int, transfer: Transfer) -> Mess
     walk: transfer.walk,
     possible: transfer.is_possible,
   })
+}
+
+// ## What the claims mean
+
+spec fn announces_visit(message: Message, watch: Int, visit: Visit, timetable: Timetable) -> Bool {
+  :stop(notice) = message else return false
+  trip = timetable.trips.get(visit.id.trip) else return false
+  line = trip.stop_times.get(visit.id.index) else return false
+  has_departure = visit.id.index + 1 < trip.stop_times.size
+  notice.watch == watch
+    and notice.route == trip.route
+    and notice.trip == trip.id
+    and notice.date == visit.id.day.date
+    and notice.sequence == line.sequence
+    and notice.arrival == timetable.local_time(visit.expected.arrival)
+    and (if has_departure {
+      notice.departure == timetable.local_time(visit.expected.departure)
+    } else {
+      notice.departure is none
+    })
+    and notice.delay == visit.expected.departure - visit.scheduled.departure
+    and notice.live == visit.is_live
+    and notice.departed == visit.has_left
+}
+
+spec fn announces_transfer(
+  message: Message,
+  watch: Int,
+  transfer: Transfer,
+  timetable: Timetable,
+) -> Bool {
+  :transfer(notice) = message else return false
+  from = timetable.trips.get(transfer.incoming.id.trip) else return false
+  line = from.stop_times.get(transfer.incoming.id.index) else return false
+  to = timetable.trips.get(transfer.outgoing.id.trip) else return false
+  arrival = transfer.incoming.expected.arrival
+  departure = transfer.outgoing.expected.departure
+  notice.watch == watch
+    and notice.from_trip == from.id
+    and notice.date == transfer.incoming.id.day.date
+    and notice.sequence == line.sequence
+    and notice.to_trip == to.id
+    and notice.arrival == timetable.local_time(arrival)
+    and notice.departure == timetable.local_time(departure)
+    and notice.walk == transfer.walk
+    and notice.possible == (arrival + notice.walk <= departure)
 }
