@@ -28,6 +28,7 @@ SPEC.md is a short brief. These are the choices in it that the owner is likelies
 - Riders can't transfer from a bus where `drop_off_type` is 1, or to one where `pickup_type` is 1.
 
 ### Reports
+- Wrong tokens are slowed down (`try_later`) only if they come from a public address and have under 16 bytes. So on a private network, only a token's randomness protects it.
 - Any token may report on any trip, and a report is taken to be from the vehicle of that trip's block.
 - A report is about the run of its trip that's due nearest to its time, within 12 hours. Its time may be up to an hour behind the broker's clock, or a minute ahead.
 - The newest report wins, even if it puts the bus further back. Of two from the same second, the one that's further along wins.

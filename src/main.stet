@@ -8,9 +8,14 @@ import tasks
 import time
 import server/config
 import server/listener
+import ./forecast
 import ./gtfs
 import ./hub { Shared }
 import ./talk { Broker }
+
+// A forecast changes only by a report that a connection publishes.
+claim never uses forecast.Forecast.report except [hub.publish]
+claim never uses hub.publish except [talk.handle_connection]
 
 const tick_interval = 30s
 

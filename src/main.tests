@@ -12,7 +12,7 @@ const ok = `{"type":"ok"}`
 const ping = `{"type":"ping"}`
 
 // The broker's clock starts at 08:00 on Thursday 7 January 2027.
-fn with_broker(feed: gtfs.Feed = samples.feed(), scenario: fn()) {
+fn with_broker(feed: gtfs.Feed = samples.feed(), tokens: Str = "fleet:" + token, scenario: fn()) {
   files = feed.map((name, text) => ("gtfs/{name}", copy text.bytes))
   scenarios.run(
     main,
@@ -23,7 +23,7 @@ fn with_broker(feed: gtfs.Feed = samples.feed(), scenario: fn()) {
       "gtfs",
       "--start-at",
       "2027-01-07T08:00:00-06:00",
-      "BUS_TOKENS=fleet:{token}",
+      "BUS_TOKENS={tokens}",
     ],
     files: files.map(((path, bytes)) => (path[..], bytes[..])),
     scenario,
@@ -37,9 +37,9 @@ fn exchange(client: Str, text: Str) -> List<Text> {
   write_bytes(client, text, 1s).bytes().utf8_lossy().lines().map(line => copy line)
 }
 
-fn sign_in(bus: Str) {
-  expect send(bus, `{"type":"sign_in","token":"` + token + `"}`) == [ok]
-}
+fn signing_in(secret: Str) -> Text { `{"type":"sign_in","token":"` + secret + `"}` }
+
+fn sign_in(bus: Str) { expect send(bus, signing_in(token)) == [ok] }
 
 // A local time on the day of the tests, as JSON.
 fn at(clock: Str) -> Text { "\"2027-01-07T{clock}-06:00\"" }
@@ -109,6 +109,60 @@ test "a wrong token closes the connection" {
     expect reply.bytes() == Refusal.bad_token.message().line()
     expect reply.is_closed()
   })
+}
+
+test "any of the operator's tokens signs a bus in, and nothing like one does" {
+  other = "fedcba9876543210"
+  with_broker(tokens: "fleet:{token},spare:{other}", () => {
+    expect send("bus", signing_in(each(token, other))) == [ok]
+    for guess in [
+      "",
+      "fleet",
+      "fleet:{token}",
+      token.first_bytes(15),
+      "{token}0",
+      token.upper_ascii(),
+    ] {
+      expect refusal("stranger {guess}", signing_in(guess)) == "bad_token"
+    }
+  })
+}
+
+test "wrong tokens from a local address don't lock its buses out" {
+  with_broker(() => {
+    for number in 0..40 {
+      expect refusal("stranger {number}", signing_in("guess")) == "bad_token"
+    }
+
+    sign_in("bus")
+  })
+}
+
+// All that a stranger is sent by a broker that has these tokens.
+fn seen_by_stranger(tokens: Str) -> List<Text> {
+  var seen = List<Text>()
+  with_broker(tokens: tokens, () => {
+    for request in [
+      ping,
+      report("R1-0800", 1, "departed", "08:00:00"),
+      watch_stop("MERCADO"),
+      watch_stop("NOWHERE"),
+      watch_transfer,
+      signing_in("0123456789abcdeX"),
+    ] {
+      seen.append(send("stranger", request))
+    }
+
+    seen.append(send("another", `{"type":"sign_in"}`))
+  })
+
+  seen
+}
+
+test "nothing that a stranger is sent depends on the tokens" {
+  seen = seen_by_stranger("fleet:{token}")
+  expect seen.size == 9
+  expect seen == seen_by_stranger("north:zyxwvutsrqponmlkjihg,south:ZYXWVUTSRQPONMLKJIHG")
 }
 
 test "a refused report leaves the connection open" {

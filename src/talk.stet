@@ -28,6 +28,18 @@ pub fn Broker.now(self) -> Int { (Clock.now() + @clock_offset).seconds() }
 unique type Session { subscription: Subscription, is_bus: Bool = false }
 
 pub fn handle_connection(edit connection: listener.Connection, broker: Broker) {
+  // **Only the operator's buses can change a prediction.** A report is published only after this
+  // connection has shown one of the broker's tokens.
+  claim before hub.publish(_, _, _) {
+    any auth_throttle.verify_token_text(_, _, tokens) returned outcome {
+      identical(tokens, broker.tokens) and outcome is :valid(_)
+    }
+  }
+
+  // No reply can give a token away. The broker keeps only their hashes, and this can't read the
+  // variable that they came from.
+  claim never uses Env
+
   var session = Session { subscription: Subscription() }
   loop {
     notices = session.subscription.catch_up(broker.timetable, broker.now())
