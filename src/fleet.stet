@@ -4,7 +4,7 @@ import time { Date }
 import ./calendar { ServiceDay, hour }
 import ./forecast { Call, Forecast, Phase, Progress, Times }
 import ./protocol { Refusal }
-import ./timetable { StopTime, Timetable, VisitId, reach }
+import ./timetable { StopTime, Timetable, Trip, VisitId, reach }
 
 // A report from the future would make every true one stale until then.
 const max_seconds_ahead = 60
@@ -32,6 +32,18 @@ fn scheduled_times(day: ServiceDay, stop_time: StopTime) -> Times {
 
 // The trip has to run on that day.
 pub fn Fleet.look_up(self, timetable: Timetable, id: VisitId) -> Visit {
+  claim result.id == id
+  claim timetable.trips.get(id.trip) is some(trip)
+    and trip.stop_times.get(id.index) is some(line)
+    and result.scheduled.arrival == id.day.start + line.times.arrival
+    and result.scheduled.departure == id.day.start + line.times.departure
+
+  // **A visit has the times of its own call in its vehicle's forecast,** or else the timetable's.
+  claim match @duties.get((id.day.date, timetable.trips[id.trip].block)) {
+    some(duty) => result.is_live and shows_forecast(result, duty, timetable.trips[id.trip])
+    none => result.expected == result.scheduled and not result.is_live and not result.has_left
+  }
+
   trip = timetable.trips[id.trip]
   scheduled = scheduled_times(id.day, trip.stop_times[id.index])
   duty = @duties.get((id.day.date, trip.block))
@@ -67,13 +79,26 @@ pub fn Fleet.report(edit self, timetable: Timetable, report: Report, now: Int) -
   if not @duties.has(key) { @duties.put(key, Duty(timetable, id.day, block)) }
 
   edit duty = @duties.at_to_edit(key)
-  before = duty.forecast
-  progress = Progress { call: duty.call_of(id), phase: report.phase, time: report.time }
-  if not duty.forecast.report(progress) { fail Refusal.stale }
+  duty.report(Progress { call: duty.call_of(id), phase: report.phase, time: report.time })
+}
+
+// Returns the stops at which anything changed.
+fn Duty.report(edit self, progress: Progress) -> Set<Text> fails Refusal {
+  // **No change goes unnoticed.** A stop that isn't returned looks just as it did.
+  claim if succeeds {
+    every call, stop in @stops {
+      result.has(stop) or looks_the_same(old @forecast, @forecast, call)
+    }
+  }
+
+  claim if succeeds { @forecast.latest == progress } else { @forecast == old @forecast }
+
+  before = @forecast
+  if not @forecast.report(progress) { fail Refusal.stale }
 
   var changed = Set<Text>()
-  for call, stop in duty.stops {
-    is_same = duty.forecast.times[call] == before.times[call]
+  for call, stop in @stops {
+    is_same = @forecast.times[call] == before.times[call]
       and forecast.has_left(progress, call) == forecast.has_left(before.latest, call)
     if not is_same { changed.add(stop) }
   }
@@ -103,10 +128,32 @@ pub fn Fleet.forget_past(edit self, timetable: Timetable, now: Int) {
 }
 
 fn Duty.new(timetable: Timetable, day: ServiceDay, block: Size) -> Duty {
+  // **A vehicle's forecast is laid out from its trips' own lines of the timetable.**
+  claim every trip in timetable.block_on(block, day.date) { result.first_calls.has(trip) }
+  claim every trip, first in result.first_calls {
+    has_lines(result.forecast.calls, result.stops, first, timetable.trips[trip], day)
+  }
+
   var calls = List<Call>(), first_calls = Map<Size, Size>(), stops = List<Text>()
   for trip in timetable.block_on(block, day.date) {
+    invariant stops.size == calls.size
+    invariant every done, first in first_calls {
+      done < timetable.trips.size and has_lines(calls, stops, first, timetable.trips[done], day)
+    }
+
+    spec earlier = first_calls
+    spec start = calls.size
     first_calls[trip] = calls.size
     for index, stop_time in timetable.trips[trip].stop_times {
+      invariant stops.size == calls.size and calls.size == start + index
+      invariant every done, first in earlier {
+        has_lines(calls, stops, first, timetable.trips[done], day)
+      }
+
+      invariant every i in 0..index {
+        is_line(calls[start + i], stops[start + i], timetable.trips[trip], i, day)
+      }
+
       scheduled = scheduled_times(day, stop_time)
       calls.push(Call { scheduled, is_timed: stop_time.is_timed, starts_trip: index == 0 })
       stops.push(stop_time.stop)
@@ -118,4 +165,40 @@ fn Duty.new(timetable: Timetable, day: ServiceDay, block: Size) -> Duty {
 
 fn Duty.call_of(self, id: VisitId) -> Size {
   (@first_calls.get(id.trip) else panic("the trip runs on this day")) + id.index
+}
+
+// ## What the claims mean
+
+spec fn shows_forecast(visit: Visit, duty: Duty, trip: Trip) -> Bool {
+  first = duty.first_calls.get(visit.id.trip) else return false
+  call = first + visit.id.index
+  times = duty.forecast.times.get(call) else return false
+  has_departure = visit.id.index + 1 < trip.stop_times.size
+  visit.expected.arrival == times.arrival
+    and visit.expected.departure == (if has_departure { times.departure } else { times.arrival })
+    and visit.has_left == not forecast.is_still_to_leave(duty.forecast.latest, call)
+}
+
+spec fn looks_the_same(a: Forecast, b: Forecast, call: Int) -> Bool {
+  a.times.get(call) == b.times.get(call)
+    and forecast.is_still_to_leave(a.latest, call) == forecast.is_still_to_leave(b.latest, call)
+}
+
+// Whether the calls from `first` on are this trip's, on this day.
+spec fn has_lines(calls: [Call], stops: [Text], first: Int, trip: Trip, day: ServiceDay) -> Bool {
+  first >= 0
+    and first + trip.stop_times.size <= calls.size
+    and stops.size == calls.size
+    and every i in 0..trip.stop_times.size {
+      is_line(calls[first + i], stops[first + i], trip, i, day)
+    }
+}
+
+spec fn is_line(call: Call, stop: Text, trip: Trip, index: Int, day: ServiceDay) -> Bool {
+  line = trip.stop_times.get(index) else return false
+  stop == line.stop
+    and call.scheduled.arrival == day.start + line.times.arrival
+    and call.scheduled.departure == day.start + line.times.departure
+    and call.is_timed == line.is_timed
+    and call.starts_trip == (index == 0)
 }

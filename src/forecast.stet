@@ -189,7 +189,7 @@ fn departure_after(call: Call, arrival: Int) -> Int {
 
 // ## What the claims mean
 
-spec fn is_still_to_leave(latest: Progress?, call: Int) -> Bool {
+pub spec fn is_still_to_leave(latest: Progress?, call: Int) -> Bool {
   progress = latest else return true
   match progress.phase {
     :approaching | :at_stop => call >= progress.call
