@@ -68,9 +68,18 @@ pub fn Subscription.add(edit self, take watch: Watch) -> Message fails Refusal {
 
 // Returns the lines that the client has to be sent now.
 pub fn Subscription.catch_up(edit self, timetable: Timetable, now: Int) -> Text {
+  // **No notice is dropped.** The text has the line of each notice that the watches returned.
+  claim every Watch.catch_up(_, _, _, _) returned notices {
+    every notice in notices { result.contains(notice.line()) }
+  }
+
   Inbox { changed_stops, has_ticked } = @subscriber.take_inbox() else return ""
   var lines = ""
   for index, edit watch in @watches {
+    invariant every Watch.catch_up(_, _, _, _) returned notices {
+      every notice in notices { lines.contains(notice.line()) }
+    }
+
     if has_ticked or watch.stops().any(stop => changed_stops.has(stop)) {
       for notice in watch.catch_up(index + 1, timetable, now) { lines.add(notice.line()) }
     }

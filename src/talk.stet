@@ -36,6 +36,13 @@ pub fn handle_connection(edit connection: listener.Connection, broker: Broker) {
     }
   }
 
+  // **The notices that are due are handed to the connection before it waits again.**
+  claim before listener.Connection.read_line_or(_, _, _, _) {
+    last Subscription.catch_up returned notices
+      and (notices.is_empty()
+        or (last listener.Connection.send(_, sent) returned _ and sent == notices.bytes))
+  }
+
   // No reply can give a token away. The broker keeps only their hashes, and this can't read the
   // variable that they came from.
   claim never uses Env
