@@ -320,7 +320,59 @@ test "a rider who subscribes just as the transfer breaks hears of it once" {
   })
 }
 
+test "when both buses report at once, every rider ends on the verdict that the two reports give" {
+  with_broker(() => {
+    for bus in ["incoming", "outgoing"] { sign_in(bus) }
+    wait(5m)
+    early_rider = send("rider-2", watch_transfer)[1..]
+
+    // The first bus is 31 seconds late, so the second has to be a second late too.
+    (leaves, is_possible) = each(("08:05:00", false), ("08:05:01", true))
+    heard = simulate(only: [], () => tasks.map_index(4, i => match i {
+      0 => send("incoming", report("R1-0800", 1, "departed", "08:00:31"))
+      1 => send("outgoing", report("R2-0805", 1, "departed", leaves))
+      2 => notices("rider-2")
+      else => send("rider-3", watch_transfer)
+    }))
+
+    expect heard[0] == [ok] and heard[1] == [ok]
+    expect verdicts(early_rider + heard[2] + notices("rider-2")).last() == is_possible
+    expect verdicts(heard[3][1..] + notices("rider-3")).last() == is_possible
+  })
+}
+
 // ## Slow clients and restarts
+
+fn is_open(client: Str) -> Bool { not write_bytes(client, "", 1s).is_closed() }
+
+test "a minute of silence disconnects a client, unless it's a bus or has a watch" {
+  with_broker(() => {
+    sign_in("bus")
+    _ = send("rider", watch_transfer)
+    expect refusal("stranger", watch_stop("NOWHERE")) == "unknown_stop"
+    wait(55s)
+    expect is_open("stranger")
+    wait(5s)
+    expect not is_open("stranger")
+
+    wait(10m)
+    expect is_open("bus") and is_open("rider")
+  })
+}
+
+test "a display that reads nothing for a minute is disconnected" {
+  with_broker(() => {
+    _ = exchange("slow", (`{"type":"watch_stop","stop":"PARQUE","threshold":1}` + "\n").repeat(100))
+    sign_in("bus")
+    for second in 1..=5 {
+      expect send("bus", report("R1-0800", 1, "at_stop", "08:00:{second.zero_pad(2)}")) == [ok]
+    }
+
+    pause = each(55s, 65s)
+    wait(pause)
+    expect is_open("slow") == (pause < 1m)
+  })
+}
 
 test "a display that stops reading holds up nobody, and then catches up" {
   with_broker(() => {
