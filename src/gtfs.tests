@@ -22,6 +22,21 @@ test "blank times are spread evenly, and those stops are untimed" {
     == "CENTRO 0-0*, PARQUE 10-10, MERCADO 20-20, UNIVERSIDAD 30-30*"
 }
 
+test "blank times run from one stop's departure to the next timed arrival, to the second" {
+  var feed = samples.feed()
+  feed["trips.txt"] = "trip_id,route_id,service_id\nT,R,weekdays\n"
+  feed["stop_times.txt"] = """
+    trip_id,stop_sequence,stop_id,arrival_time,departure_time
+    T,1,A,0:00:00,0:00:00
+    T,2,B,0:00:10,0:00:20
+    T,3,C,,
+    T,4,D,,
+    T,5,E,0:00:31,0:00:40
+    T,6,F,0:00:50,0:00:50
+    """
+  expect parse(feed).trips[0].stop_times.map(line => line.times.arrival) == [0, 10, 23, 27, 31, 50]
+}
+
 test "rows may be in any order, optional columns may be missing, and times may pass midnight" {
   var feed = samples.feed()
   feed["trips.txt"] = "\u{feff}trip_id,route_id,service_id\r\nT,R,weekdays\r\n"
@@ -61,6 +76,7 @@ test "a mistake in the stop times is named" {
     ("08:30:00,08:30:00,1", ",,", "trip R1-0800 needs times at its first and last stops"),
     ("R2-0935,", "R9,", "line 12: trip R9 isn't in trips.txt"),
     ("08:12:00", "08:60:00", "line 4: 08:60:00 isn't a time like 08:05:00"),
+    ("08:12:00", "100:12:00", "line 4: 100:12:00 isn't a time like 08:05:00"),
     ("08:12:00", "08:12", "line 4: 08:12 isn't a time like 08:05:00"),
     ("08:12:00", "", "line 4: it needs both an arrival_time and a departure_time"),
     ("PARQUE,,,0", "PARQUE,,,1", "line 3: it needs both an arrival_time and a departure_time"),
@@ -74,6 +90,8 @@ test "a mistake in another file is named" {
   for (file, original, replacement, expected) in [
     ("agency.txt", "Merida", "Meridda", "America/Meridda isn't a time zone"),
     ("calendar.txt", "20271231", "20270231", "line 2: 20270231 isn't a date like 20270107"),
+    ("agency.txt", "Merida", "Merida\nOtro,America/Cancun", "it needs exactly one time zone"),
+    ("calendar.txt", "20271231", "2027-12-31", "line 2: 2027-12-31 isn't a date like 20270107"),
     ("calendar.txt", "20271231", "20261231", "line 2: the service ends before it starts"),
     ("transfers.txt", "270", "", "line 2: it needs a min_transfer_time"),
     ("transfers.txt", "MERCADO-SUR", "", "line 2: it needs both stops"),
