@@ -26,6 +26,27 @@ fn follow_and_leave() {
   subscriber.follow("PARQUE")
 }
 
+test "a subscriber that leaves doesn't take the others at its stop with it" {
+  subscriber = Subscriber()
+  subscriber.follow("PARQUE")
+  _ = subscriber.take_inbox()
+
+  follow_and_leave()
+  depart("08:01:00")
+  expect subscriber.take_inbox() == Inbox { changed_stops: Set.of(["PARQUE"]) }
+}
+
+test "a tick forgets the forecasts of a day that's long over" {
+  timetable = example()
+  [id] = timetable.visits_between("PARQUE", at("08:00:00"), at("09:00:00"))
+    else panic("one bus calls there")
+  depart("08:01:00")
+  for (time, is_kept) in [("23:00:00", true), ("23:30:00", false)] {
+    tick(timetable, at(time))
+    expect shared_state.read(Shared, hub => hub.fleet.look_up(timetable, id).is_live) == is_kept
+  }
+}
+
 test "a subscriber that has left leaves nothing behind" {
   follow_and_leave()
   depart("08:01:00")

@@ -1,6 +1,7 @@
 // These tests run the real main on a simulated network and clock.
 import json
 import tasks
+import time
 import server/scenarios { checkpoint, close, kill, send_sigterm, start, wait, write_bytes }
 import ./protocol { Refusal }
 import ./samples
@@ -11,20 +12,26 @@ const token = "0123456789abcdef"
 const ok = `{"type":"ok"}`
 const ping = `{"type":"ping"}`
 
-// The broker's clock starts at 08:00 on Thursday 7 January 2027.
-fn with_broker(feed: gtfs.Feed = samples.feed(), tokens: Str = "fleet:" + token, scenario: fn()) {
+// In a rehearsal, the broker's clock starts at 08:00 on Thursday 7 January 2027.
+fn with_broker(
+  feed: gtfs.Feed = samples.feed(),
+  tokens: Str = "fleet:" + token,
+  is_rehearsal: Bool = true,
+  scenario: fn(),
+) {
+  var settings: List<Text> = [
+    "--listen",
+    "127.0.0.1:8090",
+    "--timetable",
+    "gtfs",
+    "BUS_TOKENS={tokens}",
+  ]
+  if is_rehearsal { settings.append(["--start-at", "2027-01-07T08:00:00-06:00"]) }
+
   files = feed.map((name, text) => ("gtfs/{name}", copy text.bytes))
   scenarios.run(
     main,
-    settings: [
-      "--listen",
-      "127.0.0.1:8090",
-      "--timetable",
-      "gtfs",
-      "--start-at",
-      "2027-01-07T08:00:00-06:00",
-      "BUS_TOKENS={tokens}",
-    ],
+    settings: settings.map(setting => setting[..]),
     files: files.map(((path, bytes)) => (path[..], bytes[..])),
     scenario,
   )
@@ -237,6 +244,17 @@ test "a display that only listens stays connected, and gets heartbeats and later
     expect times(exchange("display", ""), "time") == ["08:00:30", "08:01:00"]
     wait(45m)
     expect times(notices("display"), "arrival") == ["09:45:00"]
+  })
+}
+
+test "in service, the broker goes by the machine's clock" {
+  with_broker(is_rehearsal: false, () => {
+    started = Clock.now()
+    _ = send("display", watch_stop("MERCADO"))
+    wait(30s)
+    [heartbeat] = exchange("display", "") else panic("no bus is due at this hour")
+    sent = time.parse(json.parse(heartbeat).at("time").text()) else panic("that isn't a time")
+    expect 29s <= sent - started <= 30s
   })
 }
 

@@ -31,6 +31,12 @@ test "a bus is announced once, when it's an hour away" {
   expect scene.notices(at("08:46:00")) == []
 }
 
+test "notices come in the order that the buses are expected to leave" {
+  var scene = watching("CENTRO", gtfs.parse(feed_with("stop_times.txt", "1,TERMINAL", "1,CENTRO")))
+  expect scene.report(1, :at_stop, "08:06:00").first_items(2)
+    == ["R2-0805 08:05:00 08:05:00", "R1-0800 08:06:00 08:06:00"]
+}
+
 test "a new watch leaves out a bus that was due over five minutes ago, until it turns out late" {
   expect watching("MERCADO").notices(at("08:17:00")) == ["R1-0800 08:10:00 08:12:00"]
 
