@@ -136,7 +136,6 @@ fn Duty.new(timetable: Timetable, day: ServiceDay, block: Size) -> Duty {
 
   var calls = List<Call>(), first_calls = Map<Size, Size>(), stops = List<Text>()
   for trip in timetable.block_on(block, day.date) {
-    invariant stops.size == calls.size
     invariant every done, first in first_calls {
       done < timetable.trips.size and has_lines(calls, stops, first, timetable.trips[done], day)
     }

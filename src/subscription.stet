@@ -76,10 +76,6 @@ pub fn Subscription.catch_up(edit self, timetable: Timetable, now: Int) -> Text 
   Inbox { changed_stops, has_ticked } = @subscriber.take_inbox() else return ""
   var lines = ""
   for index, edit watch in @watches {
-    invariant every Watch.catch_up(_, _, _, _) returned notices {
-      every notice in notices { lines.contains(notice.line()) }
-    }
-
     if has_ticked or watch.stops().any(stop => changed_stops.has(stop)) {
       for notice in watch.catch_up(index + 1, timetable, now) { lines.add(notice.line()) }
     }

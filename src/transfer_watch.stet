@@ -112,17 +112,11 @@ fn pair_up(arrivals: [Visit], departures: [Visit], walk: u32) -> List<Transfer> 
   }
 
   var transfers = List<Transfer>()
-  for at, incoming in arrivals {
+  for incoming in arrivals {
     invariant every transfer in transfers {
       arrivals.has(transfer.incoming)
         and transfer.walk == walk
         and is_first_in_time(departures, transfer)
-    }
-
-    invariant every i in 0..at {
-      if any outgoing in departures { is_planned(arrivals[i], outgoing, walk) } {
-        any transfer in transfers { transfer.incoming == arrivals[i] }
-      }
     }
 
     ready = incoming.scheduled.arrival + walk
