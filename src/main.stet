@@ -13,7 +13,7 @@ import ./gtfs
 import ./hub { Shared }
 import ./talk { Broker }
 
-// A forecast changes only by a report that a connection publishes.
+// A forecast only takes reports that a connection has published.
 claim never uses forecast.Forecast.report except [hub.publish]
 claim never uses hub.publish except [talk.handle_connection]
 

@@ -68,6 +68,14 @@ pub fn Subscription.add(edit self, take watch: Watch) -> Message fails Refusal {
 
 // Returns the lines that the client has to be sent now.
 pub fn Subscription.catch_up(edit self, timetable: Timetable, now: Int) -> Text {
+  // **No watch is skipped** once the hub says that one of its stops has changed, or time has
+  // passed.
+  claim last Subscriber.take_inbox returned news and every i, watch in old @watches {
+    if is_affected(watch, news) {
+      any Watch.catch_up(_, number, _, _) returned _ { number == i + 1 }
+    }
+  }
+
   // **No notice is dropped.** The text has the line of each notice that the watches returned.
   claim every Watch.catch_up(_, _, _, _) returned notices {
     every notice in notices { result.contains(notice.line()) }
@@ -76,6 +84,11 @@ pub fn Subscription.catch_up(edit self, timetable: Timetable, now: Int) -> Text 
   Inbox { changed_stops, has_ticked } = @subscriber.take_inbox() else return ""
   var lines = ""
   for index, edit watch in @watches {
+    // The text only grows, so it keeps the lines of the earlier watches.
+    invariant every Watch.catch_up(_, _, _, _) returned notices {
+      every notice in notices { lines.contains(notice.line()) }
+    }
+
     if has_ticked or watch.stops().any(stop => changed_stops.has(stop)) {
       for notice in watch.catch_up(index + 1, timetable, now) { lines.add(notice.line()) }
     }
@@ -129,6 +142,15 @@ fn transfer_notice(timetable: Timetable, watch: Int, transfer: Transfer) -> Mess
 }
 
 // ## What the claims mean
+
+spec fn is_affected(watch: Watch, news: Inbox?) -> Bool {
+  inbox = news else return false
+  inbox.has_ticked or match watch {
+    :stop(each) => inbox.changed_stops.has(each.stop)
+    :transfer(each) => inbox.changed_stops.has(each.request.from_stop)
+      or inbox.changed_stops.has(each.request.to_stop)
+  }
+}
 
 spec fn announces_visit(message: Message, watch: Int, visit: Visit, timetable: Timetable) -> Bool {
   :stop(notice) = message else return false

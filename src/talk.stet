@@ -43,8 +43,7 @@ pub fn handle_connection(edit connection: listener.Connection, broker: Broker) {
         or (last listener.Connection.send(_, sent) returned _ and sent == notices.bytes))
   }
 
-  // No reply can give a token away. The broker keeps only their hashes, and this can't read the
-  // variable that they came from.
+  // `broker.tokens` has only hashes, and a connection can't read the variable that they came from.
   claim never uses Env
 
   var session = Session { subscription: Subscription() }
