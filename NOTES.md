@@ -33,6 +33,8 @@ SPEC.md is a short brief. These are the choices in it that the owner is likelies
 - A report is about the run of its trip that's due nearest to its time, within 12 hours. Its time may be up to an hour behind the broker's clock, or a minute ahead.
 - The newest report wins, even if it puts the bus further back. Of two from the same second, the one that's further along wins.
 - Driving is taken to last as long as the timetable says. An early bus stays early until a timed stop.
+- A bus that's approaching a stop gets there when its drive from the stop before ends, or at the report's time if that's later. At a trip's first stop, it's never expected before its scheduled time.
+- A bus that's at a stop got there when it first said so, and leaves no sooner than its latest report.
 - A bus that reports leaving late, but didn't report arriving, is taken to have arrived as late.
 - A stop that a bus passed without reporting keeps its last prediction, or the time of the later report if that's earlier.
 - A delay isn't carried from one service day into the next.
