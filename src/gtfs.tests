@@ -132,6 +132,11 @@ test "the strictest row about a transfer holds" {
   expect walk_given("A,A,3,", "A") is none
 }
 
+test "a walking time for a misspelled stop is refused, and not dropped" {
+  expect problem(feed_with("transfers.txt", "MERCADO,MERCADO-SUR", "MERCDO,MERCDO"))
+    == "transfers.txt: line 2: MERCDO isn't in stops.txt or stop_times.txt"
+}
+
 test "riders can't get on at a trip's end or off at its start, or where the file says so" {
   var feed = samples.feed()
   feed["trips.txt"] = "trip_id,route_id,service_id\nT,R,weekdays\n"

@@ -10,6 +10,20 @@ pub fn feed() -> Feed {
   Map.of(files, ((name, bytes)) => (copy name, bytes.utf8_lossy()))
 }
 
+// A stops.txt for the example, in which the market's two stops are one station.
+pub const stops = """
+  stop_id,parent_station
+  AEROPUERTO,
+  CENTRO,
+  HOSPITAL,
+  MERCADO,ESTACION
+  MERCADO-SUR,ESTACION
+  PARQUE,
+  TERMINAL,
+  UNIVERSIDAD,
+  ESTACION,
+  """
+
 // The example, with one text in one file replaced.
 pub fn feed_with(file: Str, original: Str, replacement: Str) -> Feed {
   var changed = feed()

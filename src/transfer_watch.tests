@@ -56,6 +56,18 @@ test "a bus that leaves early breaks a transfer, even after the first bus has go
   expect scene.report("R2-0805", 2, :departed, "08:14:29") == ["08:10:00 08:14:29 broken"]
 }
 
+test "a station's walking time holds for changing buses at one of its stops" {
+  var feed = feed_with("stop_times.txt", "MERCADO-SUR", "MERCADO")
+  feed["stops.txt"] = samples.stops
+  feed["transfers.txt"] =
+    "from_stop_id,to_stop_id,transfer_type,min_transfer_time\nESTACION,ESTACION,2,270\n"
+  timetable = gtfs.parse(feed)
+  request = WatchTransfer { ..at_the_market, to_stop: "MERCADO" }
+
+  var scene = Scene { watch: TransferWatch(timetable, request), timetable }
+  expect scene.report("R1-0800", 1, :departed, "08:04:00") == ["08:14:00 08:15:00 broken"]
+}
+
 test "a subscriber who was told of a transfer hears that it broke, however late that comes out" {
   var scene = watching()
   _ = scene.notices(at("08:00:00"))
