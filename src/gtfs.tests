@@ -1,4 +1,7 @@
+import random
+import ./model { Model }
 import ./samples { feed_with }
+import ./towns { Town }
 
 fn problem(feed: Feed) -> Text {
   _ = parse(feed) catch e { return "{e}" }
@@ -135,6 +138,47 @@ test "the strictest row about a transfer holds" {
 test "a walking time for a misspelled stop is refused, and not dropped" {
   expect problem(feed_with("transfers.txt", "MERCADO,MERCADO-SUR", "MERCDO,MERCDO"))
     == "transfers.txt: line 2: MERCDO isn't in stops.txt or stop_times.txt"
+}
+
+test "in any town, each walk is the strictest that's given for its stops or stations" (seed: u64) {
+  var rng = random.new(seed)
+  town = Town(edit rng)
+  timetable = parse(town.feed())
+  model = Model(town)
+  served = towns.stops.filter(stop => timetable.has_stop(stop))
+  for from in served {
+    for to in served {
+      expect timetable.walking_time(from, to).map(seconds => Int(seconds)) == model.walk(from, to)
+    }
+  }
+}
+
+// A file's rows, beginning with its header. No cell of a made-up town has a comma or a quote.
+fn cells(feed: Feed, file: Str) -> List<List<Text>> {
+  (feed.get(file) else panic("there's no such file")).lines()
+    .map(line => line.split(',').map(cell => copy cell))
+}
+
+fn with_cells(take feed: Feed, file: Str, rows: [List<Text>]) -> Feed {
+  feed[file] = rows.map(row => row.join(",")).join("\n")
+  feed
+}
+
+test "in any town, a misspelled stop or station is named, wherever it's used" (seed: u64) {
+  var rng = random.new(seed)
+  feed = Town(edit rng).feed()
+  for (file, column) in [
+    ("transfers.txt", "from_stop_id"),
+    ("transfers.txt", "to_stop_id"),
+    ("stop_times.txt", "stop_id"),
+    ("stops.txt", "parent_station"),
+  ] {
+    var rows = cells(feed, file)
+    if rows.size == 1 { continue }
+    at = rows[0].find(column) else panic("there's no such column")
+    rows[1 + rng.below(rows.size - 1)][at] = "Nrth"
+    expect problem(with_cells(feed, file, rows)).contains("Nrth isn't in stops.txt")
+  }
 }
 
 test "riders can't get on at a trip's end or off at its start, or where the file says so" {

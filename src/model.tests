@@ -162,9 +162,18 @@ fn local(time: Int) -> Text {
   zone.format("%FT%T-06:00", Moment.from_seconds(time - 6 * hour))
 }
 
-fn Model.walk(self, request: WatchTransfer) -> Int? {
-  if @town.walks.get((request.from_stop, request.to_stop)) is some(walk) { return walk }
-  if request.from_stop == request.to_stop { 0 } else { none }
+fn Model.is_at(self, stop: Str, place: Str) -> Bool {
+  stop == place or @town.station_by_stop.get(stop) == place
+}
+
+// The strictest of the walks that are given for the two stops or their stations.
+pub fn Model.walk(self, from: Str, to: Str) -> Int? {
+  var longest: Int? = if from == to { 0 } else { none }
+  for (start, end), walk in @town.walks {
+    if @is_at(from, start) and @is_at(to, end) { longest = max(longest else 0, try walk) }
+  }
+
+  longest
 }
 
 // Returns none if the watch is allowed.
@@ -176,7 +185,13 @@ pub fn Model.refusal_of(self, request: Request) -> Refusal? {
       is_served = @calls.any(
         call => call.row().stop == wanted.from_stop and call.lets_off(wanted.from_route)
       ) and @calls.any(call => call.row().stop == wanted.to_stop and call.lets_on(wanted.to_route))
-      if not is_served { :not_served } else if @walk(wanted) is none { :no_walk } else { none }
+      if not is_served {
+        :not_served
+      } else if @walk(wanted.from_stop, wanted.to_stop) is none {
+        :no_walk
+      } else {
+        none
+      }
     }
   }
 }
@@ -233,7 +248,7 @@ fn Watch.transfer_notices(
   wanted: WatchTransfer,
   now: Int,
 ) -> List<Message> {
-  walk = model.walk(wanted) else panic("the watch was allowed")
+  walk = model.walk(wanted.from_stop, wanted.to_stop) else panic("the watch was allowed")
   departures =
     model.calls.filter(call => call.row().stop == wanted.to_stop and call.lets_on(wanted.to_route))
 

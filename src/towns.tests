@@ -6,6 +6,7 @@ import ./gtfs { Feed }
 import ./samples { at }
 
 pub const stops: List<Text> = ["A", "B", "C"]
+const stations: List<Text> = ["North", "South"]
 pub const routes: List<Text> = ["R1", "R2"]
 
 const minute = 60
@@ -28,8 +29,12 @@ pub data Row {
 
 pub data Trip { id: Text, route: Text, bus: Int, days: List<Int>, rows: List<Row> }
 
-// A walk that's none is forbidden.
-pub data Town { trips: List<Trip>, walks: Map<(Text, Text), Int?>, opens_at: Int }
+pub data Town {
+  trips: List<Trip>,
+  station_by_stop: Map<Text, Text>,
+  walks: Map<(Text, Text), Int?>,  // Each end is a stop or a station. One that's none is forbidden.
+  opens_at: Int,
+}
 
 pub fn pick<T: Copy>(edit rng: Rng, choices: [T]) -> T {
   rng.choice(choices) else panic("there's a choice")
@@ -55,8 +60,14 @@ pub fn Town.new(edit rng: Rng) -> Town {
     }
   }
 
-  for from in stops {
-    for to in stops {
+  var station_by_stop = Map<Text, Text>()
+  for stop in stops {
+    if rng.chance(0.6) { station_by_stop[stop] = pick(edit rng, stations) }
+  }
+
+  for from in stops + stations {
+    for to in stops + stations {
+      if (stations.has(from) or stations.has(to)) and rng.chance(0.6) { continue }
       match rng.below(8) {
         0 => walks[(from, to)] = none
         1 | 2 => {}
@@ -66,7 +77,7 @@ pub fn Town.new(edit rng: Rng) -> Town {
   }
 
   rng.shuffle(edit trips)
-  Town { trips, walks, opens_at }
+  Town { trips, station_by_stop, walks, opens_at }
 }
 
 fn make_rows(edit rng: Rng, start: Int) -> List<Row> {
@@ -115,11 +126,15 @@ pub fn Town.feed(self) -> Feed {
     transfers.add("{from},{to},{if walk is some(seconds) { "2,{seconds}" } else { "3," }}\n")
   }
 
+  var places = "stop_id,parent_station\n"
+  for id in stops + stations { places.add("{id},{@station_by_stop.get(id) else ""}\n") }
+
   var feed = Feed()
   feed["agency.txt"] = "agency_timezone\nAmerica/Merida\n"
   feed["calendar_dates.txt"] = dates
   feed["trips.txt"] = trips
   feed["stop_times.txt"] = stop_times
+  feed["stops.txt"] = places
   feed["transfers.txt"] = transfers
   feed
 }
