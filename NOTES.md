@@ -22,8 +22,9 @@ SPEC.md is a short brief. These are the choices in it that the owner is likelies
 - A trip's first stop is always timed, and a wait at either end of a trip counts as layover.
 - Blank times are spread evenly between the stops that have times.
 - A trip with no `block_id` has a vehicle to itself. Trips of one block may not overlap on any date.
-- A feed with rows in frequencies.txt is refused. Stations in stops.txt aren't read, so transfers.txt has to name the stops themselves.
-- Of several rows in transfers.txt for the same two stops, the strictest holds for all routes and trips.
+- A feed with rows in frequencies.txt is refused.
+- A feed is refused if it gives a walk for an unknown stop or station. If it has a stops.txt, that has to list each one just once.
+- Of several rows in transfers.txt for two stops or their stations, the strictest holds for all routes and trips.
 - Changing buses at one stop takes no time unless transfers.txt says so. A transfer between two stops can't be watched without a walking time.
 - Riders can't transfer from a bus where `drop_off_type` is 1, or to one where `pickup_type` is 1.
 

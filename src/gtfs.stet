@@ -13,7 +13,7 @@ pub type Feed = Map<Text, Text>
 
 const file_names: List<Text> = [
   "agency.txt", "calendar.txt", "calendar_dates.txt", "trips.txt", "stop_times.txt",
-  "frequencies.txt", "transfers.txt",
+  "frequencies.txt", "stops.txt", "transfers.txt",
 ]
 
 pub data Invalid { file: Text, problem: Text }
@@ -43,8 +43,9 @@ pub fn parse(feed: Feed) -> Timetable fails Invalid {
   services = read_services(feed)
   var trips = read_trips(feed, services.keys())
   read_stop_times(feed, edit trips)
+  walks = read_walks(feed, read_places(feed, trips))
 
-  timetable = Timetable(read_time_zone(feed), services.values(), trips.values(), read_walks(feed))
+  timetable = Timetable(read_time_zone(feed), services.values(), trips.values(), walks)
   if timetable.find_overlap() is some((earlier, later)) {
     names = "{timetable.trips[earlier].id} and {timetable.trips[later].id}"
     fail Invalid { file: "trips.txt", problem: "trips {names} overlap, but share a block" }
@@ -64,6 +65,7 @@ type TransferType = Int where 0 <= it <= 5
 data AgencyRow is csv.Csv { agency_timezone: Id }
 data FrequencyRow is csv.Csv { trip_id: Id }
 data CalendarDateRow is csv.Csv { service_id: Id, date: Text, exception_type: ExceptionType }
+data StopRow is csv.Csv { stop_id: Id, parent_station: Text? }
 data TripRow is csv.Csv { trip_id: Id, route_id: Id, service_id: Id, block_id: Text? }
 
 data CalendarRow is csv.Csv {
@@ -103,7 +105,10 @@ data BadRow { problem: Text }
 fn each_row<T: csv.Csv + Owned>(feed: Feed, file: Str, visit: fn(T) fails BadRow) fails Invalid {
   text = feed.get(file) else return
   options = csv.RecordOptions {
-    allow_missing: ["block_id", "timepoint", "pickup_type", "drop_off_type", "min_transfer_time"],
+    allow_missing: [
+      "block_id", "timepoint", "pickup_type", "drop_off_type", "parent_station",
+      "min_transfer_time",
+    ],
     trim_cells: true,
   }
 
@@ -191,8 +196,46 @@ fn read_services(feed: Feed) -> Map<Text, Service> {
   services
 }
 
-// Of several rows for the same two stops, the strictest holds for every route and trip.
-fn read_walks(feed: Feed) -> Map<(Text, Text), Walk> {
+// The stops that each id stands for: a stop for itself, and a station for all of its own. Only the
+// stops that trips call at are listed.
+type Places = Map<Text, Set<Text>>
+
+fn read_places(feed: Feed, trips: Map<Text, Trip>) -> Places {
+  var places = Places(), station_by_stop = Map<Text, Text>()
+  each_row<StopRow>(feed, "stops.txt", row => {
+    if places.has(row.stop_id) { fail BadRow { problem: "stop {row.stop_id} is repeated" } }
+    places[row.stop_id] = Set()
+    if row.parent_station is some(station) { station_by_stop[row.stop_id] = station }
+  })
+
+  for _, station in station_by_stop {
+    if not places.has(station) {
+      fail Invalid { file: "stops.txt", problem: "station {station} isn't in stops.txt" }
+    }
+  }
+
+  for _, trip in trips {
+    for StopTime { stop, .. } in trip.stop_times {
+      if feed.has("stops.txt") and not places.has(stop) {
+        fail Invalid { file: "stop_times.txt", problem: "stop {stop} isn't in stops.txt" }
+      }
+
+      places.get_or_insert(stop, Set()).add(stop)
+      if station_by_stop.get(stop) is some(station) {
+        places.get_or_insert(station, Set()).add(stop)
+      }
+    }
+  }
+
+  places
+}
+
+fn stops_of(places: Places, id: Str) -> read Set<Text> {
+  places.get(id) else fail BadRow { problem: "{id} isn't in stops.txt or stop_times.txt" }
+}
+
+// Of several rows for two stops or their stations, the strictest holds for every route and trip.
+fn read_walks(feed: Feed, places: Places) -> Map<(Text, Text), Walk> {
   var walks = Map<(Text, Text), Walk>()
   each_row<TransferRow>(feed, "transfers.txt", row => {
     walk: Walk = match (row.transfer_type, row.min_transfer_time) {
@@ -205,10 +248,16 @@ fn read_walks(feed: Feed) -> Map<(Text, Text), Walk> {
 
     (some(from), some(to)) = (row.from_stop_id, row.to_stop_id)
       else fail BadRow { problem: "it needs both stops" }
-    edit known = walks.get_or_insert((from, to), walk)
-    known = match (known, walk) {
-      (:seconds(a), :seconds(b)) => :seconds(max(a, b))
-      (:forbidden, _) | (_, :forbidden) => :forbidden
+    starts = stops_of(places, from)
+    ends = stops_of(places, to)
+    for start in starts {
+      for end in ends {
+        edit known = walks.get_or_insert((start, end), walk)
+        known = match (known, walk) {
+          (:seconds(a), :seconds(b)) => :seconds(max(a, b))
+          (:forbidden, _) | (_, :forbidden) => :forbidden
+        }
+      }
     }
   })
 

@@ -26,7 +26,7 @@ test "blank times are spread evenly, and those stops are untimed" {
 }
 
 test "blank times run from one stop's departure to the next timed arrival, to the second" {
-  var feed = samples.feed()
+  var feed = samples.feed_without_walks()
   feed["trips.txt"] = "trip_id,route_id,service_id\nT,R,weekdays\n"
   feed["stop_times.txt"] = """
     trip_id,stop_sequence,stop_id,arrival_time,departure_time
@@ -41,7 +41,7 @@ test "blank times run from one stop's departure to the next timed arrival, to th
 }
 
 test "rows may be in any order, optional columns may be missing, and times may pass midnight" {
-  var feed = samples.feed()
+  var feed = samples.feed_without_walks()
   feed["trips.txt"] = "\u{feff}trip_id,route_id,service_id\r\nT,R,weekdays\r\n"
   feed["stop_times.txt"] = """
     stop_id,trip_id,arrival_time,departure_time,stop_sequence,shape_dist_traveled
@@ -124,7 +124,14 @@ test "a walking time is for one direction, and is never guessed between two stop
 }
 
 fn walk_given(rows: Str, to: Str) -> u32? {
-  parse(feed_with("transfers.txt", "MERCADO,MERCADO-SUR,2,270", rows)).walking_time("A", to)
+  var feed = feed_with("transfers.txt", "MERCADO,MERCADO-SUR,2,270", rows)
+  feed["trips.txt"] = "trip_id,route_id,service_id\nT,R,weekdays\n"
+  feed["stop_times.txt"] = """
+    trip_id,stop_sequence,stop_id,arrival_time,departure_time
+    T,1,A,8:00:00,8:00:00
+    T,2,B,9:00:00,9:00:00
+    """
+  parse(feed).walking_time("A", to)
 }
 
 test "the strictest row about a transfer holds" {
@@ -138,6 +145,15 @@ test "the strictest row about a transfer holds" {
 test "a walking time for a misspelled stop is refused, and not dropped" {
   expect problem(feed_with("transfers.txt", "MERCADO,MERCADO-SUR", "MERCDO,MERCDO"))
     == "transfers.txt: line 2: MERCDO isn't in stops.txt or stop_times.txt"
+}
+
+test "stops.txt may have no stations, but may not repeat a stop" {
+  var feed = samples.feed()
+  feed["stops.txt"] = samples.stops.lines().map(line => line.cut(',').0).join("\n")
+  expect parse(feed).walking_time("MERCADO", "MERCADO-SUR") == 270
+
+  feed["stops.txt"] = "{samples.stops}\nMERCADO,"
+  expect problem(feed) == "stops.txt: line 11: stop MERCADO is repeated"
 }
 
 test "in any town, each walk is the strictest that's given for its stops or stations" (seed: u64) {
@@ -182,7 +198,7 @@ test "in any town, a misspelled stop or station is named, wherever it's used" (s
 }
 
 test "riders can't get on at a trip's end or off at its start, or where the file says so" {
-  var feed = samples.feed()
+  var feed = samples.feed_without_walks()
   feed["trips.txt"] = "trip_id,route_id,service_id\nT,R,weekdays\n"
   feed["stop_times.txt"] = """
     trip_id,stop_sequence,stop_id,arrival_time,departure_time,pickup_type,drop_off_type

@@ -324,6 +324,12 @@ test "a transfer with no walking time can't be watched" {
   })
 }
 
+test "a transfer that's forbidden throughout a station can't be watched" {
+  var feed = samples.feed_with("transfers.txt", "270", "270\nESTACION,ESTACION,3,")
+  feed["stops.txt"] = samples.stops
+  with_broker(feed, () => { expect refusal("rider", watch_transfer) == "no_walk" })
+}
+
 test "a rider who subscribes just as the transfer breaks hears of it once" {
   with_broker(() => {
     sign_in("bus")

@@ -10,6 +10,13 @@ pub fn feed() -> Feed {
   Map.of(files, ((name, bytes)) => (copy name, bytes.utf8_lossy()))
 }
 
+// For a test that replaces the example's stops with its own.
+pub fn feed_without_walks() -> Feed {
+  var rest = feed()
+  rest.retain((name, _) => name != "transfers.txt")
+  rest
+}
+
 // A stops.txt for the example, in which the market's two stops are one station.
 pub const stops = """
   stop_id,parent_station

@@ -48,7 +48,7 @@ fn block_feed(runs: [Run]) -> gtfs.Feed {
     stop_times.add("T{index},2,B,8:00:0{run.end()},8:00:0{run.end()}\n")
   }
 
-  var feed = samples.feed()
+  var feed = samples.feed_without_walks()
   feed["trips.txt"] = trips
   feed["stop_times.txt"] = stop_times
   feed["calendar_dates.txt"] = """
