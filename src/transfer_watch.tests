@@ -147,6 +147,18 @@ test "a transfer is only to a bus of the second route that riders can get on" {
   expect pairs(feed) == ["in to no-drop-off"]
 }
 
+test "a transfer within one route is to another bus, and can break" {
+  timetable = gtfs.parse(market_feed([
+    ("R1", "first", "MERCADO", "08:10:00", 0, 0),
+    ("R1", "second", "MERCADO", "08:15:00", 0, 0),
+    ("R2", "other-route", "MERCADO-SUR", "08:20:00", 0, 0),
+  ]))
+  request = WatchTransfer { ..at_the_market, to_route: "R1", to_stop: "MERCADO" }
+
+  var scene = Scene { watch: TransferWatch(timetable, request), timetable }
+  expect scene.report("first", 2, :approaching, "08:15:01") == ["08:15:01 08:15:00 broken"]
+}
+
 test "a transfer may have a scheduled wait of 12 hours, and no more" {
   incoming = ("R1", "in", "MERCADO", "08:00:00", 0, 0)
   expect pairs(market_feed([incoming, ("R2", "out", "MERCADO-SUR", "20:00:00", 0, 0)]))
