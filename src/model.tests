@@ -255,7 +255,8 @@ fn Watch.transfer_notices(
   var notices = List<Message>()
   for from in model.in_view(wanted.from_stop, now)
       .filter(call => call.lets_off(wanted.from_route)) {
-    in_time = departures.filter(call => walk <= call.due_out() - from.due_in() <= 12 * hour)
+    others = departures.filter(call => (call.trip.id, call.day) != (from.trip.id, from.day))
+    in_time = others.filter(call => walk <= call.due_out() - from.due_in() <= 12 * hour)
     to = in_time.min_by(call => call.due_out()) else continue
     truth = Said {
       arrival: from.arrival,

@@ -64,6 +64,9 @@ pub fn TransferWatch.look(self, timetable: Timetable, fleet: Fleet, now: Int) ->
       and lets_on(timetable, transfer.outgoing.id, @request)
   }
 
+  // **Nobody is told to change to the trip that they're already on.**
+  claim every transfer in result { changes_trip(transfer.incoming.id, transfer.outgoing.id) }
+
   // **The times are the fleet's,** and the walk is the one that the watch began with.
   claim every transfer in result {
     transfer.incoming == fleet.look_up(timetable, transfer.incoming.id)
@@ -268,6 +271,10 @@ spec fn lets_on(timetable: Timetable, id: VisitId, request: WatchTransfer) -> Bo
     and timetable.trips[id.trip].route == request.to_route
     and line.stop == request.to_stop
     and line.can_board
+}
+
+spec fn changes_trip(from: VisitId, to: VisitId) -> Bool {
+  from.trip != to.trip or from.day != to.day
 }
 
 // Whether the timetable leaves time to walk from one bus to the other, and at most 12 hours.
