@@ -45,6 +45,6 @@ SPEC.md is a short brief. These are the choices in it that the owner is likelies
 - A watch covers the buses that are scheduled within 12 hours of now. A transfer with a scheduled wait of over 12 hours doesn't count as one.
 - A broken transfer isn't paired again with a later bus.
 - Of two outgoing buses that are due in the same second, a transfer is to the one with the earlier service day, or else the one that's first in trips.txt.
-- A transfer may be from a route to itself. If that's at one stop and the bus waits there for as long as the walk takes, it can be paired with itself.
+- A transfer may be from a route to itself. It's then to another trip, and never to the one that the rider is on.
 - A subscriber that falls behind skips to the latest forecast. So it may not hear of a transfer that broke and was mended meanwhile.
 - A client that has neither signed in nor subscribed is disconnected after a minute of silence, and any client that's being sent data and reads none of it for a minute is too.

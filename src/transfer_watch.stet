@@ -100,7 +100,7 @@ fn pair_up(arrivals: [Visit], departures: [Visit], walk: u32) -> List<Transfer> 
     }
   }
 
-  // **A bus is paired with the first that the timetable leaves time to walk to.**
+  // **A bus is paired with the first other one that the timetable leaves time to walk to.**
   claim every transfer in result {
     arrivals.has(transfer.incoming)
       and transfer.walk == walk
@@ -124,7 +124,9 @@ fn pair_up(arrivals: [Visit], departures: [Visit], walk: u32) -> List<Transfer> 
 
     ready = incoming.scheduled.arrival + walk
     first = departures.partition_point(visit => visit.scheduled.departure < ready)
-    outgoing = departures.get(first) else continue
+    outgoing = departures[first..].first_where(
+      visit => visit.id.trip != incoming.id.trip or visit.id.day != incoming.id.day
+    ) else continue
     if outgoing.scheduled.departure - incoming.scheduled.arrival <= reach {
       transfers.push(Transfer(incoming, outgoing, walk))
     }
@@ -277,9 +279,10 @@ spec fn changes_trip(from: VisitId, to: VisitId) -> Bool {
   from.trip != to.trip or from.day != to.day
 }
 
-// Whether the timetable leaves time to walk from one bus to the other, and at most 12 hours.
+// Whether the timetable leaves time to walk from one bus to another, and at most 12 hours.
 spec fn is_planned(incoming: Visit, outgoing: Visit, walk: Int) -> Bool {
-  walk <= outgoing.scheduled.departure - incoming.scheduled.arrival <= 43_200
+  changes_trip(incoming.id, outgoing.id)
+    and walk <= outgoing.scheduled.departure - incoming.scheduled.arrival <= 43_200
 }
 
 spec fn is_first_in_time(departures: [Visit], transfer: Transfer) -> Bool {
