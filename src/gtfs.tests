@@ -142,6 +142,15 @@ test "the strictest row about a transfer holds" {
   expect walk_given("A,A,3,", "A") is none
 }
 
+test "a transfers.txt that's only about staying on board needs no stops" {
+  var feed = samples.feed()
+  feed["transfers.txt"] = "from_trip_id,to_trip_id,transfer_type\nR1-0800,R1-0835,4\n"
+  expect problem(feed) == "none"
+
+  feed["transfers.txt"] = "from_trip_id,to_trip_id,transfer_type\nR1-0800,R1-0835,3\n"
+  expect problem(feed) == "transfers.txt: line 2: it needs both stops"
+}
+
 test "a walking time for a misspelled stop is refused, and not dropped" {
   expect problem(feed_with("transfers.txt", "MERCADO,MERCADO-SUR", "MERCDO,MERCDO"))
     == "transfers.txt: line 2: MERCDO isn't in stops.txt or stop_times.txt"
