@@ -206,6 +206,40 @@ test "in any town, a misspelled stop or station is named, wherever it's used" (s
   }
 }
 
+// The columns that GTFS doesn't always require, of those that the broker reads. The times are left
+// out, since every trip needs some.
+const optional_columns: List<(Text, Text)> = [
+  ("trips.txt", "block_id"),
+  ("stops.txt", "parent_station"),
+  ("stop_times.txt", "timepoint"),
+  ("stop_times.txt", "pickup_type"),
+  ("stop_times.txt", "drop_off_type"),
+  ("transfers.txt", "from_stop_id"),
+  ("transfers.txt", "to_stop_id"),
+  ("transfers.txt", "min_transfer_time"),
+]
+
+type Outcome = refused(Invalid) | loaded(List<Trip>, List<u32?>)
+
+fn outcome(feed: Feed) -> Outcome {
+  timetable = parse(feed) catch e { return :refused(e) }
+  walks = towns.stops.flat_map(from => towns.stops.map(to => timetable.walking_time(from, to)))
+  :loaded(timetable.trips, walks)
+}
+
+test "in any town, leaving out an optional column is the same as leaving it blank" (seed: u64) {
+  var rng = random.new(seed)
+  feed = Town(edit rng).feed()
+  for (file, column) in optional_columns {
+    var blank = cells(feed, file), missing = cells(feed, file)
+    at = blank[0].find(column) else panic("there's no such column")
+    for edit row in blank[1..] { row[at] = "" }
+    for edit row in missing { _ = row.remove(at) }
+
+    expect outcome(with_cells(feed, file, missing)) == outcome(with_cells(feed, file, blank))
+  }
+}
+
 test "riders can't get on at a trip's end or off at its start, or where the file says so" {
   var feed = samples.feed_without_walks()
   feed["trips.txt"] = "trip_id,route_id,service_id\nT,R,weekdays\n"
