@@ -106,8 +106,8 @@ fn each_row<T: csv.Csv + Owned>(feed: Feed, file: Str, visit: fn(T) fails BadRow
   text = feed.get(file) else return
   options = csv.RecordOptions {
     allow_missing: [
-      "block_id", "timepoint", "pickup_type", "drop_off_type", "parent_station",
-      "min_transfer_time",
+      "block_id", "timepoint", "pickup_type", "drop_off_type", "parent_station", "from_stop_id",
+      "to_stop_id", "min_transfer_time",
     ],
     trim_cells: true,
   }
