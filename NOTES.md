@@ -7,11 +7,17 @@ SPEC.md is a short brief. These are the choices in it that the owner is likelies
 - **How much of a layover is waiting time?** All of it, even if the next trip starts at another stop. The timetable gives no time for driving there or for the driver's rest.
 - **Should delays survive a restart?** They don't. Until its next report, a bus is shown at its timetable times and marked as not live.
 - **What if a bus really does leave a timed stop early?** That's a fact and not a prediction, so it's passed on, and it can break a transfer.
+- **How early can a bus be?** Up to 12 hours. So a bus that's parked after a morning shift, and keeps reporting its last stop, is in the evening taken to have run all of tomorrow's trips. Until it reports one of them, they're left off the displays and transfers to them are called broken. A limit such as an hour would stop that.
+- **Should a delay cross into the next service day?** It doesn't, since in GTFS a block is one vehicle for only one service day. A night trip gets the delay if it's written as 24:05, but not as the next day's 00:05. Nor does a report on today's trip withdraw a mistaken one on yesterday's.
+- **Should a correction undo a report that named the wrong trip?** It mends only the stops that are still ahead. Those that the bus passed meanwhile keep the mistaken times, and so a correction that says `approaching` can lose a known delay until the next stop. Undoing it all means keeping each bus's reports, and choosing which to believe.
+- **Does staying on board count as a transfer?** It's treated like any other, so a late bus that goes on as the second route can be announced as a broken transfer to its own next trip. Rows of transfers.txt about staying on board are ignored.
+- **Should a transfer have a direction?** It doesn't. If both directions of the second route call at one stop, it's to whichever leaves first.
+- **Should subscribers be limited?** Only each connection is. Anyone who can connect can take every slot, so that a bus is told `full`, or slow down every report with thousands of watches. The cure is a token for subscribers, or a separate port for buses.
 
 ## Rules that must always hold
 1. **Time never runs backward along a trip.** A bus never leaves a stop before it gets there, or gets to a stop before it has left the one before.
 2. **I'm never told that my bus will leave a timed stop early.**
-3. **A delay follows the bus** to its remaining stops and its next trips, and only scheduled waiting time shrinks it.
+3. **A delay follows the bus** to its remaining stops and its next trips of that service day, and only scheduled waiting time shrinks it.
 4. **I'm only told that a transfer is possible if I have time to walk it.**
 5. **I hear that my transfer is broken, however small the delay.**
 6. **My display is never off by my threshold or more,** even if the delay grew a second at a time, and smaller shifts don't bother me.
@@ -23,6 +29,7 @@ SPEC.md is a short brief. These are the choices in it that the owner is likelies
 - Blank times are spread evenly between the stops that have times.
 - A trip with no `block_id` has a vehicle to itself. Trips of one block may not overlap on any date.
 - A feed with rows in frequencies.txt is refused.
+- A misspelled service in calendar_dates.txt is taken as a new one, so its holiday has no effect.
 - A feed is refused if it gives a walk for an unknown stop or station. If it has a stops.txt, that has to list each one just once.
 - Of several rows in transfers.txt for two stops or their stations, the strictest holds for all routes and trips.
 - Changing buses at one stop takes no time unless transfers.txt says so. A transfer between two stops can't be watched without a walking time.
@@ -38,10 +45,10 @@ SPEC.md is a short brief. These are the choices in it that the owner is likelies
 - A bus that's at a stop got there when it first said so, and leaves no sooner than its latest report.
 - A bus that reports leaving late, but didn't report arriving, is taken to have arrived as late.
 - A stop that a bus passed without reporting keeps its last prediction, or the time of the later report if that's earlier.
-- A delay isn't carried from one service day into the next.
 
 ### Subscribers
 - A bus that has left, or a bus or a transfer that was due over five minutes ago, isn't announced for the first time. One that was announced is still corrected.
+- A change in `live` alone brings no notice.
 - A watch covers the buses that are scheduled within 12 hours of now. A transfer with a scheduled wait of over 12 hours doesn't count as one.
 - A broken transfer isn't paired again with a later bus.
 - Of two outgoing buses that are due in the same second, a transfer is to the one with the earlier service day, or else the one that's first in trips.txt.
