@@ -4,15 +4,10 @@
 SPEC.md is a short brief. These are the choices in it that the owner is likeliest to want changed.
 
 - **Should silence count as delay?** It doesn't, since a dead radio would then put false delays on every display. A bus that's stuck has to keep reporting that it's still approaching a stop, or still at one.
-- **How much of a layover is waiting time?** All of it, even if the next trip starts at another stop. The timetable gives no time for driving there or for the driver's rest.
-- **Should delays survive a restart?** They don't. Until its next report, a bus is shown at its timetable times and marked as not live.
-- **What if a bus really does leave a timed stop early?** That's a fact and not a prediction, so it's passed on, and it can break a transfer.
 - **How early can a bus be?** Up to 12 hours. So a bus that's parked after a morning shift, and keeps reporting its last stop, is in the evening taken to have run all of tomorrow's trips. Until it reports one of them, they're left off the displays and transfers to them are called broken. A limit such as an hour would stop that.
-- **Should a delay cross into the next service day?** It doesn't, since in GTFS a block is one vehicle for only one service day. A night trip gets the delay if it's written as 24:05, but not as the next day's 00:05. Nor does a report on today's trip withdraw a mistaken one on yesterday's.
 - **Should a correction undo a report that named the wrong trip?** It mends only the stops that are still ahead. Those that the bus passed meanwhile keep the mistaken times, and so a correction that says `approaching` can lose a known delay until the next stop. Undoing it all means keeping each bus's reports, and choosing which to believe.
 - **Does staying on board count as a transfer?** It's treated like any other, so a late bus that goes on as the second route can be announced as a broken transfer to its own next trip. Rows of transfers.txt about staying on board are ignored.
 - **Should a transfer have a direction?** It doesn't. If both directions of the second route call at one stop, it's to whichever leaves first.
-- **Should subscribers be limited?** Only each connection is. Anyone who can connect can take every slot, so that a bus is told `full`, or slow down every report with thousands of watches. The cure is a token for subscribers, or a separate port for buses.
 
 ## Rules that must always hold
 1. **Time never runs backward along a trip.** A bus never leaves a stop before it gets there, or gets to a stop before it has left the one before.
@@ -41,12 +36,17 @@ SPEC.md is a short brief. These are the choices in it that the owner is likelies
 - A report is about the run of its trip that's due nearest to its time, within 12 hours. Its time may be up to an hour behind the broker's clock, or a minute ahead.
 - The newest report wins, even if it puts the bus further back. Of two from the same second, the one that's further along wins.
 - Driving is taken to last as long as the timetable says. An early bus stays early until a timed stop.
+- A whole layover is waiting time, even if the next trip starts at another stop.
+- A bus that reports leaving a timed stop early is believed. That's a fact and not a prediction, and it can break a transfer.
+- Delays don't survive a restart. Until its next report, a bus is shown at its timetable times and marked as not live.
+- A delay doesn't cross into another service day. A night trip gets it if it's written as 24:05, but not as the next day's 00:05.
 - A bus that's approaching a stop gets there when its drive from the stop before ends, or at the report's time if that's later. At a trip's first stop, it's never expected before its scheduled time.
 - A bus that's at a stop got there when it first said so, and leaves no sooner than its latest report.
 - A bus that reports leaving late, but didn't report arriving, is taken to have arrived as late.
 - A stop that a bus passed without reporting keeps its last prediction, or the time of the later report if that's earlier.
 
 ### Subscribers
+- Subscribers need no token, and share the connections with the buses. None is kept free for a bus.
 - A bus that has left, or a bus or a transfer that was due over five minutes ago, isn't announced for the first time. One that was announced is still corrected.
 - A change in `live` alone brings no notice.
 - A watch covers the buses that are scheduled within 12 hours of now. A transfer with a scheduled wait of over 12 hours doesn't count as one.
