@@ -12,11 +12,12 @@ const token = "0123456789abcdef"
 const ok = `{"type":"ok"}`
 const ping = `{"type":"ping"}`
 
-// In a rehearsal, the broker's clock starts at 08:00 on Thursday 7 January 2027.
+// In a rehearsal, the broker's clock starts on Thursday 7 January 2027.
 fn with_broker(
   feed: gtfs.Feed = samples.feed(),
   tokens: Str = "fleet:" + token,
   is_rehearsal: Bool = true,
+  starts_at: Str = "08:00:00",
   scenario: fn(),
 ) {
   var settings: List<Text> = [
@@ -26,7 +27,9 @@ fn with_broker(
     "gtfs",
     "BUS_TOKENS={tokens}",
   ]
-  if is_rehearsal { settings.append(["--start-at", "2027-01-07T08:00:00-06:00"]) }
+  if is_rehearsal {
+    settings.append(["--start-at", "2027-01-07T{starts_at}-06:00"])
+  }
 
   files = feed.map((name, text) => ("gtfs/{name}", copy text.bytes))
   scenarios.run(
@@ -287,6 +290,29 @@ test "when reports race with new watches and a lost one, every display ends on t
     for i in 3..5 {
       expect times(heard[i][1..] + notices("display-{i}"), "arrival").last() == "08:05:40"
     }
+  })
+}
+
+// ## Mistaken reports
+
+test "a bus that's parked at its last stop doesn't run tomorrow's trip" {
+  with_broker(starts_at: "21:01:00", () => {
+    sign_in("bus")
+    _ = send("display", watch_stop("CENTRO"))
+    expect refusal("bus", report("R1-0835", 3, "at_stop", "21:01:00")) == "not_running"
+    expect notices("display") == []
+  })
+}
+
+test "a trip takes reports from an hour before it leaves its first stop" {
+  with_broker(starts_at: "07:00:00", () => {
+    sign_in("bus")
+    expect send("bus", report("R1-0800", 1, "at_stop", "06:59:59")) == [
+      `{"type":"error","code":"not_running","detail":"no run of the trip is due there within `
+        + `12 hours of that time and starts at most an hour after it"}`,
+    ]
+    expect send("bus", report("R1-0800", 1, "at_stop", "07:00:00")) == [ok]
+    expect send("bus", report("R1-0800", 2, "approaching", "07:00:00")) == [ok]
   })
 }
 
