@@ -69,6 +69,11 @@ pub data Report { trip: Str, sequence: Int, phase: Phase, time: Int }
 // Returns the stops at which anything changed.
 pub fn Fleet.report(edit self, timetable: Timetable, report: Report, now: Int) -> Set<Text>
     fails Refusal {
+  // **A report changes nothing unless it's about a run** that's under way or starts within the
+  // hour.
+  claim identical(self, old self)
+    or any find_visit(_, _) returned id { can_be_about(report, id, timetable) }
+
   if not now - max_seconds_behind <= report.time <= now + max_seconds_ahead {
     fail Refusal.bad_time
   }
@@ -167,6 +172,16 @@ fn Duty.call_of(self, id: VisitId) -> Size {
 }
 
 // ## What the claims mean
+
+// Whether a report names this visit, within 12 hours of it and at most an hour before its trip.
+spec fn can_be_about(report: Report, id: VisitId, timetable: Timetable) -> Bool {
+  line = timetable.line_of(id) else return false
+  first_line = timetable.trips[id.trip].stop_times[0]
+  timetable.find_trip(report.trip) == id.trip
+    and line.sequence == report.sequence
+    and -43_200 <= report.time - (id.day.start + line.times.departure) <= 43_200
+    and report.time >= id.day.start + first_line.times.departure - 3_600
+}
 
 spec fn shows_forecast(visit: Visit, duty: Duty, trip: Trip) -> Bool {
   first = duty.first_calls.get(visit.id.trip) else return false

@@ -78,6 +78,7 @@ pub fn Model.report(edit self, report: Report, now: Int) -> Refusal? {
   if time > now + 60 or time < now - hour { return :bad_time }
 
   runs = @find_calls(call => call.trip.id == trip and call.row().sequence == sequence)
+    .filter(run => midnight(@calls[run].day) + @calls[run].trip.rows[0].departure - time <= hour)
   nearest = runs.min_by(run => (@calls[run].due_out() - time).abs()) else return :not_running
   named = copy @calls[nearest]
   if (named.due_out() - time).abs() > 12 * hour { return :not_running }
