@@ -10,6 +10,10 @@ import ./timetable { StopTime, Timetable, Trip, VisitId, reach }
 const max_seconds_ahead = 60
 const max_seconds_behind = hour
 
+// How long before its trip starts a bus may report. Any sooner, and it's likely to be parked after
+// the previous day's run.
+const max_seconds_before_trip = hour
+
 // One vehicle's work on one day. `first_calls` says where each of its trips begins in the forecast.
 data Duty { day: ServiceDay, forecast: Forecast, first_calls: Map<Size, Size>, stops: List<Text> }
 
@@ -111,7 +115,7 @@ fn Duty.report(edit self, progress: Progress) -> Set<Text> fails Refusal {
   changed
 }
 
-// A report doesn't give its service day, so it's about the run that's due nearest to its time.
+// A report doesn't give its service day, so it's about the nearest run that fits its time.
 fn find_visit(timetable: Timetable, report: Report) -> VisitId fails Refusal {
   trip = timetable.find_trip(report.trip) else fail Refusal.unknown_trip
   stop_times = timetable.trips[trip].stop_times
@@ -119,8 +123,11 @@ fn find_visit(timetable: Timetable, report: Report) -> VisitId fails Refusal {
     else fail Refusal.unknown_sequence
 
   due = stop_times[index].times.departure
+  opens = timetable.trips[trip].start() - max_seconds_before_trip
   days = timetable.days_between(report.time - reach, report.time + reach).filter(
-    day => timetable.runs_on(trip, day.date) and (day.start + due - report.time).abs() <= reach
+    day => timetable.runs_on(trip, day.date)
+      and (day.start + due - report.time).abs() <= reach
+      and report.time >= day.start + opens
   )
   day = days.min_by(day => (day.start + due - report.time).abs()) else fail Refusal.not_running
   VisitId { day, trip, index }

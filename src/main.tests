@@ -308,8 +308,8 @@ test "a trip takes reports from an hour before it leaves its first stop" {
   with_broker(starts_at: "07:00:00", () => {
     sign_in("bus")
     expect send("bus", report("R1-0800", 1, "at_stop", "06:59:59")) == [
-      `{"type":"error","code":"not_running","detail":"no run of the trip is due there within `
-        + `12 hours of that time and starts at most an hour after it"}`,
+      `{"type":"error","code":"not_running","detail":"the trip isn't due there within 12 hours `
+        + `of that time, or it's over an hour before it starts"}`,
     ]
     expect send("bus", report("R1-0800", 1, "at_stop", "07:00:00")) == [ok]
     expect send("bus", report("R1-0800", 2, "approaching", "07:00:00")) == [ok]

@@ -85,7 +85,7 @@ pub table Refusal  | detail: Str {
   not_signed_in    | "a bus has to sign in before it reports"
   unknown_trip     | "the timetable has no such trip"
   unknown_sequence | "the trip has no such stop_sequence"
-  not_running      | "the trip isn't due there within 12 hours of that time"
+  not_running      | "the trip isn't due there within 12 hours of that time, or it's over an hour before it starts"
   bad_time         | "the time is over a minute ahead of the broker's clock, or over an hour behind"
   stale            | "the bus has already made a newer report"
   unknown_stop     | "no trip calls at that stop"
