@@ -316,6 +316,29 @@ test "a trip takes reports from an hour before it leaves its first stop" {
   })
 }
 
+// Returns the values of these fields in each line, with times as times of day.
+fn fields(lines: [Text], names: [Str]) -> List<Text> {
+  lines.map(line => {
+    members = line.trim_chars(ascii_set("\{}")).replace("\"", "").split(',').map(text => copy text)
+    values = names.flat_map(name => members.filter_map(text => copy text.strip_prefix("{name}:")))
+    values.join(" ").replace("2027-01-07T", "").replace("-06:00", "")
+  })
+}
+
+test "a correction brings back the delay that a wrong trip hid" {
+  with_broker(starts_at: "08:14:00", () => {
+    sign_in("bus")
+    for stop in ["MERCADO", "HOSPITAL"] { _ = send("display", watch_stop(stop)) }
+    expect send("bus", report("R1-0800", 1, "departed", "08:10:00")) == [ok]
+    expect send("bus", report("R1-0835", 1, "departed", "08:11:00")) == [ok]
+    _ = notices("display")
+
+    expect send("bus", report("R1-0800", 3, "approaching", "08:14:00")) == [ok]
+    expect fields(notices("display"), ["watch", "arrival", "departure", "delay", "departed"])
+      == ["1 08:19:00 08:19:00 420 false", "2 08:47:00 08:47:00 120 false"]
+  })
+}
+
 // ## Transfers
 
 const watch_transfer = `{"type":"watch_transfer","from_route":"R1","from_stop":"MERCADO",`
