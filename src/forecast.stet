@@ -189,6 +189,18 @@ fn departure_after(call: Call, arrival: Int) -> Int {
 
 // ## What the claims mean
 
+// **A withdrawn report leaves no trace.** Once it's corrected, the whole forecast is what it would
+// be had it never come. `start` may hold more mistakes, so this covers any number of them, one by
+// one.
+pub fn leaves_no_trace(start: Forecast, mistake: Progress, correction: Progress) -> Bool {
+  proved require position(correction) < position(mistake)
+  claim result
+
+  var misled = start, spared = start
+  if not (misled.report(mistake) and misled.report(correction)) { return true }
+  spared.report(correction) and misled == spared
+}
+
 pub spec fn is_still_to_leave(latest: Progress?, call: Int) -> Bool {
   progress = latest else return true
   match progress.phase {

@@ -2,6 +2,7 @@
 // has to share no code with the real one, or a slip would change both.
 import time { Date }
 import zone
+import ./forecast { Phase }
 import ./protocol { Message, Refusal, StopNotice, TransferNotice, WatchStop, WatchTransfer }
 import ./towns { Report, Row, Town, Trip, midnight }
 
@@ -42,10 +43,15 @@ fn Call.reached_from(self, previous: Call) -> Int {
   if @index == 0 { max(arrival, @due_in()) } else { arrival }
 }
 
+// A report that was taken. `here` is a position among the calls of its bus's day.
+data Sighting { time: Int, here: Size, phase: Phase }
+
+fn Sighting.place(self) -> (Size, Int) { (@here, Int(@phase)) }
+
 pub data Model {
   town: Town,
   calls: List<Call>,                                  // By day, and then in the order of trips.txt.
-  latest: Map<(Int, Int), (Int, Size, Int)> = Map(),  // By bus and day: the time, call and phase.
+  believed: Map<(Int, Int), List<Sighting>> = Map(),  // By bus and day, and oldest first.
 }
 
 pub fn Model.new(town: Town) -> Model {
@@ -88,14 +94,30 @@ pub fn Model.report(edit self, report: Report, now: Int) -> Refusal? {
   here = duty.find(nearest) else panic("the call is in its bus's day")
 
   key = (named.trip.bus, named.day)
-  var had_arrived = false
-  if @latest.get(key) is some(latest) {
-    if (time, here, Int(phase)) < latest { return :stale }
-    had_arrived = latest.1 == here and latest.2 > 0
+  seen = Sighting { time, here, phase }
+  earlier = copy @believed.get(key) else []
+  if earlier.any(other => (time, seen.place()) < (other.time, other.place())) { return :stale }
+  believed = earlier.filter(other => other.place() <= seen.place()) + [seen]
+  @believed[key] = believed
+
+  // The day is worked out afresh, from the timetable and the reports that are still believed.
+  for position in duty {
+    edit call = @calls[position]
+    call.arrival = call.due_in()
+    call.departure = call.due_out()
   }
 
-  @latest[key] = (time, here, Int(phase))
+  for at, sighting in believed {
+    had_arrived =
+      believed[..at].any(other => other.here == sighting.here and other.phase is not :approaching)
+    @follow(duty, sighting, had_arrived)
+  }
 
+  none
+}
+
+fn Model.follow(edit self, duty: [Size], sighting: Sighting, had_arrived: Bool) {
+  Sighting { time, here, phase } = sighting
   var previous: Call? = none
   for step, position in duty {
     edit call = @calls[position]
@@ -124,8 +146,6 @@ pub fn Model.report(edit self, report: Report, now: Int) -> Refusal? {
 
     previous = copy call
   }
-
-  none
 }
 
 // The calls that a watch on a stop covers.
