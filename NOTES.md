@@ -4,7 +4,6 @@
 SPEC.md is a short brief. These are the choices in it that the owner is likeliest to want changed.
 
 - **Should silence count as delay?** It doesn't, since a dead radio would then put false delays on every display. A bus that's stuck has to keep reporting that it's still approaching a stop, or still at one.
-- **Should a correction undo a report that named the wrong trip?** It mends only the stops that are still ahead. Those that the bus passed meanwhile keep the mistaken times, and so a correction that says `approaching` can lose a known delay until the next stop. Undoing it all means keeping each bus's reports, and choosing which to believe.
 - **Does staying on board count as a transfer?** It's treated like any other, so a late bus that goes on as the second route can be announced as a broken transfer to its own next trip. Rows of transfers.txt about staying on board are ignored.
 - **Should a transfer have a direction?** It doesn't. If both directions of the second route call at one stop, it's to whichever leaves first.
 
@@ -17,6 +16,7 @@ SPEC.md is a short brief. These are the choices in it that the owner is likelies
 6. **My display is never off by my threshold or more,** even if the delay grew a second at a time, and smaller shifts don't bother me.
 7. **Only the operator's buses can change a prediction,** and an old report never undoes a newer one.
 8. **A bus that reports a trip over an hour before it starts changes nothing on my display.**
+9. **Once a report is withdrawn, no prediction shows any trace of it.**
 
 ## Other rules
 ### The timetable
@@ -36,6 +36,7 @@ SPEC.md is a short brief. These are the choices in it that the owner is likelies
 - A report is about the run of its trip that's due nearest to its time, within 12 hours. A run counts only if the report's own time is at most an hour before it's scheduled to leave its first stop, and if none counts the reply is `not_running`.
 - A report's time may be up to an hour behind the broker's clock, or a minute ahead.
 - The newest report wins, even if it puts the bus further back. Of two from the same second, the one that's further along wins.
+- An accepted report withdraws, for good, each earlier one of that vehicle and service day that put it further along, by trip, stop or phase. The rules below count only the reports that still stand.
 - Driving is taken to last as long as the timetable says. An early bus stays early until a timed stop.
 - A whole layover is waiting time, even if the next trip starts at another stop.
 - A bus that reports leaving a timed stop early is believed. That's a fact and not a prediction, and it can break a transfer.

@@ -64,7 +64,7 @@ pub fn Fleet.look_up(self, timetable: Timetable, id: VisitId) -> Visit {
     scheduled,
     expected,
     is_live: true,
-    has_left: forecast.has_left(duty.forecast.latest, call),
+    has_left: forecast.has_left(duty.forecast.latest(), call),
   }
 }
 
@@ -100,7 +100,7 @@ fn Duty.report(edit self, progress: Progress) -> Set<Text> fails Refusal {
     }
   }
 
-  claim if succeeds { @forecast.latest == progress } else { @forecast == old @forecast }
+  claim if succeeds { @forecast.latest() == progress } else { @forecast == old @forecast }
 
   before = @forecast
   if not @forecast.report(progress) { fail Refusal.stale }
@@ -108,7 +108,7 @@ fn Duty.report(edit self, progress: Progress) -> Set<Text> fails Refusal {
   var changed = Set<Text>()
   for call, stop in @stops {
     is_same = @forecast.times[call] == before.times[call]
-      and forecast.has_left(progress, call) == forecast.has_left(before.latest, call)
+      and forecast.has_left(progress, call) == forecast.has_left(before.latest(), call)
     if not is_same { changed.add(stop) }
   }
 
@@ -197,12 +197,12 @@ spec fn shows_forecast(visit: Visit, duty: Duty, trip: Trip) -> Bool {
   has_departure = visit.id.index + 1 < trip.stop_times.size
   visit.expected.arrival == times.arrival
     and visit.expected.departure == (if has_departure { times.departure } else { times.arrival })
-    and visit.has_left == not forecast.is_still_to_leave(duty.forecast.latest, call)
+    and visit.has_left == not forecast.is_still_to_leave(duty.forecast.latest(), call)
 }
 
 spec fn looks_the_same(a: Forecast, b: Forecast, call: Int) -> Bool {
   a.times.get(call) == b.times.get(call)
-    and forecast.is_still_to_leave(a.latest, call) == forecast.is_still_to_leave(b.latest, call)
+    and forecast.is_still_to_leave(a.latest(), call) == forecast.is_still_to_leave(b.latest(), call)
 }
 
 // Whether the calls from `first` on are this trip's, on this day.

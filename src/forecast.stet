@@ -12,11 +12,15 @@ pub Phase is Json
 // Where a bus was at one time, relative to one of its calls.
 pub data Progress { call: Size, phase: Phase, time: Int }
 
+// A report that still stands, and the times that it gave its call. That's enough to go back to it,
+// since no later report changes the calls before, and the ones after follow from these times.
+data Mark { progress: Progress, times: Times }
+
 // All the calls that one vehicle makes in a day, through all of its trips, and when it makes them.
 pub type Forecast {
   pub readonly calls: List<Call>,
   pub readonly times: List<Times>,
-  pub readonly latest: Progress? = none,
+  marks: List<Mark> = [],  // In order, with only the newest for each phase of a call.
 }
   claim @times.size == @calls.size and is_in_order(@calls)
 
@@ -26,15 +30,31 @@ pub type Forecast {
 
   // **A bus is never predicted to leave a timed stop early.**
   claim every i in 0..@times.size {
-    if @calls[i].is_timed and is_still_to_leave(@latest, i) {
+    if @calls[i].is_timed and is_still_to_leave(@marks.last()?.progress, i) {
       @times[i].departure >= @calls[i].scheduled.departure
     }
   }
 
   // **The forecast agrees with the latest report.**
-  claim if @latest is some(latest) {
+  claim if @marks.last()?.progress is some(latest) {
     latest.call < @times.size and agrees_with(@times[latest.call], latest)
   }
+
+  // It can go back to any of its marks, and is now at the last one.
+  claim every mark in @marks { can_go_back_to(mark, @calls, @times) }
+  claim every j in 0..@marks.size {
+    every i in 0..j {
+      position(@marks[i].progress) < position(@marks[j].progress)
+        and @marks[i].progress.time <= @marks[j].progress.time
+    }
+  }
+
+  claim match @marks.last() {
+    some(mark) => is_projected_from(mark, @calls, @times)
+    none => every i in 0..@times.size { @times[i] == @calls[i].scheduled }
+  }
+
+pub fn Forecast.latest(self) -> Progress? { @marks.last()?.progress }
 
 fn is_in_order(calls: [Call]) -> Bool {
   (every i in 0..calls.size { calls[i].scheduled.arrival <= calls[i].scheduled.departure })
@@ -53,7 +73,7 @@ pub fn has_left(latest: Progress?, call: Int) -> Bool {
 // The forecast for a bus that hasn't reported yet, which is its timetable.
 pub fn Forecast.new(calls: [Call]) -> Forecast {
   require is_in_order(calls)
-  claim result.calls == calls and result.latest is none
+  claim result.calls == calls and result.latest() is none
   claim every i in 0..calls.size { result.times[i] == calls[i].scheduled }
 
   Forecast { calls: copy calls, times: calls.map(call => call.scheduled) }
@@ -65,33 +85,38 @@ fn Progress.is_older_than(self, other: Progress) -> Bool {
   (@time, @call, Int(@phase)) < (other.time, other.call, Int(other.phase))
 }
 
-// Takes in a report, and predicts every later call again. Returns false if the report is stale.
+fn Progress.is_beyond(self, other: Progress) -> Bool {
+  (@call, Int(@phase)) > (other.call, Int(other.phase))
+}
+
+// Takes in a report, which withdraws any that put the bus further along, and predicts every later
+// call again. Returns false if the report is stale.
 pub fn Forecast.report(edit self, progress: Progress) -> Bool {
   require progress.call < @calls.size
 
   // **An old report never undoes a newer one,** and a newer one is always taken.
-  claim if old @latest is some(latest) and progress.time != latest.time {
+  claim if (old self).latest() is some(latest) and progress.time != latest.time {
     result == (progress.time > latest.time)
   }
 
   // Within one second, a report is refused only if it puts the bus further back.
-  claim if old @latest is some(latest) and progress.time == latest.time {
+  claim if (old self).latest() is some(latest) and progress.time == latest.time {
     result == (position(progress) >= position(latest))
   }
 
-  claim if old @latest is none { result }
-  claim if result { @latest == progress and @calls == old @calls } else { self == old self }
+  claim if (old self).latest() is none { result }
+  claim if result { @latest() == progress and @calls == old @calls } else { self == old self }
 
   // **The reported call has exactly the times that follow from the report.**
-  claim if result {
-    follows_from_report(old self, progress, @times[progress.call])
+  claim if result and (old self).rewound_to(progress) returns before {
+    follows_from_report(before, progress, @times[progress.call])
   }
 
   // A call that the bus has passed keeps its times, unless they're later than the report.
-  claim if result {
+  claim if result and (old self).rewound_to(progress) returns before {
     every i in 0..progress.call {
-      @times[i].arrival == min((old @times)[i].arrival, progress.time)
-        and @times[i].departure == min((old @times)[i].departure, progress.time)
+      @times[i].arrival == min(before.times[i].arrival, progress.time)
+        and @times[i].departure == min(before.times[i].departure, progress.time)
     }
   }
 
@@ -108,15 +133,19 @@ pub fn Forecast.report(edit self, progress: Progress) -> Bool {
   }
 
   // **Nor is it later anywhere than the report shows,** going by the timetable and the clock.
-  claim if result {
+  claim if result and (old self).rewound_to(progress) returns before {
     every i in progress.call..@calls.size {
-      departure_delay(@calls, @times, i) <= most_delay_shown(old self, progress)
+      departure_delay(@calls, @times, i) <= most_delay_shown(before, progress)
         and (i == progress.call
-          or arrival_delay(@calls, @times, i) <= most_delay_shown(old self, progress))
+          or arrival_delay(@calls, @times, i) <= most_delay_shown(before, progress))
     }
   }
 
-  if @latest is some(latest) and progress.is_older_than(latest) { return false }
+  // The report takes the place of every mark that isn't behind it, and can be undone.
+  claim if result { has_moved_to(position(progress), old self, self) }
+
+  if @latest() is some(latest) and progress.is_older_than(latest) { return false }
+  self = @rewound_to(progress)
   current = @times_at_report(progress)
 
   // The bus is past these calls, so any that it didn't report were over by now.
@@ -128,14 +157,36 @@ pub fn Forecast.report(edit self, progress: Progress) -> Bool {
     }
   }
 
-  @times[progress.call] = current
-  for i in progress.call + 1..@calls.size {
-    arrival = next_arrival(@calls[i - 1], @times[i - 1].departure, @calls[i])
-    @times[i] = Times { arrival, departure: departure_after(@calls[i], arrival) }
+  mark = Mark { progress, times: current }
+  project(mark, @calls, edit @times)
+  if @marks.last() is some(last) and not progress.is_beyond(last.progress) { _ = @marks.pop() }
+  @marks.push(mark)
+  true
+}
+
+// The forecast as it was before any report put the bus further along than this one does.
+fn Forecast.rewound_to(take self, progress: Progress) -> Forecast {
+  claim shares_past(result.marks, result, old self, position(progress) + 1)
+
+  // Nothing is withdrawn by a report that doesn't put the bus further back.
+  claim if every mark in old @marks { position(mark.progress) <= position(progress) } {
+    result == old self
   }
 
-  @latest = progress
-  true
+  if not (@latest() is some(latest) and latest.is_beyond(progress)) { return self }
+  @marks.truncate(@marks.partition_point(mark => not mark.progress.is_beyond(progress)))
+  mark = @marks.last() else return Forecast(@calls)
+  project(mark, @calls, edit @times)
+  self
+}
+
+// Gives a mark's call its times, and predicts every later call from them.
+fn project(mark: Mark, calls: [Call], edit times: [Times]) {
+  times[mark.progress.call] = mark.times
+  for i in mark.progress.call + 1..calls.size {
+    arrival = next_arrival(calls[i - 1], times[i - 1].departure, calls[i])
+    times[i] = Times { arrival, departure: departure_after(calls[i], arrival) }
+  }
 }
 
 // The times of the call that a report names.
@@ -144,7 +195,7 @@ fn Forecast.times_at_report(self, progress: Progress) -> Times {
   call = @calls[index]
   known_arrival = @times[index].arrival
   has_arrived =
-    @latest is some(latest) and latest.call == index and latest.phase is not :approaching
+    @latest() is some(latest) and latest.call == index and latest.phase is not :approaching
 
   match phase {
     :approaching => {
@@ -197,8 +248,60 @@ pub fn leaves_no_trace(start: Forecast, mistake: Progress, correction: Progress)
   claim result
 
   var misled = start, spared = start
-  if not (misled.report(mistake) and misled.report(correction)) { return true }
-  spared.report(correction) and misled == spared
+  if not misled.report(mistake) { return true }
+  spec mistaken = misled
+  if not misled.report(correction) { return true }
+  if not spared.report(correction) { return false }
+
+  // With or without the mistake, the correction goes back to the same forecast.
+  prove mistaken.rewound_to(correction) returns _
+  prove start.rewound_to(correction) returns _
+  spec a = mistaken.rewound_to(correction)
+  spec b = start.rewound_to(correction)
+  proof rewind_alike(start, mistaken, a, b, position(mistake), position(correction) + 1)
+
+  // And it goes on from there in the same way.
+  prove misled.times[correction.call] == spared.times[correction.call]
+  prove every i in 0..correction.call { misled.times[i] == spared.times[i] }
+  prove misled.marks == spared.marks
+  proof is_decided_by_its_past(misled, spared)
+  misled == spared
+}
+
+proof fn rewind_alike(
+  start: Forecast,
+  moved: Forecast,
+  a: Forecast,
+  b: Forecast,
+  at: Int,
+  end: Int,
+) {
+  require end <= at and has_moved_to(at, start, moved)
+  require shares_past(a.marks, a, moved, end) and shares_past(b.marks, b, start, end)
+  claim a == b
+
+  prove a.marks == b.marks
+
+  is_decided_by_its_past(a, b)
+}
+
+proof fn is_decided_by_its_past(a: Forecast, b: Forecast) {
+  require a.calls == b.calls and a.marks == b.marks
+  require if a.latest() is some(latest) {
+    every i in 0..latest.call { a.times[i] == b.times[i] }
+  }
+
+  claim a == b
+
+  if a.marks.last() is some(mark) { project_alike(mark, a.calls, a.times, b.times, a.calls.size) }
+}
+
+proof fn project_alike(mark: Mark, calls: [Call], a: [Times], b: [Times], end: Int) {
+  require is_projected_from(mark, calls, a) and is_projected_from(mark, calls, b)
+  require end <= calls.size
+  claim every i in mark.progress.call..end { a[i] == b[i] }
+
+  if end > mark.progress.call { project_alike(mark, calls, a, b, end - 1) }
 }
 
 pub spec fn is_still_to_leave(latest: Progress?, call: Int) -> Bool {
@@ -215,6 +318,44 @@ spec fn agrees_with(times: Times, progress: Progress) -> Bool {
     :at_stop => times.arrival <= progress.time <= times.departure
     :departed => times.departure == progress.time
   }
+}
+
+// Whether a mark's own times keep the forecast's rules, and the calls before it were over by then.
+spec fn can_go_back_to(mark: Mark, calls: [Call], times: [Times]) -> Bool {
+  Progress { call, phase, time } = mark.progress
+  call < calls.size
+    and times.size == calls.size
+    and agrees_with(mark.times, mark.progress)
+    and mark.times.arrival <= mark.times.departure
+    and (phase is :departed
+      or not calls[call].is_timed
+      or mark.times.departure >= calls[call].scheduled.departure)
+    and every i in 0..call { times[i].departure <= min(mark.times.arrival, time) }
+}
+
+spec fn is_projected_from(mark: Mark, calls: [Call], times: [Times]) -> Bool {
+  times.size == calls.size
+    and times.get(mark.progress.call) == mark.times
+    and every i in mark.progress.call + 1..calls.size { carries_delay(calls, times, i) }
+}
+
+// Whether `after` is `before` with a new last mark, at this position.
+spec fn has_moved_to(at: Int, before: Forecast, after: Forecast) -> Bool {
+  after.marks.last() is some(mark)
+    and position(mark.progress) == at
+    and shares_past(after.marks[..after.marks.size - 1], after, before, at)
+}
+
+// Whether `kept` has just those of b's marks that come before a position, and the two forecasts
+// agree on the calls before those marks.
+spec fn shares_past(kept: [Mark], a: Forecast, b: Forecast, end: Int) -> Bool {
+  a.calls == b.calls
+    and kept.size <= b.marks.size
+    and (every i in 0..kept.size { kept[i] == b.marks[i] })
+    and (every i in 0..b.marks.size { (i < kept.size) == (position(b.marks[i].progress) < end) })
+    and if kept.last() is some(mark) {
+      every i in 0..mark.progress.call { a.times[i] == b.times[i] }
+    }
 }
 
 // How far along its day a report puts the bus.
@@ -260,7 +401,7 @@ spec fn follows_from_report(before: Forecast, progress: Progress, times: Times) 
   ready_to_leave = due.departure + delay_on_leaving(call, times.arrival - due.arrival)
   known_arrival = before.times[i].arrival
   had_arrived =
-    before.latest is some(latest) and latest.call == i and latest.phase is :at_stop | :departed
+    before.latest() is some(latest) and latest.call == i and latest.phase is :at_stop | :departed
 
   match phase {
     // The bus has left the call before, if there is one, and hasn't got here yet.

@@ -106,3 +106,42 @@ test "sending a report twice is the same as sending it once" (
     expect forecast == once
   }
 }
+
+test "a correction withdraws each report that's further along, by call or by phase, and no other" {
+  arrived: (Size, Phase, Int) = (1, :at_stop, 117)
+  mistake: (Size, Phase, Int) =
+    each((1, :departed, 118), (2, :approaching, 118), (4, :at_stop, 118))
+  expect after([(0, :departed, 107), arrived, mistake, (5, :at_stop, 119), (1, :at_stop, 120)])
+    == "107-107 117-120 128-128 135-135 140-140 150-150"
+}
+
+test "a mistake that names an earlier trip withdraws true reports for good" {
+  expect after([(2, :departed, 135), (0, :departed, 136), (3, :at_stop, 142)])
+    == "136-136 142-142 142-142 142-142 142-142 152-152"
+}
+
+test "a report that's older than a correction is still stale" {
+  expect after([(4, :departed, 111), (1, :at_stop, 112), (2, :at_stop, 110)])
+    == after([(1, :at_stop, 112)])
+}
+
+test "the forecast is as if only the reports that still stand had come" (
+  reports: List<(CallIndex, Phase, ReportTime)>,
+) {
+  var taken = List<(Size, Phase, Int)>(), standing = List<(Size, Phase, Int)>()
+  for (call, phase, time) in reports.sorted_by(((call, phase, time)) => (time, call, Int(phase))) {
+    taken.push((call, phase, time))
+    standing.retain(earlier => (earlier.0, Int(earlier.1)) <= (call, Int(phase)))
+    standing.push((call, phase, time))
+    expect after(taken) == after(standing)
+  }
+}
+
+test "a bus that repeats itself needs no more memory" {
+  var forecast = two_trips()
+  for time in 100..200 {
+    expect forecast.report(Progress { call: 0, phase: :at_stop, time })
+  }
+
+  expect forecast.marks.size == 1
+}
