@@ -109,6 +109,22 @@ test "a mistake in another file is named" {
     == "stop_times.txt: trip R2-1000 needs at least two stops"
 }
 
+test "a direction_id is 0, 1 or blank" {
+  for direction in ["0", "1", "", "2", "-1", "0.5", "north"] {
+    var feed = feed_with("trips.txt", "block_id", "direction_id")
+    for bus in ["bus-1", "bus-2", "bus-3"] {
+      feed["trips.txt"] = (feed.get("trips.txt") else "").replace(bus, direction)
+    }
+
+    if direction is "0" | "1" | "" {
+      expect problem(feed) == "none"
+    } else {
+      expect problem(feed).starts_with("trips.txt: line 2")
+        and problem(feed).contains("direction_id")
+    }
+  }
+}
+
 test "a feed with frequencies is refused, and not read as a single trip" {
   var feed = samples.feed()
   feed["frequencies.txt"] = "trip_id,headway_secs\nR1-0800,600\n"

@@ -379,6 +379,56 @@ test "a transfer that's forbidden throughout a station can't be watched" {
   with_broker(feed, () => { expect refusal("rider", watch_transfer) == "no_walk" })
 }
 
+// The example, with its trips in direction 0, and one more of R2 that goes back the other way.
+fn two_way_feed() -> gtfs.Feed {
+  var feed = samples.feed_with(
+    "stop_times.txt",
+    "R2-0935,1,",
+    """
+      R2-back,1,AEROPUERTO,07:50:00,07:50:00,1
+      R2-back,2,MERCADO-SUR,08:14:30,08:14:30,1
+      R2-back,3,TERMINAL,08:25:00,08:25:00,1
+      R2-0935,1,
+      """,
+  )
+  feed["trips.txt"] = """
+    route_id,service_id,trip_id,block_id,direction_id
+    R1,weekdays,R1-0800,bus-1,0
+    R1,weekdays,R1-0835,bus-1,0
+    R2,weekdays,R2-0805,bus-2,0
+    R2,weekdays,R2-0935,bus-3,0
+    R2,weekdays,R2-back,,1
+    """
+  feed
+}
+
+fn toward(direction: Str) -> Text {
+  watch_transfer.replace(`"threshold":600`, `"to_direction":` + direction)
+}
+
+test "a rider who gives a direction isn't sent to a bus that goes the other way" {
+  with_broker(two_way_feed(), starts_at: "08:03:00", () => {
+    sign_in("bus")
+    expect send("one way", toward("0"))[0] == `{"type":"watching","watch":1}`
+    _ = send("any way", watch_transfer.replace(`,"threshold":600`, ""))
+    expect send("bus", report("R2-back", 1, "departed", "07:55:00")) == [ok]
+    expect send("bus", report("R1-0800", 1, "departed", "08:03:00")) == [ok]
+
+    shown: List<Str> = ["to_trip", "arrival", "departure", "possible"]
+    expect fields(notices("one way"), shown) == ["R2-0805 08:13:00 08:15:00 false"]
+    expect fields(notices("any way"), shown).last() == "R2-back 08:13:00 08:19:30 true"
+  })
+}
+
+test "a direction is 0 or 1, and some trip has to have it" {
+  with_broker(() => {
+    expect refusal("rider", toward(each("0", "1"))) == "not_served"
+    for number in ["2", "-1", "0.5"] {
+      expect refusal("rider {number}", toward(number)) == "bad_request"
+    }
+  })
+}
+
 test "a rider who subscribes just as the transfer breaks hears of it once" {
   with_broker(() => {
     sign_in("bus")
