@@ -6,7 +6,7 @@ import tzdata
 import zone { Zone }
 import ./calendar { Service, Weekly, hour }
 import ./forecast { Times }
-import ./timetable { StopTime, Timetable, Trip, Walk }
+import ./timetable { Direction, StopTime, Timetable, Trip, Walk }
 
 // The text of each file, by its name.
 pub type Feed = Map<Text, Text>
@@ -66,7 +66,14 @@ data AgencyRow is csv.Csv { agency_timezone: Id }
 data FrequencyRow is csv.Csv { trip_id: Id }
 data CalendarDateRow is csv.Csv { service_id: Id, date: Text, exception_type: ExceptionType }
 data StopRow is csv.Csv { stop_id: Id, parent_station: Text? }
-data TripRow is csv.Csv { trip_id: Id, route_id: Id, service_id: Id, block_id: Text? }
+
+data TripRow is csv.Csv {
+  trip_id: Id,
+  route_id: Id,
+  service_id: Id,
+  block_id: Text?,
+  direction_id: Direction?,
+}
 
 data CalendarRow is csv.Csv {
   service_id: Id,
@@ -106,8 +113,8 @@ fn each_row<T: csv.Csv + Owned>(feed: Feed, file: Str, visit: fn(T) fails BadRow
   text = feed.get(file) else return
   options = csv.RecordOptions {
     allow_missing: [
-      "block_id", "timepoint", "pickup_type", "drop_off_type", "parent_station", "from_stop_id",
-      "to_stop_id", "min_transfer_time",
+      "block_id", "direction_id", "timepoint", "pickup_type", "drop_off_type", "parent_station",
+      "from_stop_id", "to_stop_id", "min_transfer_time",
     ],
     trim_cells: true,
   }
@@ -281,6 +288,7 @@ fn read_trips(feed: Feed, service_ids: [Text]) -> Map<Text, Trip> {
     trips[row.trip_id] = Trip {
       id: row.trip_id,
       route: row.route_id,
+      direction: row.direction_id,
       service,
       block,
       stop_times: [],

@@ -119,8 +119,8 @@ test "a direction_id is 0, 1 or blank" {
     if direction is "0" | "1" | "" {
       expect problem(feed) == "none"
     } else {
-      expect problem(feed).starts_with("trips.txt: line 2")
-        and problem(feed).contains("direction_id")
+      expect problem(feed).starts_with("trips.txt: direction_id: ")
+        and problem(feed).ends_with("on line 2")
     }
   }
 }
@@ -226,6 +226,7 @@ test "in any town, a misspelled stop or station is named, wherever it's used" (s
 // out, since every trip needs some.
 const optional_columns: List<(Text, Text)> = [
   ("trips.txt", "block_id"),
+  ("trips.txt", "direction_id"),
   ("stops.txt", "parent_station"),
   ("stop_times.txt", "timepoint"),
   ("stop_times.txt", "pickup_type"),

@@ -170,8 +170,9 @@ fn Call.lets_off(self, route: Str) -> Bool {
   @trip.route == route and @row().drops_off and @index > 0
 }
 
-fn Call.lets_on(self, route: Str) -> Bool {
-  @trip.route == route and @row().picks_up and not @is_last()
+fn Call.lets_on(self, wanted: WatchTransfer) -> Bool {
+  if wanted.to_direction is some(direction) and @trip.direction != Int(direction) { return false }
+  @trip.route == wanted.to_route and @row().picks_up and not @is_last()
 }
 
 fn Said.differs_from(self, other: Said, threshold: Int) -> Bool {
@@ -205,7 +206,7 @@ pub fn Model.refusal_of(self, request: Request) -> Refusal? {
       if not (@has_stop(wanted.from_stop) and @has_stop(wanted.to_stop)) { return :unknown_stop }
       is_served = @calls.any(
         call => call.row().stop == wanted.from_stop and call.lets_off(wanted.from_route)
-      ) and @calls.any(call => call.row().stop == wanted.to_stop and call.lets_on(wanted.to_route))
+      ) and @calls.any(call => call.row().stop == wanted.to_stop and call.lets_on(wanted))
       if not is_served {
         :not_served
       } else if @walk(wanted.from_stop, wanted.to_stop) is none {
@@ -271,7 +272,7 @@ fn Watch.transfer_notices(
 ) -> List<Message> {
   walk = model.walk(wanted.from_stop, wanted.to_stop) else panic("the watch was allowed")
   departures =
-    model.calls.filter(call => call.row().stop == wanted.to_stop and call.lets_on(wanted.to_route))
+    model.calls.filter(call => call.row().stop == wanted.to_stop and call.lets_on(wanted))
 
   var notices = List<Message>()
   for from in model.in_view(wanted.from_stop, now)

@@ -3,6 +3,7 @@ import json { Json }
 import time { Date }
 import ./forecast { Phase }
 import ./news { Threshold }
+import ./timetable { Direction }
 
 pub const max_line_size = 4_096
 pub const max_watches = 100
@@ -30,6 +31,7 @@ pub data WatchTransfer {
   from_stop: Text,
   to_route: Text,
   to_stop: Text,
+  to_direction: Direction? = none,  // Without it, trips in any direction count.
   threshold: Threshold = default_threshold,
 }
 

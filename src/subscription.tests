@@ -135,6 +135,7 @@ fn any_request(edit rng: Rng) -> model.Request {
     from_stop: stop,
     to_route: pick(edit rng, towns.routes),
     to_stop: pick(edit rng, towns.stops),
+    to_direction: if rng.chance(0.6) { none } else { rng.below(2) },
     threshold,
   })
 }
@@ -174,7 +175,7 @@ test "in any town, subscribers are sent exactly the plain model's notices" (seed
   timetable = gtfs.parse(town.feed())
   var plain = Model(town), now = town.start(edit rng)
   var prompt = Pair { real: Subscription() }, slow = Pair { real: Subscription() }
-  for _ in 0..4 { prompt.watch(timetable, plain, any_request(edit rng)) }
+  for _ in 0..6 { prompt.watch(timetable, plain, any_request(edit rng)) }
 
   for _ in 0..50 {
     match rng.below(10) {

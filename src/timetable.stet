@@ -19,8 +19,18 @@ pub data StopTime {
   can_alight: Bool,
 }
 
+// Which way a trip goes along its route.
+pub type Direction = Int where 0 <= it <= 1
+
 // It has at least two stop times, and their sequence numbers rise.
-pub data Trip { id: Text, route: Text, service: Size, block: Size, stop_times: List<StopTime> }
+pub data Trip {
+  id: Text,
+  route: Text,
+  direction: Direction?,
+  service: Size,
+  block: Size,
+  stop_times: List<StopTime>,
+}
 
 pub fn Trip.start(self) -> Int { @stop_times[0].times.departure }
 pub fn Trip.end(self) -> Int { @stop_times[@stop_times.size - 1].times.arrival }

@@ -27,7 +27,7 @@ pub data Row {
   drops_off: Bool,
 }
 
-pub data Trip { id: Text, route: Text, bus: Int, days: List<Int>, rows: List<Row> }
+pub data Trip { id: Text, route: Text, direction: Int?, bus: Int, days: List<Int>, rows: List<Row> }
 
 pub data Town {
   trips: List<Trip>,
@@ -56,7 +56,8 @@ pub fn Town.new(edit rng: Rng) -> Town {
       free_at = rows[rows.size - 1].arrival
       days = pick(edit rng, [[-1, 0, 1], [-1, 0, 1], [0, 1, 2], [-1, 1, 2]])
       route = pick(edit rng, routes)
-      trips.push(Trip { id: "T{bus}-{number}", route, bus, days: copy days[..], rows })
+      direction: Int? = if rng.chance(0.2) { none } else { rng.below(2) }
+      trips.push(Trip { id: "T{bus}-{number}", route, direction, bus, days: copy days[..], rows })
     }
   }
 
@@ -108,12 +109,13 @@ fn make_rows(edit rng: Rng, start: Int) -> List<Row> {
 // Each trip has a service to itself.
 pub fn Town.feed(self) -> Feed {
   var dates = "service_id,date,exception_type\n"
-  var trips = "trip_id,route_id,service_id,block_id\n"
+  var trips = "trip_id,route_id,service_id,block_id,direction_id\n"
   var stop_times = "trip_id,stop_sequence,stop_id,arrival_time,departure_time,timepoint,"
     + "pickup_type,drop_off_type\n"
   var transfers = "from_stop_id,to_stop_id,transfer_type,min_transfer_time\n"
   for trip in @trips {
-    trips.add("{trip.id},{trip.route},{trip.id},bus-{trip.bus}\n")
+    direction = trip.direction.map(number => "{number}") else ""
+    trips.add("{trip.id},{trip.route},{trip.id},bus-{trip.bus},{direction}\n")
     for day in trip.days { dates.add("{trip.id},{date_of(day).replace("-", "")},1\n") }
     for row in trip.rows {
       times = "{gtfs_time(row.arrival)},{gtfs_time(row.departure)}"

@@ -57,8 +57,8 @@ pub fn TransferWatch.new(timetable: Timetable, request: WatchTransfer) -> Transf
 pub fn TransferWatch.look(self, timetable: Timetable, fleet: Fleet, now: Int) -> List<Transfer> {
   claim agree_on_each_id(result)
 
-  // **Riders can get off the first bus and on the second,** at the stops and on the routes that
-  // they asked about.
+  // **Riders can get off the first bus and on the second,** at the stops, on the routes and in
+  // the direction that they asked about.
   claim every transfer in result {
     lets_off(timetable, transfer.incoming.id, @request)
       and lets_on(timetable, transfer.outgoing.id, @request)
@@ -271,6 +271,7 @@ spec fn lets_off(timetable: Timetable, id: VisitId, request: WatchTransfer) -> B
 spec fn lets_on(timetable: Timetable, id: VisitId, request: WatchTransfer) -> Bool {
   timetable.line_of(id) is some(line)
     and timetable.trips[id.trip].route == request.to_route
+    and (request.to_direction is none or timetable.trips[id.trip].direction == request.to_direction)
     and line.stop == request.to_stop
     and line.can_board
 }
