@@ -5,7 +5,6 @@ SPEC.md is a short brief. These are the choices in it that the owner is likelies
 
 - **Should silence count as delay?** It doesn't, since a dead radio would then put false delays on every display. A bus that's stuck has to keep reporting that it's still approaching a stop, or still at one.
 - **Does staying on board count as a transfer?** It's treated like any other, so a late bus that goes on as the second route can be announced as a broken transfer to its own next trip. Rows of transfers.txt about staying on board are ignored.
-- **Should a transfer have a direction?** It doesn't. If both directions of the second route call at one stop, it's to whichever leaves first.
 
 ## Rules that must always hold
 1. **Time never runs backward along a trip.** A bus never leaves a stop before it gets there, or gets to a stop before it has left the one before.
@@ -23,6 +22,7 @@ SPEC.md is a short brief. These are the choices in it that the owner is likelies
 - A trip's first stop is always timed, and a wait at either end of a trip counts as layover.
 - Blank times are spread evenly between the stops that have times.
 - A trip with no `block_id` has a vehicle to itself. Trips of one block may not overlap on any date.
+- A `direction_id` may be blank or missing, but a feed with any value other than 0 or 1 is refused.
 - A feed with rows in frequencies.txt is refused.
 - A misspelled service in calendar_dates.txt is taken as a new one, so its holiday has no effect.
 - A feed is refused if it gives a walk for an unknown stop or station. If it has a stops.txt, that has to list each one just once.

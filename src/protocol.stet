@@ -91,7 +91,7 @@ pub table Refusal  | detail: Str {
   bad_time         | "the time is over a minute ahead of the broker's clock, or over an hour behind"
   stale            | "the bus has already made a newer report"
   unknown_stop     | "no trip calls at that stop"
-  not_served       | "the routes don't let riders off and on at those stops"
+  not_served       | "the routes don't let riders off and on at those stops, or not in that direction"
   no_walk          | "the timetable forbids that transfer, or gives no walking time for it"
   too_many_watches | "a connection may have at most 100 watches"
 }

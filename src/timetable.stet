@@ -35,6 +35,11 @@ pub data Trip {
 pub fn Trip.start(self) -> Int { @stop_times[0].times.departure }
 pub fn Trip.end(self) -> Int { @stop_times[@stop_times.size - 1].times.arrival }
 
+// If no direction is given, any will do. If one is, a trip that has none doesn't count.
+pub fn Trip.is_on(self, route: Str, direction: Direction? = none) -> Bool {
+  @route == route and (direction is none or @direction == direction)
+}
+
 // One stop of one trip on one day. `index` is a position in the trip's stop times.
 pub data VisitId { day: ServiceDay, trip: Size, index: Size }
 
@@ -135,19 +140,17 @@ pub fn Timetable.walking_time(self, from: Str, to: Str) -> u32? {
 }
 
 // Whether a route ever lets riders on at a stop, and whether it ever lets them off.
-pub fn Timetable.picks_up_at(self, route: Str, stop: Str) -> Bool {
-  @has_call(route, stop, line => line.can_board)
+pub fn Timetable.picks_up_at(self, route: Str, stop: Str, direction: Direction? = none) -> Bool {
+  @has_call(stop, (trip, line) => trip.is_on(route, direction) and line.can_board)
 }
 
 pub fn Timetable.drops_off_at(self, route: Str, stop: Str) -> Bool {
-  @has_call(route, stop, line => line.can_alight)
+  @has_call(stop, (trip, line) => trip.is_on(route) and line.can_alight)
 }
 
-fn Timetable.has_call(self, route: Str, stop: Str, matches: fn(StopTime) -> Bool) -> Bool {
+fn Timetable.has_call(self, stop: Str, matches: fn(Trip, StopTime) -> Bool) -> Bool {
   calls = @stops.get(stop) else return false
-  calls.any(
-    call => @trips[call.trip].route == route and matches(@trips[call.trip].stop_times[call.index])
-  )
+  calls.any(call => matches(@trips[call.trip], @trips[call.trip].stop_times[call.index]))
 }
 
 // Writes a time as the city's clocks show it, as in 2027-01-07T08:10:00-06:00.

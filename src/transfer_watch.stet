@@ -45,7 +45,7 @@ pub fn TransferWatch.new(timetable: Timetable, request: WatchTransfer) -> Transf
   }
 
   is_served = timetable.drops_off_at(request.from_route, request.from_stop)
-    and timetable.picks_up_at(request.to_route, request.to_stop)
+    and timetable.picks_up_at(request.to_route, request.to_stop, request.to_direction)
   if not is_served { fail Refusal.not_served }
 
   walk = timetable.walking_time(request.from_stop, request.to_stop) else fail Refusal.no_walk
@@ -76,7 +76,7 @@ pub fn TransferWatch.look(self, timetable: Timetable, fleet: Fleet, now: Int) ->
 
   arrivals = timetable.visits_between(@request.from_stop, now - reach, now + reach)
     .filter(
-      id => timetable.trips[id.trip].route == @request.from_route
+      id => timetable.trips[id.trip].is_on(@request.from_route)
         and timetable.stop_time(id).can_alight
     )
     .map(id => fleet.look_up(timetable, id))
@@ -84,7 +84,7 @@ pub fn TransferWatch.look(self, timetable: Timetable, fleet: Fleet, now: Int) ->
 
   departures = timetable.visits_between(@request.to_stop, earliest, now + 2 * reach)
     .filter(
-      id => timetable.trips[id.trip].route == @request.to_route
+      id => timetable.trips[id.trip].is_on(@request.to_route, @request.to_direction)
         and timetable.stop_time(id).can_board
     )
     .map(id => fleet.look_up(timetable, id))
