@@ -429,6 +429,30 @@ test "a direction is 0 or 1, and some trip has to have it" {
   })
 }
 
+// The example, in which R1-0800's bus goes on as route R3, with this row for changing there.
+fn through_feed(transfer: Str) -> gtfs.Feed {
+  var feed = samples.feed_with("trips.txt", "R1,weekdays,R1-0835", "R3,weekdays,R1-0835")
+  feed.get_or_insert("transfers.txt", "").add("UNIVERSIDAD,UNIVERSIDAD,{transfer}\n")
+  feed
+}
+
+const watch_through = `{"type":"watch_transfer","from_route":"R1","from_stop":"UNIVERSIDAD",`
+  + `"to_route":"R3","to_stop":"UNIVERSIDAD"}`
+
+test "a rider who stays on board has no walk, however long the timetable's is" {
+  with_broker(through_feed(each("2,120", "2,600")), starts_at: "08:19:00", () => {
+    sign_in("bus")
+    _ = send("rider", watch_through)
+    expect send("bus", report("R1-0800", 3, "departed", "08:19:00")) == [ok]
+    expect fields(notices("rider"), ["to_trip", "arrival", "departure", "walk", "possible"])
+      == ["R1-0835 08:37:00 08:37:00 0 true"]
+  })
+}
+
+test "a forbidden transfer can't be watched, even if riders could stay on board" {
+  with_broker(through_feed("3,"), () => { expect refusal("rider", watch_through) == "no_walk" })
+}
+
 test "a rider who subscribes just as the transfer breaks hears of it once" {
   with_broker(() => {
     sign_in("bus")
