@@ -198,6 +198,24 @@ pub fn Model.walk(self, from: Str, to: Str) -> Int? {
   longest
 }
 
+// Whether one call ends a trip, and the other starts its bus's next trip that day, at the same
+// stop.
+fn Model.stays_on_board(self, from: Call, to: Call) -> Bool {
+  from.is_last()
+    and to.index == 0
+    and (from.row().stop, from.trip.bus, from.day) == (to.row().stop, to.trip.bus, to.day)
+    and from.due_in() <= to.due_out()
+    and not @calls.any(
+      call => (call.trip.bus, call.day, call.index) == (to.trip.bus, to.day, 0)
+        and from.due_in() <= call.due_out() < to.due_out()
+    )
+}
+
+fn Model.walk_between(self, from: Call, to: Call) -> Int {
+  if @stays_on_board(from, to) { return 0 }
+  @walk(from.row().stop, to.row().stop) else panic("the watch was allowed")
+}
+
 // Returns none if the watch is allowed.
 pub fn Model.refusal_of(self, request: Request) -> Refusal? {
   match request {
@@ -270,7 +288,6 @@ fn Watch.transfer_notices(
   wanted: WatchTransfer,
   now: Int,
 ) -> List<Message> {
-  walk = model.walk(wanted.from_stop, wanted.to_stop) else panic("the watch was allowed")
   departures =
     model.calls.filter(call => call.row().stop == wanted.to_stop and call.lets_on(wanted))
 
@@ -278,8 +295,11 @@ fn Watch.transfer_notices(
   for from in model.in_view(wanted.from_stop, now)
       .filter(call => call.lets_off(wanted.from_route)) {
     others = departures.filter(call => (call.trip.id, call.day) != (from.trip.id, from.day))
-    in_time = others.filter(call => walk <= call.due_out() - from.due_in() <= 12 * hour)
+    in_time = others.filter(
+      call => model.walk_between(from, call) <= call.due_out() - from.due_in() <= 12 * hour
+    )
     to = in_time.min_by(call => call.due_out()) else continue
+    walk = model.walk_between(from, to)
     truth = Said {
       arrival: from.arrival,
       departure: to.departure,

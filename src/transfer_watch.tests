@@ -1,7 +1,9 @@
+import random
 import ./fleet { Report }
 import ./forecast { Phase }
 import ./gtfs { Feed }
 import ./samples { at, clock, example, feed_with }
+import ./towns { Town }
 
 // R1-0800 arrives at 08:10, and R2-0805 leaves at 08:15. The walk leaves 30 seconds to spare.
 const at_the_market = WatchTransfer {
@@ -206,4 +208,45 @@ test "a watch needs routes that serve its stops, and a walking time" {
     ..at_the_market,
     to_stop: "TERMINAL",
   }) fails :no_walk
+}
+
+// The trip that a town's bus runs after this one, on the same day.
+fn next_trip(town: Town, id: Str, date: Str) -> Text? {
+  trip = try town.trips.first_where(trip => trip.id == id)
+  later = town.trips.filter(
+    other => other.bus == trip.bus
+      and other.days.any(day => towns.date_of(day) == date)
+      and other.rows[0].departure > trip.rows[0].departure
+  )
+  later.min_by(other => other.rows[0].departure)?.id
+}
+
+test "in any town, nobody is told that they'll miss the bus that they're sitting on" (seed: u64) {
+  var rng = random.new(seed)
+  town = Town(edit rng)
+  timetable = gtfs.parse(town.feed())
+  var watches = List<TransferWatch>(), fleet = Fleet(), now = town.start(edit rng)
+  for stop in towns.stops {
+    for from_route in towns.routes {
+      for to_route in towns.routes {
+        request = WatchTransfer { from_route, from_stop: stop, to_route, to_stop: stop }
+        watches.push(TransferWatch(timetable, request) catch _ { continue })
+      }
+    }
+  }
+
+  for _ in 0..15 {
+    now = towns.later(edit rng, now)
+    towns.Report { trip, sequence, phase, time } = town.report(edit rng, now)
+    _ = fleet.report(timetable, Report { trip, sequence, phase, time }, now) catch _ { continue }
+    for transfer in watches.flat_map(watch => watch.look(timetable, fleet, now)) {
+      (from, to) = (transfer.incoming.id, transfer.outgoing.id)
+      is_sitting_on_it = from.day == to.day
+        and from.index == timetable.trips[from.trip].stop_times.size - 1
+        and to.index == 0
+        and next_trip(town, timetable.trips[from.trip].id, "{from.day.date}")
+          == timetable.trips[to.trip].id
+      if is_sitting_on_it { expect transfer.is_possible }
+    }
+  }
 }
