@@ -4,7 +4,6 @@
 SPEC.md is a short brief. These are the choices in it that the owner is likeliest to want changed.
 
 - **Should silence count as delay?** It doesn't, since a dead radio would then put false delays on every display. A bus that's stuck has to keep reporting that it's still approaching a stop, or still at one.
-- **Does staying on board count as a transfer?** It's treated like any other, so a late bus that goes on as the second route can be announced as a broken transfer to its own next trip. Rows of transfers.txt about staying on board are ignored.
 
 ## Rules that must always hold
 1. **Time never runs backward along a trip.** A bus never leaves a stop before it gets there, or gets to a stop before it has left the one before.
@@ -16,6 +15,7 @@ SPEC.md is a short brief. These are the choices in it that the owner is likelies
 7. **Only the operator's buses can change a prediction,** and an old report never undoes a newer one.
 8. **A bus that reports a trip over an hour before it starts changes nothing on my display.**
 9. **Once a report is withdrawn, no prediction shows any trace of it.**
+10. **I'm never told that I'll miss the bus that I'm sitting on,** where its trip ends and its next one starts at the same stop.
 
 ## Other rules
 ### The timetable
@@ -28,6 +28,8 @@ SPEC.md is a short brief. These are the choices in it that the owner is likelies
 - A feed is refused if it gives a walk for an unknown stop or station. If it has a stops.txt, that has to list each one just once.
 - Of several rows in transfers.txt for two stops or their stations, the strictest holds for all routes and trips.
 - Changing buses at one stop takes no time unless transfers.txt says so. A transfer between two stops can't be watched without a walking time.
+- Where a trip ends at a stop, and its vehicle's next trip of that service day starts at that same stop, the walk between those two calls is 0. That counts in choosing the outgoing bus too. Every other pair keeps the timetable's walk, even if it's the same vehicle.
+- A forbidden transfer can't be watched even where riders could stay on board, and rows of transfers.txt about staying on board are ignored.
 - Riders can't transfer from a bus where `drop_off_type` is 1, or to one where `pickup_type` is 1.
 
 ### Reports

@@ -217,6 +217,27 @@ pub fn Timetable.block_on(self, block: Size, date: Date) -> List<Size> {
   @blocks[block].filter(trip => @runs_on(trip, date))
 }
 
+// If a visit ends a trip, and its vehicle's next trip of that day starts at the same stop, returns
+// that start. Riders can stay on board from one to the other.
+pub fn Timetable.onward_visit(self, id: VisitId) -> VisitId? {
+  claim if result is some(next) {
+    id.index == @trips[id.trip].stop_times.size - 1
+      and next.day == id.day
+      and next.index == 0
+      and @line_of(next) is some(line)
+      and line.stop == @trips[id.trip].stop_times[id.index].stop
+  }
+
+  trip = @trips[id.trip]
+  if id.index != trip.stop_times.size - 1 { return none }
+
+  block = @blocks[trip.block]
+  position = block.find(id.trip) else panic("a trip is in its block")
+  next = try block[position + 1..].first_where(later => @runs_on(later, id.day.date))
+  start = VisitId { day: id.day, trip: next, index: 0 }
+  if @stop_time(start).stop == @stop_time(id).stop { start } else { none }
+}
+
 // Finds two trips that would need one vehicle to be in two places at once.
 pub fn Timetable.find_overlap(self) -> (Size, Size)? {
   for block in @blocks {

@@ -67,11 +67,16 @@ pub fn TransferWatch.look(self, timetable: Timetable, fleet: Fleet, now: Int) ->
   // **Nobody is told to change to the trip that they're already on.**
   claim every transfer in result { changes_trip(transfer.incoming.id, transfer.outgoing.id) }
 
-  // **The times are the fleet's,** and the walk is the one that the watch began with.
+  // **The times are the fleet's.**
   claim every transfer in result {
     transfer.incoming == fleet.look_up(timetable, transfer.incoming.id)
       and transfer.outgoing == fleet.look_up(timetable, transfer.outgoing.id)
-      and transfer.walk == @walk
+  }
+
+  // **Staying on board takes no time,** and any other walk is the one that the watch began with.
+  claim every transfer in result {
+    stays = timetable.onward_visit(transfer.incoming.id) == transfer.outgoing.id
+    transfer.walk == if stays { 0 } else { @walk }
   }
 
   arrivals = timetable.visits_between(@request.from_stop, now - reach, now + reach)
@@ -79,8 +84,8 @@ pub fn TransferWatch.look(self, timetable: Timetable, fleet: Fleet, now: Int) ->
       id => timetable.trips[id.trip].is_on(@request.from_route)
         and timetable.stop_time(id).can_alight
     )
-    .map(id => fleet.look_up(timetable, id))
-  earliest = arrivals.min_by(visit => visit.scheduled.arrival)?.scheduled.arrival else return []
+    .map(id => Arrival { visit: fleet.look_up(timetable, id), onward: timetable.onward_visit(id) })
+  earliest = arrivals.map(arrival => arrival.visit.scheduled.arrival).min() else return []
 
   departures = timetable.visits_between(@request.to_stop, earliest, now + 2 * reach)
     .filter(
@@ -93,7 +98,14 @@ pub fn TransferWatch.look(self, timetable: Timetable, fleet: Fleet, now: Int) ->
   pair_up(arrivals, departures, @walk)
 }
 
-fn pair_up(arrivals: [Visit], departures: [Visit], walk: u32) -> List<Transfer> {
+// An incoming bus, and the visit that its riders can stay on board for.
+data Arrival { visit: Visit, onward: VisitId? }
+
+fn Arrival.walk_to(self, outgoing: Visit, walk: u32) -> u32 {
+  if @onward == outgoing.id { 0 } else { walk }
+}
+
+fn pair_up(arrivals: [Arrival], departures: [Visit], walk: u32) -> List<Transfer> {
   proved require every j in 0..departures.size {
     every i in 0..j {
       departures[i].scheduled.departure <= departures[j].scheduled.departure
@@ -102,33 +114,32 @@ fn pair_up(arrivals: [Visit], departures: [Visit], walk: u32) -> List<Transfer> 
 
   // **A bus is paired with the first other one that the timetable leaves time to walk to.**
   claim every transfer in result {
-    arrivals.has(transfer.incoming)
-      and transfer.walk == walk
-      and is_first_in_time(departures, transfer)
+    any arrival in arrivals { is_first_in_time(arrival, departures, walk, transfer) }
   }
 
   // **No bus that has a connection is left out.**
-  claim every incoming in arrivals {
-    if any outgoing in departures { is_planned(incoming, outgoing, walk) } {
-      any transfer in result { transfer.incoming == incoming }
+  claim every arrival in arrivals {
+    if any outgoing in departures { is_planned(arrival, outgoing, walk) } {
+      any transfer in result { transfer.incoming == arrival.visit }
     }
   }
 
   var transfers = List<Transfer>()
-  for incoming in arrivals {
+  for arrival in arrivals {
     invariant every transfer in transfers {
-      arrivals.has(transfer.incoming)
-        and transfer.walk == walk
-        and is_first_in_time(departures, transfer)
+      any paired in arrivals { is_first_in_time(paired, departures, walk, transfer) }
     }
 
-    ready = incoming.scheduled.arrival + walk
+    incoming = arrival.visit
+    due = incoming.scheduled.arrival
+    ready = if arrival.onward is none { due + walk } else { due }
     first = departures.partition_point(visit => visit.scheduled.departure < ready)
     outgoing = departures[first..].first_where(
-      visit => visit.id.trip != incoming.id.trip or visit.id.day != incoming.id.day
+      visit => (visit.id.trip != incoming.id.trip or visit.id.day != incoming.id.day)
+        and visit.scheduled.departure >= due + arrival.walk_to(visit, walk)
     ) else continue
-    if outgoing.scheduled.departure - incoming.scheduled.arrival <= reach {
-      transfers.push(Transfer(incoming, outgoing, walk))
+    if outgoing.scheduled.departure - due <= reach {
+      transfers.push(Transfer(incoming, outgoing, arrival.walk_to(outgoing, walk)))
     }
   }
 
@@ -281,17 +292,25 @@ spec fn changes_trip(from: VisitId, to: VisitId) -> Bool {
 }
 
 // Whether the timetable leaves time to walk from one bus to another, and at most 12 hours.
-spec fn is_planned(incoming: Visit, outgoing: Visit, walk: Int) -> Bool {
-  changes_trip(incoming.id, outgoing.id)
-    and walk <= outgoing.scheduled.departure - incoming.scheduled.arrival <= 43_200
+spec fn is_planned(arrival: Arrival, outgoing: Visit, walk: Int) -> Bool {
+  wait = outgoing.scheduled.departure - arrival.visit.scheduled.arrival
+  changes_trip(arrival.visit.id, outgoing.id)
+    and (wait >= walk or (wait >= 0 and arrival.onward == outgoing.id))
+    and wait <= 43_200
 }
 
-spec fn is_first_in_time(departures: [Visit], transfer: Transfer) -> Bool {
-  is_planned(transfer.incoming, transfer.outgoing, transfer.walk)
+spec fn is_first_in_time(
+  arrival: Arrival,
+  departures: [Visit],
+  walk: Int,
+  transfer: Transfer,
+) -> Bool {
+  transfer.incoming == arrival.visit
+    and transfer.walk == (if arrival.onward == transfer.outgoing.id { 0 } else { walk })
+    and is_planned(arrival, transfer.outgoing, walk)
     and any first in 0..departures.size {
-      departures[first] == transfer.outgoing and every i in 0..first {
-        not is_planned(transfer.incoming, departures[i], transfer.walk)
-      }
+      departures[first] == transfer.outgoing
+        and every i in 0..first { not is_planned(arrival, departures[i], walk) }
     }
 }
 

@@ -210,6 +210,47 @@ test "a watch needs routes that serve its stops, and a walking time" {
   }) fails :no_walk
 }
 
+// One bus reaches the market as R1 at 08:10, and then runs `then` as R2. Other buses of R2
+// run `others`. Returns the trip that a rider is sent to, and the walk, which the timetable gives
+// as 120.
+fn connection(then: [Str], others: [Str] = []) -> Text {
+  var feed = samples.feed_with("transfers.txt", "MERCADO-SUR,2,270", "MERCADO,2,120")
+  feed["calendar_dates.txt"] = "service_id,date,exception_type\nholiday,20270206,1\n"
+  feed["stop_times.txt"] = """
+    trip_id,stop_sequence,stop_id,arrival_time,departure_time
+    in,1,CENTRO,08:00:00,08:00:00
+    in,2,MERCADO,08:10:00,08:10:00
+    holiday,1,MERCADO,08:10:00,08:10:00
+    holiday,2,CENTRO,08:20:00,08:20:00
+    loop,1,CENTRO,08:11:00,08:11:00
+    loop,2,MERCADO,08:13:00,08:13:00
+    loop,3,CENTRO,08:14:00,08:14:00
+    soon,1,MERCADO,08:11:00,08:11:00
+    soon,2,CENTRO,08:14:00,08:14:00
+    late,1,MERCADO,08:15:00,08:15:00
+    late,2,CENTRO,08:30:00,08:30:00
+    """
+  var trips = "route_id,service_id,trip_id,block_id\nR1,weekdays,in,bus\nR2,holiday,holiday,bus\n"
+  for trip in ["loop", "soon", "late"] {
+    route = if then.has(trip) or others.has(trip) { "R2" } else { "R3" }
+    trips.add("{route},weekdays,{trip},{if then.has(trip) { "bus" } else { "" }}\n")
+  }
+
+  feed["trips.txt"] = trips
+  timetable = gtfs.parse(feed)
+  watch = TransferWatch(timetable, WatchTransfer { ..at_the_market, to_stop: "MERCADO" })
+  transfer = watch.look(timetable, Fleet(), at("08:00:00"))[0]
+  "{timetable.trips[transfer.outgoing.id.trip].id} {transfer.walk}"
+}
+
+test "only the start of a bus's next trip that day needs no walk, and a sooner bus still wins" {
+  expect connection(["soon", "late"], others: ["loop"]) == "soon 0"
+  expect connection(["late"], others: ["soon"]) == "late 0"
+  expect connection(["late"], others: ["loop"]) == "loop 120"
+  expect connection(["loop", "late"]) == "loop 120"
+  expect connection([], others: ["soon", "late"]) == "late 120"
+}
+
 // The trip that a town's bus runs after this one, on the same day.
 fn next_trip(town: Town, id: Str, date: Str) -> Text? {
   trip = try town.trips.first_where(trip => trip.id == id)
