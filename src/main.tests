@@ -2,7 +2,9 @@
 import json
 import tasks
 import time
-import server/scenarios { checkpoint, close, kill, send_sigterm, start, wait, write_bytes }
+import server/scenarios {
+  checkpoint, close, kill, send_sigterm, start, wait, write_bytes, write_file,
+}
 import ./protocol { Refusal }
 import ./samples
 
@@ -99,6 +101,23 @@ test "a shutdown doesn't wait for an idle client" {
     expect since.exit_codes() == [0]
     expect checkpoint().at - since.at < 1_000
   })
+}
+
+test "a misspelled holiday stops the broker from starting, and an unused extra day doesn't" {
+  for (exception_type, exit_codes) in [(2, [1][..]), (1, [])] {
+    with_broker(() => {
+      kill()
+      write_file(
+        "gtfs/calendar_dates.txt",
+        "service_id,date,exception_type\nweekdyas,20270107,{exception_type}\n",
+      )
+      since = checkpoint()
+      start([])
+      expect since.exit_codes() == exit_codes
+      expect since.was_logged("calendar_dates.txt: line 2: service weekdyas")
+        == (exception_type == 2)
+    })
+  }
 }
 
 // ## Buses
