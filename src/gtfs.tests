@@ -109,6 +109,34 @@ test "a mistake in another file is named" {
     == "stop_times.txt: trip R2-1000 needs at least two stops"
 }
 
+// A service, by the other files that name it.
+type Named = in_calendar | in_trips | in_both | nowhere
+data Exception { service: Named, adds: Bool }
+
+test "a date can be removed only from a service that calendar.txt or trips.txt names" (
+  drawn: List<Exception>,
+  last_adds: Bool,
+) {
+  // A service that's only in trips.txt needs a row, of either kind.
+  rows = drawn.first_items(20) + [Exception { service: :in_trips, adds: last_adds }]
+  var feed = feed_with("trips.txt", "R1,weekdays", "R1,in_trips")
+  feed["trips.txt"] = (feed.get("trips.txt") else "").replace("weekdays", "in_both")
+  feed["calendar.txt"] = (feed.get("calendar.txt") else "").replace("weekdays", "in_both")
+    + "in_calendar,1,1,1,1,1,1,1,20270101,20271231\n"
+
+  var dates = "service_id,date,exception_type\n"
+  for index, row in rows {
+    dates.add("{row.service.name},{20270101 + index},{if row.adds { 1 } else { 2 }}\n")
+  }
+
+  feed["calendar_dates.txt"] = dates
+  expect problem(feed) == match rows.find(Exception { service: :nowhere, adds: false }) {
+    some(index) => "calendar_dates.txt: line {index + 2}: "
+      + "service nowhere isn't in calendar.txt or trips.txt"
+    none => "none"
+  }
+}
+
 test "a direction_id is 0, 1 or blank" {
   for direction in ["0", "1", "", "2", "-1", "0.5", "north"] {
     var feed = feed_with("trips.txt", "block_id", "direction_id")
