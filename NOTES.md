@@ -24,7 +24,7 @@ SPEC.md is a short brief. These are the choices in it that the owner is likelies
 - A trip with no `block_id` has a vehicle to itself. Trips of one block may not overlap on any date.
 - A `direction_id` may be blank or missing, but a feed with any value other than 0 or 1 is refused.
 - A feed with rows in frequencies.txt is refused.
-- A misspelled service in calendar_dates.txt is taken as a new one, so its holiday has no effect.
+- A feed is refused if calendar_dates.txt removes a date from a service that neither calendar.txt nor trips.txt names. A row that adds a date to an unused service loads, so a misspelling there isn't noticed.
 - A feed is refused if it gives a walk for an unknown stop or station. If it has a stops.txt, that has to list each one just once.
 - Of several rows in transfers.txt for two stops or their stations, the strictest holds for all routes and trips.
 - Changing buses at one stop takes no time unless transfers.txt says so. A transfer between two stops can't be watched without a walking time.

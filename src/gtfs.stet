@@ -42,6 +42,7 @@ pub fn parse(feed: Feed) -> Timetable fails Invalid {
 
   services = read_services(feed)
   var trips = read_trips(feed, services.keys())
+  check_removed_dates(feed, services.keys(), trips)
   read_stop_times(feed, edit trips)
   walks = read_walks(feed, read_places(feed, trips))
 
@@ -201,6 +202,17 @@ fn read_services(feed: Feed) -> Map<Text, Service> {
   })
 
   services
+}
+
+// To remove a date from a service that no other file names does nothing, so it's a misspelling.
+fn check_removed_dates(feed: Feed, service_ids: [Text], trips: Map<Text, Trip>) {
+  var named = Set.of(trips.map((_, trip) => copy service_ids[trip.service]))
+  each_row<CalendarRow>(feed, "calendar.txt", row => { _ = named.add(row.service_id) })
+  each_row<CalendarDateRow>(feed, "calendar_dates.txt", row => {
+    if row.exception_type == 2 and not named.has(row.service_id) {
+      fail BadRow { problem: "service {row.service_id} isn't in calendar.txt or trips.txt" }
+    }
+  })
 }
 
 // The stops that each id stands for: a stop for itself, and a station for all of its own. Only the
