@@ -1,5 +1,6 @@
 // These tests run the real main on a simulated network and clock.
 import json
+import net
 import tasks
 import time
 import server/scenarios {
@@ -165,6 +166,55 @@ test "wrong tokens from a local address don't lock its buses out" {
 
     sign_in("bus")
   })
+}
+
+// A network on which every client is at one public address.
+type PublicNet {}
+
+PublicNet is Net {
+  forward listen,
+    listen_as,
+    accept,
+    connect,
+    connect_public,
+    read,
+    write,
+    write_pieces,
+    write_counted,
+    read_some,
+    peek,
+    write_some,
+    wait_for_any,
+    wait_for_close,
+    bytes_written,
+    unacked_bytes,
+    cancel_on_close,
+    shutdown,
+    cancel_holder,
+    close,
+    reset_on_close,
+    is_open,
+    keep_open,
+    attach_to_task
+
+  fn peer_key(self, _c: net.Conn) -> net.PeerKey? {
+    net.PeerKey { network: 1, subnet: 1, is_public: true }
+  }
+}
+
+test "a public address that keeps guessing is told to try later, and its connection is closed" {
+  with Net = PublicNet {} {
+    with_broker(() => {
+      for number in 0..100 {
+        reply = write_bytes("stranger {number}", "{signing_in("guess")}\n{ping}\n", 1s)
+        expect reply.is_closed()
+        if reply.bytes() == Refusal.try_later.message().line() { return }
+        expect reply.bytes() == Refusal.bad_token.message().line()
+      }
+
+      panic("it was never told to try later")
+    })
+  }
 }
 
 // All that a stranger is sent by a broker that has these tokens.

@@ -36,6 +36,11 @@ pub fn handle_connection(edit connection: listener.Connection, broker: Broker) {
     }
   }
 
+  // **A connection gets one wrong guess.** It isn't read again after a token that wasn't accepted.
+  claim before listener.Connection.read_line_or(_, _, _, _) {
+    every auth_throttle.verify_token_text(_, _, _) returned outcome { outcome is :valid(_) }
+  }
+
   // **The notices that are due are handed to the connection before it waits again.**
   claim before listener.Connection.read_line_or(_, _, _, _) {
     last Subscription.catch_up returned notices
