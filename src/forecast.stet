@@ -157,6 +157,10 @@ pub fn Forecast.report(edit self, progress: Progress) -> Bool {
     }
   }
 
+  // They're still in order, and lead up to this call.
+  prove every i in 1..progress.call { @times[i - 1].departure <= @times[i].arrival }
+  prove progress.call == 0 or @times[progress.call - 1].departure <= current.arrival
+
   mark = Mark { progress, times: current }
   project(mark, @calls, edit @times)
   if @marks.last() is some(last) and not progress.is_beyond(last.progress) { _ = @marks.pop() }
@@ -279,8 +283,6 @@ proof fn rewind_alike(
   require end <= at and has_moved_to(at, start, moved)
   require shares_past(a.marks, a, moved, end) and shares_past(b.marks, b, start, end)
   claim a == b
-
-  prove a.marks == b.marks
 
   is_decided_by_its_past(a, b)
 }

@@ -126,10 +126,6 @@ fn pair_up(arrivals: [Arrival], departures: [Visit], walk: u32) -> List<Transfer
 
   var transfers = List<Transfer>()
   for arrival in arrivals {
-    invariant every transfer in transfers {
-      any paired in arrivals { is_first_in_time(paired, departures, walk, transfer) }
-    }
-
     incoming = arrival.visit
     due = incoming.scheduled.arrival
     ready = if arrival.onward is none { due + walk } else { due }
