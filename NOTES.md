@@ -1,8 +1,6 @@
 # Notes
 
 ## Open questions
-SPEC.md is a short brief. These are the choices in it that the owner is likeliest to want changed.
-
 - **Should silence count as delay?** It doesn't, since a dead radio would then put false delays on every display. A bus that's stuck has to keep reporting that it's still approaching a stop, or still at one.
 
 ## Rules that must always hold
