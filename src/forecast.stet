@@ -157,10 +157,6 @@ pub fn Forecast.report(edit self, progress: Progress) -> Bool {
     }
   }
 
-  // They're still in order, and lead up to this call.
-  prove every i in 1..progress.call { @times[i - 1].departure <= @times[i].arrival }
-  prove progress.call == 0 or @times[progress.call - 1].departure <= current.arrival
-
   mark = Mark { progress, times: current }
   project(mark, @calls, edit @times)
   if @marks.last() is some(last) and not progress.is_beyond(last.progress) { _ = @marks.pop() }
@@ -186,6 +182,13 @@ fn Forecast.rewound_to(take self, progress: Progress) -> Forecast {
 
 // Gives a mark's call its times, and predicts every later call from them.
 fn project(mark: Mark, calls: [Call], edit times: [Times]) {
+  proved require times.size == calls.size and is_in_order(calls)
+  claim is_projected_from(mark, calls, times)
+  claim every i in 0..mark.progress.call { times[i] == (old times)[i] }
+  claim every i in mark.progress.call + 1..times.size {
+    times[i - 1].departure <= times[i].arrival <= times[i].departure
+  }
+
   times[mark.progress.call] = mark.times
   for i in mark.progress.call + 1..calls.size {
     arrival = next_arrival(calls[i - 1], times[i - 1].departure, calls[i])
