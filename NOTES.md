@@ -1,21 +1,27 @@
 # Notes
 
 ## Open questions
-- **Should silence count as delay?** It doesn't, since a dead radio would then put false delays on every display. A bus that's stuck has to keep reporting that it's still approaching a stop, or still at one.
+- **When is a bus overdue at a trip's last stop, which has no departure?** It goes by the predicted arrival, as displays do, even if that's ahead of the timetable.
+- **Should a watch hear of a cancellation that's over 12 hours away?** It doesn't until the call is within the 12 hours that a watch covers, though a run can be cancelled 48 hours ahead.
 
 ## Rules that must always hold
-1. **Time never runs backward along a trip.** A bus never leaves a stop before it gets there, or gets to a stop before it has left the one before.
+1. **Time never runs backward along a trip.** A bus never leaves a stop before it gets there, or gets to a stop before it has left the one before. A cancelled call's times are the timetable's, and predict nothing.
 2. **I'm never told that my bus will leave a timed stop early.**
-3. **A delay follows the bus** to its remaining stops and its next trips of that service day, and only scheduled waiting time shrinks it.
+3. **A delay follows the bus** to its remaining stops and its next trips of that service day, and only scheduled waiting time and cancelled calls shrink it.
 4. **I'm only told that a transfer is possible if I have time to walk it.**
 5. **I hear that my transfer is broken, however small the delay.**
 6. **My display is never off by my threshold or more,** even if the delay grew a second at a time, and smaller shifts don't bother me.
-7. **Only the operator's buses can change a prediction,** and an old report never undoes a newer one.
+7. **Only the operator's buses and dispatchers can change a prediction,** and an old report never undoes a newer one.
 8. **A bus that reports a trip over an hour before it starts changes nothing on my display.**
 9. **Once a report is withdrawn, no prediction shows any trace of it.**
-10. **I'm never told that I'll miss the bus that I'm sitting on,** where its trip ends and its next one starts at the same stop.
+10. **I'm never told that I'll miss the bus that I'm sitting on,** where its trip ends and its next one starts at the same stop, unless either call is cancelled.
+11. **I'm never told to count on a cancelled bus,** at a stop, in a transfer or as my next bus.
+12. **Only a dispatcher can cancel a run or bring it back.**
+13. **Cancelling a run and then restoring it leaves every prediction as it was.**
 
 ## Other rules
+A run is a trip on one service day, and a call is one of its stops.
+
 ### The timetable
 - A trip's first stop is always timed, and a wait at either end of a trip counts as layover.
 - Blank times are spread evenly between the stops that have times.
@@ -47,12 +53,35 @@
 - A bus that reports leaving late, but didn't report arriving, is taken to have arrived as late.
 - A stop that a bus passed without reporting keeps its last prediction, or the time of the later report if that's earlier.
 
+### Cancelling
+- `cancel` and `restore` are refused with the first of these that applies, even if they'd change nothing:
+  - `not_dispatcher`, unless the connection's latest sign-in was a dispatcher's.
+  - `unknown_trip`.
+  - `not_running`, if there's no such run, or it's scheduled to start over 48 hours from now.
+  - `too_late`, if it was scheduled to end over 12 hours ago, or a standing report puts its vehicle on a later trip that day.
+- Each call of a cancelled run is cancelled, except those that standing reports about that run show the bus has left. If those reports are withdrawn, those calls are cancelled too.
+- A report about a cancelled run gets `cancelled`, ahead of `stale`, and changes nothing. So it can't withdraw a mistake either.
+- A vehicle skips cancelled calls. Its layover starts when its last uncancelled trip ends or, if it has a standing report about the cancelled run, at the latest one's time.
+- Restoring a run brings back the predictions that it would have had.
+- Cancelling changes neither `live`, nor which buses a transfer pairs, nor any walk. So the trip after a cancelled one doesn't count as staying on board.
+
+### Silence
+- Silence isn't delay, since a dead radio would then put false delays on every display.
+- A vehicle that has reported that service day is overdue while the clock is over 180 seconds past its predicted departure from the first uncancelled call that it hasn't left. For this, being at a trip's last stop counts as having left it.
+- All of its uncancelled calls from there on that day are then overdue. That changes no time, nor `live` or `possible`.
+
+### The next bus
+- It's the uncancelled outgoing call that's predicted to leave first, of those that the rider has time to walk to by the predicted times. Being overdue or having left doesn't rule it out.
+- It has to suit the watch as in pairing, with the same walks and ties, but may be scheduled up to 12 hours before or after the rider's scheduled arrival.
+- The same trip on another service day counts as a change in `next_trip`. Another call of the same run doesn't.
+
 ### Subscribers
 - Subscribers need no token, and share the connections with the buses. None is kept free for a bus.
-- A bus that has left, or a bus or a transfer that was due over five minutes ago, isn't announced for the first time. One that was announced is still corrected.
+- A bus that has left, or a bus or a transfer that was due over five minutes ago, isn't announced for the first time. For what's cancelled or overdue, the limit is 30 minutes. One that was announced is still corrected.
+- Being overdue doesn't bring a first notice of a bus that's over an hour away.
 - A change in `live` alone brings no notice.
 - A watch covers the buses that are scheduled within 12 hours of now. A transfer with a scheduled wait of over 12 hours doesn't count as one.
-- A broken transfer isn't paired again with a later bus.
+- A broken transfer isn't paired again with a later bus. It keeps its `to_trip`, and names the next bus beside it.
 - Of two outgoing buses that are due in the same second, a transfer is to the one with the earlier service day, or else the one that's first in trips.txt.
 - A transfer may be from a route to itself. It's then to another trip, and never to the one that the rider is on.
 - A subscriber that falls behind skips to the latest forecast. So it may not hear of a transfer that broke and was mended meanwhile.
