@@ -166,7 +166,7 @@ fn Duty.new(timetable: Timetable, day: ServiceDay, block: Size) -> Duty {
       }
 
       scheduled = scheduled_times(day, stop_time)
-      calls.push(Call { scheduled, is_timed: stop_time.is_timed, starts_trip: index == 0 })
+      calls.push(Call { trip, scheduled, is_timed: stop_time.is_timed, starts_trip: index == 0 })
       stops.push(stop_time.stop)
     }
   }

@@ -4,7 +4,13 @@ import json { Json }
 pub data Times { arrival: Int, departure: Int }
 
 // One visit to a stop. A bus that's early waits at a timed stop, and not at any other.
-pub data Call { scheduled: Times, is_timed: Bool, starts_trip: Bool }
+pub data Call {
+  trip: Size,
+  scheduled: Times,
+  is_timed: Bool,
+  starts_trip: Bool,
+  is_run_cancelled: Bool = false,
+}
 
 pub type Phase = approaching | at_stop | departed
 pub Phase is Json
@@ -17,6 +23,7 @@ pub data Progress { call: Size, phase: Phase, time: Int }
 data Mark { progress: Progress, times: Times }
 
 // All the calls that one vehicle makes in a day, through all of its trips, and when it makes them.
+// A cancelled call takes no time, so both of its times are those at which the vehicle skips it.
 pub type Forecast {
   pub readonly calls: List<Call>,
   pub readonly times: List<Times>,
@@ -31,7 +38,7 @@ pub type Forecast {
   // **A bus is never predicted to leave a timed stop early.**
   claim every i in 0..@times.size {
     if @calls[i].is_timed and is_still_to_leave(@marks.last()?.progress, i) {
-      @times[i].departure >= @calls[i].scheduled.departure
+      @calls[i].is_run_cancelled or @times[i].departure >= @calls[i].scheduled.departure
     }
   }
 
@@ -92,7 +99,7 @@ fn Progress.is_beyond(self, other: Progress) -> Bool {
 // Takes in a report, which withdraws any that put the bus further along, and predicts every later
 // call again. Returns false if the report is stale.
 pub fn Forecast.report(edit self, progress: Progress) -> Bool {
-  require progress.call < @calls.size
+  require progress.call < @calls.size and not @calls[progress.call].is_run_cancelled
 
   // **An old report never undoes a newer one,** and a newer one is always taken.
   claim if (old self).latest() is some(latest) and progress.time != latest.time {
@@ -120,7 +127,7 @@ pub fn Forecast.report(edit self, progress: Progress) -> Bool {
     }
   }
 
-  // **The delay follows the bus,** and only waiting time shrinks it.
+  // **The delay follows the bus,** and only waiting time and cancelled calls shrink it.
   claim if result {
     every i in progress.call + 1..@calls.size { carries_delay(@calls, @times, i) }
   }
@@ -189,10 +196,22 @@ fn project(mark: Mark, calls: [Call], edit times: [Times]) {
     times[i - 1].departure <= times[i].arrival <= times[i].departure
   }
 
-  times[mark.progress.call] = mark.times
-  for i in mark.progress.call + 1..calls.size {
-    arrival = next_arrival(calls[i - 1], times[i - 1].departure, calls[i])
-    times[i] = Times { arrival, departure: departure_after(calls[i], arrival) }
+  // A bus whose run is cancelled under it is free from the time of its report.
+  Progress { call, time, .. } = mark.progress
+  times[call] = if calls[call].is_run_cancelled {
+    Times { arrival: min(mark.times.arrival, time), departure: time }
+  } else {
+    mark.times
+  }
+
+  for i in call + 1..calls.size {
+    left_at = times[i - 1].departure
+    if calls[i].is_run_cancelled {
+      times[i] = Times { arrival: left_at, departure: left_at }
+    } else {
+      arrival = next_arrival(calls[i - 1], left_at, calls[i])
+      times[i] = Times { arrival, departure: departure_after(calls[i], arrival) }
+    }
   }
 }
 
@@ -245,7 +264,72 @@ fn departure_after(call: Call, arrival: Int) -> Int {
   }
 }
 
+// ## Cancelling
+
+// Cancels or restores the vehicle's run of a trip, and predicts every call that's left again.
+pub fn Forecast.set_cancelled(edit self, trip: Size, is_cancelled: Bool) {
+  // **Just that run is cancelled or restored.**
+  claim is_set_for(trip, is_cancelled, old @calls, @calls)
+
+  // Every report still stands, and the calls that the bus has left keep their times.
+  claim @marks == old @marks
+  claim every i in 0..@times.size {
+    is_still_to_leave(@latest(), i) or @times[i] == (old @times)[i]
+  }
+
+  for edit call in @calls {
+    if call.trip == trip { call.is_run_cancelled = is_cancelled }
+  }
+
+  if @marks.last() is some(mark) { project(mark, @calls, edit @times) }
+}
+
+pub fn Forecast.is_cancelled(self, call: Size) -> Bool {
+  claim result == @skips(call)
+
+  if not @calls[call].is_run_cancelled { return false }
+  first_past = @marks.partition_point(mark => not has_left(mark.progress, call))
+  mark = @marks.get(first_past) else return true
+  @calls[mark.progress.call].trip != @calls[call].trip
+}
+
 // ## What the claims mean
+
+// Whether a call's run is cancelled, and the first standing report to show that the bus has left
+// the call, if there is one, is about another run.
+pub spec fn Forecast.skips(self, index: Int) -> Bool {
+  call = @calls.get(index) else return false
+  call.is_run_cancelled and every j in 0..@marks.size {
+    is_first_past = not is_still_to_leave(@marks[j].progress, index)
+      and (j == 0 or is_still_to_leave(@marks[j - 1].progress, index))
+    if is_first_past { @calls.get(@marks[j].progress.call)?.trip != call.trip }
+  }
+}
+
+// Whether `after` is `before` with just this trip cancelled or restored.
+pub spec fn is_set_for(trip: Int, is_cancelled: Bool, before: [Call], after: [Call]) -> Bool {
+  after.size == before.size and every i in 0..before.size {
+    is_run_cancelled = if before[i].trip == trip {
+      is_cancelled
+    } else {
+      before[i].is_run_cancelled
+    }
+
+    after[i] == Call { ..before[i], is_run_cancelled }
+  }
+}
+
+// **Cancelling a run and then restoring it leaves the whole forecast as it was.**
+pub fn restoring_undoes_cancelling(start: Forecast, trip: Size) -> Bool {
+  proved require every call in start.calls { call.trip != trip or not call.is_run_cancelled }
+  claim result
+
+  var restored = start
+  restored.set_cancelled(trip, true)
+  restored.set_cancelled(trip, false)
+  proof is_decided_by_its_past(restored, start)
+  restored == start
+}
 
 // **A withdrawn report leaves no trace.** Once it's corrected, the whole forecast is what it would
 // be had it never come. `start` may hold more mistakes, so this covers any number of them, one by
@@ -339,9 +423,12 @@ spec fn can_go_back_to(mark: Mark, calls: [Call], times: [Times]) -> Bool {
 }
 
 spec fn is_projected_from(mark: Mark, calls: [Call], times: [Times]) -> Bool {
+  Progress { call, time, .. } = mark.progress
+  cut_short = Times { arrival: min(mark.times.arrival, time), departure: time }
   times.size == calls.size
-    and times.get(mark.progress.call) == mark.times
-    and every i in mark.progress.call + 1..calls.size { carries_delay(calls, times, i) }
+    and call < calls.size
+    and times[call] == (if calls[call].is_run_cancelled { cut_short } else { mark.times })
+    and every i in call + 1..calls.size { carries_delay(calls, times, i) }
 }
 
 // Whether `after` is `before` with a new last mark, at this position.
@@ -392,7 +479,12 @@ spec fn delay_on_leaving(call: Call, on_arrival: Int) -> Int {
 }
 
 // Whether call i has the delay that the bus had on leaving the call before, less any waiting time.
+// If it's cancelled, neither it nor the drive to it takes any time.
 spec fn carries_delay(calls: [Call], times: [Times], i: Int) -> Bool {
+  if calls[i].is_run_cancelled {
+    return times[i].arrival == times[i - 1].departure and times[i].departure == times[i].arrival
+  }
+
   on_arrival = delay_on_arrival(calls, i, departure_delay(calls, times, i - 1))
   arrival_delay(calls, times, i) == on_arrival
     and departure_delay(calls, times, i) == delay_on_leaving(calls[i], on_arrival)

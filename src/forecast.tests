@@ -1,17 +1,23 @@
-fn call(arrival: Int, departure: Int, is_timed: Bool, starts_trip: Bool = false) -> Call {
-  Call { scheduled: Times { arrival, departure }, is_timed, starts_trip }
+fn call(
+  trip: Size,
+  arrival: Int,
+  departure: Int,
+  is_timed: Bool,
+  starts_trip: Bool = false,
+) -> Call {
+  Call { trip, scheduled: Times { arrival, departure }, is_timed, starts_trip }
 }
 
 // Two trips, with a layover of 10 between them. The first waits 2 at an untimed stop, and 3 at a
 // timed one.
 fn two_trips() -> Forecast {
   Forecast([
-    call(100, 100, true, starts_trip: true),
-    call(110, 112, false),
-    call(120, 123, true),
-    call(130, 130, false),
-    call(140, 140, true, starts_trip: true),
-    call(150, 150, false),
+    call(0, 100, 100, true, starts_trip: true),
+    call(0, 110, 112, false),
+    call(0, 120, 123, true),
+    call(0, 130, 130, false),
+    call(1, 140, 140, true, starts_trip: true),
+    call(1, 150, 150, false),
   ])
 }
 
@@ -19,7 +25,11 @@ fn two_trips() -> Forecast {
 fn after(reports: [(Size, Phase, Int)]) -> Text {
   var forecast = two_trips()
   for (call, phase, time) in reports { _ = forecast.report(Progress { call, phase, time }) }
-  forecast.times.map(times => "{times.arrival}-{times.departure}").join(" ")
+  written(forecast.times)
+}
+
+fn written(times: [Times]) -> Text {
+  times.map(each => "{each.arrival}-{each.departure}").join(" ")
 }
 
 test "a bus that's on time keeps its timetable" {
@@ -144,4 +154,61 @@ test "a bus that repeats itself needs no more memory" {
   }
 
   expect forecast.marks.size == 1
+}
+
+// ## Cancelling
+
+// The two trips and a third, which follows at once, after these reports.
+fn three_trips(reports: [(Size, Phase, Int)]) -> Forecast {
+  third: List<Call> = [call(2, 150, 150, true, starts_trip: true), call(2, 160, 160, true)]
+  var forecast = Forecast(two_trips().calls + third)
+  for (call, phase, time) in reports { _ = forecast.report(Progress { call, phase, time }) }
+  forecast
+}
+
+fn Forecast.cancelled_calls(self) -> List<Size> {
+  List.filled_by(@calls.size, i => Size(i)).filter(i => @is_cancelled(i))
+}
+
+test "a bus that skips a run starts its layover when the trip before ends" {
+  var forecast = three_trips([(2, :departed, 148)])
+  expect written(forecast.times[6..]) == "165-165 175-175"
+  forecast.set_cancelled(1, true)
+  expect written(forecast.times[6..]) == "155-155 165-165"
+  expect forecast.cancelled_calls() == [4, 5]
+}
+
+test "a bus whose run is cancelled under it starts its layover at its latest report" {
+  var forecast = three_trips([(0, :departed, 150), (1, each(Phase.all), 153)])
+  forecast.set_cancelled(0, true)
+  expect written(forecast.times[4..]) == "153-153 163-163 163-163 173-173"
+  forecast.set_cancelled(1, true)
+  expect written(forecast.times[6..]) == "153-153 163-163"
+}
+
+test "only a standing report about the cancelled run spares its calls" {
+  var forecast = three_trips([(4, :departed, 140)])
+  forecast.set_cancelled(1, true)
+  expect forecast.cancelled_calls() == [5]
+  expect forecast.report(Progress { call: 6, phase: :departed, time: 150 })
+  expect forecast.cancelled_calls() == [5]
+  expect forecast.report(Progress { call: 3, phase: :at_stop, time: 151 })
+  expect forecast.cancelled_calls() == [4, 5]
+}
+
+test "a restored run has the delay that was reported while it was cancelled" {
+  var forecast = three_trips([])
+  forecast.set_cancelled(1, true)
+  expect forecast.report(Progress { call: 2, phase: :departed, time: 148 })
+  forecast.set_cancelled(1, false)
+  expect forecast == three_trips([(2, :departed, 148)])
+}
+
+test "cancelling a run makes no call later" (reports: List<(CallIndex, Phase, ReportTime)>) {
+  before = three_trips(reports.map(((call, phase, time)) => (Size(call), phase, Int(time))))
+  var forecast = copy before
+  forecast.set_cancelled(each(0, 1), true)
+  for i, times in forecast.times {
+    expect times.arrival <= before.times[i].arrival and times.departure <= before.times[i].departure
+  }
 }
