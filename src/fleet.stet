@@ -1,4 +1,5 @@
-// The forecasts of all the buses that have reported. Any other bus is taken to be on time.
+// The forecasts of all the buses that have reported, or had a run cancelled. Any other bus is taken
+// to be on time.
 import shared_state { Table, Visitor }
 import time { Date }
 import ./calendar { ServiceDay, hour }
@@ -14,6 +15,9 @@ const max_seconds_behind = hour
 // the previous day's run.
 const max_seconds_before_trip = hour
 
+// How long before it starts a run may be cancelled.
+const max_seconds_to_cancel_ahead = 48 * hour
+
 // One vehicle's work on one day. `first_calls` says where each of its trips begins in the forecast.
 data Duty { day: ServiceDay, forecast: Forecast, first_calls: Map<Size, Size>, stops: List<Text> }
 
@@ -25,7 +29,14 @@ pub fn Fleet.new() -> Fleet { Fleet {} }
 pub fn Fleet.visit_tables(edit self, edit visitor: Visitor) { @duties.visit(edit visitor) }
 
 // What's known of a visit. `is_live` is false until the bus has reported.
-pub data Visit { id: VisitId, scheduled: Times, expected: Times, is_live: Bool, has_left: Bool }
+pub data Visit {
+  id: VisitId,
+  scheduled: Times,
+  expected: Times,
+  is_live: Bool = false,
+  has_left: Bool = false,
+  is_cancelled: Bool = false,
+}
 
 fn scheduled_times(day: ServiceDay, stop_time: StopTime) -> Times {
   Times {
@@ -44,26 +55,30 @@ pub fn Fleet.look_up(self, timetable: Timetable, id: VisitId) -> Visit {
 
   // **A visit has the times of its own call in its vehicle's forecast,** or else the timetable's.
   claim match @duties.get((id.day.date, timetable.trips[id.trip].block)) {
-    some(duty) => result.is_live and shows_forecast(result, duty, timetable.trips[id.trip])
-    none => result.expected == result.scheduled and not result.is_live and not result.has_left
+    some(duty) => shows_forecast(result, duty, timetable.trips[id.trip])
+    none => result == Visit { id, scheduled: result.scheduled, expected: result.scheduled }
   }
 
   trip = timetable.trips[id.trip]
   scheduled = scheduled_times(id.day, trip.stop_times[id.index])
   duty = @duties.get((id.day.date, trip.block))
-    else return Visit { id, scheduled, expected: scheduled, is_live: false, has_left: false }
+    else return Visit { id, scheduled, expected: scheduled }
 
   call = duty.call_of(id)
-  times = duty.forecast.times[call]
+  is_live = duty.forecast.latest() is not none
+  if duty.forecast.is_cancelled(call) {
+    return Visit { id, scheduled, expected: scheduled, is_live, is_cancelled: true }
+  }
 
   // Time at a trip's last stop is layover, which is no concern of its riders.
+  times = duty.forecast.times[call]
   is_last = id.index == trip.stop_times.size - 1
   expected = if is_last { Times { ..times, departure: times.arrival } } else { times }
   Visit {
     id,
     scheduled,
     expected,
-    is_live: true,
+    is_live,
     has_left: forecast.has_left(duty.forecast.latest(), call),
   }
 }
@@ -83,12 +98,17 @@ pub fn Fleet.report(edit self, timetable: Timetable, report: Report, now: Int) -
   }
 
   id = find_visit(timetable, report)
-  block = timetable.trips[id.trip].block
-  key = (id.day.date, block)
-  if not @duties.has(key) { @duties.put(key, Duty(timetable, id.day, block)) }
-
+  key = @ensure_duty(timetable, id.day, id.trip)
   edit duty = @duties.at_to_edit(key)
   duty.report(Progress { call: duty.call_of(id), phase: report.phase, time: report.time })
+}
+
+// Returns the key of the duty that has this run, which is added if it's new.
+fn Fleet.ensure_duty(edit self, timetable: Timetable, day: ServiceDay, trip: Size) -> (Date, Size) {
+  block = timetable.trips[trip].block
+  key = (day.date, block)
+  if not @duties.has(key) { @duties.put(key, Duty(timetable, day, block)) }
+  key
 }
 
 // Returns the stops at which anything changed.
@@ -102,13 +122,24 @@ fn Duty.report(edit self, progress: Progress) -> Set<Text> fails Refusal {
 
   claim if succeeds { @forecast.latest() == progress } else { @forecast == old @forecast }
 
+  // **A report about a cancelled run is refused,** even if it's stale too.
+  claim if old @forecast.calls.get(progress.call)?.is_run_cancelled == true { fails :cancelled }
+
+  if @forecast.calls[progress.call].is_run_cancelled { fail Refusal.cancelled }
   before = @forecast
   if not @forecast.report(progress) { fail Refusal.stale }
+  @stops_changed_since(before)
+}
 
+fn Duty.stops_changed_since(self, before: Forecast) -> Set<Text> {
+  claim every call, stop in @stops { result.has(stop) or looks_the_same(before, @forecast, call) }
+
+  (latest, earlier) = (@forecast.latest(), before.latest())
   var changed = Set<Text>()
   for call, stop in @stops {
     is_same = @forecast.times[call] == before.times[call]
-      and forecast.has_left(progress, call) == forecast.has_left(before.latest(), call)
+      and forecast.has_left(latest, call) == forecast.has_left(earlier, call)
+      and @forecast.is_cancelled(call) == before.is_cancelled(call)
     if not is_same { changed.add(stop) }
   }
 
@@ -131,6 +162,52 @@ fn find_visit(timetable: Timetable, report: Report) -> VisitId fails Refusal {
   )
   day = days.min_by(day => (day.start + due - report.time).abs()) else fail Refusal.not_running
   VisitId { day, trip, index }
+}
+
+// A dispatcher's word on one run: that it's cancelled, or that it's restored.
+pub data Dispatch { trip: Str, date: Date, is_cancelled: Bool }
+
+// Returns the stops at which anything changed.
+pub fn Fleet.dispatch(edit self, timetable: Timetable, dispatch: Dispatch, now: Int) -> Set<Text>
+    fails Refusal {
+  trip = timetable.find_trip(dispatch.trip) else fail Refusal.unknown_trip
+  if not timetable.runs_on(trip, dispatch.date) { fail Refusal.not_running }
+
+  day = ServiceDay(dispatch.date, timetable.time_zone)
+  starts = day.start + timetable.trips[trip].start()
+  if starts > now + max_seconds_to_cancel_ahead { fail Refusal.not_running }
+  if day.start + timetable.trips[trip].end() < now - reach { fail Refusal.too_late }
+
+  key = @ensure_duty(timetable, day, trip)
+  @duties.at_to_edit(key).set_cancelled(trip, dispatch.is_cancelled)
+}
+
+// Returns the stops at which anything changed.
+fn Duty.set_cancelled(edit self, trip: Size, is_cancelled: Bool) -> Set<Text> fails Refusal {
+  // **No change goes unnoticed.** A stop that isn't returned looks just as it did.
+  claim if succeeds {
+    every call, stop in @stops {
+      result.has(stop) or looks_the_same(old @forecast, @forecast, call)
+    }
+  }
+
+  claim if succeeds {
+    forecast.is_set_for(trip, is_cancelled, old @forecast.calls, @forecast.calls)
+  } else {
+    @forecast == old @forecast
+  }
+
+  // A report on a later trip has fixed times that depend on whether this run was skipped.
+  first = @call_of(VisitId { day: @day, trip, index: 0 })
+  if @forecast.latest() is some(latest)
+      and latest.call > first
+      and @forecast.calls[latest.call].trip != trip {
+    fail Refusal.too_late
+  }
+
+  before = @forecast
+  @forecast.set_cancelled(trip, is_cancelled)
+  @stops_changed_since(before)
 }
 
 // Drops the days whose calls are all out of reach, even of a report that's slow to come.
@@ -195,13 +272,21 @@ spec fn shows_forecast(visit: Visit, duty: Duty, trip: Trip) -> Bool {
   call = first + visit.id.index
   times = duty.forecast.times.get(call) else return false
   has_departure = visit.id.index + 1 < trip.stop_times.size
-  visit.expected.arrival == times.arrival
-    and visit.expected.departure == (if has_departure { times.departure } else { times.arrival })
-    and visit.has_left == not forecast.is_still_to_leave(duty.forecast.latest(), call)
+  visit.is_live == (duty.forecast.latest() is not none)
+    and visit.is_cancelled == duty.forecast.skips(call)
+    and if visit.is_cancelled {
+      visit.expected == visit.scheduled and not visit.has_left
+    } else {
+      visit.expected.arrival == times.arrival
+        and visit.expected.departure
+          == (if has_departure { times.departure } else { times.arrival })
+        and visit.has_left == not forecast.is_still_to_leave(duty.forecast.latest(), call)
+    }
 }
 
 spec fn looks_the_same(a: Forecast, b: Forecast, call: Int) -> Bool {
   a.times.get(call) == b.times.get(call)
+    and a.skips(call) == b.skips(call)
     and forecast.is_still_to_leave(a.latest(), call) == forecast.is_still_to_leave(b.latest(), call)
 }
 

@@ -91,23 +91,55 @@ test "a day is forgotten only once all of it is out of reach" {
   expect fleet.duties.is_empty()
 }
 
+fn Fleet.cancel(edit self, trip: Str, now: Int, is_cancelled: Bool = true) -> List<Text> {
+  date = Date.parse("2027-01-07") else panic("that's a date")
+  @dispatch(example(), Dispatch { trip, date, is_cancelled }, now).keys().sorted()
+}
+
+test "a run can be cancelled from 48 hours before it starts until 12 hours after it ends" {
+  var fleet = Fleet()
+  stops: List<Text> = ["CENTRO", "MERCADO", "PARQUE", "UNIVERSIDAD"]
+  expect fleet.cancel("R1-0800", at("07:59:59", date: "2027-01-05")) fails :not_running
+  expect fleet.cancel("R1-0800", at("08:00:00", date: "2027-01-05")) == stops
+  expect fleet.cancel("R1-0800", at("20:30:00")) == []
+  expect fleet.cancel("R1-0800", at("20:30:01"), is_cancelled: each(true, false)) fails :too_late
+  expect fleet.cancel("R1-0800", at("20:30:00"), is_cancelled: false) == stops
+}
+
+test "it's too late to cancel a run while a report on a later trip stands" {
+  var fleet = Fleet()
+  _ = fleet.depart(example(), "R1-0835", 1, at("08:01:00"))
+  expect fleet.cancel("R1-0800", at("08:01:00")) fails :too_late
+  _ = fleet.depart(example(), "R1-0800", 2, at("08:05:00"))
+  expect fleet.cancel("R1-0800", at("08:05:00")) == ["MERCADO", "UNIVERSIDAD"]
+}
+
+test "a report about a cancelled run is refused, even if it's stale or its stop was left" {
+  var fleet = Fleet()
+  _ = fleet.depart(example(), "R1-0800", 2, at("08:05:00"))
+  _ = fleet.cancel("R1-0800", at("08:05:00"))
+  time = at(each("08:00:00", "08:12:00"))
+  expect fleet.depart(example(), "R1-0800", each(1, 3), time) fails :cancelled
+}
+
 // ## Against the plain model
 
-// A visit's trip, date and sequence, its arrival and departure, and whether it's live and has left.
-type Seen = (Text, Int, Int, Bool, Bool)
+// A visit's trip, date and sequence, its arrival and departure, and whether it's live, has left
+// and is cancelled.
+type Seen = (Text, Int, Int, List<Bool>)
 
 fn Fleet.seen_at(self, timetable: Timetable, stop: Str, now: Int) -> List<Seen> {
   timetable.visits_between(stop, now - reach, now + reach).map(id => {
-    Visit { expected, is_live, has_left, .. } = @look_up(timetable, id)
+    Visit { expected, is_live, has_left, is_cancelled, .. } = @look_up(timetable, id)
     name = "{timetable.trips[id.trip].id} {id.day.date} {timetable.stop_time(id).sequence}"
-    (name, expected.arrival, expected.departure, is_live, has_left)
+    (name, expected.arrival, expected.departure, [is_live, has_left, is_cancelled])
   })
 }
 
 fn Model.seen_at(self, stop: Str, now: Int) -> List<Seen> {
   @in_view(stop, now).map(call => {
     name = "{call.trip.id} {towns.date_of(call.day)} {call.row().sequence}"
-    (name, call.arrival, call.shown_departure(), call.is_live, call.has_left)
+    (name, call.arrival, call.shown_departure(), [call.is_live, call.has_left, call.is_cancelled])
   })
 }
 
@@ -120,19 +152,44 @@ fn Fleet.refusal(edit self, timetable: Timetable, report: towns.Report, now: Int
   none
 }
 
-test "in any town, and after any reports, every stop has the plain model's times" (seed: u64) {
+fn Fleet.dispatch_refusal(
+  edit self,
+  timetable: Timetable,
+  dispatch: towns.Dispatch,
+  now: Int,
+) -> Refusal? {
+  towns.Dispatch { trip, is_cancelled, .. } = dispatch
+  _ = @dispatch(
+    timetable,
+    Dispatch { trip, date: dispatch.date(), is_cancelled },
+    now,
+  ) catch refusal {
+    return refusal
+  }
+
+  none
+}
+
+test "in any town, whatever is reported or cancelled, each stop has the model's times" (seed: u64) {
   var rng = random.new(seed)
   town = Town(edit rng)
   timetable = gtfs.parse(town.feed())
   var fleet = Fleet(), model = Model(town), now = town.start(edit rng)
-  for _ in 0..40 {
+  dispatch_rate = towns.pick(edit rng, [0.0, 0.15, 0.3])
+  for _ in 0..60 {
     if rng.chance(0.4) {
       now = towns.later(edit rng, now)
       fleet.forget_past(timetable, now)
     }
 
-    report = town.report(edit rng, now)
-    expect fleet.refusal(timetable, report, now) == model.report(report, now)
+    if rng.chance(dispatch_rate) {
+      dispatch = town.dispatch(edit rng)
+      expect fleet.dispatch_refusal(timetable, dispatch, now) == model.dispatch(dispatch, now)
+    } else {
+      report = town.report(edit rng, now)
+      expect fleet.refusal(timetable, report, now) == model.report(report, now)
+    }
+
     for stop in towns.stops {
       expect fleet.seen_at(timetable, stop, now).sorted() == model.seen_at(stop, now).sorted()
     }

@@ -4,7 +4,7 @@ import time { Date }
 import zone
 import ./forecast { Phase }
 import ./protocol { Message, Refusal, StopNotice, TransferNotice, WatchStop, WatchTransfer }
-import ./towns { Report, Row, Town, Trip, midnight }
+import ./towns { Dispatch, Report, Row, Town, Trip, midnight }
 
 const hour = 3_600
 
@@ -17,6 +17,7 @@ pub data Call {
   departure: Int,
   is_live: Bool = false,
   has_left: Bool = false,
+  is_cancelled: Bool = false,
 }
 
 pub fn Call.row(self) -> read Row { @trip.rows[@index] }
@@ -36,11 +37,10 @@ fn Call.ready_at(self, arrival: Int) -> Int {
   max(arrival, if is_held { @due_out() } else { min(after_a_full_wait, @due_out()) })
 }
 
-// When a bus gets here from the call before.
-fn Call.reached_from(self, previous: Call) -> Int {
-  drive = if @index == 0 { 0 } else { @due_in() - previous.due_out() }
-  arrival = previous.departure + drive
-  if @index == 0 { max(arrival, @due_in()) } else { arrival }
+// When a bus gets here, if it was done with the calls before at this time.
+fn Call.reached_from(self, free_at: Int) -> Int {
+  if @index == 0 { return max(free_at, @due_in()) }
+  free_at + @row().arrival - @trip.rows[@index - 1].departure
 }
 
 // A report that was taken. `here` is a position among the calls of its bus's day.
@@ -52,6 +52,7 @@ pub data Model {
   town: Town,
   calls: List<Call>,                                  // By day, and then in the order of trips.txt.
   believed: Map<(Int, Int), List<Sighting>> = Map(),  // By bus and day, and oldest first.
+  cancelled: Set<(Text, Int)> = Set(),                // By trip and day.
 }
 
 pub fn Model.new(town: Town) -> Model {
@@ -78,6 +79,12 @@ fn Model.find_calls(self, test: fn(Call) -> Bool) -> List<Size> {
   found
 }
 
+// The positions of one bus's calls on one day, in order.
+fn Model.duty(self, bus: Int, day: Int) -> List<Size> {
+  @find_calls(call => call.trip.bus == bus and call.day == day)
+    .sorted_by(position => (@calls[position].trip.rows[0].departure, @calls[position].index))
+}
+
 // Returns none if the report is taken.
 pub fn Model.report(edit self, report: Report, now: Int) -> Refusal? {
   Report { trip, sequence, phase, time } = report
@@ -88,23 +95,50 @@ pub fn Model.report(edit self, report: Report, now: Int) -> Refusal? {
   nearest = runs.min_by(run => (@calls[run].due_out() - time).abs()) else return :not_running
   named = copy @calls[nearest]
   if (named.due_out() - time).abs() > 12 * hour { return :not_running }
+  if @cancelled.has((trip, named.day)) { return :cancelled }
 
-  duty = @find_calls(call => call.trip.bus == named.trip.bus and call.day == named.day)
-    .sorted_by(position => (@calls[position].trip.rows[0].departure, @calls[position].index))
+  duty = @duty(named.trip.bus, named.day)
   here = duty.find(nearest) else panic("the call is in its bus's day")
 
   key = (named.trip.bus, named.day)
   seen = Sighting { time, here, phase }
   earlier = copy @believed.get(key) else []
   if earlier.any(other => (time, seen.place()) < (other.time, other.place())) { return :stale }
-  believed = earlier.filter(other => other.place() <= seen.place()) + [seen]
-  @believed[key] = believed
+  @believed[key] = earlier.filter(other => other.place() <= seen.place()) + [seen]
+  @work_out(named.trip.bus, named.day)
+  none
+}
 
-  // The day is worked out afresh, from the timetable and the reports that are still believed.
+// Returns none if the run is cancelled or restored.
+pub fn Model.dispatch(edit self, dispatch: Dispatch, now: Int) -> Refusal? {
+  day = dispatch.day
+  trip = copy @town.trips.first_where(trip => trip.id == dispatch.trip) else return :unknown_trip
+  start = trip.rows[0].departure
+  if not trip.days.has(day) or midnight(day) + start - now > 48 * hour { return :not_running }
+  if now - (midnight(day) + trip.rows[trip.rows.size - 1].arrival) > 12 * hour { return :too_late }
+
+  duty = @duty(trip.bus, day)
+  believed = copy @believed.get((trip.bus, day)) else []
+  if believed.any(seen => @calls[duty[seen.here]].trip.rows[0].departure > start) {
+    return :too_late
+  }
+
+  @cancelled.swap_remove((trip.id, day))
+  if dispatch.is_cancelled { @cancelled.add((trip.id, day)) }
+  @work_out(trip.bus, day)
+  none
+}
+
+// A day is worked out afresh, from the timetable, the cancellations and the reports that are still
+// believed.
+fn Model.work_out(edit self, bus: Int, day: Int) {
+  duty = @duty(bus, day)
+  believed = copy @believed.get((bus, day)) else []
   for position in duty {
     edit call = @calls[position]
     call.arrival = call.due_in()
     call.departure = call.due_out()
+    call.is_cancelled = false
   }
 
   for at, sighting in believed {
@@ -113,17 +147,31 @@ pub fn Model.report(edit self, report: Report, now: Int) -> Refusal? {
     @follow(duty, sighting, had_arrived)
   }
 
-  none
+  for step, position in duty {
+    trip = copy @calls[position].trip.id
+    was_left = believed.any(
+      seen => @calls[duty[seen.here]].trip.id == trip
+        and seen.place() >= (step, Int(Phase.departed))
+    )
+    if was_left or not @cancelled.has((trip, day)) { continue }
+
+    edit call = @calls[position]
+    call.is_cancelled = true
+    call.has_left = false
+    call.arrival = call.due_in()
+    call.departure = call.due_out()
+  }
 }
 
 fn Model.follow(edit self, duty: [Size], sighting: Sighting, had_arrived: Bool) {
   Sighting { time, here, phase } = sighting
-  var previous: Call? = none
+  var free_at: Int? = none
   for step, position in duty {
+    is_run_cancelled = @cancelled.has((@calls[position].trip.id, @calls[position].day))
     edit call = @calls[position]
     call.is_live = true
     call.has_left = step < here or (step == here and phase is :departed)
-    reached = previous.map(before => call.reached_from(before)) else call.due_in()
+    reached = free_at.map(free => call.reached_from(free)) else call.due_in()
     if step < here {
       call.arrival = min(call.arrival, time)
       call.departure = min(call.departure, time)
@@ -144,7 +192,7 @@ fn Model.follow(edit self, duty: [Size], sighting: Sighting, had_arrived: Bool) 
       call.departure = max(call.ready_at(call.arrival), time)
     }
 
-    previous = copy call
+    if not is_run_cancelled { free_at = call.departure } else if step == here { free_at = time }
   }
 }
 

@@ -89,6 +89,8 @@ pub table Refusal  | detail: Str {
   unknown_sequence | "the trip has no such stop_sequence"
   not_running      | "the trip isn't due there within 12 hours of that time, or it's over an hour before it starts"
   bad_time         | "the time is over a minute ahead of the broker's clock, or over an hour behind"
+  cancelled        | "a dispatcher has cancelled that run"
+  too_late         | "the run was due to end over 12 hours ago, or its bus has gone on to a later trip"
   stale            | "the bus has already made a newer report"
   unknown_stop     | "no trip calls at that stop"
   not_served       | "the routes don't let riders off and on at those stops, or not in that direction"

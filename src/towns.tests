@@ -1,6 +1,7 @@
 // Makes up small towns, and what their buses report. Stops, routes and times are drawn from a few
 // values, so that trips often share a stop, loop back to one, or meet a limit to the second.
 import random { Rng }
+import time { Date }
 import ./forecast { Phase }
 import ./gtfs { Feed }
 import ./samples { at }
@@ -169,5 +170,18 @@ pub fn Town.report(self, edit rng: Rng, now: Int) -> Report {
     sequence: pick(edit rng, trip.rows).sequence,
     phase: pick(edit rng, Phase.all),
     time: now - age,
+  }
+}
+
+pub data Dispatch { trip: Text, day: Int, is_cancelled: Bool }
+
+pub fn Dispatch.date(self) -> Date { Date.parse(date_of(@day)) else panic("that's a date") }
+
+// Most are about today's runs, and nothing makes a dispatcher restore only what's cancelled.
+pub fn Town.dispatch(self, edit rng: Rng) -> Dispatch {
+  Dispatch {
+    trip: pick(edit rng, @trips).id,
+    day: pick(edit rng, [-1, 0, 0, 0, 0, 0, 1, 2]),
+    is_cancelled: rng.chance(0.55),
   }
 }
