@@ -92,8 +92,7 @@ test "a day is forgotten only once all of it is out of reach" {
 }
 
 fn Fleet.cancel(edit self, trip: Str, now: Int, is_cancelled: Bool = true) -> List<Text> {
-  date = Date.parse("2027-01-07") else panic("that's a date")
-  @dispatch(example(), Dispatch { trip, date, is_cancelled }, now).keys().sorted()
+  @dispatch(example(), Dispatch { trip, date: samples.today(), is_cancelled }, now).keys().sorted()
 }
 
 test "a run can be cancelled from 48 hours before it starts until 12 hours after it ends" {

@@ -5,7 +5,7 @@
 // slow one skips to the latest forecast, holds up nobody and needs no more memory than a fast one.
 import shared_state { SharedState, Table, Tx, Visitor }
 import tasks
-import ./fleet { Fleet, Report }
+import ./fleet { Dispatch, Fleet, Report }
 import ./protocol { Refusal }
 import ./timetable { Timetable }
 
@@ -36,6 +36,12 @@ pub fn new() -> SharedState<Hub> { shared_state.new(Hub {}, Hub.visit_tables) }
 pub fn publish(timetable: Timetable, report: Report, now: Int) fails Refusal {
   shared_state.change(Shared, (hub, tx) => {
     for stop in hub.fleet.report(timetable, report, now) { hub.mark_changed(edit tx, stop) }
+  })
+}
+
+pub fn dispatch(timetable: Timetable, request: Dispatch, now: Int) fails Refusal {
+  shared_state.change(Shared, (hub, tx) => {
+    for stop in hub.fleet.dispatch(timetable, request, now) { hub.mark_changed(edit tx, stop) }
   })
 }
 

@@ -282,7 +282,7 @@ test "a display gets the timetable, and then a delay from the bus's previous tri
       `{"type":"watching","watch":1}`,
       `{"type":"stop","watch":1,"route":"R1","trip":"R1-0835","date":"2027-01-07","sequence":2,`
         + `"arrival":"2027-01-07T08:45:00-06:00","departure":"2027-01-07T08:45:00-06:00",`
-        + `"delay":0,"live":false,"departed":false}`,
+        + `"delay":0,"live":false,"departed":false,"cancelled":false}`,
     ]
 
     sign_in("bus")
@@ -294,7 +294,7 @@ test "a display gets the timetable, and then a delay from the bus's previous tri
     expect notices("display") == [
       `{"type":"stop","watch":1,"route":"R1","trip":"R1-0835","date":"2027-01-07","sequence":2,`
         + `"arrival":"2027-01-07T08:48:00-06:00","departure":"2027-01-07T08:48:00-06:00",`
-        + `"delay":180,"live":true,"departed":false}`,
+        + `"delay":180,"live":true,"departed":false,"cancelled":false}`,
     ]
   })
 }
@@ -426,7 +426,7 @@ test "a rider hears that a transfer broke by a second, and that the other bus's 
     expect notices("rider") == [
       `{"type":"transfer","watch":1,"from_trip":"R1-0800","date":"2027-01-07","sequence":3,`
         + `"to_trip":"R2-0805","arrival":"2027-01-07T08:10:31-06:00",`
-        + `"departure":"2027-01-07T08:15:00-06:00","walk":270,"possible":false}`,
+        + `"departure":"2027-01-07T08:15:00-06:00","walk":270,"possible":false,"cancelled":false}`,
     ]
     expect verdicts(send("latecomer", watch_transfer)[1..]) == [false]
 

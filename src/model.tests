@@ -206,7 +206,7 @@ pub fn Model.in_view(self, stop: Str, now: Int) -> List<Call> {
 pub type Request = stop(WatchStop) | transfer(WatchTransfer)
 
 // What a notice says. A stop's flag is `departed`, and a transfer's is `possible`.
-data Said { arrival: Int, departure: Int, flag: Bool }
+data Said { arrival: Int, departure: Int, flag: Bool, cancelled: Bool = false }
 
 // `said` is by trip, day and sequence.
 pub data Watch { number: Int, request: Request, said: Map<(Text, Int, Int), Said> = Map() }
@@ -224,8 +224,13 @@ fn Call.lets_on(self, wanted: WatchTransfer) -> Bool {
 }
 
 fn Said.differs_from(self, other: Said, threshold: Int) -> Bool {
-  @flag != other.flag
+  (@flag, @cancelled) != (other.flag, other.cancelled)
     or max((@arrival - other.arrival).abs(), (@departure - other.departure).abs()) >= threshold
+}
+
+// How long after its time something may still be announced for the first time.
+fn Said.grace(self) -> Int {
+  if @cancelled { 30 * 60 } else { 5 * 60 }
 }
 
 fn local(time: Int) -> Text {
@@ -297,13 +302,19 @@ pub fn Watch.notices(edit self, model: Model, now: Int) -> List<Message> {
 fn Watch.stop_notices(edit self, model: Model, wanted: WatchStop, now: Int) -> List<Message> {
   var notices = List<Message>()
   for call in model.in_view(wanted.stop, now) {
-    truth = Said { arrival: call.arrival, departure: call.shown_departure(), flag: call.has_left }
+    truth = Said {
+      arrival: call.arrival,
+      departure: call.shown_departure(),
+      flag: call.has_left,
+      cancelled: call.is_cancelled,
+    }
+
     planned = Said { arrival: call.due_in(), departure: call.due_out(), flag: false }
     is_due = if @said.get(call.key()) is some(said) {
       truth.differs_from(said, wanted.threshold)
     } else {
       not call.has_left
-        and truth.departure >= now - 300
+        and truth.departure >= now - truth.grace()
         and (truth.arrival <= now + hour or truth.differs_from(planned, wanted.threshold))
     }
 
@@ -324,6 +335,7 @@ fn Watch.stop_notices(edit self, model: Model, wanted: WatchStop, now: Int) -> L
       },
       live: call.is_live,
       departed: call.has_left,
+      cancelled: call.is_cancelled,
     }))
   }
 
@@ -348,17 +360,19 @@ fn Watch.transfer_notices(
     )
     to = in_time.min_by(call => call.due_out()) else continue
     walk = model.walk_between(from, to)
+    cancelled = from.is_cancelled or to.is_cancelled
     truth = Said {
       arrival: from.arrival,
       departure: to.departure,
-      flag: from.arrival + walk <= to.departure,
+      flag: from.arrival + walk <= to.departure and not cancelled,
+      cancelled,
     }
 
     planned = Said { arrival: from.due_in(), departure: to.due_out(), flag: true }
     is_due = if @said.get(from.key()) is some(said) {
       truth.differs_from(said, wanted.threshold)
     } else {
-      max(truth.arrival, truth.departure) >= now - 300
+      max(truth.arrival, truth.departure) >= now - truth.grace()
         and (truth.arrival <= now + hour or truth.differs_from(planned, wanted.threshold))
     }
 
@@ -374,6 +388,7 @@ fn Watch.transfer_notices(
       departure: local(truth.departure),
       walk: u32(walk),
       possible: truth.flag,
+      cancelled,
     }))
   }
 

@@ -7,6 +7,9 @@ pub type Threshold = Int where it >= 1
 const lookahead = hour
 const grace = 5 * 60
 
+// Riders may still be waiting for a bus that's cancelled.
+const grace_if_missing = 30 * 60
+
 pub fn has_shifted(from: Int, to: Int, threshold: Threshold) -> Bool {
   (to - from).abs() >= threshold
 }
@@ -15,4 +18,6 @@ pub fn has_shifted(from: Int, to: Int, threshold: Threshold) -> Bool {
 pub fn is_soon(time: Int, now: Int) -> Bool { time <= now + lookahead }
 
 // What's long past isn't brought up, though a subscriber who has heard of it is still corrected.
-pub fn is_long_past(time: Int, now: Int) -> Bool { time < now - grace }
+pub fn is_long_past(time: Int, now: Int, is_missing: Bool) -> Bool {
+  time < now - (if is_missing { grace_if_missing } else { grace })
+}

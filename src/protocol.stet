@@ -62,6 +62,7 @@ pub data StopNotice {
   delay: Int,
   live: Bool,
   departed: Bool,
+  cancelled: Bool,
 }
 
 // It replaces any earlier notice with the same watch, from_trip, date and sequence.
@@ -75,6 +76,7 @@ pub data TransferNotice {
   departure: Text,
   walk: u32,
   possible: Bool,
+  cancelled: Bool,
 }
 
 // Why a request or a connection was refused.

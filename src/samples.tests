@@ -1,5 +1,5 @@
 // The timetable in example/, for tests to share.
-import time
+import time { Date }
 import zone
 import ./gtfs { Feed }
 import ./timetable { Timetable }
@@ -41,6 +41,8 @@ pub fn feed_with(file: Str, original: Str, replacement: Str) -> Feed {
 }
 
 pub fn example() -> Timetable { gtfs.parse(feed()) }
+
+pub fn today() -> Date { Date.of(2027, 1, 7) else panic("that's a date") }
 
 // Reads a local time such as 08:10:00, on Thursday 7 January 2027 unless a date is given.
 pub fn at(clock: Str, date: Str = "2027-01-07") -> Int {

@@ -59,6 +59,15 @@ pub fn StopWatch.catch_up(edit self, visits: [Visit], now: Int) -> List<Visit> {
     if @told.get(visit.id) is some(shown) { is_close(shown.expected, visit.expected, @threshold) }
   }
 
+  // **No display is left counting on a cancelled bus.**
+  claim every visit in visits {
+    if @told.get(visit.id) is some(shown) {
+      shown.is_cancelled == visit.is_cancelled
+    } else {
+      not visit.is_cancelled or visit.has_left or visit.expected.departure < now - 1_800
+    }
+  }
+
   @told.retain((_, visit) => visit.scheduled.departure >= now - reach)
 
   spec start = self
@@ -101,21 +110,27 @@ fn StopWatch.tell(edit self, visit: Visit, now: Int) -> Bool {
   claim if old @told.get(visit.id) is some(shown) {
     result
       == not (is_close(shown.expected, visit.expected, old @threshold)
-        and shown.has_left == visit.has_left)
+        and has_same_status(shown, visit))
   }
 
   // **A bus that's still to come is left off only if its timetable will do,** and it's over an hour
   // away.
   claim if not @told.has(visit.id) and not visit.has_left and visit.expected.departure >= now {
-    is_close(visit.scheduled, visit.expected, @threshold) and visit.expected.arrival > now + 3_600
+    is_close(visit.scheduled, visit.expected, @threshold)
+      and visit.expected.arrival > now + 3_600
+      and not visit.is_cancelled
   }
 
   is_news = if @told.get(visit.id) is some(shown) {
-    shown.has_left != visit.has_left or @has_moved(shown.expected, visit.expected)
-  } else if visit.has_left or is_long_past(visit.expected.departure, now) {
+    shown.has_left != visit.has_left
+      or shown.is_cancelled != visit.is_cancelled
+      or @has_moved(shown.expected, visit.expected)
+  } else if visit.has_left or is_long_past(visit.expected.departure, now, visit.is_cancelled) {
     false
   } else {
-    is_soon(visit.expected.arrival, now) or @has_moved(visit.scheduled, visit.expected)
+    visit.is_cancelled
+      or is_soon(visit.expected.arrival, now)
+      or @has_moved(visit.scheduled, visit.expected)
   }
 
   if is_news { @told[visit.id] = visit }
@@ -143,13 +158,18 @@ spec fn agree_on_each_id(visits: [Visit]) -> Bool {
 
 spec fn needs_notice(shown: Visit?, visit: Visit, threshold: Int, now: Int) -> Bool {
   if shown is some(last) {
-    return last.has_left != visit.has_left or not is_close(last.expected, visit.expected, threshold)
+    return not (has_same_status(last, visit) and is_close(last.expected, visit.expected, threshold))
   }
 
   not visit.has_left
-    and visit.expected.departure >= now - 300
-    and (visit.expected.arrival <= now + 3_600
+    and visit.expected.departure >= now - (if visit.is_cancelled { 1_800 } else { 300 })
+    and (visit.is_cancelled
+      or visit.expected.arrival <= now + 3_600
       or not is_close(visit.scheduled, visit.expected, threshold))
+}
+
+spec fn has_same_status(a: Visit, b: Visit) -> Bool {
+  a.has_left == b.has_left and a.is_cancelled == b.is_cancelled
 }
 
 spec fn is_close(a: Times, b: Times, threshold: Int) -> Bool {

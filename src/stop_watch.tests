@@ -1,4 +1,4 @@
-import ./fleet { Report }
+import ./fleet { Dispatch, Report }
 import ./forecast { Phase }
 import ./gtfs
 import ./samples { at, clock, example, feed_with }
@@ -81,4 +81,23 @@ test "a watch carries on into the next day, and forgets the last" {
   expect scene.notices(at("08:00:00", date: "2027-01-08")) == ["R1-0800 08:10:00 08:12:00"]
   expect scene.watch.told.size == 1
   expect scene.notices(at("08:00:00", date: "2027-01-09")) == []  // It's a Saturday.
+}
+
+fn Scene.cancel(edit self, trip: Str, is_cancelled: Bool = true) {
+  dispatch = Dispatch { trip, date: samples.today(), is_cancelled }
+  _ = @fleet.dispatch(@timetable, dispatch, at("05:00:00"))
+}
+
+test "a cancelled call is announced from 12 hours before its time until 30 minutes after" {
+  (now, count) = each(
+    (at("20:11:59", date: "2027-01-06"), 0),
+    (at("20:12:00", date: "2027-01-06"), 1),
+    (at("08:42:00"), 1),
+    (at("08:42:01"), 0),
+  )
+  var scene = watching("MERCADO")
+  scene.cancel("R1-0800")
+  expect scene.notices(now).size == count
+  scene.cancel("R1-0800", is_cancelled: false)
+  expect scene.notices(now).size == count
 }

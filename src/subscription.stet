@@ -117,15 +117,18 @@ fn stop_notice(timetable: Timetable, watch: Int, visit: Visit) -> Message {
     delay: visit.expected.departure - visit.scheduled.departure,
     live: visit.is_live,
     departed: visit.has_left,
+    cancelled: visit.is_cancelled,
   })
 }
 
 fn transfer_notice(timetable: Timetable, watch: Int, transfer: Transfer) -> Message {
   claim announces_transfer(result, watch, transfer, timetable)
 
-  // What goes out says "possible" exactly when there's time to walk.
+  // What goes out says "possible" exactly when there's time to walk, and it doesn't say
+  // "cancelled".
   claim result is :transfer(notice)
-    and notice.possible == (transfer.arrival() + transfer.walk <= transfer.departure())
+    and notice.possible
+      == (transfer.arrival() + transfer.walk <= transfer.departure() and not notice.cancelled)
 
   incoming = transfer.incoming.id
   :transfer(TransferNotice {
@@ -138,6 +141,7 @@ fn transfer_notice(timetable: Timetable, watch: Int, transfer: Transfer) -> Mess
     departure: timetable.local_time(transfer.departure()),
     walk: transfer.walk,
     possible: transfer.is_possible,
+    cancelled: transfer.is_cancelled(),
   })
 }
 
@@ -171,6 +175,7 @@ spec fn announces_visit(message: Message, watch: Int, visit: Visit, timetable: T
     and notice.delay == visit.expected.departure - visit.scheduled.departure
     and notice.live == visit.is_live
     and notice.departed == visit.has_left
+    and notice.cancelled == visit.is_cancelled
 }
 
 spec fn announces_transfer(
@@ -193,5 +198,6 @@ spec fn announces_transfer(
     and notice.arrival == timetable.local_time(arrival)
     and notice.departure == timetable.local_time(departure)
     and notice.walk == transfer.walk
-    and notice.possible == (arrival + notice.walk <= departure)
+    and notice.cancelled == (transfer.incoming.is_cancelled or transfer.outgoing.is_cancelled)
+    and notice.possible == (arrival + notice.walk <= departure and not notice.cancelled)
 }

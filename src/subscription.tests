@@ -2,7 +2,7 @@
 import json
 import random { Rng }
 import time
-import ./fleet { Report }
+import ./fleet { Dispatch, Report }
 import ./forecast { Phase }
 import ./gtfs
 import ./model { Model }
@@ -177,8 +177,9 @@ test "in any town, subscribers are sent exactly the plain model's notices" (seed
   var prompt = Pair { real: Subscription() }, slow = Pair { real: Subscription() }
   for _ in 0..6 { prompt.watch(timetable, plain, any_request(edit rng)) }
 
-  for _ in 0..50 {
-    match rng.below(10) {
+  has_dispatcher = rng.chance(0.7)
+  for _ in 0..60 {
+    match rng.below(12) {
       0 => prompt.watch(timetable, plain, any_request(edit rng))
       1 => slow.watch(timetable, plain, any_request(edit rng))
       2 | 3 => {
@@ -186,7 +187,18 @@ test "in any town, subscribers are sent exactly the plain model's notices" (seed
         hub.tick(timetable, now)
       }
 
-      // No tick follows a report, so it has to reach each watch by itself.
+      // No tick follows a request, so it has to reach each watch by itself.
+      4 | 5 if has_dispatcher => {
+        dispatch = town.dispatch(edit rng)
+        request = Dispatch {
+          trip: dispatch.trip,
+          date: dispatch.date(),
+          is_cancelled: dispatch.is_cancelled,
+        }
+
+        is_taken = hub.dispatch(timetable, request, now) succeeds
+        expect is_taken == (plain.dispatch(dispatch, now) is none)
+      }
       else => {
         report = town.report(edit rng, now)
         towns.Report { trip, sequence, phase, time } = report

@@ -11,16 +11,21 @@ pub type Transfer {
   pub readonly walk: u32,
   pub readonly is_possible: Bool,
 }
-  // **A transfer is possible exactly when there's time to walk it.**
-  claim @is_possible == (@incoming.expected.arrival + @walk <= @outgoing.expected.departure)
+  // **A transfer is possible exactly when there's time to walk it,** and neither call is cancelled.
+  claim @is_possible
+    == (@incoming.expected.arrival + @walk <= @outgoing.expected.departure
+      and not @incoming.is_cancelled
+      and not @outgoing.is_cancelled)
 
 fn Transfer.new(incoming: Visit, outgoing: Visit, walk: u32) -> Transfer {
   is_possible = outgoing.expected.departure - incoming.expected.arrival >= walk
+    and not (incoming.is_cancelled or outgoing.is_cancelled)
   Transfer { incoming, outgoing, walk, is_possible }
 }
 
 pub fn Transfer.arrival(self) -> Int { @incoming.expected.arrival }
 pub fn Transfer.departure(self) -> Int { @outgoing.expected.departure }
+pub fn Transfer.is_cancelled(self) -> Bool { @incoming.is_cancelled or @outgoing.is_cancelled }
 
 pub type TransferWatch {
   pub readonly request: WatchTransfer,
@@ -170,8 +175,8 @@ pub fn TransferWatch.catch_up(edit self, transfers: [Transfer], now: Int) -> Lis
     )
   }
 
-  // **No rider goes unwarned.** A transfer that leaves no time to walk is returned if it was last
-  // called possible, or hasn't been mentioned and has a bus still to come.
+  // **No rider goes unwarned.** A transfer that leaves no time to walk, or has a cancelled call, is
+  // returned if it was last called possible, or hasn't been mentioned and has a bus still to come.
   claim every transfer in transfers {
     arrival = transfer.incoming.expected.arrival
     departure = transfer.outgoing.expected.departure
@@ -180,7 +185,8 @@ pub fn TransferWatch.catch_up(edit self, transfers: [Transfer], now: Int) -> Lis
       none => arrival >= now or departure >= now
     }
 
-    if arrival + transfer.walk > departure and needs_warning { result.has(transfer) }
+    is_broken = arrival + transfer.walk > departure or has_cancelled_call(transfer)
+    if is_broken and needs_warning { result.has(transfer) }
   }
 
   @told.retain((_, transfer) => transfer.incoming.scheduled.departure >= now - reach)
@@ -234,14 +240,19 @@ fn TransferWatch.tell(edit self, transfer: Transfer, now: Int) -> Bool {
   }
 
   // **A subscriber hears of a shift that reaches the threshold,** and of no smaller one.
-  claim if old @told.get(id) is some(shown) and shown.is_possible == transfer.is_possible {
+  claim if old @told.get(id) is some(shown) and has_same_status(shown, transfer) {
     result == not is_close(shown, transfer, old @request.threshold)
   }
 
   is_news = if @told.get(transfer.incoming.id) is some(shown) {
     shown.is_possible != transfer.is_possible
+      or shown.is_cancelled() != transfer.is_cancelled()
       or @has_moved(shown.arrival(), shown.departure(), transfer)
-  } else if is_long_past(max(transfer.arrival(), transfer.departure()), now) {
+  } else if is_long_past(
+    max(transfer.arrival(), transfer.departure()),
+    now,
+    transfer.is_cancelled(),
+  ) {
     false
   } else {
     not transfer.is_possible
@@ -318,7 +329,7 @@ spec fn agree_on_each_id(transfers: [Transfer]) -> Bool {
 
 spec fn needs_notice(shown: Transfer?, transfer: Transfer, threshold: Int, now: Int) -> Bool {
   if shown is some(last) {
-    return last.is_possible != transfer.is_possible or not is_close(last, transfer, threshold)
+    return not (has_same_status(last, transfer) and is_close(last, transfer, threshold))
   }
 
   arrival = transfer.incoming.expected.arrival
@@ -326,7 +337,16 @@ spec fn needs_notice(shown: Transfer?, transfer: Transfer, threshold: Int, now: 
   is_as_planned = transfer.is_possible
     and -threshold < arrival - transfer.incoming.scheduled.arrival < threshold
     and -threshold < departure - transfer.outgoing.scheduled.departure < threshold
-  max(arrival, departure) >= now - 300 and (arrival <= now + 3_600 or not is_as_planned)
+  grace = if has_cancelled_call(transfer) { 1_800 } else { 300 }
+  max(arrival, departure) >= now - grace and (arrival <= now + 3_600 or not is_as_planned)
+}
+
+spec fn has_cancelled_call(transfer: Transfer) -> Bool {
+  transfer.incoming.is_cancelled or transfer.outgoing.is_cancelled
+}
+
+spec fn has_same_status(a: Transfer, b: Transfer) -> Bool {
+  a.is_possible == b.is_possible and has_cancelled_call(a) == has_cancelled_call(b)
 }
 
 spec fn is_close(a: Transfer, b: Transfer, threshold: Int) -> Bool {

@@ -1,5 +1,5 @@
 import random
-import ./fleet { Report }
+import ./fleet { Dispatch, Report }
 import ./forecast { Phase }
 import ./gtfs { Feed }
 import ./samples { at, clock, example, feed_with }
@@ -290,4 +290,16 @@ test "in any town, nobody is told that they'll miss the bus that they're sitting
       if is_sitting_on_it { expect transfer.is_possible }
     }
   }
+}
+
+fn Scene.cancel(edit self, trip: Str, is_cancelled: Bool = true) {
+  dispatch = Dispatch { trip, date: samples.today(), is_cancelled }
+  _ = @fleet.dispatch(@timetable, dispatch, at("05:00:00"))
+}
+
+test "a transfer with a cancelled call is broken, and is announced until 30 minutes after" {
+  var scene = watching()
+  scene.cancel(each("R1-0800", "R2-0805"))
+  expect scene.notices(at("08:45:01")) == []
+  expect scene.notices(at(each("05:00:00", "08:45:00"))) == ["08:10:00 08:15:00 broken"]
 }
