@@ -1,7 +1,8 @@
 // busfeed --listen HOST:PORT --timetable FOLDER [--start-at TIME]
 //
 // A broker that carries a bus's delay forward to the stops and transfers that subscribers watch.
-// BUS_TOKENS has the tokens that buses sign in with, as name:token,name:token.
+// BUS_TOKENS has the tokens that buses sign in with, as name:token,name:token. The optional
+// DISPATCHERS says which of those names may cancel runs, as name,name.
 import cli
 import net
 import tasks
@@ -17,6 +18,10 @@ import ./talk { Broker }
 claim never uses forecast.Forecast.report except [hub.publish]
 claim never uses hub.publish except [talk.handle_connection]
 
+// Nor is a run cancelled or restored except at a connection's request.
+claim never uses forecast.Forecast.set_cancelled except [hub.dispatch]
+claim never uses hub.dispatch except [talk.handle_connection]
+
 const tick_interval = 30s
 
 data Options is cli.Cli {
@@ -25,11 +30,13 @@ data Options is cli.Cli {
   start_at: time.Timestamp?,  // for a rehearsal, the time that the broker's clock starts at
 }
 
-// The exit code is 2 for a bad option, and 1 for any other failure.
+// The exit code is 2 for a bad option or setting, and 1 for any other failure.
 fn main() {
   options = cli.read<Options>("busfeed")
+  tokens = config.tokens_from_env("BUS_TOKENS")
   broker = Broker {
-    tokens: config.tokens_from_env("BUS_TOKENS"),
+    tokens,
+    dispatchers: read_dispatchers(tokens),
     timetable: gtfs.load(options.timetable.path()),
     clock_offset: options.start_at.map(start => start.moment() - Clock.now()) else 0s,
   }
@@ -50,4 +57,14 @@ fn main() {
     )
     if not has_listened { tasks.quit(1) }
   }
+}
+
+// The error doesn't quote an unknown name, since it may be a token that was put there by mistake.
+fn read_dispatchers(tokens: config.Tokens) -> List<Text> {
+  names = config.list("DISPATCHERS")
+  if names.find_where(name => not tokens.has(name)) is some(index) {
+    fail config.invalid("DISPATCHERS", "item {index + 1} isn't a name in BUS_TOKENS")
+  }
+
+  names
 }

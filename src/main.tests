@@ -21,6 +21,7 @@ fn with_broker(
   tokens: Str = "fleet:" + token,
   is_rehearsal: Bool = true,
   starts_at: Str = "08:00:00",
+  dispatchers: Str? = none,
   scenario: fn(),
 ) {
   var settings: List<Text> = [
@@ -30,6 +31,7 @@ fn with_broker(
     "gtfs",
     "BUS_TOKENS={tokens}",
   ]
+  if dispatchers is some(names) { settings.push("DISPATCHERS={names}") }
   if is_rehearsal {
     settings.append(["--start-at", "2027-01-07T{starts_at}-06:00"])
   }
@@ -557,6 +559,185 @@ test "when both buses report at once, every rider ends on the verdict that the t
   })
 }
 
+// ## Cancelling
+
+// Starts a broker on which the client "desk" has signed in as a dispatcher.
+fn with_desk(feed: gtfs.Feed = samples.feed(), starts_at: Str = "08:00:00", scenario: fn()) {
+  with_broker(feed, starts_at: starts_at, dispatchers: "fleet", () => {
+    sign_in("desk")
+    scenario()
+  })
+}
+
+fn from_desk(request: Str) { expect send("desk", request) == [ok] }
+
+fn cancel(trip: Str, date: Str = "2027-01-07") -> Text {
+  "\{\"type\":\"cancel\",\"trip\":\"{trip}\",\"date\":\"{date}\"}"
+}
+
+fn restore(trip: Str) -> Text { cancel(trip).replace("cancel", "restore") }
+
+const desk_token = "fedcba9876543210"
+const fleet_and_desk = "fleet:{token},desk:{desk_token}"
+
+test "only a dispatcher may cancel or restore a run" {
+  with_broker(tokens: fleet_and_desk, dispatchers: "desk", () => {
+    _ = send("display", watch_stop("MERCADO"))
+    sign_in("bus")
+    for client in ["stranger", "bus"] {
+      for request in [cancel("R1-0800"), restore("R1-0800"), cancel("R9")] {
+        expect refusal(client, request) == "not_dispatcher"
+        expect notices("display") == []
+      }
+
+      expect send(client, ping) == [ok]
+    }
+  })
+}
+
+test "a connection is a dispatcher's only while its latest sign-in is" {
+  with_broker(tokens: fleet_and_desk, dispatchers: "desk", () => {
+    sign_in("desk")
+    from_desk(signing_in(desk_token))
+    from_desk(cancel("R1-0800"))
+    sign_in("desk")
+    expect refusal("desk", restore("R1-0800")) == "not_dispatcher"
+  })
+}
+
+test "without DISPATCHERS, nobody may cancel a run" {
+  with_broker(tokens: fleet_and_desk, () => {
+    from_desk(signing_in(desk_token))
+    expect refusal("desk", cancel("R1-0800")) == "not_dispatcher"
+  })
+}
+
+test "an unknown dispatcher stops the broker from starting" {
+  with_broker(tokens: fleet_and_desk, () => {
+    kill()
+    since = checkpoint()
+    start(["DISPATCHERS={each("dsek", "desk,dsek", "desk:{desk_token}")}"])
+    expect since.exit_codes() == [2]
+    expect since.was_logged("DISPATCHERS") and not since.was_logged(desk_token)
+  })
+}
+
+test "a run has to be real and near to be cancelled, and repeating a request does no harm" {
+  with_desk(() => {
+    expect refusal("desk", cancel("R9")) == "unknown_trip"
+    for date in ["2027-01-09", "2027-01-11"] {
+      expect send("desk", cancel("R1-0800", date)) == [
+        `{"type":"error","code":"not_running","detail":"the trip doesn't run on that date, `
+          + `or it's over 48 hours before it starts"}`,
+      ]
+    }
+
+    expect refusal("desk", cancel("R1-0800", "2027-01-06")) == "too_late"
+    for _ in 0..2 { from_desk(cancel("R1-0800", "2027-01-08")) }
+    from_desk(restore("R1-0800"))
+  })
+}
+
+test "a date that's far off or isn't one is refused, even if the service never ends" {
+  with_desk(samples.feed_with("calendar.txt", "20270101,20271231", "00010101,99991231"), () => {
+    expect refusal("desk", cancel("R1-0800", "0001-01-01")) == "too_late"
+    expect refusal("desk", cancel("R1-0800", "9999-12-31")) == "not_running"
+    expect refusal("desk", cancel("R1-0800", "2027-02-30")) == "bad_request"
+  })
+}
+
+test "a stop and a transfer hear that a run is cancelled, and that it's restored" {
+  with_desk(() => {
+    at_stop: List<Str> = ["trip", "departure", "cancelled", "live"]
+    in_transfer: List<Str> = ["to_trip", "possible", "cancelled"]
+    _ = send("display", watch_stop("MERCADO-SUR"))
+    _ = send("rider", watch_transfer)
+
+    from_desk(cancel("R2-0805"))
+    expect fields(notices("display"), at_stop) == ["R2-0805 08:15:00 true false"]
+    expect fields(notices("rider"), in_transfer) == ["R2-0805 false true"]
+    expect refusal("desk", report("R2-0805", 1, "at_stop", "08:00:00")) == "cancelled"
+
+    from_desk(cancel("R2-0935"))
+    expect fields(notices("display"), at_stop) == ["R2-0935 09:45:00 true false"]
+
+    from_desk(restore("R2-0805"))
+    expect fields(notices("display"), at_stop) == ["R2-0805 08:15:00 false false"]
+    expect fields(notices("rider"), in_transfer) == ["R2-0805 true false"]
+  })
+}
+
+// The example, with one more row of trips.txt and that trip's rows of stop_times.txt.
+fn feed_with_trip(trip: Str, stop_times: [Str]) -> gtfs.Feed {
+  var feed = samples.feed()
+  feed.get_or_insert("trips.txt", "").add("{trip}\n")
+  for row in stop_times { feed.get_or_insert("stop_times.txt", "").add("{row}\n") }
+  feed
+}
+
+test "a bus catches up by skipping a run, and is late again if that's restored" {
+  feed = feed_with_trip("R1,weekdays,R1-0905,bus-1", [
+    "R1-0905,1,CENTRO,09:05:00,09:05:00,1", "R1-0905,2,HOSPITAL,09:20:00,09:20:00,1",
+  ])
+  with_desk(feed, starts_at: "08:40:00", () => {
+    shown: List<Str> = ["trip", "arrival", "delay", "cancelled"]
+    late: List<Text> = ["R1-0835 09:08:00 1380 false", "R1-0905 09:38:00 1080 false"]
+    from_desk(report("R1-0800", 3, "departed", "08:40:00"))
+    expect fields(send("display", watch_stop("HOSPITAL"))[1..], shown) == late
+
+    from_desk(cancel("R1-0835"))
+    expect fields(notices("display"), shown)
+      == ["R1-0835 08:45:00 0 true", "R1-0905 09:20:00 0 false"]
+
+    from_desk(restore("R1-0835"))
+    expect fields(notices("display"), shown) == late
+  })
+}
+
+test "a bus whose run is cancelled under it goes on to its next, and then can't be called back" {
+  with_desk(starts_at: "08:40:00", () => {
+    shown: List<Str> = ["arrival", "possible", "cancelled"]
+    from_desk(report("R1-0800", 1, "departed", "08:00:00"))
+    from_desk(report("R1-0800", 3, "approaching", "08:40:00"))
+    expect times(send("display", watch_stop("HOSPITAL"))[1..], "arrival") == ["09:08:00"]
+    expect fields(send("rider", watch_transfer)[1..], shown) == ["08:40:00 false false"]
+
+    from_desk(cancel("R1-0800"))
+    expect fields(notices("display"), ["arrival", "delay"]) == ["08:50:00 300"]
+    expect fields(notices("rider"), shown) == ["08:10:00 false true"]
+
+    from_desk(report("R1-0835", 1, "at_stop", "08:40:00"))
+    expect notices("display") == [] and notices("rider") == []
+    expect refusal("desk", restore("R1-0800")) == "too_late"
+  })
+}
+
+test "a rider can't stay on board to or from a cancelled run" {
+  with_desk(through_feed("2,120"), () => {
+    _ = send("rider", watch_through)
+    from_desk(cancel(each("R1-0800", "R1-0835")))
+    expect fields(notices("rider"), ["to_trip", "walk", "possible", "cancelled"])
+      == ["R1-0835 0 false true"]
+  })
+}
+
+test "when a cancellation races with a report and a new watch, each display ends on what won" {
+  with_desk(() => {
+    sign_in("bus")
+    _ = send("display", watch_stop("CENTRO"))
+    heard = simulate(only: [], () => tasks.map_index(3, i => match i {
+      0 => send("desk", cancel("R1-0800"))
+      1 => send("bus", report("R1-0800", 1, "departed", "08:00:00"))
+      else => send("latecomer", watch_stop("MERCADO"))
+    }))
+
+    has_left = heard[1] == [ok]
+    expect heard[0] == [ok] and (has_left or fields(heard[1], ["code"]) == ["cancelled"])
+    expect fields(notices("display"), ["departed", "cancelled"]) == ["{has_left} {not has_left}"]
+    expect fields(heard[2] + notices("latecomer"), ["cancelled"]).last() == "true"
+  })
+}
+
 // ## Slow clients and restarts
 
 fn is_open(client: Str) -> Bool { not write_bytes(client, "", 1s).is_closed() }
@@ -617,5 +798,14 @@ test "after a crash, a bus's next report restores its delay" {
     sign_in("bus again")
     expect send("bus again", report("R1-0800", 1, "departed", "08:00:31")) == [ok]
     expect verdicts(notices("rider")) == [false]
+  })
+}
+
+test "a cancellation doesn't survive a restart" {
+  with_desk(() => {
+    from_desk(cancel("R1-0800"))
+    kill()
+    start([])
+    expect verdicts(send("rider", watch_transfer)[1..]) == [true]
   })
 }

@@ -14,6 +14,8 @@ pub type Request =
   | ping
   | sign_in(SignIn)
   | report(BusReport)
+  | cancel(Run)
+  | restore(Run)
   | watch_stop(WatchStop)
   | watch_transfer(WatchTransfer)
 
@@ -23,6 +25,9 @@ pub data SignIn { token: Text }
 
 // The bus was at this phase of this stop at this time. `sequence` is the stop_sequence.
 pub data BusReport { trip: Text, sequence: Int, phase: Phase, time: Moment }
+
+// A trip on one service day.
+pub data Run { trip: Text, date: Date }
 
 pub data WatchStop { stop: Text, threshold: Threshold = default_threshold }
 
@@ -87,6 +92,7 @@ pub table Refusal  | detail: Str {
   bad_token        | "the token is wrong"
   try_later        | "this address has tried too many wrong tokens"
   not_signed_in    | "a bus has to sign in before it reports"
+  not_dispatcher   | "only a dispatcher who has signed in may cancel or restore a run"
   unknown_trip     | "the timetable has no such trip"
   unknown_sequence | "the trip has no such stop_sequence"
   not_running      | "the trip isn't due there within 12 hours of that time, or it's over an hour before it starts"
@@ -98,6 +104,12 @@ pub table Refusal  | detail: Str {
   not_served       | "the routes don't let riders off and on at those stops, or not in that direction"
   no_walk          | "the timetable forbids that transfer, or gives no walking time for it"
   too_many_watches | "a connection may have at most 100 watches"
+}
+
+// A dispatcher's `not_running` has other causes than a bus's.
+pub const no_such_run: Problem = Problem {
+  code: :not_running,
+  detail: "the trip doesn't run on that date, or it's over 48 hours before it starts",
 }
 
 pub fn Refusal.message(self) -> Message { :error(Problem { code: self, detail: @detail }) }

@@ -4,9 +4,9 @@ import tasks
 import server/auth_throttle
 import server/config
 import server/listener
-import ./fleet { Report }
+import ./fleet { Dispatch, Report }
 import ./hub
-import ./protocol { BusReport, Message, Problem, Refusal, Request, SignIn }
+import ./protocol { BusReport, Message, Problem, Refusal, Request, Run, SignIn }
 import ./stop_watch { StopWatch }
 import ./subscription { Subscription }
 import ./timetable { Timetable }
@@ -20,20 +20,37 @@ pub const options: listener.Options = listener.Options {
 }
 
 // What every connection needs, and none changes.
-pub data Broker { timetable: Timetable, tokens: config.Tokens, clock_offset: Duration }
+pub data Broker {
+  timetable: Timetable,
+  tokens: config.Tokens,
+  dispatchers: List<Text>,  // The names of the tokens that may cancel and restore runs.
+  clock_offset: Duration,
+}
 
 // In seconds since 1970.
 pub fn Broker.now(self) -> Int { (Clock.now() + @clock_offset).seconds() }
 
-unique type Session { subscription: Subscription, is_bus: Bool = false }
+unique type Session {
+  subscription: Subscription,
+  is_bus: Bool = false,
+  is_dispatcher: Bool = false,
+}
 
 pub fn handle_connection(edit connection: listener.Connection, broker: Broker) {
-  // **Only the operator's buses can change a prediction.** A report is published only after this
-  // connection has shown one of the broker's tokens.
+  // **Only the operator's buses can report.** A report is published only after this connection has
+  // shown one of the broker's tokens.
   claim before hub.publish(_, _, _) {
     any auth_throttle.verify_token_text(_, _, tokens) returned outcome {
       identical(tokens, broker.tokens) and outcome is :valid(_)
     }
+  }
+
+  // **Only a dispatcher can cancel a run or bring it back,** going by the latest sign-in.
+  claim before hub.dispatch(_, _, _) {
+    last auth_throttle.verify_token_text(_, _, tokens) returned outcome
+      and identical(tokens, broker.tokens)
+      and outcome is :valid(name)
+      and broker.dispatchers.has(name)
   }
 
   // **A connection gets one wrong guess.** It isn't read again after a token that wasn't accepted.
@@ -86,7 +103,10 @@ fn Session.respond(edit self, request: Request, broker: Broker, socket: net.Conn
     :sign_in(SignIn { token }) => match auth_throttle.verify_token_text(
       socket, token, broker.tokens,
     ) {
-      :valid(_) => @is_bus = true
+      :valid(name) => {
+        @is_bus = true
+        @is_dispatcher = broker.dispatchers.has(name)
+      }
       :invalid => fail Refusal.bad_token
       :try_later => fail Refusal.try_later
     }
@@ -94,6 +114,13 @@ fn Session.respond(edit self, request: Request, broker: Broker, socket: net.Conn
       if not @is_bus { fail Refusal.not_signed_in }
       report = Report { trip, sequence, phase, time: time.seconds() }
       hub.publish(broker.timetable, report, broker.now())
+    }
+    :cancel(Run { trip, date }) | :restore(Run { trip, date }) => {
+      if not @is_dispatcher { fail Refusal.not_dispatcher }
+      dispatch = Dispatch { trip, date, is_cancelled: request is :cancel(_) }
+      hub.dispatch(broker.timetable, dispatch, broker.now()) catch :not_running {
+        return :error(protocol.no_such_run)
+      }
     }
     :watch_stop(wanted) => return @subscription.add(:stop(StopWatch(broker.timetable, wanted)))
     :watch_transfer(wanted) => {
