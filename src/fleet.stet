@@ -36,7 +36,11 @@ pub data Visit {
   is_live: Bool = false,
   has_left: Bool = false,
   is_cancelled: Bool = false,
+  is_overdue: Bool = false,
 }
+
+// Whether riders may wait for this bus in vain.
+pub fn Visit.is_missing(self) -> Bool { @is_cancelled or @is_overdue }
 
 fn scheduled_times(day: ServiceDay, stop_time: StopTime) -> Times {
   Times {
@@ -46,7 +50,7 @@ fn scheduled_times(day: ServiceDay, stop_time: StopTime) -> Times {
 }
 
 // The trip has to run on that day.
-pub fn Fleet.look_up(self, timetable: Timetable, id: VisitId) -> Visit {
+pub fn Fleet.look_up(self, timetable: Timetable, id: VisitId, now: Int) -> Visit {
   claim result.id == id
   claim timetable.trips.get(id.trip) is some(trip)
     and trip.stop_times.get(id.index) is some(line)
@@ -55,7 +59,7 @@ pub fn Fleet.look_up(self, timetable: Timetable, id: VisitId) -> Visit {
 
   // **A visit has the times of its own call in its vehicle's forecast,** or else the timetable's.
   claim match @duties.get((id.day.date, timetable.trips[id.trip].block)) {
-    some(duty) => shows_forecast(result, duty, timetable.trips[id.trip])
+    some(duty) => shows_forecast(result, duty, timetable.trips[id.trip], now)
     none => result == Visit { id, scheduled: result.scheduled, expected: result.scheduled }
   }
 
@@ -80,7 +84,12 @@ pub fn Fleet.look_up(self, timetable: Timetable, id: VisitId) -> Visit {
     expected,
     is_live,
     has_left: forecast.has_left(duty.forecast.latest(), call),
+    is_overdue: is_overdue(duty.forecast.overdue_from(now), call),
   }
+}
+
+fn is_overdue(overdue_from: Size?, call: Size) -> Bool {
+  overdue_from is some(first) and call >= first
 }
 
 pub data Report { trip: Str, sequence: Int, phase: Phase, time: Int }
@@ -100,7 +109,7 @@ pub fn Fleet.report(edit self, timetable: Timetable, report: Report, now: Int) -
   id = find_visit(timetable, report)
   key = @ensure_duty(timetable, id.day, id.trip)
   edit duty = @duties.at_to_edit(key)
-  duty.report(Progress { call: duty.call_of(id), phase: report.phase, time: report.time })
+  duty.report(Progress { call: duty.call_of(id), phase: report.phase, time: report.time }, now)
 }
 
 // Returns the key of the duty that has this run, which is added if it's new.
@@ -112,11 +121,11 @@ fn Fleet.ensure_duty(edit self, timetable: Timetable, day: ServiceDay, trip: Siz
 }
 
 // Returns the stops at which anything changed.
-fn Duty.report(edit self, progress: Progress) -> Set<Text> fails Refusal {
+fn Duty.report(edit self, progress: Progress, now: Int) -> Set<Text> fails Refusal {
   // **No change goes unnoticed.** A stop that isn't returned looks just as it did.
   claim if succeeds {
     every call, stop in @stops {
-      result.has(stop) or looks_the_same(old @forecast, @forecast, call)
+      result.has(stop) or looks_the_same(old @forecast, @forecast, call, now)
     }
   }
 
@@ -128,18 +137,22 @@ fn Duty.report(edit self, progress: Progress) -> Set<Text> fails Refusal {
   if @forecast.calls[progress.call].is_run_cancelled { fail Refusal.cancelled }
   before = @forecast
   if not @forecast.report(progress) { fail Refusal.stale }
-  @stops_changed_since(before)
+  @stops_changed_since(before, now)
 }
 
-fn Duty.stops_changed_since(self, before: Forecast) -> Set<Text> {
-  claim every call, stop in @stops { result.has(stop) or looks_the_same(before, @forecast, call) }
+fn Duty.stops_changed_since(self, before: Forecast, now: Int) -> Set<Text> {
+  claim every call, stop in @stops {
+    result.has(stop) or looks_the_same(before, @forecast, call, now)
+  }
 
   (latest, earlier) = (@forecast.latest(), before.latest())
+  (overdue_from, was_overdue_from) = (@forecast.overdue_from(now), before.overdue_from(now))
   var changed = Set<Text>()
   for call, stop in @stops {
     is_same = @forecast.times[call] == before.times[call]
       and forecast.has_left(latest, call) == forecast.has_left(earlier, call)
       and @forecast.is_cancelled(call) == before.is_cancelled(call)
+      and is_overdue(overdue_from, call) == is_overdue(was_overdue_from, call)
     if not is_same { changed.add(stop) }
   }
 
@@ -179,15 +192,16 @@ pub fn Fleet.dispatch(edit self, timetable: Timetable, dispatch: Dispatch, now: 
   if day.start + timetable.trips[trip].end() < now - reach { fail Refusal.too_late }
 
   key = @ensure_duty(timetable, day, trip)
-  @duties.at_to_edit(key).set_cancelled(trip, dispatch.is_cancelled)
+  @duties.at_to_edit(key).set_cancelled(trip, dispatch.is_cancelled, now)
 }
 
 // Returns the stops at which anything changed.
-fn Duty.set_cancelled(edit self, trip: Size, is_cancelled: Bool) -> Set<Text> fails Refusal {
+fn Duty.set_cancelled(edit self, trip: Size, is_cancelled: Bool, now: Int) -> Set<Text>
+    fails Refusal {
   // **No change goes unnoticed.** A stop that isn't returned looks just as it did.
   claim if succeeds {
     every call, stop in @stops {
-      result.has(stop) or looks_the_same(old @forecast, @forecast, call)
+      result.has(stop) or looks_the_same(old @forecast, @forecast, call, now)
     }
   }
 
@@ -207,7 +221,7 @@ fn Duty.set_cancelled(edit self, trip: Size, is_cancelled: Bool) -> Set<Text> fa
 
   before = @forecast
   @forecast.set_cancelled(trip, is_cancelled)
-  @stops_changed_since(before)
+  @stops_changed_since(before, now)
 }
 
 // Drops the days whose calls are all out of reach, even of a report that's slow to come.
@@ -267,7 +281,7 @@ spec fn can_be_about(report: Report, id: VisitId, timetable: Timetable) -> Bool 
     and report.time >= id.day.start + first_line.times.departure - 3_600
 }
 
-spec fn shows_forecast(visit: Visit, duty: Duty, trip: Trip) -> Bool {
+spec fn shows_forecast(visit: Visit, duty: Duty, trip: Trip, now: Int) -> Bool {
   first = duty.first_calls.get(visit.id.trip) else return false
   call = first + visit.id.index
   times = duty.forecast.times.get(call) else return false
@@ -275,18 +289,25 @@ spec fn shows_forecast(visit: Visit, duty: Duty, trip: Trip) -> Bool {
   visit.is_live == (duty.forecast.latest() is not none)
     and visit.is_cancelled == duty.forecast.skips(call)
     and if visit.is_cancelled {
-      visit.expected == visit.scheduled and not visit.has_left
+      visit.expected == visit.scheduled and not visit.has_left and not visit.is_overdue
     } else {
       visit.expected.arrival == times.arrival
         and visit.expected.departure
           == (if has_departure { times.departure } else { times.arrival })
         and visit.has_left == not forecast.is_still_to_leave(duty.forecast.latest(), call)
+        and visit.is_overdue == is_overdue_by(duty.forecast, call, now)
     }
 }
 
-spec fn looks_the_same(a: Forecast, b: Forecast, call: Int) -> Bool {
+// Whether the vehicle is overdue at this call or at an earlier one.
+spec fn is_overdue_by(vehicle: Forecast, call: Int, now: Int) -> Bool {
+  any first in 0..=call { vehicle.is_overdue_at(first, now) }
+}
+
+spec fn looks_the_same(a: Forecast, b: Forecast, call: Int, now: Int) -> Bool {
   a.times.get(call) == b.times.get(call)
     and a.skips(call) == b.skips(call)
+    and is_overdue_by(a, call, now) == is_overdue_by(b, call, now)
     and forecast.is_still_to_leave(a.latest(), call) == forecast.is_still_to_leave(b.latest(), call)
 }
 

@@ -23,12 +23,8 @@ fn Fleet.delay(
   date: Str = "2027-01-07",
 ) -> Int {
   day = ServiceDay(Date.parse(date) else panic("that isn't a date"), timetable.time_zone)
-  visit = @look_up(timetable, VisitId {
-    day,
-    trip: timetable.find_trip(trip) else panic("no trip"),
-    index,
-  })
-
+  id = VisitId { day, trip: timetable.find_trip(trip) else panic("no trip"), index }
+  visit = @look_up(timetable, id, day.start)
   visit.expected.arrival - visit.scheduled.arrival
 }
 
@@ -123,22 +119,28 @@ test "a report about a cancelled run is refused, even if it's stale or its stop 
 
 // ## Against the plain model
 
-// A visit's trip, date and sequence, its arrival and departure, and whether it's live, has left
-// and is cancelled.
+// A visit's trip, date and sequence, its arrival and departure, and whether it's live, has left,
+// is cancelled and is overdue.
 type Seen = (Text, Int, Int, List<Bool>)
 
 fn Fleet.seen_at(self, timetable: Timetable, stop: Str, now: Int) -> List<Seen> {
   timetable.visits_between(stop, now - reach, now + reach).map(id => {
-    Visit { expected, is_live, has_left, is_cancelled, .. } = @look_up(timetable, id)
+    Visit { expected, is_live, has_left, is_cancelled, is_overdue, .. } =
+      @look_up(timetable, id, now)
     name = "{timetable.trips[id.trip].id} {id.day.date} {timetable.stop_time(id).sequence}"
-    (name, expected.arrival, expected.departure, [is_live, has_left, is_cancelled])
+    (name, expected.arrival, expected.departure, [is_live, has_left, is_cancelled, is_overdue])
   })
 }
 
 fn Model.seen_at(self, stop: Str, now: Int) -> List<Seen> {
   @in_view(stop, now).map(call => {
     name = "{call.trip.id} {towns.date_of(call.day)} {call.row().sequence}"
-    (name, call.arrival, call.shown_departure(), [call.is_live, call.has_left, call.is_cancelled])
+    (
+      name,
+      call.arrival,
+      call.shown_departure(),
+      [call.is_live, call.has_left, call.is_cancelled, call.is_overdue(now)],
+    )
   })
 }
 

@@ -1,6 +1,9 @@
 // Projects a bus's delay along the rest of its day. Every time is in seconds since 1970.
 import json { Json }
 
+// How long after it was due to leave a stop a silent bus becomes overdue.
+const max_seconds_silent = 180
+
 pub data Times { arrival: Int, departure: Int }
 
 // One visit to a stop. A bus that's early waits at a timed stop, and not at any other.
@@ -293,7 +296,49 @@ pub fn Forecast.is_cancelled(self, call: Size) -> Bool {
   @calls[mark.progress.call].trip != @calls[call].trip
 }
 
+// ## Silence
+
+// If the vehicle is overdue, returns the first call at which it is.
+pub fn Forecast.overdue_from(self, now: Int) -> Size? {
+  // **A vehicle is overdue just while it's over 180 seconds late to leave its next call.**
+  claim every call in 0..@calls.size { (result == call) == @is_overdue_at(call, now) }
+  claim if result is some(call) { call < @calls.size }
+
+  Progress { call, phase, .. } = try @latest()
+  is_done = phase is :departed or (phase is :at_stop and @ends_trip(call))
+  first = if is_done { call + 1 } else { call }
+  next = first + try @calls[first..].find_where(each => not each.is_run_cancelled)
+
+  // Any wait at a trip's last stop is layover, so there the bus is due when it arrives.
+  due = if @ends_trip(next) { @times[next].arrival } else { @times[next].departure }
+  if now > due + max_seconds_silent { next } else { none }
+}
+
+fn Forecast.ends_trip(self, call: Size) -> Bool {
+  call + 1 == @calls.size or @calls[call + 1].starts_trip
+}
+
 // ## What the claims mean
+
+// Whether this is the first call that the vehicle has yet to make, and it's over 180 seconds late.
+pub spec fn Forecast.is_overdue_at(self, index: Int, now: Int) -> Bool {
+  times = @times.get(index) else return false
+  @is_awaited_at(index)
+    and (every i in 0..index { not @is_awaited_at(i) })
+    and now - (if is_last_stop(@calls, index) { times.arrival } else { times.departure }) > 180
+}
+
+spec fn Forecast.is_awaited_at(self, index: Int) -> Bool {
+  latest = @latest() else return false
+  call = @calls.get(index) else return false
+  is_still_to_leave(latest, index)
+    and not call.is_run_cancelled
+    and not (latest.call == index and latest.phase is :at_stop and is_last_stop(@calls, index))
+}
+
+spec fn is_last_stop(calls: [Call], index: Int) -> Bool {
+  calls.get(index + 1)?.starts_trip != false
+}
 
 // Whether a call's run is cancelled, and the first standing report to show that the bus has left
 // the call, if there is one, is about another run.

@@ -186,6 +186,13 @@ test "a bus whose run is cancelled under it starts its layover at its latest rep
   expect written(forecast.times[6..]) == "153-153 163-163"
 }
 
+test "the calls that a bus had left before its run was cancelled keep their times" {
+  var forecast = three_trips([(0, :departed, 107), (3, :approaching, 130)])
+  forecast.set_cancelled(0, true)
+  expect written(forecast.times[..3]) == "107-107 117-117 125-125"
+  expect forecast.cancelled_calls() == [3]
+}
+
 test "only a standing report about the cancelled run spares its calls" {
   var forecast = three_trips([(4, :departed, 140)])
   forecast.set_cancelled(1, true)
@@ -211,4 +218,25 @@ test "cancelling a run makes no call later" (reports: List<(CallIndex, Phase, Re
   for i, times in forecast.times {
     expect times.arrival <= before.times[i].arrival and times.departure <= before.times[i].departure
   }
+}
+
+// ## Silence
+
+test "a bus is overdue from 181 seconds after it was due to leave its next call" {
+  cases: List<((Size, Phase, Int), Size, Int)> = [
+    ((1, :at_stop, 110), 1, 112),
+    ((1, :departed, 112), 2, 123),
+    ((3, :approaching, 131), 3, 131),
+    ((3, :at_stop, 130), 4, 140),
+    ((6, :departed, 145), 7, 155),  // It's early, and doesn't wait at its last stop.
+  ]
+  for (report, next, due) in cases {
+    expect three_trips([report]).overdue_from(due + 180) is none
+    expect three_trips([report]).overdue_from(due + 181) == next
+  }
+}
+
+test "a bus that hasn't reported, or has ended its day, is never overdue" {
+  expect three_trips([]).overdue_from(9_999) is none
+  expect three_trips([(7, each(:at_stop, :departed), 160)]).overdue_from(9_999) is none
 }

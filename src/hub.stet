@@ -45,7 +45,8 @@ pub fn dispatch(timetable: Timetable, request: Dispatch, now: Int) fails Refusal
   })
 }
 
-// Catches up with the passing of time, which brings later buses into view at every stop.
+// Catches up with the passing of time, which brings later buses into view at every stop, and makes
+// silent ones overdue.
 pub fn tick(timetable: Timetable, now: Int) {
   shared_state.change(Shared, (hub, tx) => {
     hub.fleet.forget_past(timetable, now)

@@ -43,7 +43,8 @@ test "a tick forgets the forecasts of a day that's long over" {
   depart("08:01:00")
   for (time, is_kept) in [("23:00:00", true), ("23:30:00", false)] {
     tick(timetable, at(time))
-    expect shared_state.read(Shared, hub => hub.fleet.look_up(timetable, id).is_live) == is_kept
+    expect shared_state.read(Shared, hub => hub.fleet.look_up(timetable, id, at(time)).is_live)
+      == is_kept
   }
 }
 

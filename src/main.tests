@@ -284,7 +284,7 @@ test "a display gets the timetable, and then a delay from the bus's previous tri
       `{"type":"watching","watch":1}`,
       `{"type":"stop","watch":1,"route":"R1","trip":"R1-0835","date":"2027-01-07","sequence":2,`
         + `"arrival":"2027-01-07T08:45:00-06:00","departure":"2027-01-07T08:45:00-06:00",`
-        + `"delay":0,"live":false,"departed":false,"cancelled":false}`,
+        + `"delay":0,"live":false,"departed":false,"cancelled":false,"overdue":false}`,
     ]
 
     sign_in("bus")
@@ -296,7 +296,7 @@ test "a display gets the timetable, and then a delay from the bus's previous tri
     expect notices("display") == [
       `{"type":"stop","watch":1,"route":"R1","trip":"R1-0835","date":"2027-01-07","sequence":2,`
         + `"arrival":"2027-01-07T08:48:00-06:00","departure":"2027-01-07T08:48:00-06:00",`
-        + `"delay":180,"live":true,"departed":false,"cancelled":false}`,
+        + `"delay":180,"live":true,"departed":false,"cancelled":false,"overdue":false}`,
     ]
   })
 }
@@ -428,7 +428,8 @@ test "a rider hears that a transfer broke by a second, and that the other bus's 
     expect notices("rider") == [
       `{"type":"transfer","watch":1,"from_trip":"R1-0800","date":"2027-01-07","sequence":3,`
         + `"to_trip":"R2-0805","arrival":"2027-01-07T08:10:31-06:00",`
-        + `"departure":"2027-01-07T08:15:00-06:00","walk":270,"possible":false,"cancelled":false}`,
+        + `"departure":"2027-01-07T08:15:00-06:00","walk":270,"possible":false,`
+        + `"cancelled":false,"overdue":false}`,
     ]
     expect verdicts(send("latecomer", watch_transfer)[1..]) == [false]
 
@@ -735,6 +736,55 @@ test "when a cancellation races with a report and a new watch, each display ends
     expect heard[0] == [ok] and (has_left or fields(heard[1], ["code"]) == ["cancelled"])
     expect fields(notices("display"), ["departed", "cancelled"]) == ["{has_left} {not has_left}"]
     expect fields(heard[2] + notices("latecomer"), ["cancelled"]).last() == "true"
+  })
+}
+
+// ## Silence
+
+test "a silent bus is overdue at each stop and transfer ahead of it, until it reports" {
+  with_desk(starts_at: "08:26:00", () => {
+    shown: List<Str> = ["arrival", "departure", "cancelled", "overdue"]
+    from_desk(report("R1-0800", 1, "departed", "08:00:00"))
+    watches: List<Text> = [watch_stop("MERCADO"), watch_stop("HOSPITAL"), watch_transfer]
+    silent = watches.flat_map(watch => copy send("rider", watch)[1..])
+    expect fields(silent, shown) == [
+      "08:10:00 08:12:00 false true",
+      "08:45:00 08:45:00 false true",
+      "08:10:00 08:15:00 false true",
+    ]
+    expect fields(silent, ["live", "possible"]) == ["true", "true", "true"]
+
+    from_desk(report("R1-0800", 4, "approaching", "08:26:00"))
+    heard = notices("rider")
+    expect fields(heard, shown) == fields(silent, shown).map(line => line.replace("true", "false"))
+    expect fields(heard[..2], ["departed"]) == ["true", "false"]
+  })
+}
+
+test "a display hears that a bus has become overdue by the next heartbeat" {
+  with_desk(starts_at: "08:07:50", () => {
+    from_desk(report("R1-0800", 1, "departed", "08:00:00"))
+    expect fields(send("display", watch_stop("MERCADO"))[1..], ["overdue"]) == ["false"]
+    wait(30s)
+    expect fields(exchange("display", ""), ["type", "overdue"]) == ["stop true", "heartbeat"]
+  })
+}
+
+test "a bus that's resting at its last stop isn't overdue" {
+  with_desk(starts_at: "08:36:00", () => {
+    from_desk(report("R1-0800", 4, "at_stop", "08:30:00"))
+    expect fields(send("display", watch_stop("HOSPITAL"))[1..], ["overdue"]) == ["false"]
+  })
+}
+
+test "a bus isn't overdue for missing a cancelled call" {
+  with_desk(starts_at: "08:26:00", () => {
+    from_desk(report("R1-0800", 1, "departed", "08:00:00"))
+    _ = send("display", watch_stop("HOSPITAL"))
+    from_desk(cancel("R1-0800"))
+    expect fields(notices("display"), ["overdue"]) == ["false"]
+    from_desk(restore("R1-0800"))
+    expect fields(notices("display"), ["overdue"]) == ["true"]
   })
 }
 

@@ -18,12 +18,15 @@ pub data Call {
   is_live: Bool = false,
   has_left: Bool = false,
   is_cancelled: Bool = false,
+  overdue_after: Int? = none,
 }
 
 pub fn Call.row(self) -> read Row { @trip.rows[@index] }
 pub fn Call.is_last(self) -> Bool { @index == @trip.rows.size - 1 }
 pub fn Call.due_in(self) -> Int { midnight(@day) + @row().arrival }
 pub fn Call.due_out(self) -> Int { midnight(@day) + @row().departure }
+
+pub fn Call.is_overdue(self, now: Int) -> Bool { @overdue_after is some(time) and now > time }
 
 // Riders don't see the layover at a trip's last stop.
 pub fn Call.shown_departure(self) -> Int {
@@ -139,6 +142,7 @@ fn Model.work_out(edit self, bus: Int, day: Int) {
     call.arrival = call.due_in()
     call.departure = call.due_out()
     call.is_cancelled = false
+    call.overdue_after = none
   }
 
   for at, sighting in believed {
@@ -161,16 +165,31 @@ fn Model.work_out(edit self, bus: Int, day: Int) {
     call.arrival = call.due_in()
     call.departure = call.due_out()
   }
+
+  if believed.last() is some(latest) { @set_deadline(duty, latest) }
+}
+
+// Says when the calls that a bus has yet to make become overdue, if it stays silent.
+fn Model.set_deadline(edit self, duty: [Size], latest: Sighting) {
+  awaited = duty.filter(position => {
+    call = @calls[position]
+    has_ended_here = call.is_last() and position == duty[latest.here] and latest.phase is :at_stop
+    not (call.is_cancelled or call.has_left or has_ended_here)
+  })
+
+  deadline = awaited.first().map(first => @calls[first].shown_departure() + 180)
+  for position in awaited { @calls[position].overdue_after = deadline }
 }
 
 fn Model.follow(edit self, duty: [Size], sighting: Sighting, had_arrived: Bool) {
   Sighting { time, here, phase } = sighting
-  var free_at: Int? = none
+  var left_at: Int? = none, layover_start: Int? = none
   for step, position in duty {
     is_run_cancelled = @cancelled.has((@calls[position].trip.id, @calls[position].day))
     edit call = @calls[position]
     call.is_live = true
     call.has_left = step < here or (step == here and phase is :departed)
+    free_at = if call.index == 0 { layover_start } else { left_at }
     reached = free_at.map(free => call.reached_from(free)) else call.due_in()
     if step < here {
       call.arrival = min(call.arrival, time)
@@ -192,7 +211,12 @@ fn Model.follow(edit self, duty: [Size], sighting: Sighting, had_arrived: Bool) 
       call.departure = max(call.ready_at(call.arrival), time)
     }
 
-    if not is_run_cancelled { free_at = call.departure } else if step == here { free_at = time }
+    left_at = call.departure
+    if not is_run_cancelled {
+      layover_start = call.departure
+    } else if step == here {
+      layover_start = time
+    }
   }
 }
 
@@ -206,7 +230,13 @@ pub fn Model.in_view(self, stop: Str, now: Int) -> List<Call> {
 pub type Request = stop(WatchStop) | transfer(WatchTransfer)
 
 // What a notice says. A stop's flag is `departed`, and a transfer's is `possible`.
-data Said { arrival: Int, departure: Int, flag: Bool, cancelled: Bool = false }
+data Said {
+  arrival: Int,
+  departure: Int,
+  flag: Bool,
+  cancelled: Bool = false,
+  overdue: Bool = false,
+}
 
 // `said` is by trip, day and sequence.
 pub data Watch { number: Int, request: Request, said: Map<(Text, Int, Int), Said> = Map() }
@@ -224,13 +254,13 @@ fn Call.lets_on(self, wanted: WatchTransfer) -> Bool {
 }
 
 fn Said.differs_from(self, other: Said, threshold: Int) -> Bool {
-  (@flag, @cancelled) != (other.flag, other.cancelled)
+  (@flag, @cancelled, @overdue) != (other.flag, other.cancelled, other.overdue)
     or max((@arrival - other.arrival).abs(), (@departure - other.departure).abs()) >= threshold
 }
 
 // How long after its time something may still be announced for the first time.
 fn Said.grace(self) -> Int {
-  if @cancelled { 30 * 60 } else { 5 * 60 }
+  if @cancelled or @overdue { 30 * 60 } else { 5 * 60 }
 }
 
 fn local(time: Int) -> Text {
@@ -307,9 +337,16 @@ fn Watch.stop_notices(edit self, model: Model, wanted: WatchStop, now: Int) -> L
       departure: call.shown_departure(),
       flag: call.has_left,
       cancelled: call.is_cancelled,
+      overdue: call.is_overdue(now),
     }
 
-    planned = Said { arrival: call.due_in(), departure: call.due_out(), flag: false }
+    planned = Said {
+      arrival: call.due_in(),
+      departure: call.due_out(),
+      flag: false,
+      overdue: truth.overdue,
+    }
+
     is_due = if @said.get(call.key()) is some(said) {
       truth.differs_from(said, wanted.threshold)
     } else {
@@ -336,6 +373,7 @@ fn Watch.stop_notices(edit self, model: Model, wanted: WatchStop, now: Int) -> L
       live: call.is_live,
       departed: call.has_left,
       cancelled: call.is_cancelled,
+      overdue: call.is_overdue(now),
     }))
   }
 
@@ -366,9 +404,16 @@ fn Watch.transfer_notices(
       departure: to.departure,
       flag: from.arrival + walk <= to.departure and not cancelled,
       cancelled,
+      overdue: from.is_overdue(now) or to.is_overdue(now),
     }
 
-    planned = Said { arrival: from.due_in(), departure: to.due_out(), flag: true }
+    planned = Said {
+      arrival: from.due_in(),
+      departure: to.due_out(),
+      flag: true,
+      overdue: truth.overdue,
+    }
+
     is_due = if @said.get(from.key()) is some(said) {
       truth.differs_from(said, wanted.threshold)
     } else {
@@ -389,6 +434,7 @@ fn Watch.transfer_notices(
       walk: u32(walk),
       possible: truth.flag,
       cancelled,
+      overdue: truth.overdue,
     }))
   }
 

@@ -7,7 +7,7 @@ pub type Threshold = Int where it >= 1
 const lookahead = hour
 const grace = 5 * 60
 
-// Riders may still be waiting for a bus that's cancelled.
+// Riders may still be waiting for a bus that's cancelled or overdue.
 const grace_if_missing = 30 * 60
 
 pub fn has_shifted(from: Int, to: Int, threshold: Threshold) -> Bool {

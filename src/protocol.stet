@@ -68,6 +68,7 @@ pub data StopNotice {
   live: Bool,
   departed: Bool,
   cancelled: Bool,
+  overdue: Bool,
 }
 
 // It replaces any earlier notice with the same watch, from_trip, date and sequence.
@@ -82,6 +83,7 @@ pub data TransferNotice {
   walk: u32,
   possible: Bool,
   cancelled: Bool,
+  overdue: Bool,
 }
 
 // Why a request or a connection was refused.

@@ -29,9 +29,10 @@ pub fn StopWatch.look(self, timetable: Timetable, fleet: Fleet, now: Int) -> Lis
 
   // **They're the timetable's visits to this stop, with the fleet's times.**
   claim result.map(visit => visit.id) == timetable.visits_between(@stop, now - 43_200, now + 43_200)
-  claim every visit in result { visit == fleet.look_up(timetable, visit.id) }
+  claim every visit in result { visit == fleet.look_up(timetable, visit.id, now) }
 
-  timetable.visits_between(@stop, now - reach, now + reach).map(id => fleet.look_up(timetable, id))
+  timetable.visits_between(@stop, now - reach, now + reach)
+    .map(id => fleet.look_up(timetable, id, now))
 }
 
 // Returns the visits that the subscriber has to be told of now, and takes them as told.
@@ -124,8 +125,9 @@ fn StopWatch.tell(edit self, visit: Visit, now: Int) -> Bool {
   is_news = if @told.get(visit.id) is some(shown) {
     shown.has_left != visit.has_left
       or shown.is_cancelled != visit.is_cancelled
+      or shown.is_overdue != visit.is_overdue
       or @has_moved(shown.expected, visit.expected)
-  } else if visit.has_left or is_long_past(visit.expected.departure, now, visit.is_cancelled) {
+  } else if visit.has_left or is_long_past(visit.expected.departure, now, visit.is_missing()) {
     false
   } else {
     visit.is_cancelled
@@ -162,14 +164,15 @@ spec fn needs_notice(shown: Visit?, visit: Visit, threshold: Int, now: Int) -> B
   }
 
   not visit.has_left
-    and visit.expected.departure >= now - (if visit.is_cancelled { 1_800 } else { 300 })
+    and visit.expected.departure
+      >= now - (if visit.is_cancelled or visit.is_overdue { 1_800 } else { 300 })
     and (visit.is_cancelled
       or visit.expected.arrival <= now + 3_600
       or not is_close(visit.scheduled, visit.expected, threshold))
 }
 
 spec fn has_same_status(a: Visit, b: Visit) -> Bool {
-  a.has_left == b.has_left and a.is_cancelled == b.is_cancelled
+  a.has_left == b.has_left and a.is_cancelled == b.is_cancelled and a.is_overdue == b.is_overdue
 }
 
 spec fn is_close(a: Times, b: Times, threshold: Int) -> Bool {

@@ -101,3 +101,11 @@ test "a cancelled call is announced from 12 hours before its time until 30 minut
   scene.cancel("R1-0800", is_cancelled: false)
   expect scene.notices(now).size == count
 }
+
+test "an overdue bus is announced until 30 minutes after it was due" {
+  var scene = watching("MERCADO")
+  report = Report { trip: "R1-0800", sequence: 1, phase: :departed, time: at("08:00:00") }
+  _ = scene.fleet.report(scene.timetable, report, report.time)
+  expect scene.notices(at("08:42:01")) == []
+  expect scene.notices(at("08:42:00")) == ["R1-0800 08:10:00 08:12:00"]
+}

@@ -118,6 +118,7 @@ fn stop_notice(timetable: Timetable, watch: Int, visit: Visit) -> Message {
     live: visit.is_live,
     departed: visit.has_left,
     cancelled: visit.is_cancelled,
+    overdue: visit.is_overdue,
   })
 }
 
@@ -142,6 +143,7 @@ fn transfer_notice(timetable: Timetable, watch: Int, transfer: Transfer) -> Mess
     walk: transfer.walk,
     possible: transfer.is_possible,
     cancelled: transfer.is_cancelled(),
+    overdue: transfer.is_overdue(),
   })
 }
 
@@ -176,6 +178,7 @@ spec fn announces_visit(message: Message, watch: Int, visit: Visit, timetable: T
     and notice.live == visit.is_live
     and notice.departed == visit.has_left
     and notice.cancelled == visit.is_cancelled
+    and notice.overdue == visit.is_overdue
 }
 
 spec fn announces_transfer(
@@ -199,5 +202,6 @@ spec fn announces_transfer(
     and notice.departure == timetable.local_time(departure)
     and notice.walk == transfer.walk
     and notice.cancelled == (transfer.incoming.is_cancelled or transfer.outgoing.is_cancelled)
+    and notice.overdue == (transfer.incoming.is_overdue or transfer.outgoing.is_overdue)
     and notice.possible == (arrival + notice.walk <= departure and not notice.cancelled)
 }

@@ -49,7 +49,9 @@ fn about(edit rng: Rng, minutes: [Int]) -> Int {
 pub fn Town.new(edit rng: Rng) -> Town {
   opens_at = pick(edit rng, [0, 8 * hour, 23 * hour + 45 * minute])
   var trips = List<Trip>(), walks = Map<(Text, Text), Int?>()
-  for bus in 0..4 {
+
+  // With fewer buses, more happens to each run.
+  for bus in 0..pick(edit rng, [1, 2, 4, 4]) {
     var free_at = opens_at
     for number in 0..=rng.below(3) {
       layover = pick(edit rng, [0, 0, 1, 2, 5, 5, 10, 70, 12 * 60]) * minute

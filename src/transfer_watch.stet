@@ -26,6 +26,12 @@ fn Transfer.new(incoming: Visit, outgoing: Visit, walk: u32) -> Transfer {
 pub fn Transfer.arrival(self) -> Int { @incoming.expected.arrival }
 pub fn Transfer.departure(self) -> Int { @outgoing.expected.departure }
 pub fn Transfer.is_cancelled(self) -> Bool { @incoming.is_cancelled or @outgoing.is_cancelled }
+pub fn Transfer.is_overdue(self) -> Bool { @incoming.is_overdue or @outgoing.is_overdue }
+
+fn Transfer.is_long_past(self, now: Int) -> Bool {
+  is_missing = @incoming.is_missing() or @outgoing.is_missing()
+  is_long_past(max(@arrival(), @departure()), now, is_missing)
+}
 
 pub type TransferWatch {
   pub readonly request: WatchTransfer,
@@ -74,8 +80,8 @@ pub fn TransferWatch.look(self, timetable: Timetable, fleet: Fleet, now: Int) ->
 
   // **The times are the fleet's.**
   claim every transfer in result {
-    transfer.incoming == fleet.look_up(timetable, transfer.incoming.id)
-      and transfer.outgoing == fleet.look_up(timetable, transfer.outgoing.id)
+    transfer.incoming == fleet.look_up(timetable, transfer.incoming.id, now)
+      and transfer.outgoing == fleet.look_up(timetable, transfer.outgoing.id, now)
   }
 
   // **Staying on board takes no time,** and any other walk is the one that the watch began with.
@@ -89,7 +95,11 @@ pub fn TransferWatch.look(self, timetable: Timetable, fleet: Fleet, now: Int) ->
       id => timetable.trips[id.trip].is_on(@request.from_route)
         and timetable.stop_time(id).can_alight
     )
-    .map(id => Arrival { visit: fleet.look_up(timetable, id), onward: timetable.onward_visit(id) })
+    .map(id => Arrival {
+      visit: fleet.look_up(timetable, id, now),
+      onward: timetable.onward_visit(id),
+    })
+
   earliest = arrivals.map(arrival => arrival.visit.scheduled.arrival).min() else return []
 
   departures = timetable.visits_between(@request.to_stop, earliest, now + 2 * reach)
@@ -97,7 +107,7 @@ pub fn TransferWatch.look(self, timetable: Timetable, fleet: Fleet, now: Int) ->
       id => timetable.trips[id.trip].is_on(@request.to_route, @request.to_direction)
         and timetable.stop_time(id).can_board
     )
-    .map(id => fleet.look_up(timetable, id))
+    .map(id => fleet.look_up(timetable, id, now))
     .sorted_by(visit => visit.scheduled.departure)
 
   pair_up(arrivals, departures, @walk)
@@ -247,12 +257,9 @@ fn TransferWatch.tell(edit self, transfer: Transfer, now: Int) -> Bool {
   is_news = if @told.get(transfer.incoming.id) is some(shown) {
     shown.is_possible != transfer.is_possible
       or shown.is_cancelled() != transfer.is_cancelled()
+      or shown.is_overdue() != transfer.is_overdue()
       or @has_moved(shown.arrival(), shown.departure(), transfer)
-  } else if is_long_past(
-    max(transfer.arrival(), transfer.departure()),
-    now,
-    transfer.is_cancelled(),
-  ) {
+  } else if transfer.is_long_past(now) {
     false
   } else {
     not transfer.is_possible
@@ -337,7 +344,7 @@ spec fn needs_notice(shown: Transfer?, transfer: Transfer, threshold: Int, now: 
   is_as_planned = transfer.is_possible
     and -threshold < arrival - transfer.incoming.scheduled.arrival < threshold
     and -threshold < departure - transfer.outgoing.scheduled.departure < threshold
-  grace = if has_cancelled_call(transfer) { 1_800 } else { 300 }
+  grace = if has_cancelled_call(transfer) or has_overdue_call(transfer) { 1_800 } else { 300 }
   max(arrival, departure) >= now - grace and (arrival <= now + 3_600 or not is_as_planned)
 }
 
@@ -345,8 +352,14 @@ spec fn has_cancelled_call(transfer: Transfer) -> Bool {
   transfer.incoming.is_cancelled or transfer.outgoing.is_cancelled
 }
 
+spec fn has_overdue_call(transfer: Transfer) -> Bool {
+  transfer.incoming.is_overdue or transfer.outgoing.is_overdue
+}
+
 spec fn has_same_status(a: Transfer, b: Transfer) -> Bool {
-  a.is_possible == b.is_possible and has_cancelled_call(a) == has_cancelled_call(b)
+  a.is_possible == b.is_possible
+    and has_cancelled_call(a) == has_cancelled_call(b)
+    and has_overdue_call(a) == has_overdue_call(b)
 }
 
 spec fn is_close(a: Transfer, b: Transfer, threshold: Int) -> Bool {

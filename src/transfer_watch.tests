@@ -47,6 +47,7 @@ test "a transfer is possible again if the other bus is late too" {
   expect scene.report("R1-0800", 1, :departed, "08:02:00") == ["08:12:00 08:15:00 broken"]
   expect scene.report("R2-0805", 1, :at_stop, "08:06:29") == []
   expect scene.report("R2-0805", 1, :departed, "08:06:30") == ["08:12:00 08:16:30 possible"]
+  expect scene.report("R1-0800", 3, :departed, "08:12:00") == []  // Or it would be overdue.
   expect scene.report("R2-0805", 2, :approaching, "08:26:29") == []
   expect scene.report("R2-0805", 2, :approaching, "08:26:30") == ["08:12:00 08:26:30 possible"]
 }
