@@ -429,7 +429,8 @@ test "a rider hears that a transfer broke by a second, and that the other bus's 
       `{"type":"transfer","watch":1,"from_trip":"R1-0800","date":"2027-01-07","sequence":3,`
         + `"to_trip":"R2-0805","arrival":"2027-01-07T08:10:31-06:00",`
         + `"departure":"2027-01-07T08:15:00-06:00","walk":270,"possible":false,`
-        + `"cancelled":false,"overdue":false}`,
+        + `"cancelled":false,"overdue":false,"next_trip":"R2-0935",`
+        + `"next_departure":"2027-01-07T09:45:00-06:00"}`,
     ]
     expect verdicts(send("latecomer", watch_transfer)[1..]) == [false]
 
@@ -650,17 +651,18 @@ test "a date that's far off or isn't one is refused, even if the service never e
 test "a stop and a transfer hear that a run is cancelled, and that it's restored" {
   with_desk(() => {
     at_stop: List<Str> = ["trip", "departure", "cancelled", "live"]
-    in_transfer: List<Str> = ["to_trip", "possible", "cancelled"]
+    in_transfer: List<Str> = ["to_trip", "possible", "cancelled", "next_trip", "next_departure"]
     _ = send("display", watch_stop("MERCADO-SUR"))
     _ = send("rider", watch_transfer)
 
     from_desk(cancel("R2-0805"))
     expect fields(notices("display"), at_stop) == ["R2-0805 08:15:00 true false"]
-    expect fields(notices("rider"), in_transfer) == ["R2-0805 false true"]
+    expect fields(notices("rider"), in_transfer) == ["R2-0805 false true R2-0935 09:45:00"]
     expect refusal("desk", report("R2-0805", 1, "at_stop", "08:00:00")) == "cancelled"
 
     from_desk(cancel("R2-0935"))
     expect fields(notices("display"), at_stop) == ["R2-0935 09:45:00 true false"]
+    expect fields(notices("rider"), in_transfer) == ["R2-0805 false true"]
 
     from_desk(restore("R2-0805"))
     expect fields(notices("display"), at_stop) == ["R2-0805 08:15:00 false false"]
@@ -697,11 +699,11 @@ test "a bus catches up by skipping a run, and is late again if that's restored" 
 
 test "a bus whose run is cancelled under it goes on to its next, and then can't be called back" {
   with_desk(starts_at: "08:40:00", () => {
-    shown: List<Str> = ["arrival", "possible", "cancelled"]
+    shown: List<Str> = ["arrival", "possible", "cancelled", "next_trip"]
     from_desk(report("R1-0800", 1, "departed", "08:00:00"))
     from_desk(report("R1-0800", 3, "approaching", "08:40:00"))
     expect times(send("display", watch_stop("HOSPITAL"))[1..], "arrival") == ["09:08:00"]
-    expect fields(send("rider", watch_transfer)[1..], shown) == ["08:40:00 false false"]
+    expect fields(send("rider", watch_transfer)[1..], shown) == ["08:40:00 false false R2-0935"]
 
     from_desk(cancel("R1-0800"))
     expect fields(notices("display"), ["arrival", "delay"]) == ["08:50:00 300"]
@@ -736,6 +738,25 @@ test "when a cancellation races with a report and a new watch, each display ends
     expect heard[0] == [ok] and (has_left or fields(heard[1], ["code"]) == ["cancelled"])
     expect fields(notices("display"), ["departed", "cancelled"]) == ["{has_left} {not has_left}"]
     expect fields(heard[2] + notices("latecomer"), ["cancelled"]).last() == "true"
+  })
+}
+
+test "an earlier bus becomes the next one once it's late enough, whatever the threshold" {
+  feed = feed_with_trip("R2,weekdays,R2-0750,", [
+    "R2-0750,1,TERMINAL,07:50:00,07:50:00,1",
+    "R2-0750,2,MERCADO-SUR,08:00:00,08:00:00,1",
+    "R2-0750,3,AEROPUERTO,08:25:00,08:25:00,1",
+  ])
+  with_desk(feed, starts_at: "08:15:00", () => {
+    from_desk(report("R1-0800", 2, "departed", "08:15:00"))
+    first = send("rider", watch_transfer.replace("600", "99999"))[1..]
+    expect fields(first, ["arrival", "possible", "next_trip"]) == ["08:20:00 false R2-0935"]
+
+    from_desk(report("R2-0750", 1, "at_stop", "08:14:29"))
+    expect notices("rider") == []
+    from_desk(report("R2-0750", 1, "departed", "08:14:30"))
+    expect fields(notices("rider"), ["to_trip", "next_trip", "next_departure"])
+      == ["R2-0805 R2-0750 08:24:30"]
   })
 }
 

@@ -236,6 +236,7 @@ data Said {
   flag: Bool,
   cancelled: Bool = false,
   overdue: Bool = false,
+  next: Call? = none,
 }
 
 // `said` is by trip, day and sequence.
@@ -256,6 +257,12 @@ fn Call.lets_on(self, wanted: WatchTransfer) -> Bool {
 fn Said.differs_from(self, other: Said, threshold: Int) -> Bool {
   (@flag, @cancelled, @overdue) != (other.flag, other.cancelled, other.overdue)
     or max((@arrival - other.arrival).abs(), (@departure - other.departure).abs()) >= threshold
+    or match (@next, other.next) {
+      (some(a), some(b)) =>
+        (a.trip.id, a.day) != (b.trip.id, b.day) or (a.departure - b.departure).abs() >= threshold
+      (none, none) => false
+      else => true
+    }
 }
 
 // How long after its time something may still be announced for the first time.
@@ -399,12 +406,19 @@ fn Watch.transfer_notices(
     to = in_time.min_by(call => call.due_out()) else continue
     walk = model.walk_between(from, to)
     cancelled = from.is_cancelled or to.is_cancelled
+    possible = from.arrival + walk <= to.departure and not cancelled
+    catchable = others.filter(
+      call => not (possible or from.is_cancelled or call.is_cancelled)
+        and (call.due_out() - from.due_in()).abs() <= 12 * hour
+        and from.arrival + model.walk_between(from, call) <= call.departure
+    )
     truth = Said {
       arrival: from.arrival,
       departure: to.departure,
-      flag: from.arrival + walk <= to.departure and not cancelled,
+      flag: possible,
       cancelled,
       overdue: from.is_overdue(now) or to.is_overdue(now),
+      next: catchable.min_by(call => call.departure),
     }
 
     planned = Said {
@@ -435,6 +449,8 @@ fn Watch.transfer_notices(
       possible: truth.flag,
       cancelled,
       overdue: truth.overdue,
+      next_trip: truth.next?.trip.id,
+      next_departure: truth.next.map(call => local(call.departure)),
     }))
   }
 

@@ -84,6 +84,8 @@ pub data TransferNotice {
   possible: Bool,
   cancelled: Bool,
   overdue: Bool,
+  next_trip: Text?,  // Only a transfer that isn't possible may have a next bus.
+  next_departure: Text?,
 }
 
 // Why a request or a connection was refused.

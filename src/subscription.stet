@@ -144,6 +144,8 @@ fn transfer_notice(timetable: Timetable, watch: Int, transfer: Transfer) -> Mess
     possible: transfer.is_possible,
     cancelled: transfer.is_cancelled(),
     overdue: transfer.is_overdue(),
+    next_trip: transfer.next.map(next => copy timetable.trips[next.id.trip].id),
+    next_departure: transfer.next.map(next => timetable.local_time(next.expected.departure)),
   })
 }
 
@@ -204,4 +206,10 @@ spec fn announces_transfer(
     and notice.cancelled == (transfer.incoming.is_cancelled or transfer.outgoing.is_cancelled)
     and notice.overdue == (transfer.incoming.is_overdue or transfer.outgoing.is_overdue)
     and notice.possible == (arrival + notice.walk <= departure and not notice.cancelled)
+    and match transfer.next {
+      some(next) => timetable.trips.get(next.id.trip) is some(trip)
+        and notice.next_trip == trip.id
+        and notice.next_departure == timetable.local_time(next.expected.departure)
+      none => notice.next_trip is none and notice.next_departure is none
+    }
 }

@@ -10,6 +10,7 @@ pub type Transfer {
   pub readonly outgoing: Visit,
   pub readonly walk: u32,
   pub readonly is_possible: Bool,
+  pub readonly next: Visit?,  // The bus to catch instead.
 }
   // **A transfer is possible exactly when there's time to walk it,** and neither call is cancelled.
   claim @is_possible
@@ -17,10 +18,23 @@ pub type Transfer {
       and not @incoming.is_cancelled
       and not @outgoing.is_cancelled)
 
-fn Transfer.new(incoming: Visit, outgoing: Visit, walk: u32) -> Transfer {
+  // **A next bus is one that's running,** and is only offered to a rider who needs it.
+  claim if @next is some(next) {
+    not (next.is_cancelled or @is_possible or @incoming.is_cancelled)
+  }
+
+// `choices` are the uncancelled outgoing calls, in the order that they're predicted to leave.
+fn Transfer.new(arrival: Arrival, outgoing: Visit, choices: [Visit], usual_walk: u32) -> Transfer {
+  proved require are_running_in_order(choices)
+  claim has_right_next_bus(arrival, choices, usual_walk, result)
+
+  incoming = arrival.visit
+  walk = arrival.walk_to(outgoing, usual_walk)
   is_possible = outgoing.expected.departure - incoming.expected.arrival >= walk
     and not (incoming.is_cancelled or outgoing.is_cancelled)
-  Transfer { incoming, outgoing, walk, is_possible }
+  needs_next = not (is_possible or incoming.is_cancelled)
+  next = if needs_next { arrival.next_bus(choices, usual_walk) } else { none }
+  Transfer { incoming, outgoing, walk, is_possible, next }
 }
 
 pub fn Transfer.arrival(self) -> Int { @incoming.expected.arrival }
@@ -84,6 +98,17 @@ pub fn TransferWatch.look(self, timetable: Timetable, fleet: Fleet, now: Int) ->
       and transfer.outgoing == fleet.look_up(timetable, transfer.outgoing.id, now)
   }
 
+  // **A next bus suits the watch just as well,** and the fleet's times leave time to walk to it.
+  claim every transfer in result {
+    if transfer.next is some(next) {
+      stays = timetable.onward_visit(transfer.incoming.id) == next.id
+      lets_on(timetable, next.id, @request)
+        and changes_trip(transfer.incoming.id, next.id)
+        and next == fleet.look_up(timetable, next.id, now)
+        and transfer.arrival() + (if stays { 0 } else { @walk }) <= next.expected.departure
+    }
+  }
+
   // **Staying on board takes no time,** and any other walk is the one that the watch began with.
   claim every transfer in result {
     stays = timetable.onward_visit(transfer.incoming.id) == transfer.outgoing.id
@@ -102,7 +127,8 @@ pub fn TransferWatch.look(self, timetable: Timetable, fleet: Fleet, now: Int) ->
 
   earliest = arrivals.map(arrival => arrival.visit.scheduled.arrival).min() else return []
 
-  departures = timetable.visits_between(@request.to_stop, earliest, now + 2 * reach)
+  // A bus that was due before the rider may be late enough to be the next one.
+  departures = timetable.visits_between(@request.to_stop, earliest - reach, now + 2 * reach)
     .filter(
       id => timetable.trips[id.trip].is_on(@request.to_route, @request.to_direction)
         and timetable.stop_time(id).can_board
@@ -118,6 +144,21 @@ data Arrival { visit: Visit, onward: VisitId? }
 
 fn Arrival.walk_to(self, outgoing: Visit, walk: u32) -> u32 {
   if @onward == outgoing.id { 0 } else { walk }
+}
+
+fn is_same_run(a: Visit, b: Visit) -> Bool { a.id.trip == b.id.trip and a.id.day == b.id.day }
+
+fn Arrival.next_bus(self, choices: [Visit], walk: u32) -> Visit? {
+  proved require are_running_in_order(choices)
+  claim is_first_to_catch(self, choices, walk, result)
+
+  arrival = @visit.expected.arrival
+  first = choices.partition_point(visit => visit.expected.departure < arrival)
+  choices[first..].first_where(
+    visit => not is_same_run(@visit, visit)
+      and visit.expected.departure >= arrival + @walk_to(visit, walk)
+      and (visit.scheduled.departure - @visit.scheduled.arrival).abs() <= reach
+  )
 }
 
 fn pair_up(arrivals: [Arrival], departures: [Visit], walk: u32) -> List<Transfer> {
@@ -139,18 +180,25 @@ fn pair_up(arrivals: [Arrival], departures: [Visit], walk: u32) -> List<Transfer
     }
   }
 
+  // **A rider who needs another bus is offered the first that they can catch,** if there is one.
+  claim every transfer in result {
+    any arrival in arrivals { has_right_next_bus(arrival, departures, walk, transfer) }
+  }
+
+  choices = departures
+    .filter(visit => not visit.is_cancelled)
+    .sorted_by(visit => (visit.expected.departure, visit.id.day.start, visit.id.trip))
   var transfers = List<Transfer>()
   for arrival in arrivals {
-    incoming = arrival.visit
-    due = incoming.scheduled.arrival
+    due = arrival.visit.scheduled.arrival
     ready = if arrival.onward is none { due + walk } else { due }
     first = departures.partition_point(visit => visit.scheduled.departure < ready)
     outgoing = departures[first..].first_where(
-      visit => (visit.id.trip != incoming.id.trip or visit.id.day != incoming.id.day)
+      visit => not is_same_run(arrival.visit, visit)
         and visit.scheduled.departure >= due + arrival.walk_to(visit, walk)
     ) else continue
     if outgoing.scheduled.departure - due <= reach {
-      transfers.push(Transfer(incoming, outgoing, arrival.walk_to(outgoing, walk)))
+      transfers.push(Transfer(arrival, outgoing, choices, walk))
     }
   }
 
@@ -259,6 +307,7 @@ fn TransferWatch.tell(edit self, transfer: Transfer, now: Int) -> Bool {
       or shown.is_cancelled() != transfer.is_cancelled()
       or shown.is_overdue() != transfer.is_overdue()
       or @has_moved(shown.arrival(), shown.departure(), transfer)
+      or @has_next_changed(shown.next, transfer.next)
   } else if transfer.is_long_past(now) {
     false
   } else {
@@ -276,6 +325,12 @@ fn TransferWatch.tell(edit self, transfer: Transfer, now: Int) -> Bool {
 fn TransferWatch.has_moved(self, arrival: Int, departure: Int, to: Transfer) -> Bool {
   has_shifted(arrival, to.arrival(), @request.threshold)
     or has_shifted(departure, to.departure(), @request.threshold)
+}
+
+fn TransferWatch.has_next_changed(self, shown: Visit?, next: Visit?) -> Bool {
+  (some(from), some(to)) = (shown, next) else return shown != next
+  not is_same_run(from, to)
+    or has_shifted(from.expected.departure, to.expected.departure, @request.threshold)
 }
 
 // ## What the claims mean
@@ -328,6 +383,47 @@ spec fn is_first_in_time(
     }
 }
 
+spec fn are_running_in_order(choices: [Visit]) -> Bool {
+  every j in 0..choices.size {
+    not choices[j].is_cancelled and every i in 0..j {
+      choices[i].expected.departure <= choices[j].expected.departure
+    }
+  }
+}
+
+// Whether the predicted times leave time to walk to another bus that's running, and is scheduled
+// within 12 hours of the rider's.
+spec fn can_catch(arrival: Arrival, outgoing: Visit, walk: Int) -> Bool {
+  wait = outgoing.expected.departure - arrival.visit.expected.arrival
+  changes_trip(arrival.visit.id, outgoing.id)
+    and not outgoing.is_cancelled
+    and (wait >= walk or (wait >= 0 and arrival.onward == outgoing.id))
+    and -43_200 <= outgoing.scheduled.departure - arrival.visit.scheduled.arrival <= 43_200
+}
+
+spec fn is_first_to_catch(arrival: Arrival, departures: [Visit], walk: Int, next: Visit?) -> Bool {
+  (if next is some(chosen) { departures.has(chosen) and can_catch(arrival, chosen, walk) })
+    and every other in departures {
+      if can_catch(arrival, other, walk) {
+        next is some(chosen) and chosen.expected.departure <= other.expected.departure
+      }
+    }
+}
+
+spec fn has_right_next_bus(
+  arrival: Arrival,
+  departures: [Visit],
+  walk: Int,
+  transfer: Transfer,
+) -> Bool {
+  transfer.incoming == arrival.visit
+    and if transfer.is_possible or arrival.visit.is_cancelled {
+      transfer.next is none
+    } else {
+      is_first_to_catch(arrival, departures, walk, transfer.next)
+    }
+}
+
 spec fn agree_on_each_id(transfers: [Transfer]) -> Bool {
   every a in transfers {
     every b in transfers { a.incoming.id != b.incoming.id or a == b }
@@ -360,9 +456,14 @@ spec fn has_same_status(a: Transfer, b: Transfer) -> Bool {
   a.is_possible == b.is_possible
     and has_cancelled_call(a) == has_cancelled_call(b)
     and has_overdue_call(a) == has_overdue_call(b)
+    and a.next?.id.trip == b.next?.id.trip
+    and a.next?.id.day == b.next?.id.day
 }
 
 spec fn is_close(a: Transfer, b: Transfer, threshold: Int) -> Bool {
   -threshold < a.incoming.expected.arrival - b.incoming.expected.arrival < threshold
     and -threshold < a.outgoing.expected.departure - b.outgoing.expected.departure < threshold
+    and if a.next is some(x) and b.next is some(y) {
+      -threshold < x.expected.departure - y.expected.departure < threshold
+    }
 }

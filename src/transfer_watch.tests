@@ -304,3 +304,51 @@ test "a transfer with a cancelled call is broken, and is announced until 30 minu
   expect scene.notices(at("08:45:01")) == []
   expect scene.notices(at(each("05:00:00", "08:45:00"))) == ["08:10:00 08:15:00 broken"]
 }
+
+// ## The next bus
+
+// The next bus of each transfer that's in view and has one.
+fn Scene.next_buses(self, now: Int) -> List<Text> {
+  @watch.look(@timetable, @fleet, now)
+    .filter_map(transfer => transfer.next)
+    .map(next => "{@timetable.trips[next.id.trip].id} {clock(next.expected.departure)}")
+}
+
+test "a rider hears when the next bus has shifted by the threshold" {
+  var scene = watching()
+  _ = scene.report("R1-0800", 3, :departed, "08:20:00")
+  expect scene.report("R2-0935", 1, :at_stop, "09:44:59") == []
+  expect scene.report("R2-0935", 1, :at_stop, "09:45:00") == ["08:18:00 08:15:00 broken"]
+}
+
+test "of two buses that are predicted to leave together, the next is the first in trips.txt" {
+  (first_due, second_due) = each(("08:20:00", "08:30:00"), ("08:30:00", "08:20:00"))
+  var scene = watching(market_feed([
+    ("R1", "in", "MERCADO", "08:00:00", 0, 0),
+    ("R2", "planned", "MERCADO-SUR", "08:10:00", 0, 0),
+    ("R2", "first", "MERCADO-SUR", first_due, 0, 0),
+    ("R2", "second", "MERCADO-SUR", second_due, 0, 0),
+  ]))
+  scene.cancel("planned")
+  for trip in ["first", "second"] { _ = scene.report(trip, 2, :departed, "08:31:00") }
+  expect scene.next_buses(at("08:32:00")) == ["first 08:31:00"]
+}
+
+test "the next bus may be scheduled 12 hours before or after the rider's, and no more" {
+  (due, is_offered) =
+    each(("07:59:59", false), ("08:00:00", true), ("32:00:00", true), ("32:00:01", false))
+  var feed = market_feed([
+    ("R1", "in", "MERCADO", "20:00:00", 0, 0),
+    ("R2", "planned", "MERCADO-SUR", "20:10:00", 0, 0),
+    ("R2", "other", "MERCADO-SUR", due, 0, 0),
+  ])
+  for _, edit text in feed {
+    text = text.replace("23:00:00", "33:00:00").replace("20270101,20271231", "20270107,20270107")
+  }
+
+  var scene = watching(feed)
+  scene.cancel("planned")
+  _ = scene.report("in", 2, :at_stop, "19:50:00")
+  if due < "20:00:00" { _ = scene.report("other", 2, :at_stop, "19:55:00") }
+  expect scene.next_buses(at("19:55:00")).size == Int(is_offered)
+}
