@@ -224,9 +224,10 @@ fn Duty.set_cancelled(edit self, trip: Size, is_cancelled: Bool, now: Int) -> Se
   @stops_changed_since(before, now)
 }
 
-// Drops the days whose calls are all out of reach, even of a report that's slow to come.
+// Drops the days whose calls are all out of reach. The furthest back is a next bus, which may be
+// scheduled 12 hours before the arrival of the oldest bus that a watch covers.
 pub fn Fleet.forget_past(edit self, timetable: Timetable, now: Int) {
-  oldest = now - max_seconds_behind - reach
+  oldest = now - reach - timetable.longest_wait - reach
   @duties.retain((_, duty) => duty.day.start + timetable.latest_time >= oldest)
 }
 

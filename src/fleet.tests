@@ -81,9 +81,9 @@ test "a day is forgotten only once all of it is out of reach" {
   timetable = example()
   var fleet = Fleet()
   _ = fleet.depart(timetable, "R2-0935", 1, at("09:36:00"))
-  fleet.forget_past(timetable, at("23:10:00"))
+  fleet.forget_past(timetable, at("10:12:00", date: "2027-01-08"))
   expect fleet.delay(timetable, "R2-0935", 2) == 60
-  fleet.forget_past(timetable, at("23:10:01"))
+  fleet.forget_past(timetable, at("10:12:01", date: "2027-01-08"))
   expect fleet.duties.is_empty()
 }
 

@@ -41,9 +41,10 @@ test "a tick forgets the forecasts of a day that's long over" {
   [id] = timetable.visits_between("PARQUE", at("08:00:00"), at("09:00:00"))
     else panic("one bus calls there")
   depart("08:01:00")
-  for (time, is_kept) in [("23:00:00", true), ("23:30:00", false)] {
-    tick(timetable, at(time))
-    expect shared_state.read(Shared, hub => hub.fleet.look_up(timetable, id, at(time)).is_live)
+  for (time, is_kept) in [("10:00:00", true), ("10:30:00", false)] {
+    now = at(time, date: "2027-01-08")
+    tick(timetable, now)
+    expect shared_state.read(Shared, hub => hub.fleet.look_up(timetable, id, now).is_live)
       == is_kept
   }
 }

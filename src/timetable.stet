@@ -56,7 +56,8 @@ pub type Timetable {
   trips_by_id: Map<Text, Size>,
   stops: Map<Text, List<StopCall>>,  // Each list is in order of departure.
   pub readonly latest_time: Int,
-  blocks: List<List<Size>>,  // The trips that one vehicle may run, in the order they start.
+  pub readonly longest_wait: Int,  // At any one stop.
+  blocks: List<List<Size>>,        // The trips that one vehicle may run, in the order they start.
 }
   claim is_index_of(@stops, @trips)
 
@@ -67,9 +68,14 @@ pub fn Timetable.new(
   take walks: Map<(Text, Text), Walk>,
 ) -> Timetable {
   var trips_by_id = Map<Text, Size>(), blocks = List<List<Size>>(), latest_time = 0
+  var longest_wait = 0
   for index, trip in trips {
     trips_by_id[trip.id] = index
     latest_time = max(latest_time, trip.end())
+    for line in trip.stop_times {
+      longest_wait = max(longest_wait, line.times.departure - line.times.arrival)
+    }
+
     blocks.grow_to(trip.block + 1, [])
     blocks[trip.block].push(index)
   }
@@ -86,6 +92,7 @@ pub fn Timetable.new(
     trips_by_id,
     stops: calls_by_stop(trips),
     latest_time,
+    longest_wait,
     blocks,
   }
 }

@@ -352,3 +352,21 @@ test "the next bus may be scheduled 12 hours before or after the rider's, and no
   if due < "20:00:00" { _ = scene.report("other", 2, :at_stop, "19:55:00") }
   expect scene.next_buses(at("19:55:00")).size == Int(is_offered)
 }
+
+test "a next bus of the day before isn't forgotten while its transfer is in view" {
+  var feed = market_feed([
+    ("R1", "in", "MERCADO", "08:00:00", 0, 0),
+    ("R2", "planned", "MERCADO-SUR", "08:10:00", 0, 0),
+    ("R2", "last-night", "MERCADO-SUR", "20:00:00", 0, 0),
+  ])
+  for _, edit text in feed {
+    text = text.replace("23:00:00", "20:00:00").replace("08:00:00,08:00:00", "08:00:00,10:00:00")
+  }
+
+  var scene = watching(feed)
+  scene.cancel("planned")
+  _ = scene.report("in", 2, :at_stop, "06:50:00")
+  _ = scene.report("last-night", 2, :departed, "06:59:00")
+  scene.fleet.forget_past(scene.timetable, at("22:00:00"))
+  expect scene.next_buses(at("22:00:00")) == ["last-night 06:59:00"]
+}
