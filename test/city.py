@@ -2,7 +2,8 @@
 """Runs the built broker on a large city's timetable, over real sockets.
 
 1,000 buses run 14,000 trips past 2,500 stops, and each stop has a display. Every bus then reports
-a delay at once. The script checks that each display and each transfer ends up right.
+a delay at once, and 1,000 dispatchers cancel and restore every run that's left. The script
+checks that each display and each transfer ends up right.
 """
 import asyncio
 import json
@@ -96,6 +97,21 @@ async def drive(client, route, bus):
         })
 
 
+async def catch_up(subscribers):
+    """Notices that were due before a request are sent before the next one is answered."""
+    for _ in range(2):
+        await asyncio.gather(*(client.ask({"type": "ping"}) for client in subscribers))
+
+
+async def dispatch(buses, kind):
+    """Cancels or restores each bus's runs, from the one that it's on."""
+    await asyncio.gather(*(
+        client.ask({"type": kind, "trip": f"{route}-{bus}-{trip}", "date": "2027-01-07"})
+        for (route, bus), client in buses.items()
+        for trip in range(6, TRIPS_PER_BUS)
+    ))
+
+
 async def run_clients():
     pairs = range(0, ROUTES, 2)
     displays, riders, buses = {}, [], {}
@@ -120,11 +136,8 @@ async def run_clients():
 
     began = time.monotonic()
     await asyncio.gather(*(drive(client, *key) for key, client in buses.items()))
-
-    # Notices that were due before a request are sent before the next one is answered.
-    for _ in range(2):
-        subscribers = [*displays.values(), *(client for _, client in riders)]
-        await asyncio.gather(*(client.ask({"type": "ping"}) for client in subscribers))
+    subscribers = [*displays.values(), *(client for _, client in riders)]
+    await catch_up(subscribers)
     print(f"delivered {len(buses) * ROUNDS} reports in {time.monotonic() - began:.1f} s")
 
     # A route's last bus is still on its late trip, and its first has made up the time in a layover.
@@ -138,6 +151,29 @@ async def run_clients():
     for route, rider in riders:
         assert not rider.latest[f"{route}-{bus}-6"]["possible"], route
         assert rider.latest[f"{route}-0-7"]["possible"], route
+
+    began = time.monotonic()
+    before = [dict(display.latest) for display in displays.values()]
+    await dispatch(buses, "cancel")
+    await catch_up(subscribers)
+    for (route, index), display in displays.items():
+        assert display.latest[f"{route}-{bus}-{TRIPS_PER_BUS - 1}"]["cancelled"], (route, index)
+
+    for route, rider in riders:
+        notice = rider.latest[f"{route}-0-7"]
+        assert notice["cancelled"] and not notice["possible"] and "next_trip" not in notice, route
+
+    await dispatch(buses, "restore")
+    await catch_up(subscribers)
+    print(f"cancelled and restored the rest of the day in {time.monotonic() - began:.1f} s")
+    for client in subscribers:
+        assert not any(notice["cancelled"] for notice in client.latest.values())
+
+    for display, shown in zip(displays.values(), before):
+        assert all(display.latest[trip]["arrival"] == shown[trip]["arrival"] for trip in shown)
+
+    for route, rider in riders:
+        assert rider.latest[f"{route}-{bus}-6"]["next_trip"] == f"{route + 1}-0-7", route
 
 
 def main():
@@ -154,7 +190,7 @@ def main():
     broker = subprocess.Popen(
         [os.environ["PROGRAM"], "--listen", f"127.0.0.1:{os.environ['PORT']}",
          "--timetable", "gtfs", "--start-at", local_time(NOON)],
-        env={**os.environ, "BUS_TOKENS": f"fleet:{TOKEN}"},
+        env={**os.environ, "BUS_TOKENS": f"fleet:{TOKEN}", "DISPATCHERS": "fleet"},
         stdout=subprocess.PIPE,
     )
     try:
