@@ -185,11 +185,26 @@ fn pair_up(arrivals: [Arrival], departures: [Visit], walk: u32) -> List<Transfer
     any arrival in arrivals { has_right_next_bus(arrival, departures, walk, transfer) }
   }
 
+  // An incoming bus that's listed twice gets the same next bus both times.
+  claim if every a in arrivals {
+    every b in arrivals { a.visit != b.visit or a == b }
+  } {
+    every a in result {
+      every b in result { a.incoming != b.incoming or a.next == b.next }
+    }
+  }
+
   choices = departures
     .filter(visit => not visit.is_cancelled)
     .sorted_by(visit => (visit.expected.departure, visit.id.day.start, visit.id.trip))
   var transfers = List<Transfer>()
   for arrival in arrivals {
+    invariant every transfer in transfers {
+      transfer.next is none or any done in arrivals {
+        transfer.incoming == done.visit and transfer.next == done.next_bus(choices, walk)
+      }
+    }
+
     due = arrival.visit.scheduled.arrival
     ready = if arrival.onward is none { due + walk } else { due }
     first = departures.partition_point(visit => visit.scheduled.departure < ready)
@@ -295,6 +310,16 @@ fn TransferWatch.tell(edit self, transfer: Transfer, now: Int) -> Bool {
   // **Nobody is left believing in a transfer that they haven't time to walk.**
   claim if @told.get(id) is some(shown) and shown.is_possible {
     transfer.incoming.expected.arrival + transfer.walk <= transfer.outgoing.expected.departure
+  }
+
+  // **Nor is anybody left counting on a cancelled bus,** in the transfer or as the next one.
+  claim if @told.get(id) is some(shown) {
+    not (shown.is_possible and has_cancelled_call(transfer))
+      and if shown.next is some(offered) {
+        transfer.next is some(next)
+          and not next.is_cancelled
+          and not changes_trip(offered.id, next.id)
+      }
   }
 
   // **A subscriber hears of a shift that reaches the threshold,** and of no smaller one.
