@@ -1,14 +1,13 @@
 # Notes
 
 ## Open questions
-- **When is a bus overdue at a trip's last stop, which has no departure?** It goes by the predicted arrival, as displays do, even if that's ahead of the timetable.
-- **Should a watch hear of a cancellation that's over 12 hours away?** It doesn't until the call is within the 12 hours that a watch covers, though a run can be cancelled 48 hours ahead.
+- **Should a margin count for a rider who stays on board?** The ticket that added `margin` counts it where the `walk` is 0, but that would break rule 10, and this rider doesn't get off. So it doesn't count for the bus that they're sitting on, whether that's the `to_trip` or the next bus. It counts for every other `walk` of 0.
 
 ## Rules that must always hold
 1. **Time never runs backward along a trip.** A bus never leaves a stop before it gets there, or gets to a stop before it has left the one before. A cancelled call's times are the timetable's, and predict nothing.
 2. **I'm never told that my bus will leave a timed stop early.**
 3. **A delay follows the bus** to its remaining stops and its next trips of that service day, and only scheduled waiting time and cancelled calls shrink it.
-4. **I'm only told that a transfer is possible if I have time to walk it.**
+4. **I'm only told that a transfer is possible if I have time to walk it,** with my margin to spare unless I stay on board.
 5. **I hear that my transfer is broken, however small the delay.**
 6. **My display is never off by my threshold or more,** even if the delay grew a second at a time, and smaller shifts don't bother me.
 7. **Only the operator's buses and dispatchers can change a prediction,** and an old report never undoes a newer one.
@@ -18,6 +17,8 @@
 11. **I'm never told to count on a cancelled bus,** at a stop, in a transfer or as my next bus.
 12. **Only a dispatcher can cancel a run or bring it back.**
 13. **Cancelling a run and then restoring it leaves every prediction as it was.**
+14. **Asking for a margin never makes a transfer possible that wouldn't be without it.**
+15. **My margin changes no predicted time, and nothing that another watch is told.**
 
 ## Other rules
 A run is a trip on one service day, and a call is one of its stops.
@@ -69,9 +70,10 @@ A run is a trip on one service day, and a call is one of its stops.
 - Silence isn't delay, since a dead radio would then put false delays on every display.
 - A vehicle that has reported that service day is overdue while the clock is over 180 seconds past its predicted departure from the first uncancelled call that it hasn't left. For this, being at a trip's last stop counts as having left it.
 - All of its uncancelled calls from there on that day are then overdue. That changes no time, nor `live` or `possible`.
+- A trip's last stop has no departure, so a bus is overdue there by its predicted arrival, even if that's ahead of the timetable.
 
 ### The next bus
-- It's the uncancelled outgoing call that's predicted to leave first, of those that the rider has time to walk to by the predicted times. Being overdue or having left doesn't rule it out.
+- It's the uncancelled outgoing call that's predicted to leave first, of those that the rider has time to walk to by the predicted times, with the watch's margin to spare. Being overdue or having left doesn't rule it out.
 - It has to suit the watch as in pairing, with the same walks and ties, but may be scheduled up to 12 hours before or after the rider's scheduled arrival.
 - The same trip on another service day counts as a change in `next_trip`. Another call of the same run doesn't.
 
@@ -81,6 +83,8 @@ A run is a trip on one service day, and a call is one of its stops.
 - Being overdue doesn't bring a first notice of a bus that's over an hour away.
 - A change in `live` alone brings no notice.
 - A watch covers the buses that are scheduled within 12 hours of now. A transfer with a scheduled wait of over 12 hours doesn't count as one.
+- A watch hears of a cancellation once the call is within its 12 hours, though a run can be cancelled 48 hours ahead.
+- A margin doesn't change which buses are paired. So a transfer that's too tight for it even by the timetable is broken, and like any broken one it's announced up to 12 hours ahead.
 - A broken transfer isn't paired again with a later bus. It keeps its `to_trip`, and names the next bus beside it.
 - Of two outgoing buses that are due in the same second, a transfer is to the one with the earlier service day, or else the one that's first in trips.txt.
 - A transfer may be from a route to itself. It's then to another trip, and never to the one that the rider is on.
