@@ -760,6 +760,149 @@ test "an earlier bus becomes the next one once it's late enough, whatever the th
   })
 }
 
+// ## Time to spare
+
+// The same watch, with this JSON as its margin.
+fn with_margin(margin: Str, watch: Str = watch_transfer) -> Text {
+  watch.replace("}", ",\"margin\":{margin}}")
+}
+
+// The transfer, with a threshold that no shift reaches.
+const watch_verdict = watch_transfer.replace("600", "99999")
+
+const advice: List<Str> = ["to_trip", "walk", "possible", "next_trip", "next_departure"]
+
+// What a new watch is first told.
+fn first_advice(watch: Str) -> List<Text> { fields(send("rider", watch)[1..], advice) }
+
+test "a margin may use up all the time that's to spare, and a second more breaks the transfer" {
+  with_desk(() => {
+    both = `"from_trip":"R1-0800","date":"2027-01-07","sequence":3,"to_trip":"R2-0805",`
+      + `"arrival":"2027-01-07T08:10:00-06:00","departure":"2027-01-07T08:15:00-06:00","walk":270,`
+    for index, watch in [copy watch_transfer, with_margin("0"), with_margin("30")] {
+      expect send("rider", watch)[1..] == [
+        `{"type":"transfer","watch":`
+          + "{index + 1},{both}"
+          + `"possible":true,"cancelled":false,"overdue":false}`,
+      ]
+    }
+
+    expect send("rider", with_margin("31"))[1..] == [
+      `{"type":"transfer","watch":4,`
+        + both
+        + `"possible":false,"cancelled":false,"overdue":false,`
+        + `"next_trip":"R2-0935","next_departure":"2027-01-07T09:45:00-06:00"}`,
+    ]
+  })
+}
+
+test "a delay that cuts into a margin is announced to that watch alone, whatever the threshold" {
+  with_desk(starts_at: "08:01:00", () => {
+    expect verdicts(send("rider", with_margin("20", watch_verdict))[1..]) == [true]
+    expect verdicts(send("rider", watch_verdict)[1..]) == [true]
+
+    from_desk(report("R1-0800", 1, "departed", "08:00:10"))
+    expect notices("rider") == []
+    from_desk(report("R1-0800", 1, "departed", "08:00:11"))
+    expect fields(notices("rider"), ["watch", "arrival", "possible", "next_trip"])
+      == ["1 08:10:11 false R2-0935"]
+  })
+}
+
+test "a transfer is mended once the other bus is late enough to leave the margin" {
+  with_desk(starts_at: "08:07:00", () => {
+    expect verdicts(send("rider", with_margin("120", watch_verdict))[1..]) == [false]
+
+    from_desk(report("R2-0805", 1, "departed", "08:06:29"))
+    expect notices("rider") == []
+    from_desk(report("R2-0805", 1, "departed", "08:06:30"))
+    expect fields(notices("rider"), ["departure", "possible", "next_trip", "next_departure"])
+      == ["08:16:30 true"]
+  })
+}
+
+test "the next bus has to leave the margin too" {
+  feed = feed_with_trip("R2,weekdays,R2-0820,", [
+    "R2-0820,1,TERMINAL,08:20:00,08:20:00,1",
+    "R2-0820,2,MERCADO-SUR,08:30:00,08:30:00,1",
+    "R2-0820,3,AEROPUERTO,08:55:00,08:55:00,1",
+  ])
+  with_desk(feed, starts_at: "08:15:00", () => {
+    shown: List<Str> = ["arrival", "to_trip", "possible", "next_trip", "next_departure"]
+    from_desk(report("R1-0800", 2, "departed", "08:15:00"))
+    expect fields(send("rider", with_margin("330"))[1..], shown)
+      == ["08:20:00 R2-0805 false R2-0820 08:30:00"]
+    expect fields(send("rider", with_margin("331"))[1..], shown)
+      == ["08:20:00 R2-0805 false R2-0935 09:45:00"]
+  })
+}
+
+test "a rider with the longest margin hears that the next bus is cancelled, and then restored" {
+  with_desk(() => {
+    shown: List<Str> = ["possible", "cancelled", "next_trip", "next_departure"]
+    offered: List<Text> = ["false false R2-0935 09:45:00"]
+    expect fields(send("rider", with_margin("3600"))[1..], shown) == offered
+
+    from_desk(cancel("R2-0935"))
+    expect fields(notices("rider"), shown) == ["false false"]
+    from_desk(restore("R2-0935"))
+    expect fields(notices("rider"), shown) == offered
+  })
+}
+
+test "a margin counts for changing buses at one stop, where there's no walk" {
+  var feed = samples.feed_with("stop_times.txt", "MERCADO-SUR", "MERCADO")
+  feed["transfers.txt"] = "from_stop_id,to_stop_id,transfer_type,min_transfer_time\n"
+  with_desk(feed, () => {
+    watch = watch_transfer.replace("MERCADO-SUR", "MERCADO")
+    expect first_advice(with_margin("300", watch)) == ["R2-0805 0 true"]
+    expect first_advice(with_margin("301", watch)) == ["R2-0805 0 false R2-0935 09:45:00"]
+  })
+}
+
+test "a rider who stays on board needs no margin" {
+  with_desk(through_feed(each("2,0", "2,120")), starts_at: "08:19:00", () => {
+    expect first_advice(with_margin("3600", watch_through)) == ["R1-0835 0 true"]
+    from_desk(report("R1-0800", 3, "departed", "08:19:00"))
+    expect fields(notices("rider"), ["arrival", "departure", "possible"])
+      == ["08:37:00 08:37:00 true"]
+  })
+}
+
+test "a rider whose margin rules out a sooner bus is offered the one that they're sitting on" {
+  var feed = through_feed("2,0")
+  feed.get_or_insert("trips.txt", "").add("R3,weekdays,R3-0832,\n")
+  feed.get_or_insert("stop_times.txt", "")
+    .add("R3-0832,1,UNIVERSIDAD,08:32:00,08:32:00,1\nR3-0832,2,CENTRO,08:50:00,08:50:00,1\n")
+  with_desk(feed, () => {
+    expect first_advice(with_margin("120", watch_through)) == ["R3-0832 0 true"]
+    expect first_advice(with_margin(each("121", "3600"), watch_through))
+      == ["R3-0832 0 false R1-0835 08:35:00"]
+  })
+}
+
+test "a transfer that's too tight by the timetable is announced hours ahead" {
+  with_desk(starts_at: "00:00:00", () => {
+    expect first_advice(with_margin("30")) == []
+    expect first_advice(with_margin("31")) == ["R2-0805 270 false R2-0935 09:45:00"]
+  })
+}
+
+test "a margin is a whole number of seconds from 0 to 3600, and only a transfer has one" {
+  with_desk(() => {
+    request = each(
+      with_margin("-1"),
+      with_margin("3601"),
+      with_margin("1.5"),
+      with_margin(`"60"`),
+      with_margin("60", watch_stop("MERCADO")),
+    )
+    reply = write_bytes("desk", "{request}\n", 1s)
+    expect json.parse(reply.bytes()).at("code").text() == "bad_request"
+    expect reply.is_closed()
+  })
+}
+
 // ## Silence
 
 test "a silent bus is overdue at each stop and transfer ahead of it, until it reports" {

@@ -31,12 +31,16 @@ pub data Run { trip: Text, date: Date }
 
 pub data WatchStop { stop: Text, threshold: Threshold = default_threshold }
 
+// How many seconds a rider wants to have to spare at a transfer, after the walk.
+pub type Margin = Int where 0 <= it <= 3_600
+
 pub data WatchTransfer {
   from_route: Text,
   from_stop: Text,
   to_route: Text,
   to_stop: Text,
   to_direction: Direction? = none,  // Without it, trips in any direction count.
+  margin: Margin = 0,
   threshold: Threshold = default_threshold,
 }
 

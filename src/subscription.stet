@@ -125,11 +125,12 @@ fn stop_notice(timetable: Timetable, watch: Int, visit: Visit) -> Message {
 fn transfer_notice(timetable: Timetable, watch: Int, transfer: Transfer) -> Message {
   claim announces_transfer(result, watch, transfer, timetable)
 
-  // What goes out says "possible" exactly when there's time to walk, and it doesn't say
-  // "cancelled".
+  // What goes out says "possible" exactly when there's time to walk with the margin to spare, and
+  // it doesn't say "cancelled".
   claim result is :transfer(notice)
     and notice.possible
-      == (transfer.arrival() + transfer.walk <= transfer.departure() and not notice.cancelled)
+      == (transfer.arrival() + transfer.walk + transfer.margin <= transfer.departure()
+        and not notice.cancelled)
 
   incoming = transfer.incoming.id
   :transfer(TransferNotice {
@@ -205,7 +206,8 @@ spec fn announces_transfer(
     and notice.walk == transfer.walk
     and notice.cancelled == (transfer.incoming.is_cancelled or transfer.outgoing.is_cancelled)
     and notice.overdue == (transfer.incoming.is_overdue or transfer.outgoing.is_overdue)
-    and notice.possible == (arrival + notice.walk <= departure and not notice.cancelled)
+    and notice.possible
+      == (arrival + notice.walk + transfer.margin <= departure and not notice.cancelled)
     and match transfer.next {
       some(next) => timetable.trips.get(next.id.trip) is some(trip)
         and notice.next_trip == trip.id

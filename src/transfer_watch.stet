@@ -1,7 +1,7 @@
 // Decides what a subscriber hears about changing from one route to another.
 import ./fleet { Fleet, Visit }
 import ./news { has_shifted, is_long_past, is_soon }
-import ./protocol { Refusal, WatchTransfer }
+import ./protocol { Margin, Refusal, WatchTransfer }
 import ./timetable { Timetable, VisitId, reach }
 
 // A bus that riders get off, and the one that the timetable has them catch.
@@ -9,12 +9,14 @@ pub type Transfer {
   pub readonly incoming: Visit,
   pub readonly outgoing: Visit,
   pub readonly walk: u32,
+  pub readonly margin: Margin,
   pub readonly is_possible: Bool,
   pub readonly next: Visit?,  // The bus to catch instead.
 }
-  // **A transfer is possible exactly when there's time to walk it,** and neither call is cancelled.
+  // **A transfer is possible exactly when there's time to walk it with the margin to spare,** and
+  // neither call is cancelled.
   claim @is_possible
-    == (@incoming.expected.arrival + @walk <= @outgoing.expected.departure
+    == (@incoming.expected.arrival + @walk + @margin <= @outgoing.expected.departure
       and not @incoming.is_cancelled
       and not @outgoing.is_cancelled)
 
@@ -24,17 +26,24 @@ pub type Transfer {
   }
 
 // `choices` are the uncancelled outgoing calls, in the order that they're predicted to leave.
-fn Transfer.new(arrival: Arrival, outgoing: Visit, choices: [Visit], usual_walk: u32) -> Transfer {
+fn Transfer.new(
+  arrival: Arrival,
+  outgoing: Visit,
+  choices: [Visit],
+  usual_walk: u32,
+  usual_margin: Margin,
+) -> Transfer {
   proved require are_running_in_order(choices)
-  claim has_right_next_bus(arrival, choices, usual_walk, result)
+  claim has_right_next_bus(arrival, choices, usual_walk, usual_margin, result)
 
   incoming = arrival.visit
   walk = arrival.walk_to(outgoing, usual_walk)
-  is_possible = outgoing.expected.departure - incoming.expected.arrival >= walk
+  margin = arrival.margin_for(outgoing, usual_margin)
+  is_possible = outgoing.expected.departure - incoming.expected.arrival >= walk + margin
     and not (incoming.is_cancelled or outgoing.is_cancelled)
   needs_next = not (is_possible or incoming.is_cancelled)
-  next = if needs_next { arrival.next_bus(choices, usual_walk) } else { none }
-  Transfer { incoming, outgoing, walk, is_possible, next }
+  next = if needs_next { arrival.next_bus(choices, usual_walk, usual_margin) } else { none }
+  Transfer { incoming, outgoing, walk, margin, is_possible, next }
 }
 
 pub fn Transfer.arrival(self) -> Int { @incoming.expected.arrival }
@@ -98,21 +107,25 @@ pub fn TransferWatch.look(self, timetable: Timetable, fleet: Fleet, now: Int) ->
       and transfer.outgoing == fleet.look_up(timetable, transfer.outgoing.id, now)
   }
 
-  // **A next bus suits the watch just as well,** and the fleet's times leave time to walk to it.
+  // **A next bus suits the watch just as well,** and the fleet's times leave time to walk to it,
+  // with the margin to spare.
   claim every transfer in result {
     if transfer.next is some(next) {
       stays = timetable.onward_visit(transfer.incoming.id) == next.id
       lets_on(timetable, next.id, @request)
         and changes_trip(transfer.incoming.id, next.id)
         and next == fleet.look_up(timetable, next.id, now)
-        and transfer.arrival() + (if stays { 0 } else { @walk }) <= next.expected.departure
+        and transfer.arrival() + (if stays { 0 } else { @walk + @request.margin })
+          <= next.expected.departure
     }
   }
 
-  // **Staying on board takes no time,** and any other walk is the one that the watch began with.
+  // **Staying on board takes no time,** and needs none to spare. Any other transfer has the walk
+  // that the watch began with, and the margin that was asked for.
   claim every transfer in result {
     stays = timetable.onward_visit(transfer.incoming.id) == transfer.outgoing.id
-    transfer.walk == if stays { 0 } else { @walk }
+    transfer.walk == (if stays { 0 } else { @walk })
+      and transfer.margin == (if stays { 0 } else { @request.margin })
   }
 
   arrivals = timetable.visits_between(@request.from_stop, now - reach, now + reach)
@@ -136,7 +149,7 @@ pub fn TransferWatch.look(self, timetable: Timetable, fleet: Fleet, now: Int) ->
     .map(id => fleet.look_up(timetable, id, now))
     .sorted_by(visit => visit.scheduled.departure)
 
-  pair_up(arrivals, departures, @walk)
+  pair_up(arrivals, departures, @walk, @request.margin)
 }
 
 // An incoming bus, and the visit that its riders can stay on board for.
@@ -146,22 +159,27 @@ fn Arrival.walk_to(self, outgoing: Visit, walk: u32) -> u32 {
   if @onward == outgoing.id { 0 } else { walk }
 }
 
+// A margin is for getting off and on, so nobody needs one for the bus that they're sitting on.
+fn Arrival.margin_for(self, outgoing: Visit, margin: Margin) -> Margin {
+  if @onward == outgoing.id { 0 } else { margin }
+}
+
 fn is_same_run(a: Visit, b: Visit) -> Bool { a.id.trip == b.id.trip and a.id.day == b.id.day }
 
-fn Arrival.next_bus(self, choices: [Visit], walk: u32) -> Visit? {
+fn Arrival.next_bus(self, choices: [Visit], walk: u32, margin: Margin) -> Visit? {
   proved require are_running_in_order(choices)
-  claim is_first_to_catch(self, choices, walk, result)
+  claim is_first_to_catch(self, choices, walk, margin, result)
 
   arrival = @visit.expected.arrival
   first = choices.partition_point(visit => visit.expected.departure < arrival)
   choices[first..].first_where(
     visit => not is_same_run(@visit, visit)
-      and visit.expected.departure >= arrival + @walk_to(visit, walk)
+      and visit.expected.departure >= arrival + @walk_to(visit, walk) + @margin_for(visit, margin)
       and (visit.scheduled.departure - @visit.scheduled.arrival).abs() <= reach
   )
 }
 
-fn pair_up(arrivals: [Arrival], departures: [Visit], walk: u32) -> List<Transfer> {
+fn pair_up(arrivals: [Arrival], departures: [Visit], walk: u32, margin: Margin) -> List<Transfer> {
   proved require every j in 0..departures.size {
     every i in 0..j {
       departures[i].scheduled.departure <= departures[j].scheduled.departure
@@ -182,7 +200,9 @@ fn pair_up(arrivals: [Arrival], departures: [Visit], walk: u32) -> List<Transfer
 
   // **A rider who needs another bus is offered the first that they can catch,** if there is one.
   claim every transfer in result {
-    any arrival in arrivals { has_right_next_bus(arrival, departures, walk, transfer) }
+    any arrival in arrivals {
+      has_right_next_bus(arrival, departures, walk, margin, transfer)
+    }
   }
 
   // An incoming bus that's listed twice gets the same next bus both times.
@@ -201,7 +221,7 @@ fn pair_up(arrivals: [Arrival], departures: [Visit], walk: u32) -> List<Transfer
   for arrival in arrivals {
     invariant every transfer in transfers {
       transfer.next is none or any done in arrivals {
-        transfer.incoming == done.visit and transfer.next == done.next_bus(choices, walk)
+        transfer.incoming == done.visit and transfer.next == done.next_bus(choices, walk, margin)
       }
     }
 
@@ -213,7 +233,7 @@ fn pair_up(arrivals: [Arrival], departures: [Visit], walk: u32) -> List<Transfer
         and visit.scheduled.departure >= due + arrival.walk_to(visit, walk)
     ) else continue
     if outgoing.scheduled.departure - due <= reach {
-      transfers.push(Transfer(arrival, outgoing, choices, walk))
+      transfers.push(Transfer(arrival, outgoing, choices, walk, margin))
     }
   }
 
@@ -248,8 +268,9 @@ pub fn TransferWatch.catch_up(edit self, transfers: [Transfer], now: Int) -> Lis
     )
   }
 
-  // **No rider goes unwarned.** A transfer that leaves no time to walk, or has a cancelled call, is
-  // returned if it was last called possible, or hasn't been mentioned and has a bus still to come.
+  // **No rider goes unwarned.** A transfer that leaves too little time for the walk and the margin,
+  // or has a cancelled call, is returned if it was last called possible, or hasn't been mentioned
+  // and has a bus still to come.
   claim every transfer in transfers {
     arrival = transfer.incoming.expected.arrival
     departure = transfer.outgoing.expected.departure
@@ -258,7 +279,8 @@ pub fn TransferWatch.catch_up(edit self, transfers: [Transfer], now: Int) -> Lis
       none => arrival >= now or departure >= now
     }
 
-    is_broken = arrival + transfer.walk > departure or has_cancelled_call(transfer)
+    is_broken =
+      arrival + transfer.walk + transfer.margin > departure or has_cancelled_call(transfer)
     if is_broken and needs_warning { result.has(transfer) }
   }
 
@@ -307,9 +329,11 @@ fn TransferWatch.tell(edit self, transfer: Transfer, now: Int) -> Bool {
     @told.get(id) is some(shown) and not shown.is_possible
   }
 
-  // **Nobody is left believing in a transfer that they haven't time to walk.**
+  // **Nobody is left believing in a transfer that they haven't time to walk,** or that leaves less
+  // than their margin.
   claim if @told.get(id) is some(shown) and shown.is_possible {
-    transfer.incoming.expected.arrival + transfer.walk <= transfer.outgoing.expected.departure
+    transfer.incoming.expected.arrival + transfer.walk + transfer.margin
+      <= transfer.outgoing.expected.departure
   }
 
   // **Nor is anybody left counting on a cancelled bus,** in the transfer or as the next one.
@@ -416,20 +440,28 @@ spec fn are_running_in_order(choices: [Visit]) -> Bool {
   }
 }
 
-// Whether the predicted times leave time to walk to another bus that's running, and is scheduled
-// within 12 hours of the rider's.
-spec fn can_catch(arrival: Arrival, outgoing: Visit, walk: Int) -> Bool {
+// Whether the predicted times leave the walk and the margin to get to another bus that's running,
+// and is scheduled within 12 hours of the rider's.
+spec fn can_catch(arrival: Arrival, outgoing: Visit, walk: Int, margin: Int) -> Bool {
   wait = outgoing.expected.departure - arrival.visit.expected.arrival
   changes_trip(arrival.visit.id, outgoing.id)
     and not outgoing.is_cancelled
-    and (wait >= walk or (wait >= 0 and arrival.onward == outgoing.id))
+    and (wait >= walk + margin or (wait >= 0 and arrival.onward == outgoing.id))
     and -43_200 <= outgoing.scheduled.departure - arrival.visit.scheduled.arrival <= 43_200
 }
 
-spec fn is_first_to_catch(arrival: Arrival, departures: [Visit], walk: Int, next: Visit?) -> Bool {
-  (if next is some(chosen) { departures.has(chosen) and can_catch(arrival, chosen, walk) })
+spec fn is_first_to_catch(
+  arrival: Arrival,
+  departures: [Visit],
+  walk: Int,
+  margin: Int,
+  next: Visit?,
+) -> Bool {
+  (if next is some(chosen) {
+    departures.has(chosen) and can_catch(arrival, chosen, walk, margin)
+  })
     and every other in departures {
-      if can_catch(arrival, other, walk) {
+      if can_catch(arrival, other, walk, margin) {
         next is some(chosen) and chosen.expected.departure <= other.expected.departure
       }
     }
@@ -439,13 +471,14 @@ spec fn has_right_next_bus(
   arrival: Arrival,
   departures: [Visit],
   walk: Int,
+  margin: Int,
   transfer: Transfer,
 ) -> Bool {
   transfer.incoming == arrival.visit
     and if transfer.is_possible or arrival.visit.is_cancelled {
       transfer.next is none
     } else {
-      is_first_to_catch(arrival, departures, walk, transfer.next)
+      is_first_to_catch(arrival, departures, walk, margin, transfer.next)
     }
 }
 
