@@ -888,6 +888,23 @@ test "a transfer that's too tight by the timetable is announced hours ahead" {
   })
 }
 
+test "when a report races with watches that have other margins, each rider gets their own verdict" {
+  with_desk(starts_at: "08:01:00", () => {
+    margins: List<Str> = ["0", "19", "20"]
+    heard = simulate(only: [], () => tasks.map_index(4, i => match margins.get(i) {
+      some(margin) =>
+        send("rider {margin}", with_margin(margin, watch_transfer.replace("600", "1")))
+      none => send("desk", report("R1-0800", 1, "departed", "08:00:11"))
+    }))
+
+    for i, margin in margins {
+      expect fields(heard[i] + notices("rider {margin}"), ["arrival", "departure", "possible"])
+          .last()
+        == "08:10:11 08:15:00 {margin != "20"}"
+    }
+  })
+}
+
 test "a margin is a whole number of seconds from 0 to 3600, and only a transfer has one" {
   with_desk(() => {
     request = each(

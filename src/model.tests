@@ -306,6 +306,13 @@ fn Model.walk_between(self, from: Call, to: Call) -> Int {
   @walk(from.row().stop, to.row().stop) else panic("the watch was allowed")
 }
 
+// Whether a rider who wants this margin makes it, by the predicted times. One who stays on board
+// always has enough to spare.
+fn Model.makes_it(self, from: Call, to: Call, margin: Int) -> Bool {
+  to_spare = to.departure - from.arrival - @walk_between(from, to)
+  to_spare >= margin or (to_spare >= 0 and @stays_on_board(from, to))
+}
+
 // Returns none if the watch is allowed.
 pub fn Model.refusal_of(self, request: Request) -> Refusal? {
   match request {
@@ -406,11 +413,11 @@ fn Watch.transfer_notices(
     to = in_time.min_by(call => call.due_out()) else continue
     walk = model.walk_between(from, to)
     cancelled = from.is_cancelled or to.is_cancelled
-    possible = from.arrival + walk <= to.departure and not cancelled
+    possible = model.makes_it(from, to, wanted.margin) and not cancelled
     catchable = others.filter(
       call => not (possible or from.is_cancelled or call.is_cancelled)
         and (call.due_out() - from.due_in()).abs() <= 12 * hour
-        and from.arrival + model.walk_between(from, call) <= call.departure
+        and model.makes_it(from, call, wanted.margin)
     )
     truth = Said {
       arrival: from.arrival,

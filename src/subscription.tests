@@ -136,6 +136,7 @@ fn any_request(edit rng: Rng) -> model.Request {
     to_route: pick(edit rng, towns.routes),
     to_stop: pick(edit rng, towns.stops),
     to_direction: if rng.chance(0.6) { none } else { rng.below(2) },
+    margin: if rng.chance(0.5) { 0 } else { towns.margin(edit rng) },
     threshold,
   })
 }

@@ -161,6 +161,9 @@ pub fn later(edit rng: Rng, now: Int) -> Int {
   now - now % minute + minutes * minute + about(edit rng, [1, 1, 2, 5]) + minute
 }
 
+// What a rider wants to have to spare at a transfer.
+pub fn margin(edit rng: Rng) -> Int { pick(edit rng, [1, 59, 60, 61, 120, 300, 600, 3_600]) }
+
 pub data Report { trip: Text, sequence: Int, phase: Phase, time: Int }
 
 // Most reports are fresh, but nothing makes a bus report its stops in order.

@@ -272,7 +272,11 @@ test "in any town, nobody is told that they'll miss the bus that they're sitting
     for from_route in towns.routes {
       for to_route in towns.routes {
         request = WatchTransfer { from_route, from_stop: stop, to_route, to_stop: stop }
-        watches.push(TransferWatch(timetable, request) catch _ { continue })
+        for margin in [0, towns.margin(edit rng)] {
+          watches.push(TransferWatch(timetable, WatchTransfer { ..request, margin }) catch _ {
+            continue
+          })
+        }
       }
     }
   }
