@@ -188,7 +188,9 @@ fn pair_up(arrivals: [Arrival], departures: [Visit], walk: u32, margin: Margin) 
 
   // **A bus is paired with the first other one that the timetable leaves time to walk to.**
   claim every transfer in result {
-    any arrival in arrivals { is_first_in_time(arrival, departures, walk, transfer) }
+    any arrival in arrivals {
+      is_first_in_time(arrival, departures, walk, margin, transfer)
+    }
   }
 
   // **No bus that has a connection is left out.**
@@ -238,6 +240,32 @@ fn pair_up(arrivals: [Arrival], departures: [Visit], walk: u32, margin: Margin) 
   }
 
   transfers
+}
+
+// **Asking for more time to spare never makes a transfer possible,** and changes neither the buses
+// that are paired, nor their times, nor the walk.
+pub proof fn margin_only_breaks(
+  arrivals: [Arrival],
+  departures: [Visit],
+  walk: u32,
+  more: Margin,
+  less: Margin,
+) {
+  require less <= more
+  require every j in 0..departures.size {
+    every i in 0..j {
+      departures[i].scheduled.departure <= departures[j].scheduled.departure
+    }
+  }
+
+  require every a in arrivals {
+    every b in arrivals { a.visit != b.visit or a == b }
+  }
+
+  claim is_no_easier(
+    pair_up(arrivals, departures, walk, more),
+    pair_up(arrivals, departures, walk, less),
+  )
 }
 
 // Returns the transfers that the subscriber has to be told of now, and takes them as told.
@@ -421,10 +449,12 @@ spec fn is_first_in_time(
   arrival: Arrival,
   departures: [Visit],
   walk: Int,
+  margin: Int,
   transfer: Transfer,
 ) -> Bool {
   transfer.incoming == arrival.visit
     and transfer.walk == (if arrival.onward == transfer.outgoing.id { 0 } else { walk })
+    and transfer.margin == (if arrival.onward == transfer.outgoing.id { 0 } else { margin })
     and is_planned(arrival, transfer.outgoing, walk)
     and any first in 0..departures.size {
       departures[first] == transfer.outgoing
@@ -480,6 +510,23 @@ spec fn has_right_next_bus(
     } else {
       is_first_to_catch(arrival, departures, walk, margin, transfer.next)
     }
+}
+
+// Whether two lists have the same transfers, and each that's possible in the first is in the
+// second.
+spec fn is_no_easier(careful: [Transfer], hasty: [Transfer]) -> Bool {
+  (every a in careful {
+    any b in hasty {
+      is_same_change(a, b) and if a.is_possible { b.is_possible }
+    }
+  })
+    and every b in hasty {
+      any a in careful { is_same_change(a, b) }
+    }
+}
+
+spec fn is_same_change(a: Transfer, b: Transfer) -> Bool {
+  a.incoming == b.incoming and a.outgoing == b.outgoing and a.walk == b.walk
 }
 
 spec fn agree_on_each_id(transfers: [Transfer]) -> Bool {

@@ -374,3 +374,42 @@ test "a next bus of the day before isn't forgotten while its transfer is in view
   scene.fleet.forget_past(scene.timetable, at("22:00:00"))
   expect scene.next_buses(at("22:00:00")) == ["last-night 06:59:00"]
 }
+
+// ## Time to spare
+
+test "in any town, a margin makes no transfer possible, and changes no bus, time or walk" (
+  seed: u64,
+) {
+  var rng = random.new(seed)
+  town = Town(edit rng)
+  timetable = gtfs.parse(town.feed())
+  var watches = List<(TransferWatch, TransferWatch)>(), fleet = Fleet(), now = town.start(edit rng)
+  for _ in 0..12 {
+    request = WatchTransfer {
+      from_route: towns.pick(edit rng, towns.routes),
+      from_stop: towns.pick(edit rng, towns.stops),
+      to_route: towns.pick(edit rng, towns.routes),
+      to_stop: towns.pick(edit rng, towns.stops),
+    }
+
+    hasty = TransferWatch(timetable, request) catch _ { continue }
+    careful = TransferWatch(timetable, WatchTransfer { ..request, margin: towns.margin(edit rng) })
+    watches.push((hasty, careful))
+  }
+
+  for _ in 0..15 {
+    now = towns.later(edit rng, now)
+    towns.Report { trip, sequence, phase, time } = town.report(edit rng, now)
+    _ = fleet.report(timetable, Report { trip, sequence, phase, time }, now) catch _ { continue }
+    for (hasty, careful) in watches {
+      without = hasty.look(timetable, fleet, now)
+      asked = careful.look(timetable, fleet, now)
+      expect asked.size == without.size
+      for i, a in asked {
+        b = without[i]
+        expect (a.incoming, a.outgoing, a.walk) == (b.incoming, b.outgoing, b.walk)
+        expect b.is_possible or not a.is_possible
+      }
+    }
+  }
+}
