@@ -3,7 +3,7 @@
 
 1,000 buses run 14,000 trips past 2,500 stops, and each stop has a display. Every bus then reports
 a delay at once, and 1,000 dispatchers cancel and restore every run that's left. The script
-checks that each display and each transfer ends up right.
+checks that each display and each transfer ends up right, with no margin and with the longest.
 """
 import asyncio
 import json
@@ -114,17 +114,19 @@ async def dispatch(buses, kind):
 
 async def run_clients():
     pairs = range(0, ROUTES, 2)
-    displays, riders, buses = {}, [], {}
+    displays, riders, slow_riders, buses = {}, [], [], {}
     for route in pairs:
         for index in range(STOPS_PER_ROUTE):
             request = {"type": "watch_stop", "stop": stop_name(route, index)}
             displays[route, index] = await Client.connect(request)
 
         stop = stop_name(route, STOPS_PER_ROUTE - 2)
-        riders.append((route, await Client.connect({
+        request = {
             "type": "watch_transfer", "threshold": 3600,
             "from_route": f"R{route}", "from_stop": stop, "to_route": f"R{route + 1}", "to_stop": stop,
-        })))
+        }
+        riders.append((route, await Client.connect(request)))
+        slow_riders.append((route, await Client.connect({**request, "margin": 3600})))
 
     # One display has as many watches as are allowed, each of which hears of every second.
     for _ in range(99):
@@ -136,7 +138,7 @@ async def run_clients():
 
     began = time.monotonic()
     await asyncio.gather(*(drive(client, *key) for key, client in buses.items()))
-    subscribers = [*displays.values(), *(client for _, client in riders)]
+    subscribers = [*displays.values(), *(client for _, client in riders + slow_riders)]
     await catch_up(subscribers)
     print(f"delivered {len(buses) * ROUNDS} reports in {time.monotonic() - began:.1f} s")
 
@@ -159,7 +161,7 @@ async def run_clients():
     for (route, index), display in displays.items():
         assert display.latest[f"{route}-{bus}-{TRIPS_PER_BUS - 1}"]["cancelled"], (route, index)
 
-    for route, rider in riders:
+    for route, rider in riders + slow_riders:
         notice = rider.latest[f"{route}-0-7"]
         assert notice["cancelled"] and not notice["possible"] and "next_trip" not in notice, route
 
@@ -174,6 +176,14 @@ async def run_clients():
 
     for route, rider in riders:
         assert rider.latest[f"{route}-{bus}-6"]["next_trip"] == f"{route + 1}-0-7", route
+
+    # An hour's margin breaks every transfer, and the day's last rider has to wait for tomorrow.
+    for route, rider in slow_riders:
+        assert not any(notice["possible"] for notice in rider.latest.values()), route
+        assert rider.latest[f"{route}-0-7"]["to_trip"] == f"{route + 1}-0-7", route
+        assert rider.latest[f"{route}-0-7"]["next_trip"] == f"{route + 1}-0-8", route
+        last = rider.latest[f"{route}-{bus}-{TRIPS_PER_BUS - 1}"]
+        assert last["next_departure"] == "2027-01-08T05:50:00-06:00", route
 
 
 def main():
