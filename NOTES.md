@@ -84,6 +84,7 @@ A run is a trip on one service day, and a call is one of its stops.
 - A change in `live` alone brings no notice.
 - A watch covers the buses that are scheduled within 12 hours of now. A transfer with a scheduled wait of over 12 hours doesn't count as one.
 - A watch hears of a cancellation once the call is within its 12 hours, though a run can be cancelled 48 hours ahead.
+- A `margin`, like a `threshold`, has to be written as an integer, so `60.0`, `6e1` and `null` get `bad_request`.
 - A margin doesn't change which buses are paired. So a transfer that's too tight for it even by the timetable is broken, and like any broken one it's announced up to 12 hours ahead.
 - A broken transfer isn't paired again with a later bus. It keeps its `to_trip`, and names the next bus beside it.
 - Of two outgoing buses that are due in the same second, a transfer is to the one with the earlier service day, or else the one that's first in trips.txt.
