@@ -1,6 +1,7 @@
 // These tests run the real main on a simulated network and clock.
 import json
 import net
+import runtime
 import tasks
 import time
 import server/scenarios {
@@ -966,6 +967,39 @@ test "a bus isn't overdue for missing a cancelled call" {
     expect fields(notices("display"), ["overdue"]) == ["false"]
     from_desk(restore("R1-0800"))
     expect fields(notices("display"), ["overdue"]) == ["true"]
+  })
+}
+
+// ## Short of memory
+
+test "short of memory, a change gets `full` and changes nothing, and heartbeats go on" {
+  with_desk(starts_at: "08:10:00", () => {
+    from_desk(cancel("R2-0805"))
+    for stop in ["HOSPITAL", "MERCADO-SUR"] { _ = send("display", watch_stop(stop)) }
+    request =
+      each(report("R1-0800", 1, "departed", "08:10:00"), cancel("R1-0835"), restore("R2-0805"))
+
+    runtime.simulate_memory_shortage(true)
+    expect refusal("desk", request) == "full"
+    wait(30s)
+    expect fields(exchange("display", ""), ["type"]) == ["heartbeat"]
+    from_desk(ping)
+
+    runtime.simulate_memory_shortage(false)
+    from_desk(request)
+    expect notices("display").size == 1
+  })
+}
+
+test "the log says that memory is short, but only once a minute" {
+  with_desk(() => {
+    runtime.simulate_memory_shortage(true)
+    for (pause, is_logged) in [(0s, true), (0s, false), (50s, false), (10s, true)] {
+      wait(pause)
+      since = checkpoint()
+      expect refusal("desk", cancel("R1-0800")) == "full"
+      expect since.was_logged("memory is short") == is_logged
+    }
   })
 }
 

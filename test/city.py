@@ -186,7 +186,8 @@ async def run_clients():
         assert last["next_departure"] == "2027-01-08T05:50:00-06:00", route
 
 
-def main():
+def run_broker(clients, starts_at=NOON, memory=None):
+    """Runs `clients` against a new broker on the city, which then has to shut down cleanly."""
     _, most_files = resource.getrlimit(resource.RLIMIT_NOFILE)
     if most_files < 8192:
         with open(os.environ["SKIP_FILE"], "w") as file:
@@ -194,19 +195,21 @@ def main():
         return
 
     resource.setrlimit(resource.RLIMIT_NOFILE, (8192, most_files))
-    write_timetable()
+    if not os.path.exists("gtfs"):
+        write_timetable()
 
     began = time.monotonic()
+    limit = {"STET_MEMORY": memory} if memory else {}
     broker = subprocess.Popen(
         [os.environ["PROGRAM"], "--listen", f"127.0.0.1:{os.environ['PORT']}",
-         "--timetable", "gtfs", "--start-at", local_time(NOON)],
-        env={**os.environ, "BUS_TOKENS": f"fleet:{TOKEN}", "DISPATCHERS": "fleet"},
+         "--timetable", "gtfs", "--start-at", local_time(starts_at)],
+        env={**os.environ, "BUS_TOKENS": f"fleet:{TOKEN}", "DISPATCHERS": "fleet", **limit},
         stdout=subprocess.PIPE,
     )
     try:
         assert broker.stdout.readline().startswith(b"listening on")
         print(f"loaded the timetable in {time.monotonic() - began:.1f} s")
-        asyncio.run(asyncio.wait_for(run_clients(), 120))
+        asyncio.run(asyncio.wait_for(clients(), 120))
         broker.terminate()
         assert broker.wait(10) == 0
         usage = resource.getrusage(resource.RUSAGE_CHILDREN)
@@ -215,4 +218,5 @@ def main():
         broker.kill()
 
 
-main()
+if __name__ == "__main__":
+    run_broker(run_clients)

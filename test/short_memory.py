@@ -1,0 +1,38 @@
+#!/usr/bin/env python3
+"""Gives the city too little memory for two days' forecasts, and checks that it keeps serving."""
+import asyncio
+
+from city import run_broker, stop_name
+from crowd import Client, expect, sign_in_buses
+
+EVENING = 19 * 3600
+
+
+async def run_clients():
+    buses = await sign_in_buses()
+    await expect({"ok"}, "reports", (
+        client.depart(f"{bus}-13", 0, EVENING) for bus, client in buses.items()
+    ))
+
+    displays, watching = [], []
+    for number in range(500):
+        display = await Client.connect()
+        reply = await display.ask(type="watch_stop", stop=stop_name(number % 100, number // 10))
+        assert reply in ("watching", "full"), reply
+        displays.append(display)
+        if reply == "watching":
+            watching.append(display)
+
+    replies = await expect({"ok", "full"}, "cancellations", (
+        client.ask(type="cancel", trip=f"{bus}-6", date="2027-01-08")
+        for bus, client in buses.items()
+    ))
+    assert watching and replies["ok"] and replies["full"], "memory should run out partway"
+
+    for display in watching:
+        display.heartbeat.clear()
+    await asyncio.wait_for(asyncio.gather(*(each.heartbeat.wait() for each in watching)), 40)
+    await expect({"ok"}, "pings", (each.ask(type="ping") for each in [*buses.values(), *displays]))
+
+
+run_broker(run_clients, starts_at=EVENING, memory="256M")
