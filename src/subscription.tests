@@ -1,6 +1,7 @@
 // Feeds random reports through the hub, and checks what subscribers make of their notices.
 import json
 import random { Rng }
+import runtime
 import time
 import ./fleet { Dispatch, Report }
 import ./forecast { Phase }
@@ -148,9 +149,20 @@ fn real_watch(timetable: Timetable, request: model.Request) -> Watch {
   }
 }
 
-fn Pair.watch(edit self, timetable: Timetable, plain: Model, request: model.Request) {
+fn Pair.watch(
+  edit self,
+  timetable: Timetable,
+  plain: Model,
+  request: model.Request,
+  is_short: Bool = false,
+) {
   if plain.refusal_of(request) is some(expected) {
     expect real_watch(timetable, request) fails refusal and refusal == expected
+    return
+  }
+
+  if is_short {
+    expect @real.add(real_watch(timetable, request)) fails :full
     return
   }
 
@@ -170,7 +182,24 @@ fn Pair.listen(edit self, timetable: Timetable, plain: Model, now: Int) {
   expect heard.sorted() == expected.sorted()
 }
 
-test "in any town, subscribers are sent exactly the plain model's notices" (seed: u64) {
+fn refusal_of(request: fn() fails Refusal) -> Refusal? {
+  request() catch refusal { return refusal }
+  none
+}
+
+// While memory is short, a request that the model would take gets `full`, and changes nothing.
+fn expected_refusal(
+  edit plain: Model,
+  is_short: Bool,
+  apply: fn(edit Model) -> Refusal?,
+) -> Refusal? {
+  if not is_short { return apply(edit plain) }
+  var draft = copy plain
+  apply(edit draft) else :full
+}
+
+// `shortage_rate` is the share of the steps at which memory is short.
+fn expect_plain_notices(seed: u64, shortage_rate: F64) {
   var rng = random.new(seed)
   town = Town(edit rng)
   timetable = gtfs.parse(town.feed())
@@ -180,9 +209,11 @@ test "in any town, subscribers are sent exactly the plain model's notices" (seed
 
   has_dispatcher = rng.chance(0.7)
   for _ in 0..60 {
+    is_short = rng.chance(shortage_rate)
+    runtime.simulate_memory_shortage(is_short)
     match rng.below(12) {
-      0 => prompt.watch(timetable, plain, any_request(edit rng))
-      1 => slow.watch(timetable, plain, any_request(edit rng))
+      0 => prompt.watch(timetable, plain, any_request(edit rng), is_short)
+      1 => slow.watch(timetable, plain, any_request(edit rng), is_short)
       2 | 3 => {
         now = towns.later(edit rng, now)
         hub.tick(timetable, now)
@@ -197,18 +228,26 @@ test "in any town, subscribers are sent exactly the plain model's notices" (seed
           is_cancelled: dispatch.is_cancelled,
         }
 
-        is_taken = hub.dispatch(timetable, request, now) succeeds
-        expect is_taken == (plain.dispatch(dispatch, now) is none)
+        expect refusal_of(() => hub.dispatch(timetable, request, now))
+          == expected_refusal(edit plain, is_short, each => each.dispatch(dispatch, now))
       }
       else => {
         report = town.report(edit rng, now)
         towns.Report { trip, sequence, phase, time } = report
-        is_taken = hub.publish(timetable, Report { trip, sequence, phase, time }, now) succeeds
-        expect is_taken == (plain.report(report, now) is none)
+        expect refusal_of(() => hub.publish(timetable, Report { trip, sequence, phase, time }, now))
+          == expected_refusal(edit plain, is_short, each => each.report(report, now))
       }
     }
 
     prompt.listen(timetable, plain, now)
     if rng.chance(0.2) { slow.listen(timetable, plain, now) }
   }
+}
+
+test "in any town, subscribers are sent exactly the plain model's notices" (seed: u64) {
+  expect_plain_notices(seed, shortage_rate: 0.0)
+}
+
+test "in any town, whenever memory is short, `full` changes nothing and notices go on" (seed: u64) {
+  expect_plain_notices(seed, shortage_rate: 0.4)
 }
