@@ -19,6 +19,7 @@
 13. **Cancelling a run and then restoring it leaves every prediction as it was.**
 14. **Asking for a margin never makes a transfer possible that wouldn't be without it.**
 15. **My margin changes no predicted time, and nothing that another watch is told.**
+16. **Short of memory, the broker says `full` and keeps serving,** and a refused request changes nothing.
 
 ## Other rules
 A run is a trip on one service day, and a call is one of its stops.
@@ -91,3 +92,8 @@ A run is a trip on one service day, and a call is one of its stops.
 - A transfer may be from a route to itself. It's then to another trip, and never to the one that the rider is on.
 - A subscriber that falls behind skips to the latest forecast. So it may not hear of a transfer that broke and was mended meanwhile.
 - A client that has neither signed in nor subscribed is disconnected after a minute of silence, and any client that's being sent data and reads none of it for a minute is too.
+
+### Memory
+- `full` comes after every other refusal. It's given even to a request that would add nothing, such as a repeated `cancel`.
+- The log says that memory is short at most once a minute for each kind of thing that's refused.
+- A timetable that leaves no room still loads, and every client is then told `full`. If it takes nearly the whole limit or more, no client is answered at all.

@@ -100,16 +100,23 @@ pub fn Fleet.report(edit self, timetable: Timetable, report: Report, now: Int) -
   // **A report changes nothing unless it's about a run** that's under way or starts within the
   // hour.
   claim identical(self, old self)
-    or any find_visit(_, _) returned id { can_be_about(report, id, timetable) }
+    or any find_visit(_, _, _) returned id { can_be_about(report, id, timetable) }
 
-  if not now - max_seconds_behind <= report.time <= now + max_seconds_ahead {
-    fail Refusal.bad_time
-  }
-
-  id = find_visit(timetable, report)
+  id = find_visit(timetable, report, now)
   key = @ensure_duty(timetable, id.day, id.trip)
   edit duty = @duties.at_to_edit(key)
-  duty.report(Progress { call: duty.call_of(id), phase: report.phase, time: report.time }, now)
+  duty.report(duty.progress_of(report, id), now)
+}
+
+// Fails just as `report` would, but changes nothing, and so needs no room for a forecast.
+pub fn Fleet.check_report(self, timetable: Timetable, report: Report, now: Int) fails Refusal {
+  id = find_visit(timetable, report, now)
+  duty = @duties.get((id.day.date, timetable.trips[id.trip].block)) else return
+  duty.check_report(duty.progress_of(report, id))
+}
+
+fn Duty.progress_of(self, report: Report, id: VisitId) -> Progress {
+  Progress { call: @call_of(id), phase: report.phase, time: report.time }
 }
 
 // Returns the key of the duty that has this run, which is added if it's new.
@@ -134,10 +141,15 @@ fn Duty.report(edit self, progress: Progress, now: Int) -> Set<Text> fails Refus
   // **A report about a cancelled run is refused,** even if it's stale too.
   claim if old @forecast.calls.get(progress.call)?.is_run_cancelled == true { fails :cancelled }
 
-  if @forecast.calls[progress.call].is_run_cancelled { fail Refusal.cancelled }
+  @check_report(progress)
   before = @forecast
-  if not @forecast.report(progress) { fail Refusal.stale }
+  _ = @forecast.report(progress)
   @stops_changed_since(before, now)
+}
+
+fn Duty.check_report(self, progress: Progress) fails Refusal {
+  if @forecast.calls[progress.call].is_run_cancelled { fail Refusal.cancelled }
+  if @forecast.is_stale(progress) { fail Refusal.stale }
 }
 
 fn Duty.stops_changed_since(self, before: Forecast, now: Int) -> Set<Text> {
@@ -160,7 +172,11 @@ fn Duty.stops_changed_since(self, before: Forecast, now: Int) -> Set<Text> {
 }
 
 // A report doesn't give its service day, so it's about the nearest run that fits its time.
-fn find_visit(timetable: Timetable, report: Report) -> VisitId fails Refusal {
+fn find_visit(timetable: Timetable, report: Report, now: Int) -> VisitId fails Refusal {
+  if not now - max_seconds_behind <= report.time <= now + max_seconds_ahead {
+    fail Refusal.bad_time
+  }
+
   trip = timetable.find_trip(report.trip) else fail Refusal.unknown_trip
   stop_times = timetable.trips[trip].stop_times
   index = stop_times.find_where(line => line.sequence == report.sequence)
@@ -183,6 +199,21 @@ pub data Dispatch { trip: Str, date: Date, is_cancelled: Bool }
 // Returns the stops at which anything changed.
 pub fn Fleet.dispatch(edit self, timetable: Timetable, dispatch: Dispatch, now: Int) -> Set<Text>
     fails Refusal {
+  (day, trip) = find_run(timetable, dispatch, now)
+  key = @ensure_duty(timetable, day, trip)
+  @duties.at_to_edit(key).set_cancelled(trip, dispatch.is_cancelled, now)
+}
+
+// Fails just as `dispatch` would, but changes nothing, and so needs no room for a forecast.
+pub fn Fleet.check_dispatch(self, timetable: Timetable, dispatch: Dispatch, now: Int)
+    fails Refusal {
+  (day, trip) = find_run(timetable, dispatch, now)
+  duty = @duties.get((day.date, timetable.trips[trip].block)) else return
+  duty.check_dispatch(trip)
+}
+
+fn find_run(timetable: Timetable, dispatch: Dispatch, now: Int) -> (ServiceDay, Size)
+    fails Refusal {
   trip = timetable.find_trip(dispatch.trip) else fail Refusal.unknown_trip
   if not timetable.runs_on(trip, dispatch.date) { fail Refusal.not_running }
 
@@ -190,9 +221,7 @@ pub fn Fleet.dispatch(edit self, timetable: Timetable, dispatch: Dispatch, now: 
   starts = day.start + timetable.trips[trip].start()
   if starts > now + max_seconds_to_cancel_ahead { fail Refusal.not_running }
   if day.start + timetable.trips[trip].end() < now - reach { fail Refusal.too_late }
-
-  key = @ensure_duty(timetable, day, trip)
-  @duties.at_to_edit(key).set_cancelled(trip, dispatch.is_cancelled, now)
+  (day, trip)
 }
 
 // Returns the stops at which anything changed.
@@ -211,17 +240,20 @@ fn Duty.set_cancelled(edit self, trip: Size, is_cancelled: Bool, now: Int) -> Se
     @forecast == old @forecast
   }
 
-  // A report on a later trip has fixed times that depend on whether this run was skipped.
+  @check_dispatch(trip)
+  before = @forecast
+  @forecast.set_cancelled(trip, is_cancelled)
+  @stops_changed_since(before, now)
+}
+
+// A report on a later trip has fixed times that depend on whether this run was skipped.
+fn Duty.check_dispatch(self, trip: Size) fails Refusal {
   first = @call_of(VisitId { day: @day, trip, index: 0 })
   if @forecast.latest() is some(latest)
       and latest.call > first
       and @forecast.calls[latest.call].trip != trip {
     fail Refusal.too_late
   }
-
-  before = @forecast
-  @forecast.set_cancelled(trip, is_cancelled)
-  @stops_changed_since(before, now)
 }
 
 // Drops the days whose calls are all out of reach. The furthest back is a next bus, which may be

@@ -95,6 +95,10 @@ fn Progress.is_older_than(self, other: Progress) -> Bool {
   (@time, @call, Int(@phase)) < (other.time, other.call, Int(other.phase))
 }
 
+pub fn Forecast.is_stale(self, progress: Progress) -> Bool {
+  @latest() is some(latest) and progress.is_older_than(latest)
+}
+
 fn Progress.is_beyond(self, other: Progress) -> Bool {
   (@call, Int(@phase)) > (other.call, Int(other.phase))
 }
@@ -154,7 +158,7 @@ pub fn Forecast.report(edit self, progress: Progress) -> Bool {
   // The report takes the place of every mark that isn't behind it, and can be undone.
   claim if result { has_moved_to(position(progress), old self, self) }
 
-  if @latest() is some(latest) and progress.is_older_than(latest) { return false }
+  if @is_stale(progress) { return false }
   self = @rewound_to(progress)
   current = @times_at_report(progress)
 

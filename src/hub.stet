@@ -7,6 +7,7 @@ import shared_state { SharedState, Table, Tx, Visitor }
 import tasks
 import ./fleet { Dispatch, Fleet, Report }
 import ./protocol { Refusal }
+import ./room
 import ./timetable { Timetable }
 
 const inbox_changed = tasks.Notify.new()
@@ -21,7 +22,9 @@ pub type Hub {
   next_id: Int = 0,
   stops_by_subscriber: Table<Int, Set<Text>> = Table(),
   subscribers_by_stop: Table<Text, Set<Int>> = Table(),
-  inboxes: Table<Int, Inbox> = Table(),  // An empty inbox has no row.
+
+  // An inbox keeps its row while it's empty, since none can be added when memory is short.
+  inboxes: Table<Int, Inbox> = Table(),
 }
 
 fn Hub.visit_tables(edit self, edit visitor: Visitor) {
@@ -34,15 +37,35 @@ fn Hub.visit_tables(edit self, edit visitor: Visitor) {
 pub fn new() -> SharedState<Hub> { shared_state.new(Hub {}, Hub.visit_tables) }
 
 pub fn publish(timetable: Timetable, report: Report, now: Int) fails Refusal {
-  shared_state.change(Shared, (hub, tx) => {
-    for stop in hub.fleet.report(timetable, report, now) { hub.mark_changed(edit tx, stop) }
-  })
+  if change_if_room(timetable, fleet => fleet.report(timetable, report, now)) { return }
+  shared_state.read(Shared, hub => hub.fleet.check_report(timetable, report, now))
+  fail room.refuse(:forecast)
 }
 
 pub fn dispatch(timetable: Timetable, request: Dispatch, now: Int) fails Refusal {
-  shared_state.change(Shared, (hub, tx) => {
-    for stop in hub.fleet.dispatch(timetable, request, now) { hub.mark_changed(edit tx, stop) }
-  })
+  if change_if_room(timetable, fleet => fleet.dispatch(timetable, request, now)) { return }
+  shared_state.read(Shared, hub => hub.fleet.check_dispatch(timetable, request, now))
+  fail room.refuse(:forecast)
+}
+
+// Changes a forecast, and marks the stops that `change` returns. Returns false, with nothing
+// changed, if there's no room. The work has a task of its own, so that its copies are freed at
+// once, and the connection survives if the memory runs out after all.
+fn change_if_room(
+  timetable: Timetable,
+  change: pure fn(edit Fleet) -> Set<Text> fails Refusal,
+) -> Bool fails Refusal {
+  tasks.isolated(() => {
+    if not room.fits_forecast(timetable) { return false }
+    shared_state.change(Shared, (hub, tx) => {
+      for stop in change(edit hub.fleet) { hub.mark_changed(edit tx, stop) }
+    })
+
+    true
+  }) catch tasks.StopReport(report) {
+    if report.reason is not :memory or report.had_side_effect { panic("a change was stopped") }
+    false
+  }
 }
 
 // Catches up with the passing of time, which brings later buses into view at every stop, and makes
@@ -51,7 +74,7 @@ pub fn tick(timetable: Timetable, now: Int) {
   shared_state.change(Shared, (hub, tx) => {
     hub.fleet.forget_past(timetable, now)
     for id in hub.stops_by_subscriber.keys() {
-      hub.inboxes.get_or_insert(id, Inbox {}).has_ticked = true
+      hub.inboxes.at_to_edit(id).has_ticked = true
       tx.wake_all(inbox_changed.derive(id))
     }
   })
@@ -59,7 +82,7 @@ pub fn tick(timetable: Timetable, now: Int) {
 
 fn Hub.mark_changed(edit self, edit tx: Tx, stop: Str) {
   for id in @subscribers_by_stop.get(stop) else return {
-    @inboxes.get_or_insert(id, Inbox {}).changed_stops.add(stop)
+    @inboxes.at_to_edit(id).changed_stops.add(stop)
     tx.wake_all(inbox_changed.derive(id))
   }
 }
@@ -90,15 +113,17 @@ pub fn Subscriber.follow(self, stop: Str) {
 // This is woken whenever `has_news` may have become true.
 pub fn Subscriber.news_key(self) -> tasks.Notify { inbox_changed.derive(@id) }
 
-pub fn Subscriber.has_news(self) -> Bool { shared_state.read(Shared, hub => hub.inboxes.has(@id)) }
+pub fn Subscriber.has_news(self) -> Bool {
+  shared_state.read(
+    Shared,
+    hub => hub.inboxes.get(@id) is some(inbox)
+      and (inbox.has_ticked or not inbox.changed_stops.is_empty()),
+  )
+}
 
 pub fn Subscriber.take_inbox(self) -> Inbox? {
   if not @has_news() { return none }
-  shared_state.change(Shared, (hub, _) => {
-    inbox = copy hub.inboxes.at(@id)
-    hub.inboxes.remove(@id)
-    inbox
-  })
+  shared_state.change(Shared, (hub, _) => replace(edit hub.inboxes.at_to_edit(@id), Inbox {}))
 }
 
 fn leave(id: Int) {

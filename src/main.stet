@@ -52,10 +52,18 @@ fn main() {
       connection => talk.handle_connection(edit connection, broker),
       talk.send_goodbye,
       background: () => {
-        while tasks.sleep(tick_interval) is :woke { hub.tick(broker.timetable, broker.now()) }
+        while tasks.sleep(tick_interval) is :woke { tick(broker) }
       },
     )
     if not has_listened { tasks.quit(1) }
+  }
+}
+
+// A panic here would otherwise end the broker. A timetable that leaves no memory to spare causes
+// one.
+fn tick(broker: Broker) {
+  tasks.isolated(() => hub.tick(broker.timetable, broker.now())) catch tasks.StopReport(report) {
+    Log.line("a heartbeat was skipped: {report}")
   }
 }
 

@@ -1003,6 +1003,17 @@ test "the log says that memory is short, but only once a minute" {
   })
 }
 
+test "short of memory, a new client is told `full` and closed, until there's room again" {
+  with_broker(() => {
+    runtime.simulate_memory_shortage(true)
+    reply = write_bytes("early", "{ping}\n", 1s)
+    expect reply.bytes() == Refusal.full.message().line() and reply.is_closed()
+
+    runtime.simulate_memory_shortage(false)
+    expect send("later", ping) == [ok]
+  })
+}
+
 // ## Slow clients and restarts
 
 fn is_open(client: Str) -> Bool { not write_bytes(client, "", 1s).is_closed() }

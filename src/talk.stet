@@ -7,6 +7,7 @@ import server/listener
 import ./fleet { Dispatch, Report }
 import ./hub
 import ./protocol { BusReport, Message, Problem, Refusal, Request, Run, SignIn }
+import ./room
 import ./stop_watch { StopWatch }
 import ./subscription { Subscription }
 import ./timetable { Timetable }
@@ -67,6 +68,10 @@ pub fn handle_connection(edit connection: listener.Connection, broker: Broker) {
 
   // `broker.tokens` has only hashes, and a connection can't read the variable that they came from.
   claim never uses Env
+
+  if not room.fits_connection() {
+    return connection.send(room.refuse(:connection).message().line())
+  }
 
   var session = Session { subscription: Subscription() }
   loop {

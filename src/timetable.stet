@@ -57,7 +57,8 @@ pub type Timetable {
   stops: Map<Text, List<StopCall>>,  // Each list is in order of departure.
   pub readonly latest_time: Int,
   pub readonly longest_wait: Int,  // At any one stop.
-  blocks: List<List<Size>>,        // The trips that one vehicle may run, in the order they start.
+  pub readonly most_calls_in_block: Int,
+  blocks: List<List<Size>>,  // The trips that one vehicle may run, in the order they start.
 }
   claim is_index_of(@stops, @trips)
 
@@ -80,8 +81,10 @@ pub fn Timetable.new(
     blocks[trip.block].push(index)
   }
 
+  var most_calls_in_block = 0
   for edit block in blocks {
     block.sort_by(index => (trips[index].start(), trips[index].end()))
+    most_calls_in_block = max(most_calls_in_block, block.sum(index => trips[index].stop_times.size))
   }
 
   Timetable {
@@ -93,6 +96,7 @@ pub fn Timetable.new(
     stops: calls_by_stop(trips),
     latest_time,
     longest_wait,
+    most_calls_in_block,
     blocks,
   }
 }

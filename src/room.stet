@@ -1,0 +1,62 @@
+// Decides what there's memory for. Past three quarters of the memory limit, the runtime starts to
+// end connections that use much, and a change that adds a row to the hub panics. So the broker has
+// to say `full` before then.
+import runtime
+import server/config
+import ./protocol { Refusal }
+import ./timetable { Timetable }
+
+// How much of the limit may be in use. A client can still get in once the forecasts have filled
+// their room, but past 80% any change to the hub may panic.
+const max_percent_for_forecast = 75
+const max_percent_for_connection = 78
+
+// To change a vehicle's forecast takes a few copies of it, each with up to three reports to a call.
+const bytes_to_change_call = 1_024
+
+const warning_interval = 1m
+
+pub fn fits_forecast(timetable: Timetable) -> Bool {
+  bytes = timetable.most_calls_in_block * bytes_to_change_call
+  config.has_memory_for_growth(bytes) and is_within(max_percent_for_forecast, in_use() + bytes)
+}
+
+pub fn fits_connection() -> Bool { is_within(max_percent_for_connection, in_use()) }
+
+// The whole is only sampled, so it may lag behind the long-lived part.
+fn in_use() -> Int { max(runtime.read(:memory) else 0, long_lived()) }
+
+// That's the timetable, the hub, and what a connection has before it's asked for anything.
+fn long_lived() -> Int { runtime.read(:memory_long_lived) else 0 }
+
+fn is_within(percent: Int, bytes: Int) -> Bool {
+  limit = runtime.read(:memory_limit) else return true
+  bytes <= limit / 100 * percent
+}
+
+// ## The log
+
+pub table Refused | what: Literal {
+  forecast        | "reports, cancels and restores"
+  connection      | "new connections"
+}
+
+type WarningTimes { latest: Map<Refused, MonotonicTime> = Map() }
+
+shared port Warnings = WarningTimes { take_turn }
+default Warnings = WarningTimes {}
+
+fn WarningTimes.take_turn(edit self, refused: Refused, now: MonotonicTime) -> Bool {
+  if @latest.get(refused) is some(time) and now - time < warning_interval { return false }
+  @latest[refused] = now
+  true
+}
+
+// Returns `full`, and logs why unless that was said less than a minute ago.
+pub fn refuse(refused: Refused) -> Refusal {
+  if Warnings.take_turn(refused, Clock.monotonic()) {
+    Log.line("memory is short, so {refused.what} are told `full`. Raise STET_MEMORY for more room")
+  }
+
+  :full
+}
