@@ -219,4 +219,4 @@ def run_broker(clients, starts_at=NOON, memory=None):
 
 
 if __name__ == "__main__":
-    run_broker(run_clients)
+    run_broker(run_clients, memory="600M")
