@@ -20,6 +20,7 @@
 14. **Asking for a margin never makes a transfer possible that wouldn't be without it.**
 15. **My margin changes no predicted time, and nothing that another watch is told.**
 16. **Short of memory, the broker says `full` and keeps serving,** and a refused request changes nothing.
+17. **Watches get `full` soon enough to leave room for the buses' reports.**
 
 ## Other rules
 A run is a trip on one service day, and a call is one of its stops.
@@ -95,5 +96,6 @@ A run is a trip on one service day, and a call is one of its stops.
 
 ### Memory
 - `full` comes after every other refusal. It's given even to a request that would add nothing, such as a repeated `cancel`.
+- A watch counts for the same memory from the start until its connection closes, even if another watches the same stop.
 - The log says that memory is short at most once a minute for each kind of thing that's refused.
 - A timetable that leaves no room still loads, and every client is then told `full`. If it takes nearly the whole limit or more, no client is answered at all.

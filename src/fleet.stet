@@ -263,6 +263,16 @@ pub fn Fleet.forget_past(edit self, timetable: Timetable, now: Int) {
   @duties.retain((_, duty) => duty.day.start + timetable.latest_time >= oldest)
 }
 
+// How many more calls may need a forecast before the day is over, or overnight, on the next day.
+pub fn Fleet.calls_to_come(self, timetable: Timetable, now: Int) -> Int {
+  var count = timetable.call_count
+  @duties.each((_, duty) => {
+    if 0 <= now - duty.day.start <= timetable.latest_time { count -= duty.stops.size }
+  })
+
+  max(count, 0)  // Two service days may overlap.
+}
+
 fn Duty.new(timetable: Timetable, day: ServiceDay, block: Size) -> Duty {
   // **A vehicle's forecast is laid out from its trips' own lines of the timetable.**
   claim every trip in timetable.block_on(block, day.date) { result.first_calls.has(trip) }

@@ -91,6 +91,24 @@ fn Fleet.cancel(edit self, trip: Str, now: Int, is_cancelled: Bool = true) -> Li
   @dispatch(example(), Dispatch { trip, date: samples.today(), is_cancelled }, now).keys().sorted()
 }
 
+test "room is kept for the calls of each vehicle that has no forecast for the day" {
+  timetable = example()
+  var fleet = Fleet()
+  expect fleet.calls_to_come(timetable, at("08:00:00")) == 13
+
+  _ = fleet.depart(timetable, "R1-0800", 1, at("08:00:00"))
+  tomorrow = Dispatch {
+    trip: "R2-0805",
+    date: Date { year: 2027, month: 1, day: 8 },
+    is_cancelled: true,
+  }
+
+  _ = fleet.dispatch(timetable, tomorrow, at("08:00:00"))
+  expect fleet.calls_to_come(timetable, at("10:10:00")) == 6
+  expect fleet.calls_to_come(timetable, at("10:10:01")) == 13
+  expect fleet.calls_to_come(timetable, at("00:00:00", date: "2027-01-08")) == 10
+}
+
 test "a run can be cancelled from 48 hours before it starts until 12 hours after it ends" {
   var fleet = Fleet()
   stops: List<Text> = ["CENTRO", "MERCADO", "PARQUE", "UNIVERSIDAD"]

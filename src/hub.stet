@@ -23,6 +23,10 @@ pub type Hub {
   stops_by_subscriber: Table<Int, Set<Text>> = Table(),
   subscribers_by_stop: Table<Text, Set<Int>> = Table(),
 
+  // The memory that's set aside for watches, and its total.
+  bytes_by_subscriber: Table<Int, Int> = Table(),
+  watch_bytes: Int = 0,
+
   // An inbox keeps its row while it's empty, since none can be added when memory is short.
   inboxes: Table<Int, Inbox> = Table(),
 }
@@ -31,6 +35,7 @@ fn Hub.visit_tables(edit self, edit visitor: Visitor) {
   @fleet.visit_tables(edit visitor)
   @stops_by_subscriber.visit(edit visitor)
   @subscribers_by_stop.visit(edit visitor)
+  @bytes_by_subscriber.visit(edit visitor)
   @inboxes.visit(edit visitor)
 }
 
@@ -101,6 +106,17 @@ pub fn Subscriber.new() -> Subscriber {
   Subscriber { id }
 }
 
+// Sets memory aside for a watch, until the subscriber leaves.
+pub fn Subscriber.reserve(self, bytes: Int, timetable: Timetable, now: Int) fails Refusal {
+  (watch_bytes, calls_to_come) =
+    shared_state.read(Shared, hub => (hub.watch_bytes, hub.fleet.calls_to_come(timetable, now)))
+  if not room.fits_watches(watch_bytes + bytes, calls_to_come) { fail room.refuse(:watch) }
+  shared_state.change(Shared, (hub, _) => {
+    hub.bytes_by_subscriber.get_or_insert(@id, 0) += bytes
+    hub.watch_bytes += bytes
+  })
+}
+
 // The stop starts out as changed, since the subscriber hasn't looked at it yet.
 pub fn Subscriber.follow(self, stop: Str) {
   shared_state.change(Shared, (hub, _) => {
@@ -131,6 +147,8 @@ fn leave(id: Int) {
 }
 
 fn Hub.remove_subscriber(edit self, id: Int) {
+  @watch_bytes -= @bytes_by_subscriber.get(id) else 0
+  @bytes_by_subscriber.remove(id)
   for stop in @stops_by_subscriber.get(id) else return {
     @subscribers_by_stop.at_to_edit(stop).swap_remove(id)
   }

@@ -23,6 +23,7 @@ test "a subscriber is told once of each of its stops that changed, and of no oth
 
 fn follow_and_leave() {
   subscriber = Subscriber()
+  subscriber.reserve(1_000, example(), at("08:00:00"))
   subscriber.follow("PARQUE")
 }
 
@@ -55,6 +56,9 @@ test "a subscriber that has left leaves nothing behind" {
   tick(example(), at("08:01:00"))
   expect shared_state.read(
     Shared,
-    hub => hub.inboxes.is_empty() and hub.stops_by_subscriber.is_empty(),
+    hub => hub.inboxes.is_empty()
+      and hub.stops_by_subscriber.is_empty()
+      and hub.bytes_by_subscriber.is_empty()
+      and hub.watch_bytes == 0,
   )
 }

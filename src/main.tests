@@ -991,6 +991,22 @@ test "short of memory, a change gets `full` and changes nothing, and heartbeats 
   })
 }
 
+test "short of memory, a watch gets `full`, and the connection keeps its other watches" {
+  with_desk(() => {
+    _ = send("display", watch_stop("MERCADO-SUR"))
+    runtime.simulate_memory_shortage(true)
+    since = checkpoint()
+    expect refusal("display", each(watch_stop("TERMINAL"), watch_transfer)) == "full"
+    expect since.was_logged("memory is short, so new watches")
+    expect refusal("display", watch_stop("NOWHERE")) == "unknown_stop"
+
+    runtime.simulate_memory_shortage(false)
+    from_desk(cancel("R2-0805"))
+    expect fields(notices("display"), ["watch", "cancelled"]) == ["1 true"]
+    expect send("display", watch_stop("TERMINAL"))[0] == `{"type":"watching","watch":2}`
+  })
+}
+
 test "the log says that memory is short, but only once a minute" {
   with_desk(() => {
     runtime.simulate_memory_shortage(true)

@@ -11,6 +11,19 @@ import ./timetable { Timetable }
 const max_percent_for_forecast = 75
 const max_percent_for_connection = 78
 
+// Watches have a share of the limit, and have to fit well below the forecasts' mark along with
+// those that buses have yet to start. What's between is for later reports, and for connections.
+const max_percent_of_watches = 33
+const max_percent_for_watch = 65
+
+// A watch ends up remembering a notice for each call of a day. These were measured, with the spare
+// capacity of its Map.
+const bytes_of_watch = 1_024
+const bytes_of_stop_notice = 250
+const bytes_of_transfer_notice = 600
+
+const bytes_of_new_call = 96  // In a forecast that has had no reports.
+
 // To change a vehicle's forecast takes a few copies of it, each with up to three reports to a call.
 const bytes_to_change_call = 1_024
 
@@ -19,6 +32,17 @@ const warning_interval = 1m
 pub fn fits_forecast(timetable: Timetable) -> Bool {
   bytes = timetable.most_calls_in_block * bytes_to_change_call
   config.has_memory_for_growth(bytes) and is_within(max_percent_for_forecast, in_use() + bytes)
+}
+
+// What a watch counts for. That's what it may grow to, since at first it has heard of few buses.
+pub fn stop_watch_bytes(calls: Int) -> Int { bytes_of_watch + calls * bytes_of_stop_notice }
+pub fn transfer_watch_bytes(calls: Int) -> Int { bytes_of_watch + calls * bytes_of_transfer_notice }
+
+// `watch_bytes` is what all the watches would count for.
+pub fn fits_watches(watch_bytes: Int, calls_to_come: Int) -> Bool {
+  needed = long_lived() + watch_bytes + calls_to_come * bytes_of_new_call
+  is_within(max_percent_of_watches, watch_bytes)
+    and is_within(max_percent_for_watch, max(needed, in_use()))
 }
 
 pub fn fits_connection() -> Bool { is_within(max_percent_for_connection, in_use()) }
@@ -38,6 +62,7 @@ fn is_within(percent: Int, bytes: Int) -> Bool {
 
 pub table Refused | what: Literal {
   forecast        | "reports, cancels and restores"
+  watch           | "new watches"
   connection      | "new connections"
 }
 

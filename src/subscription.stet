@@ -1,9 +1,9 @@
 // One connection's watches, and the notices that they produce.
 import shared_state
-import server/config
 import ./fleet { Visit }
 import ./hub { Inbox, Shared, Subscriber }
 import ./protocol { Heartbeat, Message, Refusal, StopNotice, TransferNotice, Watching }
+import ./room
 import ./stop_watch { StopWatch }
 import ./timetable { Timetable }
 import ./transfer_watch { Transfer, TransferWatch }
@@ -14,6 +14,15 @@ fn Watch.stops(self) -> List<Text> {
   match self {
     :stop(watch) => [watch.stop]
     :transfer(watch) => [watch.request.from_stop, watch.request.to_stop]
+  }
+}
+
+fn Watch.bytes(self, timetable: Timetable) -> Int {
+  match self {
+    :stop(watch) => room.stop_watch_bytes(timetable.count_calls(watch.stop, _ => true))
+    :transfer(watch) => room.transfer_watch_bytes(
+      timetable.count_calls(watch.request.from_stop, trip => trip.is_on(watch.request.from_route))
+    )
   }
 }
 
@@ -58,9 +67,10 @@ pub unique type Subscription { pub readonly subscriber: Subscriber, watches: Lis
 pub fn Subscription.new() -> Subscription { Subscription { subscriber: Subscriber() } }
 
 // Returns the reply. The watch's first notices come from the next `catch_up`.
-pub fn Subscription.add(edit self, take watch: Watch) -> Message fails Refusal {
+pub fn Subscription.add(edit self, take watch: Watch, timetable: Timetable, now: Int) -> Message
+    fails Refusal {
   if @watches.size >= protocol.max_watches { fail Refusal.too_many_watches }
-  if not config.has_memory_for_growth() { fail Refusal.full }
+  @subscriber.reserve(watch.bytes(timetable), timetable, now)
   for stop in watch.stops() { @subscriber.follow(stop) }
   @watches.push(watch)
   :watching(Watching { watch: @watches.size })

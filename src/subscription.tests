@@ -45,9 +45,14 @@ unique type Client {
 }
 
 fn Client.new(timetable: Timetable, threshold: SmallThreshold) -> Client {
+  now = at("08:00:00")
   var client = Client { subscription: Subscription() }
   for stop in Set.of(Row.all.map(row => copy row.stop)) {
-    _ = client.subscription.add(:stop(StopWatch(timetable, WatchStop { stop, threshold })))
+    _ = client.subscription.add(
+      :stop(StopWatch(timetable, WatchStop { stop, threshold })),
+      timetable,
+      now,
+    )
   }
 
   request = WatchTransfer {
@@ -58,8 +63,8 @@ fn Client.new(timetable: Timetable, threshold: SmallThreshold) -> Client {
     threshold,
   }
 
-  _ = client.subscription.add(:transfer(TransferWatch(timetable, request)))
-  client.listen(timetable, at("08:00:00"))
+  _ = client.subscription.add(:transfer(TransferWatch(timetable, request)), timetable, now)
+  client.listen(timetable, now)
   client
 }
 
@@ -154,6 +159,7 @@ fn Pair.watch(
   timetable: Timetable,
   plain: Model,
   request: model.Request,
+  now: Int,
   is_short: Bool = false,
 ) {
   if plain.refusal_of(request) is some(expected) {
@@ -162,12 +168,13 @@ fn Pair.watch(
   }
 
   if is_short {
-    expect @real.add(real_watch(timetable, request)) fails :full
+    expect @real.add(real_watch(timetable, request), timetable, now) fails :full
     return
   }
 
   number = @plain.size + 1
-  expect @real.add(real_watch(timetable, request)) == :watching(Watching { watch: number })
+  expect @real.add(real_watch(timetable, request), timetable, now)
+    == :watching(Watching { watch: number })
   @plain.push(model.Watch { number, request })
 }
 
@@ -205,15 +212,15 @@ fn expect_plain_notices(seed: u64, shortage_rate: F64) {
   timetable = gtfs.parse(town.feed())
   var plain = Model(town), now = town.start(edit rng)
   var prompt = Pair { real: Subscription() }, slow = Pair { real: Subscription() }
-  for _ in 0..6 { prompt.watch(timetable, plain, any_request(edit rng)) }
+  for _ in 0..6 { prompt.watch(timetable, plain, any_request(edit rng), now) }
 
   has_dispatcher = rng.chance(0.7)
   for _ in 0..60 {
     is_short = rng.chance(shortage_rate)
     runtime.simulate_memory_shortage(is_short)
     match rng.below(12) {
-      0 => prompt.watch(timetable, plain, any_request(edit rng), is_short)
-      1 => slow.watch(timetable, plain, any_request(edit rng), is_short)
+      0 => prompt.watch(timetable, plain, any_request(edit rng), now, is_short)
+      1 => slow.watch(timetable, plain, any_request(edit rng), now, is_short)
       2 | 3 => {
         now = towns.later(edit rng, now)
         hub.tick(timetable, now)

@@ -127,9 +127,13 @@ fn Session.respond(edit self, request: Request, broker: Broker, socket: net.Conn
         return :error(protocol.no_such_run)
       }
     }
-    :watch_stop(wanted) => return @subscription.add(:stop(StopWatch(broker.timetable, wanted)))
+    :watch_stop(wanted) => {
+      watch = StopWatch(broker.timetable, wanted)
+      return @subscription.add(:stop(watch), broker.timetable, broker.now())
+    }
     :watch_transfer(wanted) => {
-      return @subscription.add(:transfer(TransferWatch(broker.timetable, wanted)))
+      watch = TransferWatch(broker.timetable, wanted)
+      return @subscription.add(:transfer(watch), broker.timetable, broker.now())
     }
   }
 

@@ -57,6 +57,7 @@ pub type Timetable {
   stops: Map<Text, List<StopCall>>,  // Each list is in order of departure.
   pub readonly latest_time: Int,
   pub readonly longest_wait: Int,  // At any one stop.
+  pub readonly call_count: Int,
   pub readonly most_calls_in_block: Int,
   blocks: List<List<Size>>,  // The trips that one vehicle may run, in the order they start.
 }
@@ -96,6 +97,7 @@ pub fn Timetable.new(
     stops: calls_by_stop(trips),
     latest_time,
     longest_wait,
+    call_count: trips.sum(trip => trip.stop_times.size),
     most_calls_in_block,
     blocks,
   }
@@ -162,6 +164,12 @@ pub fn Timetable.drops_off_at(self, route: Str, stop: Str) -> Bool {
 fn Timetable.has_call(self, stop: Str, matches: fn(Trip, StopTime) -> Bool) -> Bool {
   calls = @stops.get(stop) else return false
   calls.any(call => matches(@trips[call.trip], @trips[call.trip].stop_times[call.index]))
+}
+
+// How many of the timetable's calls are at a stop, whatever their dates.
+pub fn Timetable.count_calls(self, stop: Str, matches: fn(Trip) -> Bool) -> Int {
+  calls = @stops.get(stop) else return 0
+  calls.count(call => matches(@trips[call.trip]))
 }
 
 // Writes a time as the city's clocks show it, as in 2027-01-07T08:10:00-06:00.

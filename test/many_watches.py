@@ -15,10 +15,8 @@ async def subscribe(number):
     return client, "full" in replies
 
 
-async def join_late(route):
-    client = await Client.connect()
-    reply = await client.ask(type="sign_in", token=TOKEN)
-    if reply == "full":
+async def join_late(client, route):
+    if await client.ask(type="sign_in", token=TOKEN) == "full":
         return "ok"
     return await client.depart(f"{route}-0-6", 0, NOON)
 
@@ -32,7 +30,8 @@ async def run_clients():
         refused += is_refused
 
     print(f"{len(subscribers) - refused} subscribers got all their watches")
-    await expect({"ok"}, "late buses", (join_late(route) for route in range(20)))
+    late = [await Client.connect() for _ in range(20)]
+    await expect({"ok"}, "late buses", (join_late(each, route) for route, each in enumerate(late)))
     await expect({"ok"}, "reports", (
         client.depart(f"{bus}-6", 1, NOON + 5) for bus, client in buses.items()
     ))
