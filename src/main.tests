@@ -124,6 +124,68 @@ test "a misspelled holiday stops the broker from starting, and an unused extra d
   }
 }
 
+// Whether a broker starts on this feed at this local time. If it doesn't, it has to log `reason`.
+fn starts(feed: gtfs.Feed, reason: Str, now: Str = "2027-01-07T08:00:00") -> Bool {
+  var has_started = false
+  with_broker(() => {
+    kill()
+    for name, text in feed { write_file("gtfs/{name}", text) }
+    since = checkpoint()
+    start(["--listen", "127.0.0.1:8090", "--timetable", "gtfs", "--start-at", "{now}-06:00"])
+    has_started = since.exit_codes().is_empty()
+    expect has_started or (since.exit_codes() == [1] and since.was_logged(reason))
+  })
+
+  has_started
+}
+
+test "a heading with the wrong capitals stops the broker from starting, if it reads that column" {
+  (file, column, heading, is_read) = each(
+    ("trips.txt", "block_id", "Block_ID", true),
+    ("stop_times.txt", "timepoint", "TIMEPOINT", true),
+    ("agency.txt", "agency_name", "Agency_Name", false),
+  )
+  expect starts(samples.feed_with(file, column, heading), "{file}: the heading {heading}")
+    == not is_read
+}
+
+const run_out = "the timetable has run out"
+
+test "the broker doesn't start over 12 hours after its last run was due to end" {
+  var feed = samples.feed_with("calendar.txt", "20271231", "20270106")
+  expect starts(feed, run_out, now: "2027-01-06T22:09:00")
+  expect not starts(feed, run_out, now: "2027-01-06T22:11:00")
+
+  feed["calendar_dates.txt"] = "service_id,date,exception_type\nweekdays,20270301,1\n"
+  expect starts(feed, run_out, now: "2027-01-06T22:11:00")
+}
+
+test "the broker doesn't start on a timetable that has no runs" {
+  var no_trips = samples.feed()
+  for file in ["trips.txt", "stop_times.txt", "transfers.txt"] {
+    no_trips[file] = copy (no_trips.get(file) else "").lines()[0]
+  }
+
+  no_days = samples.feed_with(
+    "calendar.txt",
+    "1,1,1,1,1,0,0,20270101,20271231",
+    "0,0,0,0,0,0,0,00010101,99991231",
+  )
+  expect not starts(each(no_trips, no_days), run_out)
+}
+
+test "a timetable that runs out while the broker is running doesn't stop it" {
+  with_broker(
+    samples.feed_with("calendar.txt", "20271231", "20270107"),
+    starts_at: "22:09:00",
+    () => {
+      _ = send("display", watch_stop("MERCADO"))
+      wait(2m)
+      expect times(exchange("display", ""), "time").last() == "22:11:00"
+    },
+  )
+}
+
 // ## Buses
 
 test "only a bus that has signed in may report" {
