@@ -285,6 +285,58 @@ test "in any town, leaving out an optional column is the same as leaving it blan
   }
 }
 
+// A made-up town's files have just the columns that the broker reads, and here so do the other two.
+fn feed_with_every_column(edit rng: random.Rng) -> Feed {
+  var feed = Town(edit rng).feed()
+  feed["calendar.txt"] = copy samples.feed().get("calendar.txt") else panic("the example has one")
+  feed["frequencies.txt"] = "trip_id\n"
+  feed
+}
+
+// The name with one or more of its letters as capitals.
+fn with_capitals(name: Str, edit rng: random.Rng) -> Text {
+  rate = towns.pick(edit rng, [0.1, 0.5, 1.0])
+  var changed = copy name
+  while changed == name {
+    changed = name.char_list()
+      .map(letter => if rng.chance(rate) { "{letter}".upper_ascii() } else { "{letter}" })
+      .join("")
+  }
+
+  changed
+}
+
+test "in any town, a heading with the wrong capitals is named, unless it's another file's" (
+  seed: u64,
+) {
+  var rng = random.new(seed)
+  feed = feed_with_every_column(edit rng)
+  columns = feed.keys().flat_map(file => copy cells(feed, file)[0])
+  for file in feed.keys() {
+    column = towns.pick(edit rng, if rng.chance(0.7) { cells(feed, file)[0] } else { columns })
+    heading = with_capitals(column, edit rng)
+    cell = if rng.chance(0.2) { " {heading} " } else { heading }
+
+    // It's in place of the right heading, or beside it.
+    var rows = cells(feed, file)
+    position = rows[0].find(column)
+    if position is some(at) and rng.chance(0.7) {
+      rows[0][at] = cell
+    } else {
+      for index, edit row in rows {
+        row.push(if index == 0 { cell } else { "" })
+      }
+    }
+
+    expect problem(with_cells(feed, file, rows))
+      == if position is none {
+        "none"
+      } else {
+        "{file}: the heading {heading} has to be written as {column}"
+      }
+  }
+}
+
 test "riders can't get on at a trip's end or off at its start, or where the file says so" {
   var feed = samples.feed_without_walks()
   feed["trips.txt"] = "trip_id,route_id,service_id\nT,R,weekdays\n"

@@ -4,6 +4,7 @@ import net
 import runtime
 import tasks
 import time
+import zone
 import server/scenarios {
   checkpoint, close, kill, send_sigterm, start, wait, write_bytes, write_file,
 }
@@ -172,6 +173,65 @@ test "the broker doesn't start on a timetable that has no runs" {
     "0,0,0,0,0,0,0,00010101,99991231",
   )
   expect not starts(each(no_trips, no_days), run_out)
+}
+
+// January 2027 begins on a Friday.
+type January = Int where 1 <= it <= 20
+
+data Calendar {
+  weekdays: [Bool; 7],
+  first: January,
+  last: January,
+  exceptions: List<(January, Bool)>,
+}
+
+fn Calendar.runs_on(self, day: Int) -> Bool {
+  if @exceptions.first_where(((date, _)) => date == day) is some((_, runs)) { return runs }
+  @first <= day <= max(@first, @last) and @weekdays[(day + 3) % 7]
+}
+
+// R1's last trip ends at 09:00, and R2's at 34:10, which is the next day. No trip has the third.
+fn feed_with_calendars(calendars: [Calendar; 3]) -> gtfs.Feed {
+  var feed = samples.feed_with("stop_times.txt", "10:10:00", "34:10:00")
+  var weekly =
+    "service_id,monday,tuesday,wednesday,thursday,friday,saturday,sunday,start_date,end_date\n"
+  var dates = "service_id,date,exception_type\n"
+  for index, calendar in calendars {
+    flags = calendar.weekdays.map(runs => "{Int(runs)}").join(",")
+    last = max(calendar.first, calendar.last)
+    weekly.add("s{index},{flags},{20270100 + calendar.first},{20270100 + last}\n")
+    for day in Set.of(calendar.exceptions.map(((date, _)) => date)) {
+      dates.add("s{index},{20270100 + day},{if calendar.runs_on(day) { 1 } else { 2 }}\n")
+    }
+  }
+
+  feed["calendar.txt"] = weekly
+  feed["calendar_dates.txt"] = dates
+  feed["trips.txt"] =
+    (feed.get("trips.txt") else "").replace("R1,weekdays", "R1,s0").replace("R2,weekdays", "R2,s1")
+  feed
+}
+
+test "on any calendar, the broker starts until 12 hours after the last run, to the second" (
+  calendars: [Calendar; 3],
+) {
+  var ends = List<Int>()
+  for day in 1..=20 {
+    midnight = samples.at("00:00:00", date: "2027-01-{day.zero_pad(2)}")
+    if calendars[0].runs_on(day) { ends.push(midnight + 9 * 3_600) }
+    if calendars[1].runs_on(day) { ends.push(midnight + 34 * 3_600 + 600) }
+  }
+
+  feed = feed_with_calendars(calendars)
+  last_end = ends.max() else {
+    expect not starts(feed, run_out, now: "2026-12-01T00:00:00")
+    return
+  }
+
+  for seconds in [43_200, 43_201] {
+    now = zone.format("%FT%T", Moment.from_seconds(last_end + seconds) - 6h)
+    expect starts(feed, run_out, now) == (seconds == 43_200)
+  }
 }
 
 test "a timetable that runs out while the broker is running doesn't stop it" {
