@@ -31,6 +31,8 @@ A run is a trip on one service day, and a call is one of its stops.
 - A trip with no `block_id` has a vehicle to itself. Trips of one block may not overlap on any date.
 - A `direction_id` may be blank or missing, but a feed with any value other than 0 or 1 is refused.
 - A feed with rows in frequencies.txt is refused.
+- A heading with the wrong capitals is refused even if the right one is there too, or the file has no rows.
+- Whether a timetable has run out goes by `--start-at` if that's given. A service that no trip has doesn't count, and one whose first run is still to come does.
 - A feed is refused if calendar_dates.txt removes a date from a service that neither calendar.txt nor trips.txt names. A row that adds a date to an unused service loads, so a misspelling there isn't noticed.
 - A feed is refused if it gives a walk for an unknown stop or station. If it has a stops.txt, that has to list each one just once.
 - Of several rows in transfers.txt for two stops or their stations, the strictest holds for all routes and trips.

@@ -29,6 +29,19 @@ pub fn Service.runs_on(self, date: Date) -> Bool {
   weekly.first <= date <= weekly.last and weekly.weekdays[date.weekday() - 1]
 }
 
+// Returns none if it never runs.
+pub fn Service.last_date(self) -> Date? {
+  var dates = @exceptions.keys()
+  if @weekly is some(weekly) {
+    // Each exception can take away only one week's run.
+    last = weekly.last.day_number()
+    first = max(weekly.first.day_number(), last - 7 * (@exceptions.size + 1))
+    dates.append(Date.from_day_number(first).through(weekly.last))
+  }
+
+  dates.filter(date => @runs_on(date)).max()
+}
+
 pub fn Service.shares_a_date_with(self, other: Service) -> Bool {
   if @exceptions.any((date, runs) => runs and other.runs_on(date)) { return true }
   if other.exceptions.any((date, runs) => runs and @runs_on(date)) { return true }

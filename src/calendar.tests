@@ -46,6 +46,12 @@ fn Sketch.service(self) -> Service {
   }
 }
 
+test "a service's last date is the last that it runs on" (sketch: Sketch) {
+  service = sketch.service()
+  expect service.last_date()
+    == january(1).through(january(31)).filter(date => service.runs_on(date)).max()
+}
+
 test "two services share a date exactly when there's one that both run on" (a: Sketch, b: Sketch) {
   first = a.service()
   second = b.service()

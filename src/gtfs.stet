@@ -6,7 +6,7 @@ import tzdata
 import zone { Zone }
 import ./calendar { Service, Weekly, hour }
 import ./forecast { Times }
-import ./timetable { Direction, StopTime, Timetable, Trip, Walk }
+import ./timetable { Direction, StopTime, Timetable, Trip, Walk, reach }
 
 // The text of each file, by its name.
 pub type Feed = Map<Text, Text>
@@ -22,13 +22,22 @@ pub Invalid is Shown {
   fn text(self) -> Text { "{@file}: {@problem}" }
 }
 
-pub fn load(folder: Path) -> Timetable {
+// `now` is in seconds since 1970.
+pub fn load(folder: Path, now: Int) -> Timetable {
   var feed = Feed()
   for name in io.list_names(folder) {
     if file_names.has(name) { feed[name] = io.read_text("{folder}/{name}") }
   }
 
-  parse(feed)
+  timetable = parse(feed)
+  problem = match timetable.last_end() {
+    some(end) if end >= now - reach => return timetable
+    some(end) => "its last run was due to end at {timetable.local_time(end)}"
+    none => "no trip runs on any date"
+  }
+
+  file = if feed.has("calendar.txt") { "calendar.txt" } else { "calendar_dates.txt" }
+  fail Invalid { file, problem: "the timetable has run out, since {problem}" }
 }
 
 pub fn parse(feed: Feed) -> Timetable fails Invalid {
@@ -121,12 +130,23 @@ fn each_row<T: csv.Csv + Owned>(feed: Feed, file: Str, visit: fn(T) fails BadRow
   }
 
   var reader = csv.named_reader(text, ',') catch e { fail Invalid { file, problem: "{e}" } }
+  check_headings(file, reader.names, csv.column_names<T>())
   loop {
     has_row = reader.next() catch e { fail Invalid { file, problem: "{e}" } }
     if not has_row { return }
     row = reader.decode<T>(options) catch e { fail Invalid { file, problem: "{e}" } }
     visit(row) catch e {
       fail Invalid { file, problem: "line {reader.line}: {e.problem}" }
+    }
+  }
+}
+
+// An unknown column is ignored, so an optional one with the wrong capitals would silently be lost.
+fn check_headings(file: Str, headings: [Text], columns: [Text]) fails Invalid {
+  for heading in headings.map(name => name.trim()) {
+    column = heading.lower_ascii()
+    if column != heading and columns.has(column) {
+      fail Invalid { file, problem: "the heading {heading} has to be written as {column}" }
     }
   }
 }

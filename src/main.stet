@@ -34,11 +34,12 @@ data Options is cli.Cli {
 fn main() {
   options = cli.read<Options>("busfeed")
   tokens = config.tokens_from_env("BUS_TOKENS")
+  starts_at = options.start_at.map(start => start.moment())
   broker = Broker {
     tokens,
     dispatchers: read_dispatchers(tokens),
-    timetable: gtfs.load(options.timetable.path()),
-    clock_offset: options.start_at.map(start => start.moment() - Clock.now()) else 0s,
+    timetable: gtfs.load(options.timetable.path(), (starts_at else Clock.now()).seconds()),
+    clock_offset: starts_at.map(start => start - Clock.now()) else 0s,
   }
 
   Log.line("loaded {broker.timetable.trips.size} trips")

@@ -231,6 +231,13 @@ pub fn Timetable.runs_on(self, trip: Size, date: Date) -> Bool {
   @services[@trips[trip].service].runs_on(date)
 }
 
+// When the last run of all is due to end, or none if there are no runs.
+pub fn Timetable.last_end(self) -> Int? {
+  last_days =
+    @services.map(service => service.last_date().map(date => ServiceDay(date, @time_zone)))
+  @trips.filter_map(trip => last_days[trip.service].map(day => day.start + trip.end())).max()
+}
+
 // The trips that a block's vehicle runs on one date, in order.
 pub fn Timetable.block_on(self, block: Size, date: Date) -> List<Size> {
   @blocks[block].filter(trip => @runs_on(trip, date))
