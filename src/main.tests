@@ -883,6 +883,55 @@ test "an earlier bus becomes the next one once it's late enough, whatever the th
   })
 }
 
+// ## Buses that don't stop for riders
+
+// The example, with this pickup_type and drop_off_type for R1-0835 at one stop.
+fn feed_with_boarding(stop: Str, types: Str) -> gtfs.Feed {
+  var feed = samples.feed()
+  rows = (feed.get("stop_times.txt") else "").lines().map(row => {
+    if row.starts_with("trip_id") { return "{row},pickup_type,drop_off_type" }
+    if row.starts_with("R1-0835") and row.contains(stop) { "{row},{types}" } else { "{row},," }
+  })
+
+  feed["stop_times.txt"] = rows.join("\n")
+  feed
+}
+
+test "a display never hears of a bus that lets nobody on or off, though it's late, overdue or cancelled" {
+  with_desk(feed_with_boarding("HOSPITAL", "1,1"), starts_at: "08:47:00", () => {
+    shown: List<Str> = ["trip", "arrival", "cancelled", "overdue"]
+    expect send("hospital", watch_stop("HOSPITAL")) == [`{"type":"watching","watch":1}`]
+    expect fields(send("centro", watch_stop("CENTRO"))[1..], shown)
+      == ["R1-0835 09:00:00 false false"]
+
+    from_desk(report("R1-0835", 2, "approaching", "08:47:00"))
+    expect fields(notices("centro"), shown) == ["R1-0835 09:02:00 false false"]
+    wait(4m)
+    expect fields(notices("centro"), shown) == ["R1-0835 09:02:00 false true"]
+    from_desk(cancel("R1-0835"))
+    expect fields(notices("centro"), shown) == ["R1-0835 09:00:00 true false"]
+    expect notices("hospital") == []
+  })
+}
+
+test "a display hears of a bus that only lets riders on, or only lets them off" {
+  with_desk(feed_with_boarding("HOSPITAL", each("1,0", "0,1", "1,", ",1", "2,3")), () => {
+    expect times(send("display", watch_stop("HOSPITAL"))[1..], "arrival") == ["08:45:00"]
+  })
+}
+
+test "at a trip's first stop only getting on counts, and at its last only getting off" {
+  (stop, types, is_shown) = each(
+    ("UNIVERSIDAD", "0,1", true),
+    ("UNIVERSIDAD", "1,0", false),
+    ("CENTRO", "1,0", true),
+    ("CENTRO", "0,1", false),
+  )
+  with_desk(feed_with_boarding(stop, types), () => {
+    expect fields(send("display", watch_stop(stop))[1..], ["trip"]).has("R1-0835") == is_shown
+  })
+}
+
 // ## Time to spare
 
 // The same watch, with this JSON as its margin.
