@@ -254,6 +254,10 @@ fn Call.lets_on(self, wanted: WatchTransfer) -> Bool {
   @trip.route == wanted.to_route and @row().picks_up and not @is_last()
 }
 
+fn Call.is_for_riders(self) -> Bool {
+  (@row().drops_off and @index > 0) or (@row().picks_up and not @is_last())
+}
+
 fn Said.differs_from(self, other: Said, threshold: Int) -> Bool {
   (@flag, @cancelled, @overdue) != (other.flag, other.cancelled, other.overdue)
     or max((@arrival - other.arrival).abs(), (@departure - other.departure).abs()) >= threshold
@@ -345,7 +349,7 @@ pub fn Watch.notices(edit self, model: Model, now: Int) -> List<Message> {
 
 fn Watch.stop_notices(edit self, model: Model, wanted: WatchStop, now: Int) -> List<Message> {
   var notices = List<Message>()
-  for call in model.in_view(wanted.stop, now) {
+  for call in model.in_view(wanted.stop, now).filter(call => call.is_for_riders()) {
     truth = Said {
       arrival: call.arrival,
       departure: call.shown_departure(),

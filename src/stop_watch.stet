@@ -27,6 +27,13 @@ pub fn StopWatch.new(timetable: Timetable, request: WatchStop) -> StopWatch fail
 pub fn StopWatch.look(self, timetable: Timetable, fleet: Fleet, now: Int) -> List<Visit> {
   claim agree_on_each_id(result)
 
+  // **A display never shows a bus that lets nobody on or off at its stop.**
+  claim every visit in result {
+    timetable.line_of(visit.id) is some(line)
+      and line.stop == @stop
+      and (line.can_board or line.can_alight)
+  }
+
   // **They're the timetable's visits to this stop, with the fleet's times.**
   claim result.map(visit => visit.id) == timetable.visits_between(@stop, now - 43_200, now + 43_200)
   claim every visit in result { visit == fleet.look_up(timetable, visit.id, now) }
