@@ -1,7 +1,7 @@
 # Notes
 
 ## Open questions
-- **Should a margin count for a rider who stays on board?** The ticket that added `margin` counts it where the `walk` is 0, but that would break rule 10, and this rider doesn't get off. So it doesn't count for the bus that they're sitting on, whether that's the `to_trip` or the next bus. It counts for every other `walk` of 0.
+- **Should a display show a trip's first call if it has only `pickup_type` 1, or its last if it has only `drop_off_type` 1?** The ticket hides a call that has both, and says nothing of a trip's ends. But nobody gets off at a first stop or on at a last, so these calls let nobody on or off either, and by rule 18 they're hidden.
 
 ## Rules that must always hold
 1. **Time never runs backward along a trip.** A bus never leaves a stop before it gets there, or gets to a stop before it has left the one before. A cancelled call's times are the timetable's, and predict nothing.
@@ -21,6 +21,7 @@
 15. **My margin changes no predicted time, and nothing that another watch is told.**
 16. **Short of memory, the broker says `full` and keeps serving,** and a refused request changes nothing.
 17. **Watches get `full` soon enough to leave room for the buses' reports.**
+18. **My display never shows a bus that lets nobody on or off at my stop.**
 
 ## Other rules
 A run is a trip on one service day, and a call is one of its stops.
@@ -89,6 +90,7 @@ A run is a trip on one service day, and a call is one of its stops.
 - A watch covers the buses that are scheduled within 12 hours of now. A transfer with a scheduled wait of over 12 hours doesn't count as one.
 - A watch hears of a cancellation once the call is within its 12 hours, though a run can be cancelled 48 hours ahead.
 - A `margin`, like a `threshold`, has to be written as an integer, so `60.0`, `6e1` and `null` get `bad_request`.
+- A margin doesn't count for the bus that a rider is sitting on, whether that's the `to_trip` or the next bus. It counts for every other `walk` of 0.
 - A margin doesn't change which buses are paired. So a transfer that's too tight for it even by the timetable is broken, and like any broken one it's announced up to 12 hours ahead.
 - A broken transfer isn't paired again with a later bus. It keeps its `to_trip`, and names the next bus beside it.
 - Of two outgoing buses that are due in the same second, a transfer is to the one with the earlier service day, or else the one that's first in trips.txt.

@@ -23,7 +23,7 @@ pub fn StopWatch.new(timetable: Timetable, request: WatchStop) -> StopWatch fail
   StopWatch { stop: request.stop, threshold: request.threshold }
 }
 
-// Every visit to the stop that's within reach.
+// Every visit to the stop that's within reach, unless the bus only drives past.
 pub fn StopWatch.look(self, timetable: Timetable, fleet: Fleet, now: Int) -> List<Visit> {
   claim agree_on_each_id(result)
 
@@ -34,11 +34,14 @@ pub fn StopWatch.look(self, timetable: Timetable, fleet: Fleet, now: Int) -> Lis
       and (line.can_board or line.can_alight)
   }
 
-  // **They're the timetable's visits to this stop, with the fleet's times.**
-  claim result.map(visit => visit.id) == timetable.visits_between(@stop, now - 43_200, now + 43_200)
+  // **They're all the timetable's other visits to this stop, with the fleet's times.**
+  claim result.map(visit => visit.id)
+    == timetable.visits_between(@stop, now - 43_200, now + 43_200)
+      .filter(id => timetable.stop_time(id).can_board or timetable.stop_time(id).can_alight)
   claim every visit in result { visit == fleet.look_up(timetable, visit.id, now) }
 
   timetable.visits_between(@stop, now - reach, now + reach)
+    .filter(id => timetable.stop_time(id).serves_riders())
     .map(id => fleet.look_up(timetable, id, now))
 }
 

@@ -19,6 +19,8 @@ pub data StopTime {
   can_alight: Bool,
 }
 
+pub fn StopTime.serves_riders(self) -> Bool { @can_board or @can_alight }
+
 // Which way a trip goes along its route.
 pub type Direction = Int where 0 <= it <= 1
 
