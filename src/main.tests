@@ -883,6 +883,29 @@ test "an earlier bus becomes the next one once it's late enough, whatever the th
   })
 }
 
+test "a rider hears when the next bus becomes another call of the same run, whatever the threshold" {
+  feed = feed_with_trip("R2,weekdays,R2-LOOP,", [
+    "R2-LOOP,1,TERMINAL,08:10:00,08:10:00,1",
+    "R2-LOOP,2,MERCADO-SUR,08:20:00,08:20:00,1",
+    "R2-LOOP,3,AEROPUERTO,08:35:00,08:35:00,1",
+    "R2-LOOP,4,MERCADO-SUR,08:50:00,08:50:00,1",
+    "R2-LOOP,5,TERMINAL,09:00:00,09:00:00,1",
+  ])
+  with_desk(feed, starts_at: "08:25:00", () => {
+    shown: List<Str> = ["possible", "next_trip", "next_departure"]
+    from_desk(report("R1-0800", 2, "departed", "08:15:30"))
+    expect fields(send("rider", watch_transfer.replace("600", "3600"))[1..], shown)
+      == ["false R2-LOOP 08:50:00"]
+
+    from_desk(report("R2-LOOP", 2, "departed", "08:25:00"))
+    expect fields(notices("rider"), shown) == ["false R2-LOOP 08:25:00"]
+
+    // The bus has already made that call, so it isn't cancelled.
+    from_desk(cancel("R2-LOOP"))
+    expect notices("rider") == []
+  })
+}
+
 // ## Buses that don't stop for riders
 
 // The example, with this pickup_type and drop_off_type for R1-0835 at one stop.
