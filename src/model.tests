@@ -263,7 +263,7 @@ fn Said.differs_from(self, other: Said, threshold: Int) -> Bool {
     or max((@arrival - other.arrival).abs(), (@departure - other.departure).abs()) >= threshold
     or match (@next, other.next) {
       (some(a), some(b)) =>
-        (a.trip.id, a.day) != (b.trip.id, b.day) or (a.departure - b.departure).abs() >= threshold
+        a.key() != b.key() or (a.departure - b.departure).abs() >= threshold
       (none, none) => false
       else => true
     }

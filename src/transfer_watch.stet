@@ -364,13 +364,12 @@ fn TransferWatch.tell(edit self, transfer: Transfer, now: Int) -> Bool {
       <= transfer.outgoing.expected.departure
   }
 
-  // **Nor is anybody left counting on a cancelled bus,** in the transfer or as the next one.
+  // **Nor is anybody left counting on a cancelled bus,** in the transfer or as the next one. The
+  // very call that's on display has to be running, since a run's other calls may not be.
   claim if @told.get(id) is some(shown) {
     not (shown.is_possible and has_cancelled_call(transfer))
       and if shown.next is some(offered) {
-        transfer.next is some(next)
-          and not next.is_cancelled
-          and not changes_trip(offered.id, next.id)
+        transfer.next is some(next) and next.id == offered.id and not next.is_cancelled
       }
   }
 
@@ -561,8 +560,7 @@ spec fn has_same_status(a: Transfer, b: Transfer) -> Bool {
   a.is_possible == b.is_possible
     and has_cancelled_call(a) == has_cancelled_call(b)
     and has_overdue_call(a) == has_overdue_call(b)
-    and a.next?.id.trip == b.next?.id.trip
-    and a.next?.id.day == b.next?.id.day
+    and a.next?.id == b.next?.id
 }
 
 spec fn is_close(a: Transfer, b: Transfer, threshold: Int) -> Bool {
