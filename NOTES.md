@@ -14,7 +14,7 @@
 8. **A bus that reports a trip over an hour before it starts changes nothing on my display.**
 9. **Once a report is withdrawn, no prediction shows any trace of it.**
 10. **I'm never told that I'll miss the bus that I'm sitting on,** where its trip ends and its next one starts at the same stop, unless either call is cancelled.
-11. **I'm never told to count on a cancelled bus,** at a stop, in a transfer or as my next bus.
+11. **I'm never told to count on a cancelled bus,** at a stop, in a transfer or as my next bus, even one that calls at my stop twice.
 12. **Only a dispatcher can cancel a run or bring it back.**
 13. **Cancelling a run and then restoring it leaves every prediction as it was.**
 14. **Asking for a margin never makes a transfer possible that wouldn't be without it.**
@@ -80,7 +80,7 @@ A run is a trip on one service day, and a call is one of its stops.
 ### The next bus
 - It's the uncancelled outgoing call that's predicted to leave first, of those that the rider has time to walk to by the predicted times, with the watch's margin to spare. Being overdue or having left doesn't rule it out.
 - It has to suit the watch as in pairing, with the same walks and ties, but may be scheduled up to 12 hours before or after the rider's scheduled arrival.
-- The same trip on another service day counts as a change in `next_trip`. Another call of the same run doesn't.
+- The same trip on another service day counts as a change of next bus.
 
 ### Subscribers
 - Subscribers need no token, and share the connections with the buses. None is kept free for a bus.

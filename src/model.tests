@@ -262,8 +262,7 @@ fn Said.differs_from(self, other: Said, threshold: Int) -> Bool {
   (@flag, @cancelled, @overdue) != (other.flag, other.cancelled, other.overdue)
     or max((@arrival - other.arrival).abs(), (@departure - other.departure).abs()) >= threshold
     or match (@next, other.next) {
-      (some(a), some(b)) =>
-        a.key() != b.key() or (a.departure - b.departure).abs() >= threshold
+      (some(a), some(b)) => a.key() != b.key() or (a.departure - b.departure).abs() >= threshold
       (none, none) => false
       else => true
     }

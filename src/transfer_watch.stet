@@ -405,7 +405,7 @@ fn TransferWatch.has_moved(self, arrival: Int, departure: Int, to: Transfer) -> 
 
 fn TransferWatch.has_next_changed(self, shown: Visit?, next: Visit?) -> Bool {
   (some(from), some(to)) = (shown, next) else return shown != next
-  not is_same_run(from, to)
+  from.id != to.id
     or has_shifted(from.expected.departure, to.expected.departure, @request.threshold)
 }
 
