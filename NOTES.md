@@ -99,7 +99,8 @@ A run is a trip on one service day, and a call is one of its stops.
 - A client that has neither signed in nor subscribed is disconnected after a minute of silence, and any client that's being sent data and reads none of it for a minute is too.
 
 ### Memory
-- `full` comes after every other refusal. It's given even to a request that would add nothing, such as a repeated `cancel`.
+- A request gets `full` only if no other refusal applies, but it does even if it would add nothing, like a repeated `cancel`.
+- The broker never drops a subscriber to make room for a report.
 - A watch counts for the same memory from the start until its connection closes, even if another watches the same stop.
 - The log says that memory is short at most once a minute for each kind of thing that's refused.
 - A timetable that leaves no room still loads, and every client is then told `full`. If it takes nearly the whole limit or more, no client is answered at all.

@@ -1,4 +1,5 @@
 # Reviews
+The three bugs below have been fixed, and the owner has settled every question. Questions 6, 11 and 13 led to changes, and the rest stay as described. README.md and NOTES.md say what holds today.
 
 ## 2027-01-07, at 04680a5
 One narrow bug was found. Each case below was run on the built broker, with the example timetable unless it says otherwise, signed in as a dispatcher. Times are on 2027-01-07, at -06:00. A report is given as its trip, sequence, phase and time. "The transfer" is from R1 at MERCADO to R2 at MERCADO-SUR.

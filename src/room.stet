@@ -11,9 +11,11 @@ import ./timetable { Timetable }
 const max_percent_for_forecast = 75
 const max_percent_for_connection = 78
 
-// Watches have a share of the limit, and have to fit well below the forecasts' mark along with
-// those that buses have yet to start. What's between is for later reports, and for connections.
-const max_percent_of_watches = 33
+// How much of the limit all the watches may count for.
+const watches_share_percent = 33
+
+// How much may be in use once the watches have grown, and every vehicle has a forecast for the day.
+// The rest of the forecasts' room is left for later reports, and for more connections.
 const max_percent_for_watch = 65
 
 // A watch ends up remembering a notice for each call of a day. These were measured, with the spare
@@ -41,7 +43,7 @@ pub fn transfer_watch_bytes(calls: Int) -> Int { bytes_of_watch + calls * bytes_
 // `watch_bytes` is what all the watches would count for.
 pub fn fits_watches(watch_bytes: Int, calls_to_come: Int) -> Bool {
   needed = long_lived() + watch_bytes + calls_to_come * bytes_of_new_call
-  is_within(max_percent_of_watches, watch_bytes)
+  is_within(watches_share_percent, watch_bytes)
     and is_within(max_percent_for_watch, max(needed, in_use()))
 }
 
