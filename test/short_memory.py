@@ -9,12 +9,16 @@ EVENING = 19 * 3600
 
 
 async def run_clients():
+    # Every later display may be told `full`, so this one makes sure that a heartbeat is awaited.
+    first = await Client.connect()
+    assert await first.ask(type="watch_stop", stop=stop_name(0, 0)) == "watching"
+
     buses = await sign_in_buses()
     await expect({"ok"}, "reports", (
         client.depart(f"{bus}-13", 0, EVENING) for bus, client in buses.items()
     ))
 
-    displays, watching = [], []
+    displays, watching = [first], [first]
     for number in range(500):
         display = await Client.connect()
         reply = await display.ask(type="watch_stop", stop=stop_name(number % 100, number // 10))
@@ -27,7 +31,7 @@ async def run_clients():
         client.ask(type="cancel", trip=f"{bus}-6", date="2027-01-08")
         for bus, client in buses.items()
     ))
-    assert watching and replies["ok"] and replies["full"], "memory should run out partway"
+    assert replies["ok"] and replies["full"], "memory should run out partway"
 
     for display in watching:
         display.heartbeat.clear()
