@@ -241,7 +241,7 @@ test "a timetable that runs out while the broker is running doesn't stop it" {
     () => {
       _ = send("display", watch_stop("MERCADO"))
       wait(2m)
-      expect times(exchange("display", ""), "time").last() == "22:11:00"
+      expect fields(exchange("display", ""), ["time"]).last() == "22:11:00"
     },
   )
 }
@@ -394,11 +394,6 @@ fn notices(client: Str) -> List<Text> {
 
 fn is_heartbeat(line: Str) -> Bool { line.starts_with(`{"type":"heartbeat"`) }
 
-// Returns the time of day that each line has in this field.
-fn times(lines: [Text], field: Str) -> List<Text> {
-  lines.map(line => copy json.parse(line).at(field).text()[11..19])
-}
-
 fn watch_stop(stop: Str) -> Text { `{"type":"watch_stop","stop":"` + stop + `"}` }
 
 test "a display gets the timetable, and then a delay from the bus's previous trip" {
@@ -430,17 +425,17 @@ test "each watch has its own threshold" {
     _ = send("display", `{"type":"watch_stop","stop":"PARQUE","threshold":10}`)
     sign_in("bus")
     expect send("bus", report("R1-0800", 1, "departed", "08:00:10")) == [ok]
-    expect notices("display").map(line => json.parse(line).at("watch").int()) == [2]
+    expect fields(notices("display"), ["watch"]) == ["2"]
   })
 }
 
 test "a display that only listens stays connected, and gets heartbeats and later buses" {
   with_broker(() => {
-    expect times(send("display", watch_stop("MERCADO-SUR"))[1..], "arrival") == ["08:15:00"]
+    expect fields(send("display", watch_stop("MERCADO-SUR"))[1..], ["arrival"]) == ["08:15:00"]
     wait(1m)
-    expect times(exchange("display", ""), "time") == ["08:00:30", "08:01:00"]
+    expect fields(exchange("display", ""), ["time"]) == ["08:00:30", "08:01:00"]
     wait(45m)
-    expect times(notices("display"), "arrival") == ["09:45:00"]
+    expect fields(notices("display"), ["arrival"]) == ["09:45:00"]
   })
 }
 
@@ -482,7 +477,7 @@ test "when reports race with new watches and a lost one, every display ends on t
     }))
 
     for i in 3..5 {
-      expect times(heard[i][1..] + notices("display-{i}"), "arrival").last() == "08:05:40"
+      expect fields(heard[i][1..] + notices("display-{i}"), ["arrival"]).last() == "08:05:40"
     }
   })
 }
@@ -510,12 +505,18 @@ test "a trip takes reports from an hour before it leaves its first stop" {
   })
 }
 
-// Returns the values of these fields in each line, with times as times of day.
+// Returns the values that each line has for these fields, with spaces between them. A time on the
+// day of the tests is written as a time of day.
 fn fields(lines: [Text], names: [Str]) -> List<Text> {
   lines.map(line => {
-    members = line.trim_chars(ascii_set("\{}")).replace("\"", "").split(',').map(text => copy text)
-    values = names.flat_map(name => members.filter_map(text => copy text.strip_prefix("{name}:")))
-    values.join(" ").replace("2027-01-07T", "").replace("-06:00", "")
+    message = json.parse(line)
+    names
+      .filter_map(name => match message.at(name).value() {
+        :missing => none
+        :text(text) => copy text.trim_prefix("2027-01-07T").trim_suffix("-06:00")
+        else => message.at(name).json()
+      })
+      .join(" ")
   })
 }
 
@@ -538,13 +539,9 @@ test "a correction brings back the delay that a wrong trip hid" {
 const watch_transfer = `{"type":"watch_transfer","from_route":"R1","from_stop":"MERCADO",`
   + `"to_route":"R2","to_stop":"MERCADO-SUR","threshold":600}`
 
-fn verdicts(lines: [Text]) -> List<Bool> {
-  lines.map(line => json.parse(line).at("possible").bool())
-}
-
 test "a rider hears that a transfer broke by a second, and that the other bus's delay mended it" {
   with_broker(() => {
-    expect verdicts(send("rider", watch_transfer)[1..]) == [true]
+    expect fields(send("rider", watch_transfer)[1..], ["possible"]) == ["true"]
 
     sign_in("bus")
     expect send("bus", report("R1-0800", 1, "departed", "08:00:31")) == [ok]
@@ -555,11 +552,11 @@ test "a rider hears that a transfer broke by a second, and that the other bus's 
         + `"cancelled":false,"overdue":false,"next_trip":"R2-0935",`
         + `"next_departure":"2027-01-07T09:45:00-06:00"}`,
     ]
-    expect verdicts(send("latecomer", watch_transfer)[1..]) == [false]
+    expect fields(send("latecomer", watch_transfer)[1..], ["possible"]) == ["false"]
 
     wait(5m)
     expect send("bus", report("R2-0805", 1, "departed", "08:05:01")) == [ok]
-    expect verdicts(notices("rider")) == [true]
+    expect fields(notices("rider"), ["possible"]) == ["true"]
   })
 }
 
@@ -659,7 +656,7 @@ test "a rider who subscribes just as the transfer breaks hears of it once" {
         () => send("bus", report("R1-0800", 1, "departed", "08:00:31")),
       ),
     )
-    expect verdicts(heard[1..] + notices("rider")) is [false] | [true, false]
+    expect fields(heard[1..] + notices("rider"), ["possible"]) is ["false"] | ["true", "false"]
   })
 }
 
@@ -670,7 +667,7 @@ test "when both buses report at once, every rider ends on the verdict that the t
     early_rider = send("rider-2", watch_transfer)[1..]
 
     // The first bus is 31 seconds late, so the second has to be a second late too.
-    (leaves, is_possible) = each(("08:05:00", false), ("08:05:01", true))
+    (leaves, possible) = each(("08:05:00", "false"), ("08:05:01", "true"))
     heard = simulate(only: [], () => tasks.map_index(4, i => match i {
       0 => send("incoming", report("R1-0800", 1, "departed", "08:00:31"))
       1 => send("outgoing", report("R2-0805", 1, "departed", leaves))
@@ -679,8 +676,8 @@ test "when both buses report at once, every rider ends on the verdict that the t
     }))
 
     expect heard[0] == [ok] and heard[1] == [ok]
-    expect verdicts(early_rider + heard[2] + notices("rider-2")).last() == is_possible
-    expect verdicts(heard[3][1..] + notices("rider-3")).last() == is_possible
+    expect fields(early_rider + heard[2] + notices("rider-2"), ["possible"]).last() == possible
+    expect fields(heard[3][1..] + notices("rider-3"), ["possible"]).last() == possible
   })
 }
 
@@ -825,7 +822,7 @@ test "a bus whose run is cancelled under it goes on to its next, and then can't 
     shown: List<Str> = ["arrival", "possible", "cancelled", "next_trip"]
     from_desk(report("R1-0800", 1, "departed", "08:00:00"))
     from_desk(report("R1-0800", 3, "approaching", "08:40:00"))
-    expect times(send("display", watch_stop("HOSPITAL"))[1..], "arrival") == ["09:08:00"]
+    expect fields(send("display", watch_stop("HOSPITAL"))[1..], ["arrival"]) == ["09:08:00"]
     expect fields(send("rider", watch_transfer)[1..], shown) == ["08:40:00 false false R2-0935"]
 
     from_desk(cancel("R1-0800"))
@@ -939,7 +936,7 @@ test "a display never hears of a bus that lets nobody on or off, though it's lat
 
 test "a display hears of a bus that only lets riders on, or only lets them off" {
   with_desk(feed_with_boarding("HOSPITAL", each("1,0", "0,1", "1,", ",1", "2,3")), () => {
-    expect times(send("display", watch_stop("HOSPITAL"))[1..], "arrival") == ["08:45:00"]
+    expect fields(send("display", watch_stop("HOSPITAL"))[1..], ["arrival"]) == ["08:45:00"]
   })
 }
 
@@ -993,8 +990,8 @@ test "a margin may use up all the time that's to spare, and a second more breaks
 
 test "a delay that cuts into a margin is announced to that watch alone, whatever the threshold" {
   with_desk(starts_at: "08:01:00", () => {
-    expect verdicts(send("rider", with_margin("20", watch_verdict))[1..]) == [true]
-    expect verdicts(send("rider", watch_verdict)[1..]) == [true]
+    expect fields(send("rider", with_margin("20", watch_verdict))[1..], ["possible"]) == ["true"]
+    expect fields(send("rider", watch_verdict)[1..], ["possible"]) == ["true"]
 
     from_desk(report("R1-0800", 1, "departed", "08:00:10"))
     expect notices("rider") == []
@@ -1006,7 +1003,7 @@ test "a delay that cuts into a margin is announced to that watch alone, whatever
 
 test "a transfer is mended once the other bus is late enough to leave the margin" {
   with_desk(starts_at: "08:07:00", () => {
-    expect verdicts(send("rider", with_margin("120", watch_verdict))[1..]) == [false]
+    expect fields(send("rider", with_margin("120", watch_verdict))[1..], ["possible"]) == ["false"]
 
     from_desk(report("R2-0805", 1, "departed", "08:06:29"))
     expect notices("rider") == []
@@ -1267,7 +1264,7 @@ test "a display that stops reading holds up nobody, and then catches up" {
       expect send("bus", report("R1-0800", 1, "at_stop", "08:00:{second.zero_pad(2)}")) == [ok]
     }
 
-    heard = times(notices("slow"), "arrival")
+    heard = fields(notices("slow"), ["arrival"])
     expect heard.size < 20 * 100
     expect heard.last_items(100).all(time => time == "08:05:20")
   })
@@ -1280,10 +1277,10 @@ test "after a crash, a bus's next report restores its delay" {
     kill()
     start([])
 
-    expect verdicts(send("rider", watch_transfer)[1..]) == [true]
+    expect fields(send("rider", watch_transfer)[1..], ["possible"]) == ["true"]
     sign_in("bus again")
     expect send("bus again", report("R1-0800", 1, "departed", "08:00:31")) == [ok]
-    expect verdicts(notices("rider")) == [false]
+    expect fields(notices("rider"), ["possible"]) == ["false"]
   })
 }
 
@@ -1292,6 +1289,6 @@ test "a cancellation doesn't survive a restart" {
     from_desk(cancel("R1-0800"))
     kill()
     start([])
-    expect verdicts(send("rider", watch_transfer)[1..]) == [true]
+    expect fields(send("rider", watch_transfer)[1..], ["possible"]) == ["true"]
   })
 }
