@@ -10,12 +10,14 @@ import server/scenarios {
 }
 import ./protocol { Refusal }
 import ./samples
+import ./scenes/requests {
+  cancel, never_reached, ping, report, restore, signing_in, watch_stop, watch_transfer,
+}
 
 with scenarios
 
 const token = "0123456789abcdef"
 const ok = `{"type":"ok"}`
-const ping = `{"type":"ping"}`
 
 // In a rehearsal, the broker's clock starts on Thursday 7 January 2027.
 fn with_broker(
@@ -54,17 +56,7 @@ fn exchange(client: Str, text: Str) -> List<Text> {
   write_bytes(client, text, 1s).bytes().utf8_lossy().lines().map(line => copy line)
 }
 
-fn signing_in(secret: Str) -> Text { `{"type":"sign_in","token":"` + secret + `"}` }
-
 fn sign_in(bus: Str) { expect send(bus, signing_in(token)) == [ok] }
-
-// A local time on the day of the tests, as JSON.
-fn at(clock: Str) -> Text { "\"2027-01-07T{clock}-06:00\"" }
-
-fn report(trip: Str, sequence: Int, phase: Str, clock: Str) -> Text {
-  fields = "\"trip\":\"{trip}\",\"sequence\":{sequence},\"phase\":\"{phase}\",\"time\":{at(clock)}"
-  "\{\"type\":\"report\",{fields}}"
-}
 
 // Returns the code of the error that the request gets.
 fn refusal(client: Str, request: Str) -> Text {
@@ -260,7 +252,7 @@ test "only a bus that has signed in may report" {
 
 test "a wrong token closes the connection" {
   with_broker(() => {
-    reply = write_bytes("stranger", `{"type":"sign_in","token":"guess"}` + "\n{ping}\n", 1s)
+    reply = write_bytes("stranger", "{signing_in("guess")}\n{ping}\n", 1s)
     expect reply.bytes() == Refusal.bad_token.message().line()
     expect reply.is_closed()
   })
@@ -351,7 +343,7 @@ fn seen_by_stranger(tokens: Str) -> List<Text> {
       report("R1-0800", 1, "departed", "08:00:00"),
       watch_stop("MERCADO"),
       watch_stop("NOWHERE"),
-      watch_transfer,
+      watch_transfer(),
       signing_in("0123456789abcdeX"),
     ] {
       seen.append(send("stranger", request))
@@ -375,7 +367,7 @@ test "a refused report leaves the connection open" {
     expect refusal("bus", report("R9", 1, "departed", "08:00:00")) == "unknown_trip"
     expect refusal("bus", report("R1-0800", 2, "at_stop", "08:05:00")) == "bad_time"
     for year in ["0000", "9999"] {
-      request = report("R1-0800", 2, "at_stop", "08:05:00").replace("2027", year)
+      request = report("R1-0800", 2, "at_stop", "08:05:00", date: "{year}-01-07")
       expect refusal("bus", request) == "bad_time"
     }
 
@@ -393,8 +385,6 @@ fn notices(client: Str) -> List<Text> {
 }
 
 fn is_heartbeat(line: Str) -> Bool { line.starts_with(`{"type":"heartbeat"`) }
-
-fn watch_stop(stop: Str) -> Text { `{"type":"watch_stop","stop":"` + stop + `"}` }
 
 test "a display gets the timetable, and then a delay from the bus's previous trip" {
   with_broker(() => {
@@ -422,7 +412,7 @@ test "a display gets the timetable, and then a delay from the bus's previous tri
 test "each watch has its own threshold" {
   with_broker(() => {
     _ = send("display", watch_stop("PARQUE"))
-    _ = send("display", `{"type":"watch_stop","stop":"PARQUE","threshold":10}`)
+    _ = send("display", watch_stop("PARQUE", threshold: 10))
     sign_in("bus")
     expect send("bus", report("R1-0800", 1, "departed", "08:00:10")) == [ok]
     expect fields(notices("display"), ["watch"]) == ["2"]
@@ -453,7 +443,7 @@ test "in service, the broker goes by the machine's clock" {
 test "a watch needs a real stop, a threshold of a second or more, and room" {
   with_broker(() => {
     expect refusal("a", watch_stop("NOWHERE")) == "unknown_stop"
-    expect refusal("b", `{"type":"watch_stop","stop":"PARQUE","threshold":0}`) == "bad_request"
+    expect refusal("b", watch_stop("PARQUE", threshold: 0)) == "bad_request"
 
     replies = exchange("a", "{watch_stop("PARQUE")}\n".repeat(100))
     expect replies.has(`{"type":"watching","watch":100}`)
@@ -473,7 +463,7 @@ test "when reports race with new watches and a lost one, every display ends on t
         close("gone")
         []
       }
-      else => send("display-{i}", `{"type":"watch_stop","stop":"PARQUE","threshold":1}`)
+      else => send("display-{i}", watch_stop("PARQUE", threshold: 1))
     }))
 
     for i in 3..5 {
@@ -536,12 +526,9 @@ test "a correction brings back the delay that a wrong trip hid" {
 
 // ## Transfers
 
-const watch_transfer = `{"type":"watch_transfer","from_route":"R1","from_stop":"MERCADO",`
-  + `"to_route":"R2","to_stop":"MERCADO-SUR","threshold":600}`
-
 test "a rider hears that a transfer broke by a second, and that the other bus's delay mended it" {
   with_broker(() => {
-    expect fields(send("rider", watch_transfer)[1..], ["possible"]) == ["true"]
+    expect fields(send("rider", watch_transfer())[1..], ["possible"]) == ["true"]
 
     sign_in("bus")
     expect send("bus", report("R1-0800", 1, "departed", "08:00:31")) == [ok]
@@ -552,7 +539,7 @@ test "a rider hears that a transfer broke by a second, and that the other bus's 
         + `"cancelled":false,"overdue":false,"next_trip":"R2-0935",`
         + `"next_departure":"2027-01-07T09:45:00-06:00"}`,
     ]
-    expect fields(send("latecomer", watch_transfer)[1..], ["possible"]) == ["false"]
+    expect fields(send("latecomer", watch_transfer())[1..], ["possible"]) == ["false"]
 
     wait(5m)
     expect send("bus", report("R2-0805", 1, "departed", "08:05:01")) == [ok]
@@ -562,14 +549,14 @@ test "a rider hears that a transfer broke by a second, and that the other bus's 
 
 test "a transfer with no walking time can't be watched" {
   with_broker(() => {
-    expect refusal("rider", watch_transfer.replace("MERCADO-SUR", "TERMINAL")) == "no_walk"
+    expect refusal("rider", watch_transfer(to_stop: "TERMINAL")) == "no_walk"
   })
 }
 
 test "a transfer that's forbidden throughout a station can't be watched" {
   var feed = samples.feed_with("transfers.txt", "270", "270\nESTACION,ESTACION,3,")
   feed["stops.txt"] = samples.stops
-  with_broker(feed, () => { expect refusal("rider", watch_transfer) == "no_walk" })
+  with_broker(feed, () => { expect refusal("rider", watch_transfer()) == "no_walk" })
 }
 
 // The example, with its trips in direction 0, and one more of R2 that goes back the other way.
@@ -595,15 +582,12 @@ fn two_way_feed() -> gtfs.Feed {
   feed
 }
 
-fn toward(direction: Str) -> Text {
-  watch_transfer.replace(`"threshold":600`, `"to_direction":` + direction)
-}
-
 test "a rider who gives a direction isn't sent to a bus that goes the other way" {
   with_broker(two_way_feed(), starts_at: "08:03:00", () => {
     sign_in("bus")
-    expect send("one way", toward("0"))[0] == `{"type":"watching","watch":1}`
-    _ = send("any way", watch_transfer.replace(`,"threshold":600`, ""))
+    expect send("one way", watch_transfer(to_direction: 0, threshold: none))[0]
+      == `{"type":"watching","watch":1}`
+    _ = send("any way", watch_transfer(threshold: none))
     expect send("bus", report("R2-back", 1, "departed", "07:55:00")) == [ok]
     expect send("bus", report("R1-0800", 1, "departed", "08:03:00")) == [ok]
 
@@ -615,9 +599,10 @@ test "a rider who gives a direction isn't sent to a bus that goes the other way"
 
 test "a direction is 0 or 1, and some trip has to have it" {
   with_broker(() => {
-    expect refusal("rider", toward(each("0", "1"))) == "not_served"
+    expect refusal("rider", watch_transfer(to_direction: each(0, 1))) == "not_served"
     for number in ["2", "-1", "0.5"] {
-      expect refusal("rider {number}", toward(number)) == "bad_request"
+      request = watch_transfer(extra: `"to_direction":` + number)
+      expect refusal("rider {number}", request) == "bad_request"
     }
   })
 }
@@ -629,13 +614,14 @@ fn through_feed(transfer: Str) -> gtfs.Feed {
   feed
 }
 
-const watch_through = `{"type":"watch_transfer","from_route":"R1","from_stop":"UNIVERSIDAD",`
-  + `"to_route":"R3","to_stop":"UNIVERSIDAD"}`
+fn watch_through(margin: Int? = none) -> Text {
+  watch_transfer("UNIVERSIDAD", "R3", "UNIVERSIDAD", margin: margin, threshold: none)
+}
 
 test "a rider who stays on board has no walk, however long the timetable's is" {
   with_broker(through_feed(each("2,120", "2,600")), starts_at: "08:19:00", () => {
     sign_in("bus")
-    _ = send("rider", watch_through)
+    _ = send("rider", watch_through())
     expect send("bus", report("R1-0800", 3, "departed", "08:19:00")) == [ok]
     expect fields(notices("rider"), ["to_trip", "arrival", "departure", "walk", "possible"])
       == ["R1-0835 08:37:00 08:37:00 0 true"]
@@ -643,7 +629,7 @@ test "a rider who stays on board has no walk, however long the timetable's is" {
 }
 
 test "a forbidden transfer can't be watched, even if riders could stay on board" {
-  with_broker(through_feed("3,"), () => { expect refusal("rider", watch_through) == "no_walk" })
+  with_broker(through_feed("3,"), () => { expect refusal("rider", watch_through()) == "no_walk" })
 }
 
 test "a rider who subscribes just as the transfer breaks hears of it once" {
@@ -652,7 +638,7 @@ test "a rider who subscribes just as the transfer breaks hears of it once" {
     (heard, _) = simulate(
       only: [],
       () => tasks.all(
-        () => send("rider", watch_transfer),
+        () => send("rider", watch_transfer()),
         () => send("bus", report("R1-0800", 1, "departed", "08:00:31")),
       ),
     )
@@ -664,7 +650,7 @@ test "when both buses report at once, every rider ends on the verdict that the t
   with_broker(() => {
     for bus in ["incoming", "outgoing"] { sign_in(bus) }
     wait(5m)
-    early_rider = send("rider-2", watch_transfer)[1..]
+    early_rider = send("rider-2", watch_transfer())[1..]
 
     // The first bus is 31 seconds late, so the second has to be a second late too.
     (leaves, possible) = each(("08:05:00", "false"), ("08:05:01", "true"))
@@ -672,7 +658,7 @@ test "when both buses report at once, every rider ends on the verdict that the t
       0 => send("incoming", report("R1-0800", 1, "departed", "08:00:31"))
       1 => send("outgoing", report("R2-0805", 1, "departed", leaves))
       2 => notices("rider-2")
-      else => send("rider-3", watch_transfer)
+      else => send("rider-3", watch_transfer())
     }))
 
     expect heard[0] == [ok] and heard[1] == [ok]
@@ -692,12 +678,6 @@ fn with_desk(feed: gtfs.Feed = samples.feed(), starts_at: Str = "08:00:00", scen
 }
 
 fn from_desk(request: Str) { expect send("desk", request) == [ok] }
-
-fn cancel(trip: Str, date: Str = "2027-01-07") -> Text {
-  "\{\"type\":\"cancel\",\"trip\":\"{trip}\",\"date\":\"{date}\"}"
-}
-
-fn restore(trip: Str) -> Text { cancel(trip).replace("cancel", "restore") }
 
 const desk_token = "fedcba9876543210"
 const fleet_and_desk = "fleet:{token},desk:{desk_token}"
@@ -773,7 +753,7 @@ test "a stop and a transfer hear that a run is cancelled, and that it's restored
     at_stop: List<Str> = ["trip", "departure", "cancelled", "live"]
     in_transfer: List<Str> = ["to_trip", "possible", "cancelled", "next_trip", "next_departure"]
     _ = send("display", watch_stop("MERCADO-SUR"))
-    _ = send("rider", watch_transfer)
+    _ = send("rider", watch_transfer())
 
     from_desk(cancel("R2-0805"))
     expect fields(notices("display"), at_stop) == ["R2-0805 08:15:00 true false"]
@@ -823,7 +803,7 @@ test "a bus whose run is cancelled under it goes on to its next, and then can't 
     from_desk(report("R1-0800", 1, "departed", "08:00:00"))
     from_desk(report("R1-0800", 3, "approaching", "08:40:00"))
     expect fields(send("display", watch_stop("HOSPITAL"))[1..], ["arrival"]) == ["09:08:00"]
-    expect fields(send("rider", watch_transfer)[1..], shown) == ["08:40:00 false false R2-0935"]
+    expect fields(send("rider", watch_transfer())[1..], shown) == ["08:40:00 false false R2-0935"]
 
     from_desk(cancel("R1-0800"))
     expect fields(notices("display"), ["arrival", "delay"]) == ["08:50:00 300"]
@@ -837,7 +817,7 @@ test "a bus whose run is cancelled under it goes on to its next, and then can't 
 
 test "a rider can't stay on board to or from a cancelled run" {
   with_desk(through_feed("2,120"), () => {
-    _ = send("rider", watch_through)
+    _ = send("rider", watch_through())
     from_desk(cancel(each("R1-0800", "R1-0835")))
     expect fields(notices("rider"), ["to_trip", "walk", "possible", "cancelled"])
       == ["R1-0835 0 false true"]
@@ -869,7 +849,7 @@ test "an earlier bus becomes the next one once it's late enough, whatever the th
   ])
   with_desk(feed, starts_at: "08:15:00", () => {
     from_desk(report("R1-0800", 2, "departed", "08:15:00"))
-    first = send("rider", watch_transfer.replace("600", "99999"))[1..]
+    first = send("rider", watch_transfer(threshold: never_reached))[1..]
     expect fields(first, ["arrival", "possible", "next_trip"]) == ["08:20:00 false R2-0935"]
 
     from_desk(report("R2-0750", 1, "at_stop", "08:14:29"))
@@ -891,7 +871,7 @@ test "a rider hears when the next bus becomes another call of the same run, what
   with_desk(feed, starts_at: "08:25:00", () => {
     shown: List<Str> = ["possible", "next_trip", "next_departure"]
     from_desk(report("R1-0800", 2, "departed", "08:15:30"))
-    expect fields(send("rider", watch_transfer.replace("600", "3600"))[1..], shown)
+    expect fields(send("rider", watch_transfer(threshold: 3_600))[1..], shown)
       == ["false R2-LOOP 08:50:00"]
 
     from_desk(report("R2-LOOP", 2, "departed", "08:25:00"))
@@ -954,14 +934,6 @@ test "at a trip's first stop only getting on counts, and at its last only gettin
 
 // ## Time to spare
 
-// The same watch, with this JSON as its margin.
-fn with_margin(margin: Str, watch: Str = watch_transfer) -> Text {
-  watch.replace("}", ",\"margin\":{margin}}")
-}
-
-// The transfer, with a threshold that no shift reaches.
-const watch_verdict = watch_transfer.replace("600", "99999")
-
 const advice: List<Str> = ["to_trip", "walk", "possible", "next_trip", "next_departure"]
 
 // What a new watch is first told.
@@ -971,7 +943,7 @@ test "a margin may use up all the time that's to spare, and a second more breaks
   with_desk(() => {
     both = `"from_trip":"R1-0800","date":"2027-01-07","sequence":3,"to_trip":"R2-0805",`
       + `"arrival":"2027-01-07T08:10:00-06:00","departure":"2027-01-07T08:15:00-06:00","walk":270,`
-    for index, watch in [copy watch_transfer, with_margin("0"), with_margin("30")] {
+    for index, watch in [watch_transfer(), watch_transfer(margin: 0), watch_transfer(margin: 30)] {
       expect send("rider", watch)[1..] == [
         `{"type":"transfer","watch":`
           + "{index + 1},{both}"
@@ -979,7 +951,7 @@ test "a margin may use up all the time that's to spare, and a second more breaks
       ]
     }
 
-    expect send("rider", with_margin("31"))[1..] == [
+    expect send("rider", watch_transfer(margin: 31))[1..] == [
       `{"type":"transfer","watch":4,`
         + both
         + `"possible":false,"cancelled":false,"overdue":false,`
@@ -990,8 +962,11 @@ test "a margin may use up all the time that's to spare, and a second more breaks
 
 test "a delay that cuts into a margin is announced to that watch alone, whatever the threshold" {
   with_desk(starts_at: "08:01:00", () => {
-    expect fields(send("rider", with_margin("20", watch_verdict))[1..], ["possible"]) == ["true"]
-    expect fields(send("rider", watch_verdict)[1..], ["possible"]) == ["true"]
+    expect fields(send("rider", watch_transfer(margin: 20, threshold: never_reached))[1..], [
+      "possible",
+    ]) == ["true"]
+    expect fields(send("rider", watch_transfer(threshold: never_reached))[1..], ["possible"])
+      == ["true"]
 
     from_desk(report("R1-0800", 1, "departed", "08:00:10"))
     expect notices("rider") == []
@@ -1003,7 +978,9 @@ test "a delay that cuts into a margin is announced to that watch alone, whatever
 
 test "a transfer is mended once the other bus is late enough to leave the margin" {
   with_desk(starts_at: "08:07:00", () => {
-    expect fields(send("rider", with_margin("120", watch_verdict))[1..], ["possible"]) == ["false"]
+    expect fields(send("rider", watch_transfer(margin: 120, threshold: never_reached))[1..], [
+      "possible",
+    ]) == ["false"]
 
     from_desk(report("R2-0805", 1, "departed", "08:06:29"))
     expect notices("rider") == []
@@ -1022,9 +999,9 @@ test "the next bus has to leave the margin too" {
   with_desk(feed, starts_at: "08:15:00", () => {
     shown: List<Str> = ["arrival", "to_trip", "possible", "next_trip", "next_departure"]
     from_desk(report("R1-0800", 2, "departed", "08:15:00"))
-    expect fields(send("rider", with_margin("330"))[1..], shown)
+    expect fields(send("rider", watch_transfer(margin: 330))[1..], shown)
       == ["08:20:00 R2-0805 false R2-0820 08:30:00"]
-    expect fields(send("rider", with_margin("331"))[1..], shown)
+    expect fields(send("rider", watch_transfer(margin: 331))[1..], shown)
       == ["08:20:00 R2-0805 false R2-0935 09:45:00"]
   })
 }
@@ -1033,7 +1010,7 @@ test "a rider with the longest margin hears that the next bus is cancelled, and 
   with_desk(() => {
     shown: List<Str> = ["possible", "cancelled", "next_trip", "next_departure"]
     offered: List<Text> = ["false false R2-0935 09:45:00"]
-    expect fields(send("rider", with_margin("3600"))[1..], shown) == offered
+    expect fields(send("rider", watch_transfer(margin: 3600))[1..], shown) == offered
 
     from_desk(cancel("R2-0935"))
     expect fields(notices("rider"), shown) == ["false false"]
@@ -1046,15 +1023,15 @@ test "a margin counts for changing buses at one stop, where there's no walk" {
   var feed = samples.feed_with("stop_times.txt", "MERCADO-SUR", "MERCADO")
   feed["transfers.txt"] = "from_stop_id,to_stop_id,transfer_type,min_transfer_time\n"
   with_desk(feed, () => {
-    watch = watch_transfer.replace("MERCADO-SUR", "MERCADO")
-    expect first_advice(with_margin("300", watch)) == ["R2-0805 0 true"]
-    expect first_advice(with_margin("301", watch)) == ["R2-0805 0 false R2-0935 09:45:00"]
+    expect first_advice(watch_transfer(to_stop: "MERCADO", margin: 300)) == ["R2-0805 0 true"]
+    expect first_advice(watch_transfer(to_stop: "MERCADO", margin: 301))
+      == ["R2-0805 0 false R2-0935 09:45:00"]
   })
 }
 
 test "a rider who stays on board needs no margin" {
   with_desk(through_feed(each("2,0", "2,120")), starts_at: "08:19:00", () => {
-    expect first_advice(with_margin("3600", watch_through)) == ["R1-0835 0 true"]
+    expect first_advice(watch_through(margin: 3600)) == ["R1-0835 0 true"]
     from_desk(report("R1-0800", 3, "departed", "08:19:00"))
     expect fields(notices("rider"), ["arrival", "departure", "possible"])
       == ["08:37:00 08:37:00 true"]
@@ -1067,32 +1044,31 @@ test "a rider whose margin rules out a sooner bus is offered the one that they'r
   feed.get_or_insert("stop_times.txt", "")
     .add("R3-0832,1,UNIVERSIDAD,08:32:00,08:32:00,1\nR3-0832,2,CENTRO,08:50:00,08:50:00,1\n")
   with_desk(feed, () => {
-    expect first_advice(with_margin("120", watch_through)) == ["R3-0832 0 true"]
-    expect first_advice(with_margin(each("121", "3600"), watch_through))
+    expect first_advice(watch_through(margin: 120)) == ["R3-0832 0 true"]
+    expect first_advice(watch_through(margin: each(121, 3600)))
       == ["R3-0832 0 false R1-0835 08:35:00"]
   })
 }
 
 test "a transfer that's too tight by the timetable is announced hours ahead" {
   with_desk(starts_at: "00:00:00", () => {
-    expect first_advice(with_margin("30")) == []
-    expect first_advice(with_margin("31")) == ["R2-0805 270 false R2-0935 09:45:00"]
+    expect first_advice(watch_transfer(margin: 30)) == []
+    expect first_advice(watch_transfer(margin: 31)) == ["R2-0805 270 false R2-0935 09:45:00"]
   })
 }
 
 test "when a report races with watches that have other margins, each rider gets their own verdict" {
   with_desk(starts_at: "08:01:00", () => {
-    margins: List<Str> = ["0", "19", "20"]
+    margins = [0, 19, 20]
     heard = simulate(only: [], () => tasks.map_index(4, i => match margins.get(i) {
-      some(margin) =>
-        send("rider {margin}", with_margin(margin, watch_transfer.replace("600", "1")))
+      some(margin) => send("rider {margin}", watch_transfer(margin: margin, threshold: 1))
       none => send("desk", report("R1-0800", 1, "departed", "08:00:11"))
     }))
 
     for i, margin in margins {
       expect fields(heard[i] + notices("rider {margin}"), ["arrival", "departure", "possible"])
           .last()
-        == "08:10:11 08:15:00 {margin != "20"}"
+        == "08:10:11 08:15:00 {margin != 20}"
     }
   })
 }
@@ -1100,11 +1076,11 @@ test "when a report races with watches that have other margins, each rider gets 
 test "a margin is a whole number of seconds from 0 to 3600, and only a transfer has one" {
   with_desk(() => {
     request = each(
-      with_margin("-1"),
-      with_margin("3601"),
-      with_margin("1.5"),
-      with_margin(`"60"`),
-      with_margin("60", watch_stop("MERCADO")),
+      watch_transfer(margin: -1),
+      watch_transfer(margin: 3601),
+      watch_transfer(extra: `"margin":1.5`),
+      watch_transfer(extra: `"margin":"60"`),
+      watch_stop("MERCADO", extra: `"margin":60`),
     )
     reply = write_bytes("desk", "{request}\n", 1s)
     expect json.parse(reply.bytes()).at("code").text() == "bad_request"
@@ -1118,7 +1094,7 @@ test "a silent bus is overdue at each stop and transfer ahead of it, until it re
   with_desk(starts_at: "08:26:00", () => {
     shown: List<Str> = ["arrival", "departure", "cancelled", "overdue"]
     from_desk(report("R1-0800", 1, "departed", "08:00:00"))
-    watches: List<Text> = [watch_stop("MERCADO"), watch_stop("HOSPITAL"), watch_transfer]
+    watches: List<Text> = [watch_stop("MERCADO"), watch_stop("HOSPITAL"), watch_transfer()]
     silent = watches.flat_map(watch => copy send("rider", watch)[1..])
     expect fields(silent, shown) == [
       "08:10:00 08:12:00 false true",
@@ -1187,7 +1163,7 @@ test "short of memory, a watch gets `full`, and the connection keeps its other w
     _ = send("display", watch_stop("MERCADO-SUR"))
     runtime.simulate_memory_shortage(true)
     since = checkpoint()
-    expect refusal("display", each(watch_stop("TERMINAL"), watch_transfer)) == "full"
+    expect refusal("display", each(watch_stop("TERMINAL"), watch_transfer())) == "full"
     expect since.was_logged("memory is short, so new watches")
     expect refusal("display", watch_stop("NOWHERE")) == "unknown_stop"
 
@@ -1228,7 +1204,7 @@ fn is_open(client: Str) -> Bool { not write_bytes(client, "", 1s).is_closed() }
 test "a minute of silence disconnects a client, unless it's a bus or has a watch" {
   with_broker(() => {
     sign_in("bus")
-    _ = send("rider", watch_transfer)
+    _ = send("rider", watch_transfer())
     expect refusal("stranger", watch_stop("NOWHERE")) == "unknown_stop"
     wait(55s)
     expect is_open("stranger")
@@ -1242,7 +1218,7 @@ test "a minute of silence disconnects a client, unless it's a bus or has a watch
 
 test "a display that reads nothing for a minute is disconnected" {
   with_broker(() => {
-    _ = exchange("slow", (`{"type":"watch_stop","stop":"PARQUE","threshold":1}` + "\n").repeat(100))
+    _ = exchange("slow", "{watch_stop("PARQUE", threshold: 1)}\n".repeat(100))
     sign_in("bus")
     for second in 1..=5 {
       expect send("bus", report("R1-0800", 1, "at_stop", "08:00:{second.zero_pad(2)}")) == [ok]
@@ -1256,7 +1232,7 @@ test "a display that reads nothing for a minute is disconnected" {
 
 test "a display that stops reading holds up nobody, and then catches up" {
   with_broker(() => {
-    _ = exchange("slow", (`{"type":"watch_stop","stop":"PARQUE","threshold":1}` + "\n").repeat(100))
+    _ = exchange("slow", "{watch_stop("PARQUE", threshold: 1)}\n".repeat(100))
     sign_in("bus")
 
     // These make far more notices than the connection can hold.
@@ -1277,7 +1253,7 @@ test "after a crash, a bus's next report restores its delay" {
     kill()
     start([])
 
-    expect fields(send("rider", watch_transfer)[1..], ["possible"]) == ["true"]
+    expect fields(send("rider", watch_transfer())[1..], ["possible"]) == ["true"]
     sign_in("bus again")
     expect send("bus again", report("R1-0800", 1, "departed", "08:00:31")) == [ok]
     expect fields(notices("rider"), ["possible"]) == ["false"]
@@ -1289,6 +1265,6 @@ test "a cancellation doesn't survive a restart" {
     from_desk(cancel("R1-0800"))
     kill()
     start([])
-    expect fields(send("rider", watch_transfer)[1..], ["possible"]) == ["true"]
+    expect fields(send("rider", watch_transfer())[1..], ["possible"]) == ["true"]
   })
 }
