@@ -5,64 +5,18 @@ import runtime
 import tasks
 import time
 import zone
-import server/scenarios {
-  checkpoint, close, kill, send_sigterm, start, wait, write_bytes, write_file,
-}
+import server/scenarios { checkpoint, close, kill, send_sigterm, start, wait, write_bytes }
 import ./protocol { Refusal }
 import ./samples
+import ./scenes/broker {
+  desk_token, fleet_and_desk, from_desk, sign_in, token, try_to_start, with_broker, with_desk,
+}
+import ./scenes/clients { exchange, fields, is_open, notices, ok, refusal, send, subscribe }
 import ./scenes/requests {
   cancel, never_reached, ping, report, restore, signing_in, watch_stop, watch_transfer,
 }
 
 with scenarios
-
-const token = "0123456789abcdef"
-const ok = `{"type":"ok"}`
-
-// In a rehearsal, the broker's clock starts on Thursday 7 January 2027.
-fn with_broker(
-  feed: gtfs.Feed = samples.feed(),
-  tokens: Str = "fleet:" + token,
-  is_rehearsal: Bool = true,
-  starts_at: Str = "08:00:00",
-  dispatchers: Str? = none,
-  scenario: fn(),
-) {
-  var settings: List<Text> = [
-    "--listen",
-    "127.0.0.1:8090",
-    "--timetable",
-    "gtfs",
-    "BUS_TOKENS={tokens}",
-  ]
-  if dispatchers is some(names) { settings.push("DISPATCHERS={names}") }
-  if is_rehearsal {
-    settings.append(["--start-at", "2027-01-07T{starts_at}-06:00"])
-  }
-
-  files = feed.map((name, text) => ("gtfs/{name}", copy text.bytes))
-  scenarios.run(
-    main,
-    settings: settings.map(setting => setting[..]),
-    files: files.map(((path, bytes)) => (path[..], bytes[..])),
-    scenario,
-  )
-}
-
-// Sends a request on the named connection, which stays open, and returns the lines that arrive.
-fn send(client: Str, request: Str) -> List<Text> { exchange(client, "{request}\n") }
-
-fn exchange(client: Str, text: Str) -> List<Text> {
-  write_bytes(client, text, 1s).bytes().utf8_lossy().lines().map(line => copy line)
-}
-
-fn sign_in(bus: Str) { expect send(bus, signing_in(token)) == [ok] }
-
-// Returns the code of the error that the request gets.
-fn refusal(client: Str, request: Str) -> Text {
-  [reply] = send(client, request) else panic("there should be one reply")
-  json.parse(reply).at("code").text()
-}
 
 test "each request gets one reply, however it's split" {
   with_broker(() => {
@@ -101,34 +55,20 @@ test "a shutdown doesn't wait for an idle client" {
 }
 
 test "a misspelled holiday stops the broker from starting, and an unused extra day doesn't" {
-  for (exception_type, exit_codes) in [(2, [1][..]), (1, [])] {
-    with_broker(() => {
-      kill()
-      write_file(
-        "gtfs/calendar_dates.txt",
-        "service_id,date,exception_type\nweekdyas,20270107,{exception_type}\n",
-      )
-      since = checkpoint()
-      start([])
-      expect since.exit_codes() == exit_codes
-      expect since.was_logged("calendar_dates.txt: line 2: service weekdyas")
-        == (exception_type == 2)
-    })
-  }
+  (exception_type, is_refused) = each((2, true), (1, false))
+  var feed = samples.feed()
+  feed["calendar_dates.txt"] =
+    "service_id,date,exception_type\nweekdyas,20270107,{exception_type}\n"
+  expect starts(feed, "calendar_dates.txt: line 2: service weekdyas") == not is_refused
 }
 
-// Whether a broker starts on this feed at this local time. If it doesn't, it has to log `reason`.
+// Whether a broker starts on this feed at this local time. It has to log `reason` just if it
+// doesn't.
 fn starts(feed: gtfs.Feed, reason: Str, now: Str = "2027-01-07T08:00:00") -> Bool {
-  var has_started = false
-  with_broker(() => {
-    kill()
-    for name, text in feed { write_file("gtfs/{name}", text) }
-    since = checkpoint()
-    start(["--listen", "127.0.0.1:8090", "--timetable", "gtfs", "--start-at", "{now}-06:00"])
-    has_started = since.exit_codes().is_empty()
-    expect has_started or (since.exit_codes() == [1] and since.was_logged(reason))
-  })
-
+  outcome = try_to_start(feed, starts_at: "{now}-06:00")
+  has_started = outcome.exit_codes.is_empty()
+  expect has_started or outcome.exit_codes == [1]
+  expect outcome.log.contains(reason) == not has_started
   has_started
 }
 
@@ -367,7 +307,7 @@ test "a refused report leaves the connection open" {
     expect refusal("bus", report("R9", 1, "departed", "08:00:00")) == "unknown_trip"
     expect refusal("bus", report("R1-0800", 2, "at_stop", "08:05:00")) == "bad_time"
     for year in ["0000", "9999"] {
-      request = report("R1-0800", 2, "at_stop", "08:05:00", date: "{year}-01-07")
+      request = report("R1-0800", 2, "at_stop", "{year}-01-07T08:05:00-06:00")
       expect refusal("bus", request) == "bad_time"
     }
 
@@ -378,13 +318,6 @@ test "a refused report leaves the connection open" {
 }
 
 // ## Stops
-
-// Returns the notices that have arrived, without the heartbeats.
-fn notices(client: Str) -> List<Text> {
-  exchange(client, "").filter(line => not is_heartbeat(line))
-}
-
-fn is_heartbeat(line: Str) -> Bool { line.starts_with(`{"type":"heartbeat"`) }
 
 test "a display gets the timetable, and then a delay from the bus's previous trip" {
   with_broker(() => {
@@ -421,7 +354,7 @@ test "each watch has its own threshold" {
 
 test "a display that only listens stays connected, and gets heartbeats and later buses" {
   with_broker(() => {
-    expect fields(send("display", watch_stop("MERCADO-SUR"))[1..], ["arrival"]) == ["08:15:00"]
+    expect fields(subscribe("display", watch_stop("MERCADO-SUR")), ["arrival"]) == ["08:15:00"]
     wait(1m)
     expect fields(exchange("display", ""), ["time"]) == ["08:00:30", "08:01:00"]
     wait(45m)
@@ -430,7 +363,7 @@ test "a display that only listens stays connected, and gets heartbeats and later
 }
 
 test "in service, the broker goes by the machine's clock" {
-  with_broker(is_rehearsal: false, () => {
+  with_broker(starts_at: none, () => {
     started = Clock.now()
     _ = send("display", watch_stop("MERCADO"))
     wait(30s)
@@ -495,21 +428,6 @@ test "a trip takes reports from an hour before it leaves its first stop" {
   })
 }
 
-// Returns the values that each line has for these fields, with spaces between them. A time on the
-// day of the tests is written as a time of day.
-fn fields(lines: [Text], names: [Str]) -> List<Text> {
-  lines.map(line => {
-    message = json.parse(line)
-    names
-      .filter_map(name => match message.at(name).value() {
-        :missing => none
-        :text(text) => copy text.trim_prefix("2027-01-07T").trim_suffix("-06:00")
-        else => message.at(name).json()
-      })
-      .join(" ")
-  })
-}
-
 test "a correction brings back the delay that a wrong trip hid" {
   with_broker(starts_at: "08:14:00", () => {
     sign_in("bus")
@@ -528,7 +446,7 @@ test "a correction brings back the delay that a wrong trip hid" {
 
 test "a rider hears that a transfer broke by a second, and that the other bus's delay mended it" {
   with_broker(() => {
-    expect fields(send("rider", watch_transfer())[1..], ["possible"]) == ["true"]
+    expect fields(subscribe("rider", watch_transfer()), ["possible"]) == ["true"]
 
     sign_in("bus")
     expect send("bus", report("R1-0800", 1, "departed", "08:00:31")) == [ok]
@@ -539,7 +457,7 @@ test "a rider hears that a transfer broke by a second, and that the other bus's 
         + `"cancelled":false,"overdue":false,"next_trip":"R2-0935",`
         + `"next_departure":"2027-01-07T09:45:00-06:00"}`,
     ]
-    expect fields(send("latecomer", watch_transfer())[1..], ["possible"]) == ["false"]
+    expect fields(subscribe("latecomer", watch_transfer()), ["possible"]) == ["false"]
 
     wait(5m)
     expect send("bus", report("R2-0805", 1, "departed", "08:05:01")) == [ok]
@@ -650,7 +568,7 @@ test "when both buses report at once, every rider ends on the verdict that the t
   with_broker(() => {
     for bus in ["incoming", "outgoing"] { sign_in(bus) }
     wait(5m)
-    early_rider = send("rider-2", watch_transfer())[1..]
+    early_rider = subscribe("rider-2", watch_transfer())
 
     // The first bus is 31 seconds late, so the second has to be a second late too.
     (leaves, possible) = each(("08:05:00", "false"), ("08:05:01", "true"))
@@ -668,19 +586,6 @@ test "when both buses report at once, every rider ends on the verdict that the t
 }
 
 // ## Cancelling
-
-// Starts a broker on which the client "desk" has signed in as a dispatcher.
-fn with_desk(feed: gtfs.Feed = samples.feed(), starts_at: Str = "08:00:00", scenario: fn()) {
-  with_broker(feed, starts_at: starts_at, dispatchers: "fleet", () => {
-    sign_in("desk")
-    scenario()
-  })
-}
-
-fn from_desk(request: Str) { expect send("desk", request) == [ok] }
-
-const desk_token = "fedcba9876543210"
-const fleet_and_desk = "fleet:{token},desk:{desk_token}"
 
 test "only a dispatcher may cancel or restore a run" {
   with_broker(tokens: fleet_and_desk, dispatchers: "desk", () => {
@@ -715,13 +620,10 @@ test "without DISPATCHERS, nobody may cancel a run" {
 }
 
 test "an unknown dispatcher stops the broker from starting" {
-  with_broker(tokens: fleet_and_desk, () => {
-    kill()
-    since = checkpoint()
-    start(["DISPATCHERS={each("dsek", "desk,dsek", "desk:{desk_token}")}"])
-    expect since.exit_codes() == [2]
-    expect since.was_logged("DISPATCHERS") and not since.was_logged(desk_token)
-  })
+  names: Text = each("dsek", "desk,dsek", "desk:{desk_token}")
+  outcome = try_to_start(tokens: fleet_and_desk, dispatchers: names)
+  expect outcome.exit_codes == [2]
+  expect outcome.log.contains("DISPATCHERS") and not outcome.log.contains(desk_token)
 }
 
 test "a run has to be real and near to be cancelled, and repeating a request does no harm" {
@@ -786,7 +688,7 @@ test "a bus catches up by skipping a run, and is late again if that's restored" 
     shown: List<Str> = ["trip", "arrival", "delay", "cancelled"]
     late: List<Text> = ["R1-0835 09:08:00 1380 false", "R1-0905 09:38:00 1080 false"]
     from_desk(report("R1-0800", 3, "departed", "08:40:00"))
-    expect fields(send("display", watch_stop("HOSPITAL"))[1..], shown) == late
+    expect fields(subscribe("display", watch_stop("HOSPITAL")), shown) == late
 
     from_desk(cancel("R1-0835"))
     expect fields(notices("display"), shown)
@@ -802,8 +704,8 @@ test "a bus whose run is cancelled under it goes on to its next, and then can't 
     shown: List<Str> = ["arrival", "possible", "cancelled", "next_trip"]
     from_desk(report("R1-0800", 1, "departed", "08:00:00"))
     from_desk(report("R1-0800", 3, "approaching", "08:40:00"))
-    expect fields(send("display", watch_stop("HOSPITAL"))[1..], ["arrival"]) == ["09:08:00"]
-    expect fields(send("rider", watch_transfer())[1..], shown) == ["08:40:00 false false R2-0935"]
+    expect fields(subscribe("display", watch_stop("HOSPITAL")), ["arrival"]) == ["09:08:00"]
+    expect fields(subscribe("rider", watch_transfer()), shown) == ["08:40:00 false false R2-0935"]
 
     from_desk(cancel("R1-0800"))
     expect fields(notices("display"), ["arrival", "delay"]) == ["08:50:00 300"]
@@ -849,7 +751,7 @@ test "an earlier bus becomes the next one once it's late enough, whatever the th
   ])
   with_desk(feed, starts_at: "08:15:00", () => {
     from_desk(report("R1-0800", 2, "departed", "08:15:00"))
-    first = send("rider", watch_transfer(threshold: never_reached))[1..]
+    first = subscribe("rider", watch_transfer(threshold: never_reached))
     expect fields(first, ["arrival", "possible", "next_trip"]) == ["08:20:00 false R2-0935"]
 
     from_desk(report("R2-0750", 1, "at_stop", "08:14:29"))
@@ -871,7 +773,7 @@ test "a rider hears when the next bus becomes another call of the same run, what
   with_desk(feed, starts_at: "08:25:00", () => {
     shown: List<Str> = ["possible", "next_trip", "next_departure"]
     from_desk(report("R1-0800", 2, "departed", "08:15:30"))
-    expect fields(send("rider", watch_transfer(threshold: 3_600))[1..], shown)
+    expect fields(subscribe("rider", watch_transfer(threshold: 3_600)), shown)
       == ["false R2-LOOP 08:50:00"]
 
     from_desk(report("R2-LOOP", 2, "departed", "08:25:00"))
@@ -901,7 +803,7 @@ test "a display never hears of a bus that lets nobody on or off, though it's lat
   with_desk(feed_with_boarding("HOSPITAL", "1,1"), starts_at: "08:47:00", () => {
     shown: List<Str> = ["trip", "arrival", "cancelled", "overdue"]
     expect send("hospital", watch_stop("HOSPITAL")) == [`{"type":"watching","watch":1}`]
-    expect fields(send("centro", watch_stop("CENTRO"))[1..], shown)
+    expect fields(subscribe("centro", watch_stop("CENTRO")), shown)
       == ["R1-0835 09:00:00 false false"]
 
     from_desk(report("R1-0835", 2, "approaching", "08:47:00"))
@@ -916,7 +818,7 @@ test "a display never hears of a bus that lets nobody on or off, though it's lat
 
 test "a display hears of a bus that only lets riders on, or only lets them off" {
   with_desk(feed_with_boarding("HOSPITAL", each("1,0", "0,1", "1,", ",1", "2,3")), () => {
-    expect fields(send("display", watch_stop("HOSPITAL"))[1..], ["arrival"]) == ["08:45:00"]
+    expect fields(subscribe("display", watch_stop("HOSPITAL")), ["arrival"]) == ["08:45:00"]
   })
 }
 
@@ -928,7 +830,7 @@ test "at a trip's first stop only getting on counts, and at its last only gettin
     ("CENTRO", "0,1", false),
   )
   with_desk(feed_with_boarding(stop, types), () => {
-    expect fields(send("display", watch_stop(stop))[1..], ["trip"]).has("R1-0835") == is_shown
+    expect fields(subscribe("display", watch_stop(stop)), ["trip"]).has("R1-0835") == is_shown
   })
 }
 
@@ -937,21 +839,21 @@ test "at a trip's first stop only getting on counts, and at its last only gettin
 const advice: List<Str> = ["to_trip", "walk", "possible", "next_trip", "next_departure"]
 
 // What a new watch is first told.
-fn first_advice(watch: Str) -> List<Text> { fields(send("rider", watch)[1..], advice) }
+fn first_advice(watch: Str) -> List<Text> { fields(subscribe("rider", watch), advice) }
 
 test "a margin may use up all the time that's to spare, and a second more breaks the transfer" {
   with_desk(() => {
     both = `"from_trip":"R1-0800","date":"2027-01-07","sequence":3,"to_trip":"R2-0805",`
       + `"arrival":"2027-01-07T08:10:00-06:00","departure":"2027-01-07T08:15:00-06:00","walk":270,`
     for index, watch in [watch_transfer(), watch_transfer(margin: 0), watch_transfer(margin: 30)] {
-      expect send("rider", watch)[1..] == [
+      expect subscribe("rider", watch) == [
         `{"type":"transfer","watch":`
           + "{index + 1},{both}"
           + `"possible":true,"cancelled":false,"overdue":false}`,
       ]
     }
 
-    expect send("rider", watch_transfer(margin: 31))[1..] == [
+    expect subscribe("rider", watch_transfer(margin: 31)) == [
       `{"type":"transfer","watch":4,`
         + both
         + `"possible":false,"cancelled":false,"overdue":false,`
@@ -962,10 +864,10 @@ test "a margin may use up all the time that's to spare, and a second more breaks
 
 test "a delay that cuts into a margin is announced to that watch alone, whatever the threshold" {
   with_desk(starts_at: "08:01:00", () => {
-    expect fields(send("rider", watch_transfer(margin: 20, threshold: never_reached))[1..], [
+    expect fields(subscribe("rider", watch_transfer(margin: 20, threshold: never_reached)), [
       "possible",
     ]) == ["true"]
-    expect fields(send("rider", watch_transfer(threshold: never_reached))[1..], ["possible"])
+    expect fields(subscribe("rider", watch_transfer(threshold: never_reached)), ["possible"])
       == ["true"]
 
     from_desk(report("R1-0800", 1, "departed", "08:00:10"))
@@ -978,7 +880,7 @@ test "a delay that cuts into a margin is announced to that watch alone, whatever
 
 test "a transfer is mended once the other bus is late enough to leave the margin" {
   with_desk(starts_at: "08:07:00", () => {
-    expect fields(send("rider", watch_transfer(margin: 120, threshold: never_reached))[1..], [
+    expect fields(subscribe("rider", watch_transfer(margin: 120, threshold: never_reached)), [
       "possible",
     ]) == ["false"]
 
@@ -999,9 +901,9 @@ test "the next bus has to leave the margin too" {
   with_desk(feed, starts_at: "08:15:00", () => {
     shown: List<Str> = ["arrival", "to_trip", "possible", "next_trip", "next_departure"]
     from_desk(report("R1-0800", 2, "departed", "08:15:00"))
-    expect fields(send("rider", watch_transfer(margin: 330))[1..], shown)
+    expect fields(subscribe("rider", watch_transfer(margin: 330)), shown)
       == ["08:20:00 R2-0805 false R2-0820 08:30:00"]
-    expect fields(send("rider", watch_transfer(margin: 331))[1..], shown)
+    expect fields(subscribe("rider", watch_transfer(margin: 331)), shown)
       == ["08:20:00 R2-0805 false R2-0935 09:45:00"]
   })
 }
@@ -1010,7 +912,7 @@ test "a rider with the longest margin hears that the next bus is cancelled, and 
   with_desk(() => {
     shown: List<Str> = ["possible", "cancelled", "next_trip", "next_departure"]
     offered: List<Text> = ["false false R2-0935 09:45:00"]
-    expect fields(send("rider", watch_transfer(margin: 3600))[1..], shown) == offered
+    expect fields(subscribe("rider", watch_transfer(margin: 3600)), shown) == offered
 
     from_desk(cancel("R2-0935"))
     expect fields(notices("rider"), shown) == ["false false"]
@@ -1095,7 +997,7 @@ test "a silent bus is overdue at each stop and transfer ahead of it, until it re
     shown: List<Str> = ["arrival", "departure", "cancelled", "overdue"]
     from_desk(report("R1-0800", 1, "departed", "08:00:00"))
     watches: List<Text> = [watch_stop("MERCADO"), watch_stop("HOSPITAL"), watch_transfer()]
-    silent = watches.flat_map(watch => copy send("rider", watch)[1..])
+    silent = watches.flat_map(watch => copy subscribe("rider", watch))
     expect fields(silent, shown) == [
       "08:10:00 08:12:00 false true",
       "08:45:00 08:45:00 false true",
@@ -1113,7 +1015,7 @@ test "a silent bus is overdue at each stop and transfer ahead of it, until it re
 test "a display hears that a bus has become overdue by the next heartbeat" {
   with_desk(starts_at: "08:07:50", () => {
     from_desk(report("R1-0800", 1, "departed", "08:00:00"))
-    expect fields(send("display", watch_stop("MERCADO"))[1..], ["overdue"]) == ["false"]
+    expect fields(subscribe("display", watch_stop("MERCADO")), ["overdue"]) == ["false"]
     wait(30s)
     expect fields(exchange("display", ""), ["type", "overdue"]) == ["stop true", "heartbeat"]
   })
@@ -1122,7 +1024,7 @@ test "a display hears that a bus has become overdue by the next heartbeat" {
 test "a bus that's resting at its last stop isn't overdue" {
   with_desk(starts_at: "08:36:00", () => {
     from_desk(report("R1-0800", 4, "at_stop", "08:30:00"))
-    expect fields(send("display", watch_stop("HOSPITAL"))[1..], ["overdue"]) == ["false"]
+    expect fields(subscribe("display", watch_stop("HOSPITAL")), ["overdue"]) == ["false"]
   })
 }
 
@@ -1199,8 +1101,6 @@ test "short of memory, a new client is told `full` and closed, until there's roo
 
 // ## Slow clients and restarts
 
-fn is_open(client: Str) -> Bool { not write_bytes(client, "", 1s).is_closed() }
-
 test "a minute of silence disconnects a client, unless it's a bus or has a watch" {
   with_broker(() => {
     sign_in("bus")
@@ -1253,7 +1153,7 @@ test "after a crash, a bus's next report restores its delay" {
     kill()
     start([])
 
-    expect fields(send("rider", watch_transfer())[1..], ["possible"]) == ["true"]
+    expect fields(subscribe("rider", watch_transfer()), ["possible"]) == ["true"]
     sign_in("bus again")
     expect send("bus again", report("R1-0800", 1, "departed", "08:00:31")) == [ok]
     expect fields(notices("rider"), ["possible"]) == ["false"]
@@ -1265,6 +1165,6 @@ test "a cancellation doesn't survive a restart" {
     from_desk(cancel("R1-0800"))
     kill()
     start([])
-    expect fields(send("rider", watch_transfer())[1..], ["possible"]) == ["true"]
+    expect fields(subscribe("rider", watch_transfer()), ["possible"]) == ["true"]
   })
 }

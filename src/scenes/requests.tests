@@ -18,17 +18,22 @@ fn request(kind: Str, members: [Member], extra: Str? = none) -> Text {
   line + "}"
 }
 
+// The scenes write a time of day for a local time on Thursday 7 January 2027, and any other time in
+// full.
+pub fn in_full(time: Str) -> Text {
+  if time.has('T') { time } else { "2027-01-07T{time}-06:00" }
+}
+
 pub const ping = `{"type":"ping"}`
 
 pub fn signing_in(token: Str) -> Text { request("sign_in", [text("token", token)]) }
 
-// `clock` is a local time on `date`.
-pub fn report(trip: Str, sequence: Int, phase: Str, clock: Str, date: Str = "2027-01-07") -> Text {
+pub fn report(trip: Str, sequence: Int, phase: Str, time: Str) -> Text {
   request("report", [
     text("trip", trip),
     number("sequence", sequence),
     text("phase", phase),
-    text("time", "{date}T{clock}-06:00"),
+    text("time", in_full(time)),
   ])
 }
 
