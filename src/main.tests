@@ -7,13 +7,14 @@ import time
 import zone
 import server/scenarios { checkpoint, close, kill, send_sigterm, start, wait, write_bytes }
 import ./protocol { Refusal }
-import ./samples
+import ./samples { through_feed, with_trip }
 import ./scenes/broker {
   desk_token, fleet_and_desk, from_desk, sign_in, token, try_to_start, with_broker, with_desk,
 }
 import ./scenes/clients { exchange, fields, is_open, notices, ok, refusal, send, subscribe }
 import ./scenes/requests {
-  cancel, never_reached, ping, report, restore, signing_in, watch_stop, watch_transfer,
+  cancel, never_reached, ping, report, restore, signing_in, watch_stop, watch_through,
+  watch_transfer,
 }
 
 with scenarios
@@ -479,25 +480,20 @@ test "a transfer that's forbidden throughout a station can't be watched" {
 
 // The example, with its trips in direction 0, and one more of R2 that goes back the other way.
 fn two_way_feed() -> gtfs.Feed {
-  var feed = samples.feed_with(
-    "stop_times.txt",
-    "R2-0935,1,",
-    """
-      R2-back,1,AEROPUERTO,07:50:00,07:50:00,1
-      R2-back,2,MERCADO-SUR,08:14:30,08:14:30,1
-      R2-back,3,TERMINAL,08:25:00,08:25:00,1
-      R2-0935,1,
-      """,
-  )
+  var feed = samples.feed()
   feed["trips.txt"] = """
     route_id,service_id,trip_id,block_id,direction_id
     R1,weekdays,R1-0800,bus-1,0
     R1,weekdays,R1-0835,bus-1,0
     R2,weekdays,R2-0805,bus-2,0
     R2,weekdays,R2-0935,bus-3,0
-    R2,weekdays,R2-back,,1
+
     """
-  feed
+  with_trip(feed, "R2,weekdays,R2-back,,1", [
+    "R2-back,1,AEROPUERTO,07:50:00,07:50:00,1",
+    "R2-back,2,MERCADO-SUR,08:14:30,08:14:30,1",
+    "R2-back,3,TERMINAL,08:25:00,08:25:00,1",
+  ])
 }
 
 test "a rider who gives a direction isn't sent to a bus that goes the other way" {
@@ -523,17 +519,6 @@ test "a direction is 0 or 1, and some trip has to have it" {
       expect refusal("rider {number}", request) == "bad_request"
     }
   })
-}
-
-// The example, in which R1-0800's bus goes on as route R3, with this row for changing there.
-fn through_feed(transfer: Str) -> gtfs.Feed {
-  var feed = samples.feed_with("trips.txt", "R1,weekdays,R1-0835", "R3,weekdays,R1-0835")
-  feed.get_or_insert("transfers.txt", "").add("UNIVERSIDAD,UNIVERSIDAD,{transfer}\n")
-  feed
-}
-
-fn watch_through(margin: Int? = none) -> Text {
-  watch_transfer("UNIVERSIDAD", "R3", "UNIVERSIDAD", margin: margin, threshold: none)
 }
 
 test "a rider who stays on board has no walk, however long the timetable's is" {
@@ -672,16 +657,8 @@ test "a stop and a transfer hear that a run is cancelled, and that it's restored
   })
 }
 
-// The example, with one more row of trips.txt and that trip's rows of stop_times.txt.
-fn feed_with_trip(trip: Str, stop_times: [Str]) -> gtfs.Feed {
-  var feed = samples.feed()
-  feed.get_or_insert("trips.txt", "").add("{trip}\n")
-  for row in stop_times { feed.get_or_insert("stop_times.txt", "").add("{row}\n") }
-  feed
-}
-
 test "a bus catches up by skipping a run, and is late again if that's restored" {
-  feed = feed_with_trip("R1,weekdays,R1-0905,bus-1", [
+  feed = with_trip(samples.feed(), "R1,weekdays,R1-0905,bus-1", [
     "R1-0905,1,CENTRO,09:05:00,09:05:00,1", "R1-0905,2,HOSPITAL,09:20:00,09:20:00,1",
   ])
   with_desk(feed, starts_at: "08:40:00", () => {
@@ -744,7 +721,7 @@ test "when a cancellation races with a report and a new watch, each display ends
 }
 
 test "an earlier bus becomes the next one once it's late enough, whatever the threshold" {
-  feed = feed_with_trip("R2,weekdays,R2-0750,", [
+  feed = with_trip(samples.feed(), "R2,weekdays,R2-0750,", [
     "R2-0750,1,TERMINAL,07:50:00,07:50:00,1",
     "R2-0750,2,MERCADO-SUR,08:00:00,08:00:00,1",
     "R2-0750,3,AEROPUERTO,08:25:00,08:25:00,1",
@@ -763,7 +740,7 @@ test "an earlier bus becomes the next one once it's late enough, whatever the th
 }
 
 test "a rider hears when the next bus becomes another call of the same run, whatever the threshold" {
-  feed = feed_with_trip("R2,weekdays,R2-LOOP,", [
+  feed = with_trip(samples.feed(), "R2,weekdays,R2-LOOP,", [
     "R2-LOOP,1,TERMINAL,08:10:00,08:10:00,1",
     "R2-LOOP,2,MERCADO-SUR,08:20:00,08:20:00,1",
     "R2-LOOP,3,AEROPUERTO,08:35:00,08:35:00,1",
@@ -893,7 +870,7 @@ test "a transfer is mended once the other bus is late enough to leave the margin
 }
 
 test "the next bus has to leave the margin too" {
-  feed = feed_with_trip("R2,weekdays,R2-0820,", [
+  feed = with_trip(samples.feed(), "R2,weekdays,R2-0820,", [
     "R2-0820,1,TERMINAL,08:20:00,08:20:00,1",
     "R2-0820,2,MERCADO-SUR,08:30:00,08:30:00,1",
     "R2-0820,3,AEROPUERTO,08:55:00,08:55:00,1",
@@ -941,10 +918,9 @@ test "a rider who stays on board needs no margin" {
 }
 
 test "a rider whose margin rules out a sooner bus is offered the one that they're sitting on" {
-  var feed = through_feed("2,0")
-  feed.get_or_insert("trips.txt", "").add("R3,weekdays,R3-0832,\n")
-  feed.get_or_insert("stop_times.txt", "")
-    .add("R3-0832,1,UNIVERSIDAD,08:32:00,08:32:00,1\nR3-0832,2,CENTRO,08:50:00,08:50:00,1\n")
+  feed = with_trip(through_feed("2,0"), "R3,weekdays,R3-0832,", [
+    "R3-0832,1,UNIVERSIDAD,08:32:00,08:32:00,1", "R3-0832,2,CENTRO,08:50:00,08:50:00,1",
+  ])
   with_desk(feed, () => {
     expect first_advice(watch_through(margin: 120)) == ["R3-0832 0 true"]
     expect first_advice(watch_through(margin: each(121, 3600)))

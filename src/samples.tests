@@ -40,6 +40,20 @@ pub fn feed_with(file: Str, original: Str, replacement: Str) -> Feed {
   changed
 }
 
+// A feed with one more row of trips.txt, and that trip's rows of stop_times.txt.
+pub fn with_trip(take base: Feed, trip: Str, stop_times: [Str]) -> Feed {
+  base.get_or_insert("trips.txt", "").add("{trip}\n")
+  for row in stop_times { base.get_or_insert("stop_times.txt", "").add("{row}\n") }
+  base
+}
+
+// The example, in which R1-0800's bus goes on as route R3, with this row for changing there.
+pub fn through_feed(transfer: Str) -> Feed {
+  var changed = feed_with("trips.txt", "R1,weekdays,R1-0835", "R3,weekdays,R1-0835")
+  changed.get_or_insert("transfers.txt", "").add("UNIVERSIDAD,UNIVERSIDAD,{transfer}\n")
+  changed
+}
+
 pub fn example() -> Timetable { gtfs.parse(feed()) }
 
 pub fn today() -> Date { Date.of(2027, 1, 7) else panic("that's a date") }

@@ -75,3 +75,8 @@ pub fn watch_transfer(
   ]
   request("watch_transfer", members, extra)
 }
+
+// The transfer of `samples.through_feed`, for which riders can stay on board.
+pub fn watch_through(margin: Int? = none) -> Text {
+  watch_transfer("UNIVERSIDAD", "R3", "UNIVERSIDAD", margin: margin, threshold: none)
+}
