@@ -1,20 +1,16 @@
-// These tests run the real main on a simulated network and clock.
+// How the broker treats a connection, and what a restart does. Each other subject has a file of
+// scenes in scenes/.
 import json
-import net
 import runtime
 import tasks
 import time
-import zone
 import server/scenarios { checkpoint, close, kill, send_sigterm, start, wait, write_bytes }
 import ./protocol { Refusal }
 import ./samples { through_feed, with_trip }
-import ./scenes/broker {
-  desk_token, fleet_and_desk, from_desk, sign_in, token, try_to_start, with_broker, with_desk,
-}
+import ./scenes/broker { from_desk, sign_in, with_broker, with_desk }
 import ./scenes/clients { exchange, fields, is_open, notices, ok, refusal, send, subscribe }
 import ./scenes/requests {
-  cancel, never_reached, ping, report, restore, signing_in, watch_stop, watch_through,
-  watch_transfer,
+  cancel, never_reached, ping, report, restore, watch_stop, watch_through, watch_transfer,
 }
 
 with scenarios
@@ -52,269 +48,6 @@ test "a shutdown doesn't wait for an idle client" {
     send_sigterm()
     expect since.exit_codes() == [0]
     expect checkpoint().at - since.at < 1_000
-  })
-}
-
-test "a misspelled holiday stops the broker from starting, and an unused extra day doesn't" {
-  (exception_type, is_refused) = each((2, true), (1, false))
-  var feed = samples.feed()
-  feed["calendar_dates.txt"] =
-    "service_id,date,exception_type\nweekdyas,20270107,{exception_type}\n"
-  expect starts(feed, "calendar_dates.txt: line 2: service weekdyas") == not is_refused
-}
-
-// Whether a broker starts on this feed at this local time. It has to log `reason` just if it
-// doesn't.
-fn starts(feed: gtfs.Feed, reason: Str, now: Str = "2027-01-07T08:00:00") -> Bool {
-  outcome = try_to_start(feed, starts_at: "{now}-06:00")
-  has_started = outcome.exit_codes.is_empty()
-  expect has_started or outcome.exit_codes == [1]
-  expect outcome.log.contains(reason) == not has_started
-  has_started
-}
-
-test "a heading with the wrong capitals stops the broker from starting, if it reads that column" {
-  (file, column, heading, is_read) = each(
-    ("trips.txt", "block_id", "Block_ID", true),
-    ("stop_times.txt", "timepoint", "TIMEPOINT", true),
-    ("agency.txt", "agency_name", "Agency_Name", false),
-  )
-  expect starts(samples.feed_with(file, column, heading), "{file}: the heading {heading}")
-    == not is_read
-}
-
-const run_out = "the timetable has run out"
-
-test "the broker doesn't start over 12 hours after its last run was due to end" {
-  var feed = samples.feed_with("calendar.txt", "20271231", "20270106")
-  expect starts(feed, run_out, now: "2027-01-06T22:09:00")
-  expect not starts(feed, run_out, now: "2027-01-06T22:11:00")
-
-  feed["calendar_dates.txt"] = "service_id,date,exception_type\nweekdays,20270301,1\n"
-  expect starts(feed, run_out, now: "2027-01-06T22:11:00")
-}
-
-test "the broker doesn't start on a timetable that has no runs" {
-  var no_trips = samples.feed()
-  for file in ["trips.txt", "stop_times.txt", "transfers.txt"] {
-    no_trips[file] = copy (no_trips.get(file) else "").lines()[0]
-  }
-
-  no_days = samples.feed_with(
-    "calendar.txt",
-    "1,1,1,1,1,0,0,20270101,20271231",
-    "0,0,0,0,0,0,0,00010101,99991231",
-  )
-  expect not starts(each(no_trips, no_days), run_out)
-}
-
-// January 2027 begins on a Friday.
-type January = Int where 1 <= it <= 20
-
-data Calendar {
-  weekdays: [Bool; 7],
-  first: January,
-  last: January,
-  exceptions: List<(January, Bool)>,
-}
-
-fn Calendar.runs_on(self, day: Int) -> Bool {
-  if @exceptions.first_where(((date, _)) => date == day) is some((_, runs)) { return runs }
-  @first <= day <= max(@first, @last) and @weekdays[(day + 3) % 7]
-}
-
-// R1's last trip ends at 09:00, and R2's at 34:10, which is the next day. No trip has the third.
-fn feed_with_calendars(calendars: [Calendar; 3]) -> gtfs.Feed {
-  var feed = samples.feed_with("stop_times.txt", "10:10:00", "34:10:00")
-  var weekly =
-    "service_id,monday,tuesday,wednesday,thursday,friday,saturday,sunday,start_date,end_date\n"
-  var dates = "service_id,date,exception_type\n"
-  for index, calendar in calendars {
-    flags = calendar.weekdays.map(runs => "{Int(runs)}").join(",")
-    last = max(calendar.first, calendar.last)
-    weekly.add("s{index},{flags},{20270100 + calendar.first},{20270100 + last}\n")
-    for day in Set.of(calendar.exceptions.map(((date, _)) => date)) {
-      dates.add("s{index},{20270100 + day},{if calendar.runs_on(day) { 1 } else { 2 }}\n")
-    }
-  }
-
-  feed["calendar.txt"] = weekly
-  feed["calendar_dates.txt"] = dates
-  feed["trips.txt"] =
-    (feed.get("trips.txt") else "").replace("R1,weekdays", "R1,s0").replace("R2,weekdays", "R2,s1")
-  feed
-}
-
-test "on any calendar, the broker starts until 12 hours after the last run, to the second" (
-  calendars: [Calendar; 3],
-) {
-  var ends = List<Int>()
-  for day in 1..=20 {
-    midnight = samples.at("00:00:00", date: "2027-01-{day.zero_pad(2)}")
-    if calendars[0].runs_on(day) { ends.push(midnight + 9 * 3_600) }
-    if calendars[1].runs_on(day) { ends.push(midnight + 34 * 3_600 + 600) }
-  }
-
-  feed = feed_with_calendars(calendars)
-  last_end = ends.max() else {
-    expect not starts(feed, run_out, now: "2026-12-01T00:00:00")
-    return
-  }
-
-  for seconds in [43_200, 43_201] {
-    now = zone.format("%FT%T", Moment.from_seconds(last_end + seconds) - 6h)
-    expect starts(feed, run_out, now) == (seconds == 43_200)
-  }
-}
-
-test "a timetable that runs out while the broker is running doesn't stop it" {
-  with_broker(
-    samples.feed_with("calendar.txt", "20271231", "20270107"),
-    starts_at: "22:09:00",
-    () => {
-      _ = send("display", watch_stop("MERCADO"))
-      wait(2m)
-      expect fields(exchange("display", ""), ["time"]).last() == "22:11:00"
-    },
-  )
-}
-
-// ## Buses
-
-test "only a bus that has signed in may report" {
-  with_broker(() => {
-    sign_in("bus")
-    expect refusal("stranger", report("R1-0800", 1, "departed", "08:00:30")) == "not_signed_in"
-
-    // This would be stale if the stranger's report had been taken.
-    expect send("bus", report("R1-0800", 1, "departed", "08:00:00")) == [ok]
-  })
-}
-
-test "a wrong token closes the connection" {
-  with_broker(() => {
-    reply = write_bytes("stranger", "{signing_in("guess")}\n{ping}\n", 1s)
-    expect reply.bytes() == Refusal.bad_token.message().line()
-    expect reply.is_closed()
-  })
-}
-
-test "any of the operator's tokens signs a bus in, and nothing like one does" {
-  other = "fedcba9876543210"
-  with_broker(tokens: "fleet:{token},spare:{other}", () => {
-    expect send("bus", signing_in(each(token, other))) == [ok]
-    for guess in [
-      "",
-      "fleet",
-      "fleet:{token}",
-      token.first_bytes(15),
-      "{token}0",
-      token.upper_ascii(),
-    ] {
-      expect refusal("stranger {guess}", signing_in(guess)) == "bad_token"
-    }
-  })
-}
-
-test "wrong tokens from a local address don't lock its buses out" {
-  with_broker(() => {
-    for number in 0..40 {
-      expect refusal("stranger {number}", signing_in("guess")) == "bad_token"
-    }
-
-    sign_in("bus")
-  })
-}
-
-// A network on which every client is at one public address.
-type PublicNet {}
-
-PublicNet is Net {
-  forward listen,
-    listen_as,
-    accept,
-    connect,
-    connect_public,
-    read,
-    write,
-    write_pieces,
-    write_counted,
-    read_some,
-    peek,
-    write_some,
-    wait_for_any,
-    wait_for_close,
-    bytes_written,
-    unacked_bytes,
-    cancel_on_close,
-    shutdown,
-    cancel_holder,
-    close,
-    reset_on_close,
-    is_open,
-    keep_open,
-    attach_to_task
-
-  fn peer_key(self, _c: net.Conn) -> net.PeerKey? {
-    net.PeerKey { network: 1, subnet: 1, is_public: true }
-  }
-}
-
-test "a public address that keeps guessing is told to try later, and its connection is closed" {
-  with Net = PublicNet {} {
-    with_broker(() => {
-      for number in 0..100 {
-        reply = write_bytes("stranger {number}", "{signing_in("guess")}\n{ping}\n", 1s)
-        expect reply.is_closed()
-        if reply.bytes() == Refusal.try_later.message().line() { return }
-        expect reply.bytes() == Refusal.bad_token.message().line()
-      }
-
-      panic("it was never told to try later")
-    })
-  }
-}
-
-// All that a stranger is sent by a broker that has these tokens.
-fn seen_by_stranger(tokens: Str) -> List<Text> {
-  var seen = List<Text>()
-  with_broker(tokens: tokens, () => {
-    for request in [
-      ping,
-      report("R1-0800", 1, "departed", "08:00:00"),
-      watch_stop("MERCADO"),
-      watch_stop("NOWHERE"),
-      watch_transfer(),
-      signing_in("0123456789abcdeX"),
-    ] {
-      seen.append(send("stranger", request))
-    }
-
-    seen.append(send("another", `{"type":"sign_in"}`))
-  })
-
-  seen
-}
-
-test "nothing that a stranger is sent depends on the tokens" {
-  seen = seen_by_stranger("fleet:{token}")
-  expect seen.size == 9
-  expect seen == seen_by_stranger("north:zyxwvutsrqponmlkjihg,south:ZYXWVUTSRQPONMLKJIHG")
-}
-
-test "a refused report leaves the connection open" {
-  with_broker(() => {
-    sign_in("bus")
-    expect refusal("bus", report("R9", 1, "departed", "08:00:00")) == "unknown_trip"
-    expect refusal("bus", report("R1-0800", 2, "at_stop", "08:05:00")) == "bad_time"
-    for year in ["0000", "9999"] {
-      request = report("R1-0800", 2, "at_stop", "{year}-01-07T08:05:00-06:00")
-      expect refusal("bus", request) == "bad_time"
-    }
-
-    wait(5m)
-    expect send("bus", report("R1-0800", 2, "at_stop", "08:05:00")) == [ok]
-    expect refusal("bus", report("R1-0800", 1, "departed", "08:00:00")) == "stale"
   })
 }
 
@@ -407,6 +140,22 @@ test "when reports race with new watches and a lost one, every display ends on t
 }
 
 // ## Mistaken reports
+
+test "a refused report leaves the connection open" {
+  with_broker(() => {
+    sign_in("bus")
+    expect refusal("bus", report("R9", 1, "departed", "08:00:00")) == "unknown_trip"
+    expect refusal("bus", report("R1-0800", 2, "at_stop", "08:05:00")) == "bad_time"
+    for year in ["0000", "9999"] {
+      request = report("R1-0800", 2, "at_stop", "{year}-01-07T08:05:00-06:00")
+      expect refusal("bus", request) == "bad_time"
+    }
+
+    wait(5m)
+    expect send("bus", report("R1-0800", 2, "at_stop", "08:05:00")) == [ok]
+    expect refusal("bus", report("R1-0800", 1, "departed", "08:00:00")) == "stale"
+  })
+}
 
 test "a bus that's parked at its last stop doesn't run tomorrow's trip" {
   with_broker(starts_at: "21:01:00", () => {
@@ -571,45 +320,6 @@ test "when both buses report at once, every rider ends on the verdict that the t
 }
 
 // ## Cancelling
-
-test "only a dispatcher may cancel or restore a run" {
-  with_broker(tokens: fleet_and_desk, dispatchers: "desk", () => {
-    _ = send("display", watch_stop("MERCADO"))
-    sign_in("bus")
-    for client in ["stranger", "bus"] {
-      for request in [cancel("R1-0800"), restore("R1-0800"), cancel("R9")] {
-        expect refusal(client, request) == "not_dispatcher"
-        expect notices("display") == []
-      }
-
-      expect send(client, ping) == [ok]
-    }
-  })
-}
-
-test "a connection is a dispatcher's only while its latest sign-in is" {
-  with_broker(tokens: fleet_and_desk, dispatchers: "desk", () => {
-    sign_in("desk")
-    from_desk(signing_in(desk_token))
-    from_desk(cancel("R1-0800"))
-    sign_in("desk")
-    expect refusal("desk", restore("R1-0800")) == "not_dispatcher"
-  })
-}
-
-test "without DISPATCHERS, nobody may cancel a run" {
-  with_broker(tokens: fleet_and_desk, () => {
-    from_desk(signing_in(desk_token))
-    expect refusal("desk", cancel("R1-0800")) == "not_dispatcher"
-  })
-}
-
-test "an unknown dispatcher stops the broker from starting" {
-  names: Text = each("dsek", "desk,dsek", "desk:{desk_token}")
-  outcome = try_to_start(tokens: fleet_and_desk, dispatchers: names)
-  expect outcome.exit_codes == [2]
-  expect outcome.log.contains("DISPATCHERS") and not outcome.log.contains(desk_token)
-}
 
 test "a run has to be real and near to be cancelled, and repeating a request does no harm" {
   with_desk(() => {
