@@ -1,11 +1,8 @@
 // How the broker treats a connection, and what a restart does. Each other subject has a file of
 // scenes in scenes/.
 import json
-import runtime
 import tasks
-import time
-import server/scenarios { checkpoint, close, kill, send_sigterm, start, wait, write_bytes }
-import ./protocol { Refusal }
+import server/scenarios { checkpoint, kill, send_sigterm, start, wait, write_bytes }
 import ./samples { through_feed, with_trip }
 import ./scenes/broker { from_desk, sign_in, with_broker, with_desk }
 import ./scenes/clients { exchange, fields, is_open, notices, ok, refusal, send, subscribe }
@@ -48,147 +45,6 @@ test "a shutdown doesn't wait for an idle client" {
     send_sigterm()
     expect since.exit_codes() == [0]
     expect checkpoint().at - since.at < 1_000
-  })
-}
-
-// ## Stops
-
-test "a display gets the timetable, and then a delay from the bus's previous trip" {
-  with_broker(() => {
-    expect send("display", watch_stop("HOSPITAL")) == [
-      `{"type":"watching","watch":1}`,
-      `{"type":"stop","watch":1,"route":"R1","trip":"R1-0835","date":"2027-01-07","sequence":2,`
-        + `"arrival":"2027-01-07T08:45:00-06:00","departure":"2027-01-07T08:45:00-06:00",`
-        + `"delay":0,"live":false,"departed":false,"cancelled":false,"overdue":false}`,
-    ]
-
-    sign_in("bus")
-    wait(10m)
-    expect send("bus", report("R1-0800", 1, "at_stop", "08:07:59")) == [ok]
-    expect notices("display") == []
-
-    expect send("bus", report("R1-0800", 1, "departed", "08:10:00")) == [ok]
-    expect notices("display") == [
-      `{"type":"stop","watch":1,"route":"R1","trip":"R1-0835","date":"2027-01-07","sequence":2,`
-        + `"arrival":"2027-01-07T08:48:00-06:00","departure":"2027-01-07T08:48:00-06:00",`
-        + `"delay":180,"live":true,"departed":false,"cancelled":false,"overdue":false}`,
-    ]
-  })
-}
-
-test "each watch has its own threshold" {
-  with_broker(() => {
-    _ = send("display", watch_stop("PARQUE"))
-    _ = send("display", watch_stop("PARQUE", threshold: 10))
-    sign_in("bus")
-    expect send("bus", report("R1-0800", 1, "departed", "08:00:10")) == [ok]
-    expect fields(notices("display"), ["watch"]) == ["2"]
-  })
-}
-
-test "a display that only listens stays connected, and gets heartbeats and later buses" {
-  with_broker(() => {
-    expect fields(subscribe("display", watch_stop("MERCADO-SUR")), ["arrival"]) == ["08:15:00"]
-    wait(1m)
-    expect fields(exchange("display", ""), ["time"]) == ["08:00:30", "08:01:00"]
-    wait(45m)
-    expect fields(notices("display"), ["arrival"]) == ["09:45:00"]
-  })
-}
-
-test "in service, the broker goes by the machine's clock" {
-  with_broker(starts_at: none, () => {
-    started = Clock.now()
-    _ = send("display", watch_stop("MERCADO"))
-    wait(30s)
-    [heartbeat] = exchange("display", "") else panic("no bus is due at this hour")
-    sent = time.parse(json.parse(heartbeat).at("time").text()) else panic("that isn't a time")
-    expect 29s <= sent - started <= 30s
-  })
-}
-
-test "a watch needs a real stop, a threshold of a second or more, and room" {
-  with_broker(() => {
-    expect refusal("a", watch_stop("NOWHERE")) == "unknown_stop"
-    expect refusal("b", watch_stop("PARQUE", threshold: 0)) == "bad_request"
-
-    replies = exchange("a", "{watch_stop("PARQUE")}\n".repeat(100))
-    expect replies.has(`{"type":"watching","watch":100}`)
-    expect refusal("a", watch_stop("PARQUE")) == "too_many_watches"
-  })
-}
-
-test "when reports race with new watches and a lost one, every display ends on the newest report" {
-  with_broker(() => {
-    for bus in 0..2 { sign_in("bus-{bus}") }
-    _ = send("gone", watch_stop("PARQUE"))
-
-    heard = simulate(only: [], () => tasks.map_index(5, i => match i {
-      0 => send("bus-0", report("R1-0800", 1, "departed", "08:00:40"))
-      1 => send("bus-1", report("R1-0800", 1, "at_stop", "08:00:20"))
-      2 => {
-        close("gone")
-        []
-      }
-      else => send("display-{i}", watch_stop("PARQUE", threshold: 1))
-    }))
-
-    for i in 3..5 {
-      expect fields(heard[i][1..] + notices("display-{i}"), ["arrival"]).last() == "08:05:40"
-    }
-  })
-}
-
-// ## Mistaken reports
-
-test "a refused report leaves the connection open" {
-  with_broker(() => {
-    sign_in("bus")
-    expect refusal("bus", report("R9", 1, "departed", "08:00:00")) == "unknown_trip"
-    expect refusal("bus", report("R1-0800", 2, "at_stop", "08:05:00")) == "bad_time"
-    for year in ["0000", "9999"] {
-      request = report("R1-0800", 2, "at_stop", "{year}-01-07T08:05:00-06:00")
-      expect refusal("bus", request) == "bad_time"
-    }
-
-    wait(5m)
-    expect send("bus", report("R1-0800", 2, "at_stop", "08:05:00")) == [ok]
-    expect refusal("bus", report("R1-0800", 1, "departed", "08:00:00")) == "stale"
-  })
-}
-
-test "a bus that's parked at its last stop doesn't run tomorrow's trip" {
-  with_broker(starts_at: "21:01:00", () => {
-    sign_in("bus")
-    _ = send("display", watch_stop("CENTRO"))
-    expect refusal("bus", report("R1-0835", 3, "at_stop", "21:01:00")) == "not_running"
-    expect notices("display") == []
-  })
-}
-
-test "a trip takes reports from an hour before it leaves its first stop" {
-  with_broker(starts_at: "07:00:00", () => {
-    sign_in("bus")
-    expect send("bus", report("R1-0800", 1, "at_stop", "06:59:59")) == [
-      `{"type":"error","code":"not_running","detail":"the trip isn't due there within 12 hours `
-        + `of that time, or it's over an hour before it starts"}`,
-    ]
-    expect send("bus", report("R1-0800", 1, "at_stop", "07:00:00")) == [ok]
-    expect send("bus", report("R1-0800", 2, "approaching", "07:00:00")) == [ok]
-  })
-}
-
-test "a correction brings back the delay that a wrong trip hid" {
-  with_broker(starts_at: "08:14:00", () => {
-    sign_in("bus")
-    for stop in ["MERCADO", "HOSPITAL"] { _ = send("display", watch_stop(stop)) }
-    expect send("bus", report("R1-0800", 1, "departed", "08:10:00")) == [ok]
-    expect send("bus", report("R1-0835", 1, "departed", "08:11:00")) == [ok]
-    _ = notices("display")
-
-    expect send("bus", report("R1-0800", 3, "approaching", "08:14:00")) == [ok]
-    expect fields(notices("display"), ["watch", "arrival", "departure", "delay", "departed"])
-      == ["1 08:19:00 08:19:00 420 false", "2 08:47:00 08:47:00 120 false"]
   })
 }
 
@@ -472,55 +328,6 @@ test "a rider hears when the next bus becomes another call of the same run, what
   })
 }
 
-// ## Buses that don't stop for riders
-
-// The example, with this pickup_type and drop_off_type for R1-0835 at one stop.
-fn feed_with_boarding(stop: Str, types: Str) -> gtfs.Feed {
-  var feed = samples.feed()
-  rows = (feed.get("stop_times.txt") else "").lines().map(row => {
-    if row.starts_with("trip_id") { return "{row},pickup_type,drop_off_type" }
-    if row.starts_with("R1-0835") and row.contains(stop) { "{row},{types}" } else { "{row},," }
-  })
-
-  feed["stop_times.txt"] = rows.join("\n")
-  feed
-}
-
-test "a display never hears of a bus that lets nobody on or off, though it's late, overdue or cancelled" {
-  with_desk(feed_with_boarding("HOSPITAL", "1,1"), starts_at: "08:47:00", () => {
-    shown: List<Str> = ["trip", "arrival", "cancelled", "overdue"]
-    expect send("hospital", watch_stop("HOSPITAL")) == [`{"type":"watching","watch":1}`]
-    expect fields(subscribe("centro", watch_stop("CENTRO")), shown)
-      == ["R1-0835 09:00:00 false false"]
-
-    from_desk(report("R1-0835", 2, "approaching", "08:47:00"))
-    expect fields(notices("centro"), shown) == ["R1-0835 09:02:00 false false"]
-    wait(4m)
-    expect fields(notices("centro"), shown) == ["R1-0835 09:02:00 false true"]
-    from_desk(cancel("R1-0835"))
-    expect fields(notices("centro"), shown) == ["R1-0835 09:00:00 true false"]
-    expect notices("hospital") == []
-  })
-}
-
-test "a display hears of a bus that only lets riders on, or only lets them off" {
-  with_desk(feed_with_boarding("HOSPITAL", each("1,0", "0,1", "1,", ",1", "2,3")), () => {
-    expect fields(subscribe("display", watch_stop("HOSPITAL")), ["arrival"]) == ["08:45:00"]
-  })
-}
-
-test "at a trip's first stop only getting on counts, and at its last only getting off" {
-  (stop, types, is_shown) = each(
-    ("UNIVERSIDAD", "0,1", true),
-    ("UNIVERSIDAD", "1,0", false),
-    ("CENTRO", "1,0", true),
-    ("CENTRO", "0,1", false),
-  )
-  with_desk(feed_with_boarding(stop, types), () => {
-    expect fields(subscribe("display", watch_stop(stop)), ["trip"]).has("R1-0835") == is_shown
-  })
-}
-
 // ## Time to spare
 
 const advice: List<Str> = ["to_trip", "walk", "possible", "next_trip", "next_departure"]
@@ -673,115 +480,6 @@ test "a margin is a whole number of seconds from 0 to 3600, and only a transfer 
     reply = write_bytes("desk", "{request}\n", 1s)
     expect json.parse(reply.bytes()).at("code").text() == "bad_request"
     expect reply.is_closed()
-  })
-}
-
-// ## Silence
-
-test "a silent bus is overdue at each stop and transfer ahead of it, until it reports" {
-  with_desk(starts_at: "08:26:00", () => {
-    shown: List<Str> = ["arrival", "departure", "cancelled", "overdue"]
-    from_desk(report("R1-0800", 1, "departed", "08:00:00"))
-    watches: List<Text> = [watch_stop("MERCADO"), watch_stop("HOSPITAL"), watch_transfer()]
-    silent = watches.flat_map(watch => copy subscribe("rider", watch))
-    expect fields(silent, shown) == [
-      "08:10:00 08:12:00 false true",
-      "08:45:00 08:45:00 false true",
-      "08:10:00 08:15:00 false true",
-    ]
-    expect fields(silent, ["live", "possible"]) == ["true", "true", "true"]
-
-    from_desk(report("R1-0800", 4, "approaching", "08:26:00"))
-    heard = notices("rider")
-    expect fields(heard, shown) == fields(silent, shown).map(line => line.replace("true", "false"))
-    expect fields(heard[..2], ["departed"]) == ["true", "false"]
-  })
-}
-
-test "a display hears that a bus has become overdue by the next heartbeat" {
-  with_desk(starts_at: "08:07:50", () => {
-    from_desk(report("R1-0800", 1, "departed", "08:00:00"))
-    expect fields(subscribe("display", watch_stop("MERCADO")), ["overdue"]) == ["false"]
-    wait(30s)
-    expect fields(exchange("display", ""), ["type", "overdue"]) == ["stop true", "heartbeat"]
-  })
-}
-
-test "a bus that's resting at its last stop isn't overdue" {
-  with_desk(starts_at: "08:36:00", () => {
-    from_desk(report("R1-0800", 4, "at_stop", "08:30:00"))
-    expect fields(subscribe("display", watch_stop("HOSPITAL")), ["overdue"]) == ["false"]
-  })
-}
-
-test "a bus isn't overdue for missing a cancelled call" {
-  with_desk(starts_at: "08:26:00", () => {
-    from_desk(report("R1-0800", 1, "departed", "08:00:00"))
-    _ = send("display", watch_stop("HOSPITAL"))
-    from_desk(cancel("R1-0800"))
-    expect fields(notices("display"), ["overdue"]) == ["false"]
-    from_desk(restore("R1-0800"))
-    expect fields(notices("display"), ["overdue"]) == ["true"]
-  })
-}
-
-// ## Short of memory
-
-test "short of memory, a change gets `full` and changes nothing, and heartbeats go on" {
-  with_desk(starts_at: "08:10:00", () => {
-    from_desk(cancel("R2-0805"))
-    for stop in ["HOSPITAL", "MERCADO-SUR"] { _ = send("display", watch_stop(stop)) }
-    request =
-      each(report("R1-0800", 1, "departed", "08:10:00"), cancel("R1-0835"), restore("R2-0805"))
-
-    runtime.simulate_memory_shortage(true)
-    expect refusal("desk", request) == "full"
-    wait(30s)
-    expect fields(exchange("display", ""), ["type"]) == ["heartbeat"]
-    from_desk(ping)
-
-    runtime.simulate_memory_shortage(false)
-    from_desk(request)
-    expect notices("display").size == 1
-  })
-}
-
-test "short of memory, a watch gets `full`, and the connection keeps its other watches" {
-  with_desk(() => {
-    _ = send("display", watch_stop("MERCADO-SUR"))
-    runtime.simulate_memory_shortage(true)
-    since = checkpoint()
-    expect refusal("display", each(watch_stop("TERMINAL"), watch_transfer())) == "full"
-    expect since.was_logged("memory is short, so new watches")
-    expect refusal("display", watch_stop("NOWHERE")) == "unknown_stop"
-
-    runtime.simulate_memory_shortage(false)
-    from_desk(cancel("R2-0805"))
-    expect fields(notices("display"), ["watch", "cancelled"]) == ["1 true"]
-    expect send("display", watch_stop("TERMINAL"))[0] == `{"type":"watching","watch":2}`
-  })
-}
-
-test "the log says that memory is short, but only once a minute" {
-  with_desk(() => {
-    runtime.simulate_memory_shortage(true)
-    for (pause, is_logged) in [(0s, true), (0s, false), (50s, false), (10s, true)] {
-      wait(pause)
-      since = checkpoint()
-      expect refusal("desk", cancel("R1-0800")) == "full"
-      expect since.was_logged("memory is short") == is_logged
-    }
-  })
-}
-
-test "short of memory, a new client is told `full` and closed, until there's room again" {
-  with_broker(() => {
-    runtime.simulate_memory_shortage(true)
-    reply = write_bytes("early", "{ping}\n", 1s)
-    expect reply.bytes() == Refusal.full.message().line() and reply.is_closed()
-
-    runtime.simulate_memory_shortage(false)
-    expect send("later", ping) == [ok]
   })
 }
 
