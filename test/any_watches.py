@@ -7,8 +7,8 @@ off. Each memory limit is enough for the buses alone.
 """
 import random
 
-from city import NOON, ROUTES, STOPS_PER_ROUTE, run_broker, stop_name
-from crowd import Client, expect, sign_in_buses
+from support.city import NOON, ROUTES, STOPS_PER_ROUTE, run_city, sign_in_buses, stop_name
+from support.client import Client, catch_up, expect
 
 
 def any_watch(rng, transfer_rate):
@@ -42,17 +42,14 @@ async def run_clients(rng, transfer_rate, most_watches, are_buses_first):
     subscribers = await fill(rng, transfer_rate, most_watches)
     buses = buses or await sign_in_buses()
     await expect({"ok"}, "reports", (
-        client.depart(f"{bus}-6", 1, NOON + 5) for bus, client in buses.items()
+        client.depart(f"{route}-{bus}-6", 1, NOON + 5) for (route, bus), client in buses.items()
     ))
     await expect({"ok"}, "cancellations", (
-        client.ask(type="cancel", trip=f"{bus}-{trip}", date="2027-01-07")
-        for bus, client in buses.items()
+        client.ask(type="cancel", trip=f"{route}-{bus}-{trip}", date="2027-01-07")
+        for (route, bus), client in buses.items()
         for trip in range(10, 14)
     ))
-
-    # The notices that were due before one request are sent before the next is answered.
-    for _ in range(2):
-        await expect({"ok"}, "pings", (each.ask(type="ping") for each in subscribers))
+    await catch_up(subscribers)
 
 
 def main():
@@ -62,7 +59,7 @@ def main():
             memory = f"{rng.randint(270, 400)}M"
             crowd = (transfer_rate, most_watches, rng.random() < 0.5)
             print(f"{memory}, with the crowd {crowd}")
-            run_broker(lambda: run_clients(rng, *crowd), memory=memory)
+            run_city(lambda: run_clients(rng, *crowd), memory=memory)
 
 
 main()

@@ -1,7 +1,7 @@
 #!/usr/bin/env python3
 """Has strangers fill the city with watches, and checks that its buses can still report."""
-from city import NOON, TOKEN, run_broker, stop_name
-from crowd import Client, expect, sign_in_buses
+from support.city import NOON, run_city, sign_in_buses, stop_name
+from support.client import Client, catch_up, expect
 
 
 async def subscribe(number):
@@ -16,7 +16,7 @@ async def subscribe(number):
 
 
 async def join_late(client, route):
-    if await client.ask(type="sign_in", token=TOKEN) == "full":
+    if await client.sign_in() == "full":
         return "ok"
     return await client.depart(f"{route}-0-6", 0, NOON)
 
@@ -33,12 +33,9 @@ async def run_clients():
     late = [await Client.connect() for _ in range(20)]
     await expect({"ok"}, "late buses", (join_late(each, route) for route, each in enumerate(late)))
     await expect({"ok"}, "reports", (
-        client.depart(f"{bus}-6", 1, NOON + 5) for bus, client in buses.items()
+        client.depart(f"{route}-{bus}-6", 1, NOON + 5) for (route, bus), client in buses.items()
     ))
-
-    # The notices that were due before one request are sent before the next is answered.
-    for _ in range(2):
-        await expect({"ok"}, "pings", (each.ask(type="ping") for each in subscribers))
+    await catch_up(subscribers)
 
 
-run_broker(run_clients, memory="600M")
+run_city(run_clients, memory="600M")

@@ -2,8 +2,8 @@
 """Gives the city too little memory for two days' forecasts, and checks that it keeps serving."""
 import asyncio
 
-from city import run_broker, stop_name
-from crowd import Client, expect, sign_in_buses
+from support.city import run_city, sign_in_buses, stop_name
+from support.client import Client, expect
 
 EVENING = 19 * 3600
 
@@ -15,7 +15,7 @@ async def run_clients():
 
     buses = await sign_in_buses()
     await expect({"ok"}, "reports", (
-        client.depart(f"{bus}-13", 0, EVENING) for bus, client in buses.items()
+        client.depart(f"{route}-{bus}-13", 0, EVENING) for (route, bus), client in buses.items()
     ))
 
     displays, watching = [first], [first]
@@ -28,10 +28,10 @@ async def run_clients():
             watching.append(display)
 
     replies = await expect({"ok", "full"}, "cancellations", (
-        client.ask(type="cancel", trip=f"{bus}-6", date="2027-01-08")
-        for bus, client in buses.items()
+        client.ask(type="cancel", trip=f"{route}-{bus}-6", date="2027-01-08")
+        for (route, bus), client in buses.items()
     ))
-    assert replies["ok"] and replies["full"], "memory should run out partway"
+    assert set(replies) == {"ok", "full"}, "memory should run out partway"
 
     for display in watching:
         display.heartbeat.clear()
@@ -39,4 +39,4 @@ async def run_clients():
     await expect({"ok"}, "pings", (each.ask(type="ping") for each in [*buses.values(), *displays]))
 
 
-run_broker(run_clients, starts_at=EVENING, memory="256M")
+run_city(run_clients, memory="256M", starts_at=EVENING)
