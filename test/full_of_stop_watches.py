@@ -15,10 +15,13 @@ async def subscribe(number):
     return client, "full" in replies
 
 
-async def join_late(client, route):
-    if await client.sign_in() == "full":
-        return "ok"
-    return await client.depart(f"{route}-0-6", 0, NOON)
+async def join_late():
+    """A bus that connects now may be told `full`, but one that gets in has to be able to report."""
+    buses = [await Client.connect() for _ in range(20)]
+    replies = await expect({"ok", "full"}, "late sign-ins", (bus.sign_in() for bus in buses))
+    await expect({"ok"}, "late reports", (
+        bus.depart(f"{route}-0-6", 0, NOON) for route, bus in enumerate(buses) if replies[route] == "ok"
+    ))
 
 
 async def run_clients():
@@ -30,8 +33,7 @@ async def run_clients():
         refused += is_refused
 
     print(f"{len(subscribers) - refused} subscribers got all their watches")
-    late = [await Client.connect() for _ in range(20)]
-    await expect({"ok"}, "late buses", (join_late(each, route) for route, each in enumerate(late)))
+    await join_late()
     await expect({"ok"}, "reports", (
         client.depart(f"{route}-{bus}-6", 1, NOON + 5) for (route, bus), client in buses.items()
     ))
