@@ -1,14 +1,17 @@
 #!/usr/bin/env python3
-"""Gives the city too little memory for two days' forecasts, and checks that it keeps serving."""
+"""Gives the city too little memory for two days' forecasts, and checks that it keeps serving.
+
+It also checks that every other refusal comes before `full`.
+"""
 import asyncio
 
-from support.city import run_city, sign_in_buses, stop_name
+from support.city import BUSES_PER_ROUTE, ROUTES, run_city, sign_in_buses, stop_name
 from support.client import Client, expect
 
 EVENING = 19 * 3600
 
 
-async def run_clients():
+async def keep_serving():
     # Every later display may be told `full`, so this one makes sure that a heartbeat is awaited.
     first = await Client.connect()
     assert await first.ask(type="watch_stop", stop=stop_name(0, 0)) == "watching"
@@ -39,4 +42,23 @@ async def run_clients():
     await expect({"ok"}, "pings", (each.ask(type="ping") for each in [*buses.values(), *displays]))
 
 
-run_city(run_clients, memory="256M", starts_at=EVENING)
+async def refuse_in_order():
+    desk, stranger = await Client.connect(), await Client.connect()
+    assert await desk.sign_in() == "ok"
+    buses = [f"{route}-{bus}" for route in range(ROUTES) for bus in range(BUSES_PER_ROUTE)]
+    await expect({"ok"}, "reports", (desk.depart(f"{bus}-13", 0, EVENING) for bus in buses))
+    await expect({"ok", "full"}, "cancellations", (
+        desk.ask(type="cancel", trip=f"{bus}-6", date="2027-01-08") for bus in buses
+    ))
+
+    assert await desk.depart("0-0-13", 1, EVENING) == "full"
+    assert await desk.depart("R9", 1, EVENING) == "unknown_trip"
+    assert await desk.ask(type="cancel", trip="R9", date="2027-01-08") == "unknown_trip"
+    assert await desk.depart("0-0-13", 99, EVENING) == "unknown_sequence"
+    assert await stranger.depart("0-0-13", 1, EVENING) == "not_signed_in"
+    assert await stranger.sign_in() == "ok"
+    assert await stranger.depart("0-0-13", 1, EVENING) == "full"
+
+
+run_city(keep_serving, memory="256M", starts_at=EVENING)
+run_city(refuse_in_order, memory="256M", starts_at=EVENING)

@@ -1,5 +1,10 @@
 #!/usr/bin/env python3
-"""Has strangers fill the city with watches, and checks that its buses can still report."""
+"""Has strangers fill the city with watches, and checks that its buses can still report.
+
+It also checks that a subscriber who leaves makes room for another's watch.
+"""
+import asyncio
+
 from support.city import NOON, run_city, sign_in_buses, stop_name
 from support.client import Client, catch_up, expect
 
@@ -24,7 +29,7 @@ async def join_late():
     ))
 
 
-async def run_clients():
+async def crowd_out_buses():
     buses = await sign_in_buses()
     subscribers, refused = [], 0
     while refused < 20:
@@ -40,4 +45,22 @@ async def run_clients():
     await catch_up(subscribers)
 
 
-run_city(run_clients, memory="600M")
+async def make_room():
+    watch = {"type": "watch_stop", "stop": stop_name(0, 1)}
+    clients, reply = [], "watching"
+    while reply == "watching":
+        clients.append(await Client.connect())
+        count = 0
+        while count < 100 and (reply := await clients[-1].ask(**watch)) == "watching":
+            count += 1
+
+    assert reply == "full" and len(clients) > 1, reply
+    assert await clients[-1].ask(**watch) == "full"
+
+    clients[0].close()
+    await asyncio.sleep(1)
+    assert await clients[-1].send(**watch) == {"type": "watching", "watch": count + 1}
+
+
+run_city(crowd_out_buses, memory="600M")
+run_city(make_room, memory="600M")

@@ -2,8 +2,10 @@
 import net
 import server/scenarios { write_bytes }
 import ../protocol { Refusal }
-import ./broker { desk_token, fleet_and_desk, from_desk, sign_in, token, try_to_start, with_broker }
-import ./clients { notices, ok, refusal, send }
+import ./broker {
+  desk_token, fleet_and_desk, from_desk, sign_in, token, try_to_start, with_broker, with_desk,
+}
+import ./clients { fields, notices, ok, refusal, send, subscribe }
 import ./requests { cancel, ping, report, restore, signing_in, watch_stop, watch_transfer }
 
 with scenarios
@@ -153,6 +155,16 @@ test "a connection is a dispatcher's only while its latest sign-in is" {
     from_desk(cancel("R1-0800"))
     sign_in("desk")
     expect refusal("desk", restore("R1-0800")) == "not_dispatcher"
+  })
+}
+
+test "a wrong token closes a dispatcher's connection, and what it cancelled stays cancelled" {
+  with_desk(() => {
+    from_desk(cancel("R2-0805"))
+    reply = write_bytes("desk", "{signing_in("guess")}\n", 1s)
+    expect reply.bytes() == Refusal.bad_token.message().line() and reply.is_closed()
+    expect fields(subscribe("display", watch_stop("MERCADO-SUR")), ["trip", "cancelled"])
+      == ["R2-0805 true"]
   })
 }
 

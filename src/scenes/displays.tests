@@ -4,10 +4,10 @@ import tasks
 import time
 import server/scenarios { close, wait }
 import ../gtfs
-import ../samples
+import ../samples { with_trip }
 import ./broker { from_desk, sign_in, with_broker, with_desk }
 import ./clients { exchange, fields, notices, ok, refusal, send, subscribe }
-import ./requests { cancel, report, watch_stop }
+import ./requests { cancel, ping, report, watch_stop, watch_transfer }
 
 with scenarios
 
@@ -54,6 +54,21 @@ test "a display that only listens stays connected, and gets heartbeats and later
   })
 }
 
+test "a client gets one heartbeat however many watches it has, and none without a watch" {
+  with_broker(() => {
+    started = Clock.now()
+    for watch in [watch_stop("PARQUE"), watch_stop("MERCADO"), watch_transfer()] {
+      _ = subscribe("display", watch)
+    }
+
+    sign_in("bus")
+    expect refusal("stranger", watch_stop("NOWHERE")) == "unknown_stop"
+    wait(started + 35s - Clock.now())
+    expect fields(exchange("display", ""), ["type"]) == ["heartbeat"]
+    expect exchange("bus", "") == [] and exchange("stranger", "") == []
+  })
+}
+
 test "in service, the broker goes by the machine's clock" {
   with_broker(starts_at: none, () => {
     started = Clock.now()
@@ -65,6 +80,22 @@ test "in service, the broker goes by the machine's clock" {
   })
 }
 
+test "a night trip keeps its times and its delay as the clocks change" {
+  var feed = with_trip(
+    samples.feed_with("agency.txt", "America/Merida", "America/Tijuana"),
+    "R1,weekdays,NOCHE,",
+    ["NOCHE,1,CENTRO,25:50:00,25:50:00,1", "NOCHE,2,PARQUE,26:10:00,26:10:00,1"],
+  )
+  feed["calendar_dates.txt"] = "service_id,date,exception_type\nweekdays,20270313,1\n"
+  with_desk(feed, starts_at: "2027-03-14T01:55:00-08:00", () => {
+    shown: List<Str> = ["trip", "date", "arrival", "delay"]
+    expect fields(subscribe("display", watch_stop("PARQUE")), shown)
+      == ["NOCHE 2027-03-13 2027-03-14T03:10:00-07:00 0"]
+    from_desk(report("NOCHE", 1, "departed", "2027-03-14T09:55:00Z"))
+    expect fields(notices("display"), shown) == ["NOCHE 2027-03-13 2027-03-14T03:15:00-07:00 300"]
+  })
+}
+
 test "a watch needs a real stop, a threshold of a second or more, and room" {
   with_broker(() => {
     expect refusal("a", watch_stop("NOWHERE")) == "unknown_stop"
@@ -73,6 +104,19 @@ test "a watch needs a real stop, a threshold of a second or more, and room" {
     replies = exchange("a", "{watch_stop("PARQUE")}\n".repeat(100))
     expect replies.has(`{"type":"watching","watch":100}`)
     expect refusal("a", watch_stop("PARQUE")) == "too_many_watches"
+  })
+}
+
+test "a refused watch takes no number, and the limit on watches is the last refusal to apply" {
+  with_broker(() => {
+    _ = exchange("a", "{watch_stop("PARQUE")}\n".repeat(99))
+    expect refusal("a", watch_stop("NOWHERE")) == "unknown_stop"
+    expect send("a", watch_transfer())[0] == `{"type":"watching","watch":100}`
+
+    expect refusal("a", watch_stop("NOWHERE")) == "unknown_stop"
+    expect refusal("a", watch_transfer(to_stop: "TERMINAL")) == "no_walk"
+    expect refusal("a", watch_transfer()) == "too_many_watches"
+    expect send("a", ping) == [ok]
   })
 }
 

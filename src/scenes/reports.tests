@@ -22,6 +22,18 @@ test "a refused report leaves the connection open" {
   })
 }
 
+test "a report gets the first refusal that applies" {
+  with_broker(starts_at: "08:10:00", dispatchers: "fleet", () => {
+    expect refusal("desk", report("R9", 1, "departed", "06:00:00")) == "not_signed_in"
+    sign_in("desk")
+    from_desk(cancel("R2-0935"))
+    expect refusal("desk", report("R9", 1, "departed", "06:00:00")) == "bad_time"
+    expect refusal("desk", report("R9", 1, "departed", "08:10:00")) == "unknown_trip"
+    expect refusal("desk", report("R2-0935", 9, "departed", "08:10:00")) == "unknown_sequence"
+    expect refusal("desk", report("R2-0935", 1, "departed", "08:10:00")) == "not_running"
+  })
+}
+
 test "a bus that's parked at its last stop doesn't run tomorrow's trip" {
   with_broker(starts_at: "21:01:00", () => {
     sign_in("bus")

@@ -50,6 +50,15 @@ test "the broker doesn't start over 12 hours after its last run was due to end" 
   expect starts(feed, run_out, now: "2027-01-06T22:11:00")
 }
 
+test "with no calendar.txt, it's calendar_dates.txt that's said to have run out" {
+  var feed = samples.feed()
+  feed.swap_remove("calendar.txt")
+  feed["calendar_dates.txt"] = "service_id,date,exception_type\nweekdays,20270106,1\n"
+  reason = "calendar_dates.txt: the timetable has run out, "
+    + "since its last run was due to end at 2027-01-06T10:10:00-06:00"
+  expect not starts(feed, reason)
+}
+
 test "the broker doesn't start on a timetable that has no runs" {
   var no_trips = samples.feed()
   for file in ["trips.txt", "stop_times.txt", "transfers.txt"] {
