@@ -1,25 +1,26 @@
-import ./fleet { Dispatch, Report }
+import ./drive { Buses }
+import ./fleet { Report }
 import ./forecast { Phase }
 import ./gtfs
 import ./samples { at, clock, example, feed_with }
 
-type Scene { watch: StopWatch, timetable: Timetable, fleet: Fleet = Fleet() }
+type Scene { watch: StopWatch, buses: Buses }
 
 fn watching(stop: Str, timetable: Timetable = example()) -> Scene {
-  Scene { watch: StopWatch(timetable, WatchStop { stop, threshold: 60 }), timetable }
+  Scene { watch: StopWatch(timetable, WatchStop { stop, threshold: 60 }), buses: Buses(timetable) }
 }
 
 fn Scene.notices(edit self, now: Int) -> List<Text> {
-  @watch.catch_up(@watch.look(@timetable, @fleet, now), now).map(visit => {
+  @watch.catch_up(@watch.look(@buses.timetable, @buses.fleet, now), now).map(visit => {
     times = "{clock(visit.expected.arrival)} {clock(visit.expected.departure)}"
-    "{@timetable.trips[visit.id.trip].id} {times}{if visit.has_left { " left" } else { "" }}"
+    "{@buses.timetable.trips[visit.id.trip].id} {times}{if visit.has_left { " left" } else { "" }}"
   })
 }
 
 // Returns the notices that follow from a report by the bus on R1-0800.
 fn Scene.report(edit self, sequence: Int, phase: Phase, time: Str) -> List<Text> {
   report = Report { trip: "R1-0800", sequence, phase, time: at(time) }
-  _ = @fleet.report(@timetable, report, report.time)
+  _ = @buses.report(report, report.time)
   @notices(report.time)
 }
 
@@ -83,11 +84,6 @@ test "a watch carries on into the next day, and forgets the last" {
   expect scene.notices(at("08:00:00", date: "2027-01-09")) == []  // It's a Saturday.
 }
 
-fn Scene.cancel(edit self, trip: Str, is_cancelled: Bool = true) {
-  dispatch = Dispatch { trip, date: samples.today(), is_cancelled }
-  _ = @fleet.dispatch(@timetable, dispatch, at("05:00:00"))
-}
-
 test "a cancelled call is announced from 12 hours before its time until 30 minutes after" {
   (now, count) = each(
     (at("20:11:59", date: "2027-01-06"), 0),
@@ -96,16 +92,16 @@ test "a cancelled call is announced from 12 hours before its time until 30 minut
     (at("08:42:01"), 0),
   )
   var scene = watching("MERCADO")
-  scene.cancel("R1-0800")
+  _ = scene.buses.cancel("R1-0800")
   expect scene.notices(now).size == count
-  scene.cancel("R1-0800", is_cancelled: false)
+  _ = scene.buses.cancel("R1-0800", is_cancelled: false)
   expect scene.notices(now).size == count
 }
 
 test "an overdue bus is announced until 30 minutes after it was due" {
   var scene = watching("MERCADO")
   report = Report { trip: "R1-0800", sequence: 1, phase: :departed, time: at("08:00:00") }
-  _ = scene.fleet.report(scene.timetable, report, report.time)
+  _ = scene.buses.report(report, report.time)
   expect scene.notices(at("08:42:01")) == []
   expect scene.notices(at("08:42:00")) == ["R1-0800 08:10:00 08:12:00"]
 }

@@ -3,7 +3,8 @@ import json
 import random { Rng }
 import runtime
 import time
-import ./fleet { Dispatch, Report }
+import ./drive { real_dispatch, real_report, refusal_of }
+import ./fleet { Report }
 import ./forecast { Phase }
 import ./gtfs
 import ./model { Model }
@@ -189,11 +190,6 @@ fn Pair.listen(edit self, timetable: Timetable, plain: Model, now: Int) {
   expect heard.sorted() == expected.sorted()
 }
 
-fn refusal_of(request: fn() fails Refusal) -> Refusal? {
-  request() catch refusal { return refusal }
-  none
-}
-
 // While memory is short, a request that the model would take gets `full`, and changes nothing.
 fn expected_refusal(
   edit plain: Model,
@@ -229,19 +225,12 @@ fn expect_plain_notices(seed: u64, shortage_rate: F64) {
       // No tick follows a request, so it has to reach each watch by itself.
       4 | 5 if has_dispatcher => {
         dispatch = town.dispatch(edit rng)
-        request = Dispatch {
-          trip: dispatch.trip,
-          date: dispatch.date(),
-          is_cancelled: dispatch.is_cancelled,
-        }
-
-        expect refusal_of(() => hub.dispatch(timetable, request, now))
+        expect refusal_of(() => hub.dispatch(timetable, real_dispatch(dispatch), now))
           == expected_refusal(edit plain, is_short, each => each.dispatch(dispatch, now))
       }
       else => {
         report = town.report(edit rng, now)
-        towns.Report { trip, sequence, phase, time } = report
-        expect refusal_of(() => hub.publish(timetable, Report { trip, sequence, phase, time }, now))
+        expect refusal_of(() => hub.publish(timetable, real_report(report), now))
           == expected_refusal(edit plain, is_short, each => each.report(report, now))
       }
     }

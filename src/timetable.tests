@@ -1,4 +1,5 @@
-import ./fleet { Fleet, Report }
+import ./drive { Buses }
+import ./fleet { Report }
 import ./gtfs
 import ./samples { at, feed_with }
 
@@ -71,9 +72,9 @@ fn expect_refused_or_usable(runs: [Run]) {
   timetable = gtfs.parse(block_feed(runs))
   for index, run in runs {
     time = at("08:00:00", date: if run.days is :second { "2027-01-08" } else { "2027-01-07" })
-    var fleet = Fleet()
+    var buses = Buses(timetable)
     report = Report { trip: "T{index}", sequence: 1, phase: :departed, time }
-    expect fleet.report(timetable, report, time).has("A")
+    expect buses.report(report, time).has("A")
   }
 }
 

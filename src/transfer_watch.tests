@@ -1,5 +1,6 @@
 import random
-import ./fleet { Dispatch, Report }
+import ./drive { Buses, real_report }
+import ./fleet { Report }
 import ./forecast { Phase }
 import ./gtfs { Feed }
 import ./samples { at, clock, example, feed_with }
@@ -14,15 +15,15 @@ const at_the_market = WatchTransfer {
   threshold: 600,
 }
 
-type Scene { watch: TransferWatch, timetable: Timetable, fleet: Fleet = Fleet() }
+type Scene { watch: TransferWatch, buses: Buses }
 
 fn watching(feed: Feed = samples.feed()) -> Scene {
   timetable = gtfs.parse(feed)
-  Scene { watch: TransferWatch(timetable, at_the_market), timetable }
+  Scene { watch: TransferWatch(timetable, at_the_market), buses: Buses(timetable) }
 }
 
 fn Scene.notices(edit self, now: Int) -> List<Text> {
-  @watch.catch_up(@watch.look(@timetable, @fleet, now), now).map(transfer => {
+  @watch.catch_up(@watch.look(@buses.timetable, @buses.fleet, now), now).map(transfer => {
     verdict = if transfer.is_possible { "possible" } else { "broken" }
     "{clock(transfer.arrival())} {clock(transfer.departure())} {verdict}"
   })
@@ -30,7 +31,7 @@ fn Scene.notices(edit self, now: Int) -> List<Text> {
 
 // Returns the notices that follow from a report.
 fn Scene.report(edit self, trip: Str, sequence: Int, phase: Phase, time: Str) -> List<Text> {
-  _ = @fleet.report(@timetable, Report { trip, sequence, phase, time: at(time) }, at(time))
+  _ = @buses.report(Report { trip, sequence, phase, time: at(time) }, at(time))
   @notices(at(time))
 }
 
@@ -67,7 +68,7 @@ test "a station's walking time holds for changing buses at one of its stops" {
   timetable = gtfs.parse(feed)
   request = WatchTransfer { ..at_the_market, to_stop: "MERCADO" }
 
-  var scene = Scene { watch: TransferWatch(timetable, request), timetable }
+  var scene = Scene { watch: TransferWatch(timetable, request), buses: Buses(timetable) }
   expect scene.report("R1-0800", 1, :departed, "08:04:00") == ["08:14:00 08:15:00 broken"]
 }
 
@@ -77,7 +78,7 @@ test "a subscriber who was told of a transfer hears that it broke, however late 
   expect scene.notices(at("08:55:00")) == []
 
   report = Report { trip: "R1-0800", sequence: 3, phase: :at_stop, time: at("08:11:00") }
-  _ = scene.fleet.report(scene.timetable, report, at("09:00:00"))
+  _ = scene.buses.report(report, at("09:00:00"))
   expect scene.notices(at("09:00:00")) == ["08:11:00 08:15:00 broken"]
 }
 
@@ -118,7 +119,7 @@ fn market_feed(trips: [(Str, Str, Str, Str, Int, Int)]) -> Feed {
 
 // The pairs of trips that a watch on the market has in view on Monday morning.
 fn pairs(feed: Feed) -> List<Text> {
-  Scene { watch, timetable, fleet } = watching(feed)
+  Scene { watch, buses: Buses { timetable, fleet } } = watching(feed)
   watch.look(timetable, fleet, at("08:00:00", date: "2027-01-11")).map(transfer => {
     [transfer.incoming, transfer.outgoing]
       .map(visit => copy timetable.trips[visit.id.trip].id)
@@ -158,7 +159,7 @@ test "a transfer within one route is to another bus, and can break" {
   ]))
   request = WatchTransfer { ..at_the_market, to_route: "R1", to_stop: "MERCADO" }
 
-  var scene = Scene { watch: TransferWatch(timetable, request), timetable }
+  var scene = Scene { watch: TransferWatch(timetable, request), buses: Buses(timetable) }
   expect scene.report("first", 2, :approaching, "08:15:01") == ["08:15:01 08:15:00 broken"]
 }
 
@@ -267,7 +268,7 @@ test "in any town, nobody is told that they'll miss the bus that they're sitting
   var rng = random.new(seed)
   town = Town(edit rng)
   timetable = gtfs.parse(town.feed())
-  var watches = List<TransferWatch>(), fleet = Fleet(), now = town.start(edit rng)
+  var watches = List<TransferWatch>(), buses = Buses(timetable), now = town.start(edit rng)
   for stop in towns.stops {
     for from_route in towns.routes {
       for to_route in towns.routes {
@@ -283,9 +284,9 @@ test "in any town, nobody is told that they'll miss the bus that they're sitting
 
   for _ in 0..15 {
     now = towns.later(edit rng, now)
-    towns.Report { trip, sequence, phase, time } = town.report(edit rng, now)
-    _ = fleet.report(timetable, Report { trip, sequence, phase, time }, now) catch _ { continue }
-    for transfer in watches.flat_map(watch => watch.look(timetable, fleet, now)) {
+    report = town.report(edit rng, now)
+    _ = buses.report(real_report(report), now) catch _ { continue }
+    for transfer in watches.flat_map(watch => watch.look(timetable, buses.fleet, now)) {
       (from, to) = (transfer.incoming.id, transfer.outgoing.id)
       is_sitting_on_it = from.day == to.day
         and from.index == timetable.trips[from.trip].stop_times.size - 1
@@ -297,14 +298,9 @@ test "in any town, nobody is told that they'll miss the bus that they're sitting
   }
 }
 
-fn Scene.cancel(edit self, trip: Str, is_cancelled: Bool = true) {
-  dispatch = Dispatch { trip, date: samples.today(), is_cancelled }
-  _ = @fleet.dispatch(@timetable, dispatch, at("05:00:00"))
-}
-
 test "a transfer with a cancelled call is broken, and is announced until 30 minutes after" {
   var scene = watching()
-  scene.cancel(each("R1-0800", "R2-0805"))
+  _ = scene.buses.cancel(each("R1-0800", "R2-0805"))
   expect scene.notices(at("08:45:01")) == []
   expect scene.notices(at(each("05:00:00", "08:45:00"))) == ["08:10:00 08:15:00 broken"]
 }
@@ -313,9 +309,9 @@ test "a transfer with a cancelled call is broken, and is announced until 30 minu
 
 // The next bus of each transfer that's in view and has one.
 fn Scene.next_buses(self, now: Int) -> List<Text> {
-  @watch.look(@timetable, @fleet, now)
+  @watch.look(@buses.timetable, @buses.fleet, now)
     .filter_map(transfer => transfer.next)
-    .map(next => "{@timetable.trips[next.id.trip].id} {clock(next.expected.departure)}")
+    .map(next => "{@buses.timetable.trips[next.id.trip].id} {clock(next.expected.departure)}")
 }
 
 test "a rider hears when the next bus has shifted by the threshold" {
@@ -333,7 +329,7 @@ test "of two buses that are predicted to leave together, the next is the first i
     ("R2", "first", "MERCADO-SUR", first_due, 0, 0),
     ("R2", "second", "MERCADO-SUR", second_due, 0, 0),
   ]))
-  scene.cancel("planned")
+  _ = scene.buses.cancel("planned")
   for trip in ["first", "second"] { _ = scene.report(trip, 2, :departed, "08:31:00") }
   expect scene.next_buses(at("08:32:00")) == ["first 08:31:00"]
 }
@@ -351,7 +347,7 @@ test "the next bus may be scheduled 12 hours before or after the rider's, and no
   }
 
   var scene = watching(feed)
-  scene.cancel("planned")
+  _ = scene.buses.cancel("planned")
   _ = scene.report("in", 2, :at_stop, "19:50:00")
   if due < "20:00:00" { _ = scene.report("other", 2, :at_stop, "19:55:00") }
   expect scene.next_buses(at("19:55:00")).size == Int(is_offered)
@@ -368,10 +364,10 @@ test "a next bus of the day before isn't forgotten while its transfer is in view
   }
 
   var scene = watching(feed)
-  scene.cancel("planned")
+  _ = scene.buses.cancel("planned")
   _ = scene.report("in", 2, :at_stop, "06:50:00")
   _ = scene.report("last-night", 2, :departed, "06:59:00")
-  scene.fleet.forget_past(scene.timetable, at("22:00:00"))
+  scene.buses.fleet.forget_past(scene.buses.timetable, at("22:00:00"))
   expect scene.next_buses(at("22:00:00")) == ["last-night 06:59:00"]
 }
 
@@ -383,7 +379,9 @@ test "in any town, a margin makes no transfer possible, and changes no bus, time
   var rng = random.new(seed)
   town = Town(edit rng)
   timetable = gtfs.parse(town.feed())
-  var watches = List<(TransferWatch, TransferWatch)>(), fleet = Fleet(), now = town.start(edit rng)
+  var watches = List<(TransferWatch, TransferWatch)>()
+  var buses = Buses(timetable)
+  var now = town.start(edit rng)
   for _ in 0..12 {
     request = WatchTransfer {
       from_route: towns.pick(edit rng, towns.routes),
@@ -399,11 +397,11 @@ test "in any town, a margin makes no transfer possible, and changes no bus, time
 
   for _ in 0..15 {
     now = towns.later(edit rng, now)
-    towns.Report { trip, sequence, phase, time } = town.report(edit rng, now)
-    _ = fleet.report(timetable, Report { trip, sequence, phase, time }, now) catch _ { continue }
+    report = town.report(edit rng, now)
+    _ = buses.report(real_report(report), now) catch _ { continue }
     for (hasty, careful) in watches {
-      without = hasty.look(timetable, fleet, now)
-      asked = careful.look(timetable, fleet, now)
+      without = hasty.look(timetable, buses.fleet, now)
+      asked = careful.look(timetable, buses.fleet, now)
       expect asked.size == without.size
       for i, a in asked {
         b = without[i]
