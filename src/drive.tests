@@ -13,11 +13,13 @@ pub data Buses { timetable: Timetable, fleet: Fleet = Fleet() }
 pub fn Buses.new(take timetable: Timetable) -> Buses { Buses { timetable } }
 
 pub fn Buses.report(edit self, report: Report, now: Int) -> List<Text> fails Refusal {
-  @fleet.report(@timetable, report, now).keys().sorted()
+  checked = @fleet.check_report(@timetable, report, now)
+  @fleet.report(@timetable, checked, now).keys().sorted()
 }
 
 pub fn Buses.dispatch(edit self, dispatch: Dispatch, now: Int) -> List<Text> fails Refusal {
-  @fleet.dispatch(@timetable, dispatch, now).keys().sorted()
+  checked = @fleet.check_dispatch(@timetable, dispatch, now)
+  @fleet.dispatch(@timetable, checked, now).keys().sorted()
 }
 
 // Cancels or restores today's run of a trip, by default before the day's first bus.

@@ -28,6 +28,19 @@ pub fn Fleet.new() -> Fleet { Fleet {} }
 
 pub fn Fleet.visit_tables(edit self, edit visitor: Visitor) { @duties.visit(edit visitor) }
 
+// The duty that has this run, if its vehicle has a forecast for the day.
+fn Fleet.duty_of(self, timetable: Timetable, day: ServiceDay, trip: Size) -> read Duty? {
+  @duties.get((day.date, timetable.trips[trip].block))
+}
+
+// The duty that has this run, which is added if it's new.
+fn Fleet.ensure_duty(edit self, timetable: Timetable, day: ServiceDay, trip: Size) -> edit Duty {
+  block = timetable.trips[trip].block
+  key = (day.date, block)
+  if not @duties.has(key) { @duties.put(key, Duty(timetable, day, block)) }
+  @duties.at_to_edit(key)
+}
+
 // What's known of a visit. `is_live` is false until the bus has reported.
 pub data Visit {
   id: VisitId,
@@ -65,7 +78,7 @@ pub fn Fleet.look_up(self, timetable: Timetable, id: VisitId, now: Int) -> Visit
 
   trip = timetable.trips[id.trip]
   scheduled = scheduled_times(id.day, trip.stop_times[id.index])
-  duty = @duties.get((id.day.date, trip.block))
+  duty = @duty_of(timetable, id.day, id.trip)
     else return Visit { id, scheduled, expected: scheduled }
 
   call = duty.call_of(id)
@@ -94,37 +107,38 @@ fn is_overdue(overdue_from: Size?, call: Size) -> Bool {
 
 pub data Report { trip: Str, sequence: Int, phase: Phase, time: Int }
 
-// Returns the stops at which anything changed.
-pub fn Fleet.report(edit self, timetable: Timetable, report: Report, now: Int) -> Set<Text>
+// A report that has been matched to its call. Only `check_report` makes one.
+pub type CheckedReport { id: VisitId, phase: Phase, time: Int }
+
+// Fails if the report would be refused. This changes nothing, and so needs no room for a forecast.
+pub fn Fleet.check_report(self, timetable: Timetable, report: Report, now: Int) -> CheckedReport
     fails Refusal {
-  // **A report changes nothing unless it's about a run** that's under way or starts within the
-  // hour.
-  claim identical(self, old self)
-    or any find_visit(_, _, _) returned id { can_be_about(report, id, timetable) }
+  // **A report is refused unless it's about a run** that's under way or starts within the hour.
+  claim if succeeds {
+    can_be_about(report, result.id, timetable)
+      and result.phase == report.phase
+      and result.time == report.time
+  }
 
   id = find_visit(timetable, report, now)
-  key = @ensure_duty(timetable, id.day, id.trip)
-  edit duty = @duties.at_to_edit(key)
-  duty.report(duty.progress_of(report, id), now)
+  checked = CheckedReport { id, phase: report.phase, time: report.time }
+  if @duty_of(timetable, id.day, id.trip) is some(duty) {
+    duty.check_report(duty.progress_of(checked))
+  }
+
+  checked
 }
 
-// Fails just as `report` would, but changes nothing, and so needs no room for a forecast.
-pub fn Fleet.check_report(self, timetable: Timetable, report: Report, now: Int) fails Refusal {
-  id = find_visit(timetable, report, now)
-  duty = @duties.get((id.day.date, timetable.trips[id.trip].block)) else return
-  duty.check_report(duty.progress_of(report, id))
+// Returns the stops at which anything changed. It fails only if another request has changed the
+// vehicle's forecast since the check.
+pub fn Fleet.report(edit self, timetable: Timetable, report: CheckedReport, now: Int) -> Set<Text>
+    fails Refusal {
+  edit duty = @ensure_duty(timetable, report.id.day, report.id.trip)
+  duty.report(duty.progress_of(report), now)
 }
 
-fn Duty.progress_of(self, report: Report, id: VisitId) -> Progress {
-  Progress { call: @call_of(id), phase: report.phase, time: report.time }
-}
-
-// Returns the key of the duty that has this run, which is added if it's new.
-fn Fleet.ensure_duty(edit self, timetable: Timetable, day: ServiceDay, trip: Size) -> (Date, Size) {
-  block = timetable.trips[trip].block
-  key = (day.date, block)
-  if not @duties.has(key) { @duties.put(key, Duty(timetable, day, block)) }
-  key
+fn Duty.progress_of(self, report: CheckedReport) -> Progress {
+  Progress { call: @call_of(report.id), phase: report.phase, time: report.time }
 }
 
 // Returns the stops at which anything changed.
@@ -196,20 +210,32 @@ fn find_visit(timetable: Timetable, report: Report, now: Int) -> VisitId fails R
 // A dispatcher's word on one run: that it's cancelled, or that it's restored.
 pub data Dispatch { trip: Str, date: Date, is_cancelled: Bool }
 
-// Returns the stops at which anything changed.
-pub fn Fleet.dispatch(edit self, timetable: Timetable, dispatch: Dispatch, now: Int) -> Set<Text>
-    fails Refusal {
+// A dispatch that has been matched to its run. Only `check_dispatch` makes one.
+pub type CheckedDispatch { day: ServiceDay, trip: Size, is_cancelled: Bool }
+
+// Fails if the dispatch would be refused. This changes nothing, and so needs no room for a
+// forecast.
+pub fn Fleet.check_dispatch(
+  self,
+  timetable: Timetable,
+  dispatch: Dispatch,
+  now: Int,
+) -> CheckedDispatch fails Refusal {
   (day, trip) = find_run(timetable, dispatch, now)
-  key = @ensure_duty(timetable, day, trip)
-  @duties.at_to_edit(key).set_cancelled(trip, dispatch.is_cancelled, now)
+  if @duty_of(timetable, day, trip) is some(duty) { duty.check_dispatch(trip) }
+  CheckedDispatch { day, trip, is_cancelled: dispatch.is_cancelled }
 }
 
-// Fails just as `dispatch` would, but changes nothing, and so needs no room for a forecast.
-pub fn Fleet.check_dispatch(self, timetable: Timetable, dispatch: Dispatch, now: Int)
-    fails Refusal {
-  (day, trip) = find_run(timetable, dispatch, now)
-  duty = @duties.get((day.date, timetable.trips[trip].block)) else return
-  duty.check_dispatch(trip)
+// Returns the stops at which anything changed. It fails only if another request has changed the
+// vehicle's forecast since the check.
+pub fn Fleet.dispatch(
+  edit self,
+  timetable: Timetable,
+  dispatch: CheckedDispatch,
+  now: Int,
+) -> Set<Text> fails Refusal {
+  edit duty = @ensure_duty(timetable, dispatch.day, dispatch.trip)
+  duty.set_cancelled(dispatch.trip, dispatch.is_cancelled, now)
 }
 
 fn find_run(timetable: Timetable, dispatch: Dispatch, now: Int) -> (ServiceDay, Size)

@@ -110,6 +110,19 @@ test "a report about a cancelled run is refused, even if it's stale or its stop 
   expect buses.depart("R1-0800", each(1, 3), time) fails :cancelled
 }
 
+test "a request that passed its check is still refused if another has overtaken it" {
+  var buses = Buses(example())
+  now = at("08:01:00")
+  report = Report { trip: "R1-0800", sequence: 1, phase: :departed, time: at("08:00:00") }
+  dispatch = Dispatch { trip: "R1-0800", date: samples.today(), is_cancelled: true }
+  checked_report = buses.fleet.check_report(example(), report, now)
+  checked_dispatch = buses.fleet.check_dispatch(example(), dispatch, now)
+
+  _ = buses.depart("R1-0835", 1, now)
+  expect buses.fleet.report(example(), checked_report, now) fails :stale
+  expect buses.fleet.dispatch(example(), checked_dispatch, now) fails :too_late
+}
+
 // ## Against the plain model
 
 // A visit's trip, date and sequence, its arrival and departure, and whether it's live, has left,

@@ -41,26 +41,31 @@ fn Hub.visit_tables(edit self, edit visitor: Visitor) {
 
 pub fn new() -> SharedState<Hub> { shared_state.new(Hub {}, Hub.visit_tables) }
 
+// A request is checked before it asks for room, so that every other refusal comes ahead of `full`.
 pub fn publish(timetable: Timetable, report: Report, now: Int) fails Refusal {
-  if change_if_room(timetable, fleet => fleet.report(timetable, report, now)) { return }
-  shared_state.read(Shared, hub => hub.fleet.check_report(timetable, report, now))
-  fail room.refuse(:forecast)
+  // **A report changes nothing unless the fleet has matched it to a run.**
+  claim before Fleet.report(_, _, taken, _) {
+    last Fleet.check_report(_, against, asked, _) returned matched
+      and identical(against, timetable)
+      and asked == report
+      and matched == taken
+  }
+
+  checked = shared_state.read(Shared, hub => hub.fleet.check_report(timetable, report, now))
+  change_forecast(timetable, fleet => fleet.report(timetable, checked, now))
 }
 
 pub fn dispatch(timetable: Timetable, request: Dispatch, now: Int) fails Refusal {
-  if change_if_room(timetable, fleet => fleet.dispatch(timetable, request, now)) { return }
-  shared_state.read(Shared, hub => hub.fleet.check_dispatch(timetable, request, now))
-  fail room.refuse(:forecast)
+  checked = shared_state.read(Shared, hub => hub.fleet.check_dispatch(timetable, request, now))
+  change_forecast(timetable, fleet => fleet.dispatch(timetable, checked, now))
 }
 
-// Changes a forecast, and marks the stops that `change` returns. Returns false, with nothing
-// changed, if there's no room. The work has a task of its own, so that its copies are freed at
+// Changes a forecast, and marks the stops that `change` returns. Fails with `full`, and changes
+// nothing, if there's no room. The work has a task of its own, so that its copies are freed at
 // once, and the connection survives if the memory runs out after all.
-fn change_if_room(
-  timetable: Timetable,
-  change: pure fn(edit Fleet) -> Set<Text> fails Refusal,
-) -> Bool fails Refusal {
-  tasks.isolated(() => {
+fn change_forecast(timetable: Timetable, change: pure fn(edit Fleet) -> Set<Text> fails Refusal)
+    fails Refusal {
+  had_room = tasks.isolated(() => {
     if not room.fits_forecast(timetable) { return false }
     shared_state.change(Shared, (hub, tx) => {
       for stop in change(edit hub.fleet) { hub.mark_changed(edit tx, stop) }
@@ -71,6 +76,8 @@ fn change_if_room(
     if report.reason is not :memory or report.had_side_effect { panic("a change was stopped") }
     false
   }
+
+  if not had_room { fail room.refuse(:forecast) }
 }
 
 // Catches up with the passing of time, which brings later buses into view at every stop, and makes
