@@ -17,26 +17,27 @@ pub shared port Shared = SharedState<Hub>
 // What has happened since a subscriber last looked.
 pub data Inbox { changed_stops: Set<Text> = Set(), has_ticked: Bool = false }
 
+// All that the hub keeps for a subscriber, from its first watch until it leaves.
+data SubscriberRow {
+  stops: Frozen<Set<Text>> = Frozen.of(Set()),  // It's frozen so that news doesn't copy it.
+  watch_bytes: Int = 0,                         // The memory that's set aside for its watches.
+  inbox: Inbox = Inbox {},
+}
+
 pub type Hub {
   pub readonly fleet: Fleet = Fleet(),
   next_id: Int = 0,
-  stops_by_subscriber: Table<Int, Set<Text>> = Table(),
+
+  // News only edits a row, since none can be added when memory is short.
+  subscribers: Table<Int, SubscriberRow> = Table(),
   subscribers_by_stop: Table<Text, Set<Int>> = Table(),
-
-  // The memory that's set aside for watches, and its total.
-  bytes_by_subscriber: Table<Int, Int> = Table(),
-  watch_bytes: Int = 0,
-
-  // An inbox keeps its row while it's empty, since none can be added when memory is short.
-  inboxes: Table<Int, Inbox> = Table(),
+  watch_bytes: Int = 0,  // The total of all the rows.
 }
 
 fn Hub.visit_tables(edit self, edit visitor: Visitor) {
   @fleet.visit_tables(edit visitor)
-  @stops_by_subscriber.visit(edit visitor)
+  @subscribers.visit(edit visitor)
   @subscribers_by_stop.visit(edit visitor)
-  @bytes_by_subscriber.visit(edit visitor)
-  @inboxes.visit(edit visitor)
 }
 
 pub fn new() -> SharedState<Hub> { shared_state.new(Hub {}, Hub.visit_tables) }
@@ -85,16 +86,17 @@ fn change_forecast(timetable: Timetable, change: pure fn(edit Fleet) -> Set<Text
 pub fn tick(timetable: Timetable, now: Int) {
   shared_state.change(Shared, (hub, tx) => {
     hub.fleet.forget_past(timetable, now)
-    for id in hub.stops_by_subscriber.keys() {
-      hub.inboxes.at_to_edit(id).has_ticked = true
+    for id in hub.subscribers.keys() {
+      hub.subscribers.at_to_edit(id).inbox.has_ticked = true
       tx.wake_all(inbox_changed.derive(id))
     }
   })
 }
 
 fn Hub.mark_changed(edit self, edit tx: Tx, stop: Str) {
-  for id in @subscribers_by_stop.get(stop) else return {
-    @inboxes.at_to_edit(id).changed_stops.add(stop)
+  ids = @subscribers_by_stop.get(stop) else return
+  for id in ids {
+    @subscribers.at_to_edit(id).inbox.changed_stops.add(stop)
     tx.wake_all(inbox_changed.derive(id))
   }
 }
@@ -113,24 +115,27 @@ pub fn Subscriber.new() -> Subscriber {
   Subscriber { id }
 }
 
-// Sets memory aside for a watch, until the subscriber leaves.
-pub fn Subscriber.reserve(self, bytes: Int, timetable: Timetable, now: Int) fails Refusal {
+// Follows a new watch's stops, and sets memory aside for it, until the subscriber leaves.
+pub fn Subscriber.follow(self, stops: [Text], bytes: Int, timetable: Timetable, now: Int)
+    fails Refusal {
   (watch_bytes, calls_to_come) =
     shared_state.read(Shared, hub => (hub.watch_bytes, hub.fleet.calls_to_come(timetable, now)))
   if not room.fits_watches(watch_bytes + bytes, calls_to_come) { fail room.refuse(:watch) }
-  shared_state.change(Shared, (hub, _) => {
-    hub.bytes_by_subscriber.get_or_insert(@id, 0) += bytes
-    hub.watch_bytes += bytes
-  })
+  shared_state.change(Shared, (hub, _) => hub.add_watch(@id, stops, bytes))
 }
 
-// The stop starts out as changed, since the subscriber hasn't looked at it yet.
-pub fn Subscriber.follow(self, stop: Str) {
-  shared_state.change(Shared, (hub, _) => {
-    hub.stops_by_subscriber.get_or_insert(@id, Set()).add(stop)
-    hub.subscribers_by_stop.get_or_insert(stop, Set()).add(@id)
-    _ = hub.inboxes.get_or_insert(@id, Inbox {}).changed_stops.add(stop)
-  })
+fn Hub.add_watch(edit self, id: Int, stops: [Text], bytes: Int) {
+  edit row = @subscribers.get_or_insert(id, SubscriberRow {})
+  row.watch_bytes += bytes
+  @watch_bytes += bytes
+  for stop in stops {
+    if @subscribers_by_stop.get_or_insert(stop, Set()).add(id) {
+      _ = row.stops.edit_value(followed => followed.add(stop))
+    }
+
+    // The stop starts out as changed, since the new watch hasn't looked at it yet.
+    row.inbox.changed_stops.add(stop)
+  }
 }
 
 // This is woken whenever `has_news` may have become true.
@@ -139,14 +144,17 @@ pub fn Subscriber.news_key(self) -> tasks.Notify { inbox_changed.derive(@id) }
 pub fn Subscriber.has_news(self) -> Bool {
   shared_state.read(
     Shared,
-    hub => hub.inboxes.get(@id) is some(inbox)
+    hub => hub.subscribers.get(@id) is some(SubscriberRow { inbox, .. })
       and (inbox.has_ticked or not inbox.changed_stops.is_empty()),
   )
 }
 
 pub fn Subscriber.take_inbox(self) -> Inbox? {
   if not @has_news() { return none }
-  shared_state.change(Shared, (hub, _) => replace(edit hub.inboxes.at_to_edit(@id), Inbox {}))
+  shared_state.change(
+    Shared,
+    (hub, _) => replace(edit hub.subscribers.at_to_edit(@id).inbox, Inbox {}),
+  )
 }
 
 fn leave(id: Int) {
@@ -154,12 +162,8 @@ fn leave(id: Int) {
 }
 
 fn Hub.remove_subscriber(edit self, id: Int) {
-  @watch_bytes -= @bytes_by_subscriber.get(id) else 0
-  @bytes_by_subscriber.remove(id)
-  for stop in @stops_by_subscriber.get(id) else return {
-    @subscribers_by_stop.at_to_edit(stop).swap_remove(id)
-  }
-
-  @stops_by_subscriber.remove(id)
-  @inboxes.remove(id)
+  row = @subscribers.get(id) else return  // It never had a watch.
+  for stop in row.stops.value { @subscribers_by_stop.at_to_edit(stop).swap_remove(id) }
+  @watch_bytes -= row.watch_bytes
+  @subscribers.remove(id)
 }

@@ -10,9 +10,15 @@ fn depart(time: Str) {
   )
 }
 
-test "a subscriber is told once of each of its stops that changed, and of no others" {
+// A new subscriber, with a watch on each of these stops.
+fn following(stops: [Text]) -> Subscriber {
   subscriber = Subscriber()
-  for stop in ["PARQUE", "HOSPITAL", "TERMINAL"] { subscriber.follow(stop) }
+  for stop in stops { subscriber.follow([stop], 1_000, example(), at("08:00:00")) }
+  subscriber
+}
+
+test "a subscriber is told once of each of its stops that changed, and of no others" {
+  subscriber = following(["PARQUE", "HOSPITAL", "TERMINAL"])
   _ = subscriber.take_inbox()
 
   depart("08:01:00")
@@ -21,15 +27,10 @@ test "a subscriber is told once of each of its stops that changed, and of no oth
   expect subscriber.take_inbox() is none
 }
 
-fn follow_and_leave() {
-  subscriber = Subscriber()
-  subscriber.reserve(1_000, example(), at("08:00:00"))
-  subscriber.follow("PARQUE")
-}
+fn follow_and_leave() { _ = following(["PARQUE", "HOSPITAL", "PARQUE"]) }
 
 test "a subscriber that leaves doesn't take the others at its stop with it" {
-  subscriber = Subscriber()
-  subscriber.follow("PARQUE")
+  subscriber = following(["PARQUE"])
   _ = subscriber.take_inbox()
 
   follow_and_leave()
@@ -56,9 +57,8 @@ test "a subscriber that has left leaves nothing behind" {
   tick(example(), at("08:01:00"))
   expect shared_state.read(
     Shared,
-    hub => hub.inboxes.is_empty()
-      and hub.stops_by_subscriber.is_empty()
-      and hub.bytes_by_subscriber.is_empty()
+    hub => hub.subscribers.is_empty()
+      and not hub.subscribers_by_stop.any((_, ids) => not ids.is_empty())
       and hub.watch_bytes == 0,
   )
 }

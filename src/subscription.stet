@@ -70,8 +70,7 @@ pub fn Subscription.new() -> Subscription { Subscription { subscriber: Subscribe
 pub fn Subscription.add(edit self, take watch: Watch, timetable: Timetable, now: Int) -> Message
     fails Refusal {
   if @watches.size >= protocol.max_watches { fail Refusal.too_many_watches }
-  @subscriber.reserve(watch.bytes(timetable), timetable, now)
-  for stop in watch.stops() { @subscriber.follow(stop) }
+  @subscriber.follow(watch.stops(), watch.bytes(timetable), timetable, now)
   @watches.push(watch)
   :watching(Watching { watch: @watches.size })
 }
