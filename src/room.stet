@@ -33,7 +33,14 @@ const warning_interval = 1m
 
 pub fn fits_forecast(timetable: Timetable) -> Bool {
   bytes = timetable.most_calls_in_block * bytes_to_change_call
-  config.has_memory_for_growth(bytes) and is_within(max_percent_for_forecast, in_use() + bytes)
+
+  // A forecast is long-lived, and the server library lets such memory grow to 70% of the limit.
+  // That figure is never out of date, but it leaves out the watches, which belong to their
+  // connections.
+  has_long_lived_room = config.has_memory_for_growth(bytes)
+
+  // So the whole, watches and all, has to stay below where the runtime steps in too.
+  has_long_lived_room and is_within(max_percent_for_forecast, in_use() + bytes)
 }
 
 // What a watch counts for. That's what it may grow to, since at first it has heard of few buses.
