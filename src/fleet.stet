@@ -3,9 +3,9 @@
 import shared_state { Table, Visitor }
 import time { Date }
 import ./calendar { ServiceDay, hour }
-import ./forecast { Call, Forecast, Phase, Progress, Times }
+import ./forecast { PlannedCall, Forecast, Phase, Progress, Times }
 import ./protocol { Refusal }
-import ./timetable { StopTime, Timetable, Trip, VisitId, reach }
+import ./timetable { StopTime, Timetable, Trip, CallId, reach }
 
 // A report from the future would make every true one stale until then.
 const max_seconds_ahead = 60
@@ -41,9 +41,10 @@ fn Fleet.ensure_duty(edit self, timetable: Timetable, day: ServiceDay, trip: Siz
   @duties.at_to_edit(key)
 }
 
-// What's known of a visit. `is_live` is false until the bus has reported.
-pub data Visit {
-  id: VisitId,
+// A call as riders see it now. It's worked out from its StopTime in the timetable, and from its
+// PlannedCall and its times in any forecast. `is_live` is false until the bus has reported.
+pub data Call {
+  id: CallId,
   scheduled: Times,
   expected: Times,
   is_live: Bool = false,
@@ -53,7 +54,7 @@ pub data Visit {
 }
 
 // Whether riders may wait for this bus in vain.
-pub fn Visit.is_missing(self) -> Bool { @is_cancelled or @is_overdue }
+pub fn Call.is_missing(self) -> Bool { @is_cancelled or @is_overdue }
 
 fn scheduled_times(day: ServiceDay, stop_time: StopTime) -> Times {
   Times {
@@ -63,41 +64,41 @@ fn scheduled_times(day: ServiceDay, stop_time: StopTime) -> Times {
 }
 
 // The trip has to run on that day.
-pub fn Fleet.look_up(self, timetable: Timetable, id: VisitId, now: Int) -> Visit {
+pub fn Fleet.look_up(self, timetable: Timetable, id: CallId, now: Int) -> Call {
   claim result.id == id
   claim timetable.trips.get(id.trip) is some(trip)
     and trip.stop_times.get(id.index) is some(line)
     and result.scheduled.arrival == id.day.start + line.times.arrival
     and result.scheduled.departure == id.day.start + line.times.departure
 
-  // **A visit has the times of its own call in its vehicle's forecast,** or else the timetable's.
+  // **A call has its own times from its vehicle's forecast,** or else the timetable's.
   claim match @duties.get((id.day.date, timetable.trips[id.trip].block)) {
     some(duty) => shows_forecast(result, duty, timetable.trips[id.trip], now)
-    none => result == Visit { id, scheduled: result.scheduled, expected: result.scheduled }
+    none => result == Call { id, scheduled: result.scheduled, expected: result.scheduled }
   }
 
   trip = timetable.trips[id.trip]
   scheduled = scheduled_times(id.day, trip.stop_times[id.index])
   duty = @duty_of(timetable, id.day, id.trip)
-    else return Visit { id, scheduled, expected: scheduled }
+    else return Call { id, scheduled, expected: scheduled }
 
-  call = duty.call_of(id)
+  at = duty.position_of(id)
   is_live = duty.forecast.latest() is not none
-  if duty.forecast.is_cancelled(call) {
-    return Visit { id, scheduled, expected: scheduled, is_live, is_cancelled: true }
+  if duty.forecast.is_cancelled(at) {
+    return Call { id, scheduled, expected: scheduled, is_live, is_cancelled: true }
   }
 
   // Time at a trip's last stop is layover, which is no concern of its riders.
-  times = duty.forecast.times[call]
+  times = duty.forecast.times[at]
   is_last = id.index == trip.stop_times.size - 1
   expected = if is_last { Times { ..times, departure: times.arrival } } else { times }
-  Visit {
+  Call {
     id,
     scheduled,
     expected,
     is_live,
-    has_left: forecast.has_left(duty.forecast.latest(), call),
-    is_overdue: is_overdue(duty.forecast.overdue_from(now), call),
+    has_left: forecast.has_left(duty.forecast.latest(), at),
+    is_overdue: is_overdue(duty.forecast.overdue_from(now), at),
   }
 }
 
@@ -108,7 +109,7 @@ fn is_overdue(overdue_from: Size?, call: Size) -> Bool {
 pub data Report { trip: Str, sequence: Int, phase: Phase, time: Int }
 
 // A report that has been matched to its call. Only `check_report` makes one.
-pub type CheckedReport { id: VisitId, phase: Phase, time: Int }
+pub type CheckedReport { id: CallId, phase: Phase, time: Int }
 
 // Fails if the report would be refused. This changes nothing, and so needs no room for a forecast.
 pub fn Fleet.check_report(self, timetable: Timetable, report: Report, now: Int) -> CheckedReport
@@ -120,7 +121,7 @@ pub fn Fleet.check_report(self, timetable: Timetable, report: Report, now: Int) 
       and result.time == report.time
   }
 
-  id = find_visit(timetable, report, now)
+  id = find_call(timetable, report, now)
   checked = CheckedReport { id, phase: report.phase, time: report.time }
   if @duty_of(timetable, id.day, id.trip) is some(duty) {
     duty.check_report(duty.progress_of(checked))
@@ -138,7 +139,7 @@ pub fn Fleet.report(edit self, timetable: Timetable, report: CheckedReport, now:
 }
 
 fn Duty.progress_of(self, report: CheckedReport) -> Progress {
-  Progress { call: @call_of(report.id), phase: report.phase, time: report.time }
+  Progress { call: @position_of(report.id), phase: report.phase, time: report.time }
 }
 
 // Returns the stops at which anything changed.
@@ -186,7 +187,7 @@ fn Duty.stops_changed_since(self, before: Forecast, now: Int) -> Set<Text> {
 }
 
 // A report doesn't give its service day, so it's about the nearest run that fits its time.
-fn find_visit(timetable: Timetable, report: Report, now: Int) -> VisitId fails Refusal {
+fn find_call(timetable: Timetable, report: Report, now: Int) -> CallId fails Refusal {
   if not now - max_seconds_behind <= report.time <= now + max_seconds_ahead {
     fail Refusal.bad_time
   }
@@ -204,7 +205,7 @@ fn find_visit(timetable: Timetable, report: Report, now: Int) -> VisitId fails R
       and report.time >= day.start + opens
   )
   day = days.min_by(day => (day.start + due - report.time).abs()) else fail Refusal.not_running
-  VisitId { day, trip, index }
+  CallId { day, trip, index }
 }
 
 // A dispatcher's word on one run: that it's cancelled, or that it's restored.
@@ -274,7 +275,7 @@ fn Duty.set_cancelled(edit self, trip: Size, is_cancelled: Bool, now: Int) -> Se
 
 // A report on a later trip has fixed times that depend on whether this run was skipped.
 fn Duty.check_dispatch(self, trip: Size) fails Refusal {
-  first = @call_of(VisitId { day: @day, trip, index: 0 })
+  first = @position_of(CallId { day: @day, trip, index: 0 })
   if @forecast.latest() is some(latest)
       and latest.call > first
       and @forecast.calls[latest.call].trip != trip {
@@ -306,7 +307,7 @@ fn Duty.new(timetable: Timetable, day: ServiceDay, block: Size) -> Duty {
     has_lines(result.forecast.calls, result.stops, first, timetable.trips[trip], day)
   }
 
-  var calls = List<Call>(), first_calls = Map<Size, Size>(), stops = List<Text>()
+  var calls = List<PlannedCall>(), first_calls = Map<Size, Size>(), stops = List<Text>()
   for trip in timetable.block_on(block, day.date) {
     invariant every done, first in first_calls {
       done < timetable.trips.size and has_lines(calls, stops, first, timetable.trips[done], day)
@@ -326,7 +327,13 @@ fn Duty.new(timetable: Timetable, day: ServiceDay, block: Size) -> Duty {
       }
 
       scheduled = scheduled_times(day, stop_time)
-      calls.push(Call { trip, scheduled, is_timed: stop_time.is_timed, starts_trip: index == 0 })
+      calls.push(PlannedCall {
+        trip,
+        scheduled,
+        is_timed: stop_time.is_timed,
+        starts_trip: index == 0,
+      })
+
       stops.push(stop_time.stop)
     }
   }
@@ -334,14 +341,15 @@ fn Duty.new(timetable: Timetable, day: ServiceDay, block: Size) -> Duty {
   Duty { day, forecast: Forecast(calls), first_calls, stops }
 }
 
-fn Duty.call_of(self, id: VisitId) -> Size {
+// Where a call is in the forecast.
+fn Duty.position_of(self, id: CallId) -> Size {
   (@first_calls.get(id.trip) else panic("the trip runs on this day")) + id.index
 }
 
 // ## What the claims mean
 
-// Whether a report names this visit, within 12 hours of it and at most an hour before its trip.
-spec fn can_be_about(report: Report, id: VisitId, timetable: Timetable) -> Bool {
+// Whether a report names this call, within 12 hours of it and at most an hour before its trip.
+spec fn can_be_about(report: Report, id: CallId, timetable: Timetable) -> Bool {
   line = timetable.line_of(id) else return false
   first_line = timetable.trips[id.trip].stop_times[0]
   timetable.find_trip(report.trip) == id.trip
@@ -350,21 +358,20 @@ spec fn can_be_about(report: Report, id: VisitId, timetable: Timetable) -> Bool 
     and report.time >= id.day.start + first_line.times.departure - 3_600
 }
 
-spec fn shows_forecast(visit: Visit, duty: Duty, trip: Trip, now: Int) -> Bool {
-  first = duty.first_calls.get(visit.id.trip) else return false
-  call = first + visit.id.index
-  times = duty.forecast.times.get(call) else return false
-  has_departure = visit.id.index + 1 < trip.stop_times.size
-  visit.is_live == (duty.forecast.latest() is not none)
-    and visit.is_cancelled == duty.forecast.skips(call)
-    and if visit.is_cancelled {
-      visit.expected == visit.scheduled and not visit.has_left and not visit.is_overdue
+spec fn shows_forecast(call: Call, duty: Duty, trip: Trip, now: Int) -> Bool {
+  first = duty.first_calls.get(call.id.trip) else return false
+  at = first + call.id.index
+  times = duty.forecast.times.get(at) else return false
+  has_departure = call.id.index + 1 < trip.stop_times.size
+  call.is_live == (duty.forecast.latest() is not none)
+    and call.is_cancelled == duty.forecast.skips(at)
+    and if call.is_cancelled {
+      call.expected == call.scheduled and not call.has_left and not call.is_overdue
     } else {
-      visit.expected.arrival == times.arrival
-        and visit.expected.departure
-          == (if has_departure { times.departure } else { times.arrival })
-        and visit.has_left == not forecast.is_still_to_leave(duty.forecast.latest(), call)
-        and visit.is_overdue == is_overdue_by(duty.forecast, call, now)
+      call.expected.arrival == times.arrival
+        and call.expected.departure == (if has_departure { times.departure } else { times.arrival })
+        and call.has_left == not forecast.is_still_to_leave(duty.forecast.latest(), at)
+        and call.is_overdue == is_overdue_by(duty.forecast, at, now)
     }
 }
 
@@ -381,7 +388,13 @@ spec fn looks_the_same(a: Forecast, b: Forecast, call: Int, now: Int) -> Bool {
 }
 
 // Whether the calls from `first` on are this trip's, on this day.
-spec fn has_lines(calls: [Call], stops: [Text], first: Int, trip: Trip, day: ServiceDay) -> Bool {
+spec fn has_lines(
+  calls: [PlannedCall],
+  stops: [Text],
+  first: Int,
+  trip: Trip,
+  day: ServiceDay,
+) -> Bool {
   first >= 0
     and first + trip.stop_times.size <= calls.size
     and stops.size == calls.size
@@ -390,7 +403,7 @@ spec fn has_lines(calls: [Call], stops: [Text], first: Int, trip: Trip, day: Ser
     }
 }
 
-spec fn is_line(call: Call, stop: Text, trip: Trip, index: Int, day: ServiceDay) -> Bool {
+spec fn is_line(call: PlannedCall, stop: Text, trip: Trip, index: Int, day: ServiceDay) -> Bool {
   line = trip.stop_times.get(index) else return false
   stop == line.stop
     and call.scheduled.arrival == day.start + line.times.arrival

@@ -12,9 +12,9 @@ fn Buses.depart(edit self, trip: Str, sequence: Int, time: Int) -> List<Text> {
 
 fn Buses.delay(self, trip: Str, index: Size, date: Str = "2027-01-07") -> Int {
   day = ServiceDay(Date.parse(date) else panic("that isn't a date"), @timetable.time_zone)
-  id = VisitId { day, trip: @timetable.find_trip(trip) else panic("no trip"), index }
-  visit = @fleet.look_up(@timetable, id, day.start)
-  visit.expected.arrival - visit.scheduled.arrival
+  id = CallId { day, trip: @timetable.find_trip(trip) else panic("no trip"), index }
+  call = @fleet.look_up(@timetable, id, day.start)
+  call.expected.arrival - call.scheduled.arrival
 }
 
 test "a delay reaches the same bus's next trip, and no other bus or day" {
@@ -125,13 +125,13 @@ test "a request that passed its check is still refused if another has overtaken 
 
 // ## Against the plain model
 
-// A visit's trip, date and sequence, its arrival and departure, and whether it's live, has left,
+// A call's trip, date and sequence, its arrival and departure, and whether it's live, has left,
 // is cancelled and is overdue.
 type Seen = (Text, Int, Int, List<Bool>)
 
 fn Fleet.seen_at(self, timetable: Timetable, stop: Str, now: Int) -> List<Seen> {
-  timetable.visits_between(stop, now - reach, now + reach).map(id => {
-    Visit { expected, is_live, has_left, is_cancelled, is_overdue, .. } =
+  timetable.calls_between(stop, now - reach, now + reach).map(id => {
+    Call { expected, is_live, has_left, is_cancelled, is_overdue, .. } =
       @look_up(timetable, id, now)
     name = "{timetable.trips[id.trip].id} {id.day.date} {timetable.stop_time(id).sequence}"
     (name, expected.arrival, expected.departure, [is_live, has_left, is_cancelled, is_overdue])

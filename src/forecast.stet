@@ -6,8 +6,9 @@ const max_seconds_silent = 180
 
 pub data Times { arrival: Int, departure: Int }
 
-// One visit to a stop. A bus that's early waits at a timed stop, and not at any other.
-pub data Call {
+// What the timetable and the dispatchers have planned for one call of a vehicle's day. A bus that's
+// early waits at a timed stop, and not at any other.
+pub data PlannedCall {
   trip: Size,
   scheduled: Times,
   is_timed: Bool,
@@ -28,7 +29,7 @@ data Mark { progress: Progress, times: Times }
 // All the calls that one vehicle makes in a day, through all of its trips, and when it makes them.
 // A cancelled call takes no time, so both of its times are those at which the vehicle skips it.
 pub type Forecast {
-  pub readonly calls: List<Call>,
+  pub readonly calls: List<PlannedCall>,
   pub readonly times: List<Times>,
   marks: List<Mark> = [],  // In order, with only the newest for each phase of a call.
 }
@@ -66,7 +67,7 @@ pub type Forecast {
 
 pub fn Forecast.latest(self) -> Progress? { @marks.last()?.progress }
 
-fn is_in_order(calls: [Call]) -> Bool {
+fn is_in_order(calls: [PlannedCall]) -> Bool {
   (every i in 0..calls.size { calls[i].scheduled.arrival <= calls[i].scheduled.departure })
     and every i in 1..calls.size {
       calls[i - 1].scheduled.departure <= calls[i].scheduled.arrival
@@ -81,7 +82,7 @@ pub fn has_left(latest: Progress?, call: Int) -> Bool {
 }
 
 // The forecast for a bus that hasn't reported yet, which is its timetable.
-pub fn Forecast.new(calls: [Call]) -> Forecast {
+pub fn Forecast.new(calls: [PlannedCall]) -> Forecast {
   require is_in_order(calls)
   claim result.calls == calls and result.latest() is none
   claim every i in 0..calls.size { result.times[i] == calls[i].scheduled }
@@ -195,7 +196,7 @@ fn Forecast.rewound_to(take self, progress: Progress) -> Forecast {
 }
 
 // Gives a mark's call its times, and predicts every later call from them.
-fn project(mark: Mark, calls: [Call], edit times: [Times]) {
+fn project(mark: Mark, calls: [PlannedCall], edit times: [Times]) {
   proved require times.size == calls.size and is_in_order(calls)
   claim is_projected_from(mark, calls, times)
   claim every i in 0..mark.progress.call { times[i] == (old times)[i] }
@@ -254,16 +255,16 @@ fn Forecast.times_at_report(self, progress: Progress) -> Times {
   }
 }
 
-fn Call.wait(self) -> Int { @scheduled.departure - @scheduled.arrival }
+fn PlannedCall.wait(self) -> Int { @scheduled.departure - @scheduled.arrival }
 
 // Driving takes as long as the timetable says. The time between two trips is all waiting.
-fn next_arrival(previous: Call, departure: Int, call: Call) -> Int {
+fn next_arrival(previous: PlannedCall, departure: Int, call: PlannedCall) -> Int {
   if call.starts_trip { return max(departure, call.scheduled.arrival) }
   departure + (call.scheduled.arrival - previous.scheduled.departure)
 }
 
 // A late bus cuts its wait short. An early one waits longer only at a timed stop.
-fn departure_after(call: Call, arrival: Int) -> Int {
+fn departure_after(call: PlannedCall, arrival: Int) -> Int {
   if call.is_timed or arrival >= call.scheduled.arrival {
     max(arrival, call.scheduled.departure)
   } else {
@@ -340,7 +341,7 @@ spec fn Forecast.is_awaited_at(self, index: Int) -> Bool {
     and not (latest.call == index and latest.phase is :at_stop and is_last_stop(@calls, index))
 }
 
-spec fn is_last_stop(calls: [Call], index: Int) -> Bool {
+spec fn is_last_stop(calls: [PlannedCall], index: Int) -> Bool {
   calls.get(index + 1)?.starts_trip != false
 }
 
@@ -356,7 +357,12 @@ pub spec fn Forecast.skips(self, index: Int) -> Bool {
 }
 
 // Whether `after` is `before` with just this trip cancelled or restored.
-pub spec fn is_set_for(trip: Int, is_cancelled: Bool, before: [Call], after: [Call]) -> Bool {
+pub spec fn is_set_for(
+  trip: Int,
+  is_cancelled: Bool,
+  before: [PlannedCall],
+  after: [PlannedCall],
+) -> Bool {
   after.size == before.size and every i in 0..before.size {
     is_run_cancelled = if before[i].trip == trip {
       is_cancelled
@@ -364,7 +370,7 @@ pub spec fn is_set_for(trip: Int, is_cancelled: Bool, before: [Call], after: [Ca
       before[i].is_run_cancelled
     }
 
-    after[i] == Call { ..before[i], is_run_cancelled }
+    after[i] == PlannedCall { ..before[i], is_run_cancelled }
   }
 }
 
@@ -434,7 +440,7 @@ proof fn is_decided_by_its_past(a: Forecast, b: Forecast) {
   if a.marks.last() is some(mark) { project_alike(mark, a.calls, a.times, b.times, a.calls.size) }
 }
 
-proof fn project_alike(mark: Mark, calls: [Call], a: [Times], b: [Times], end: Int) {
+proof fn project_alike(mark: Mark, calls: [PlannedCall], a: [Times], b: [Times], end: Int) {
   require is_projected_from(mark, calls, a) and is_projected_from(mark, calls, b)
   require end <= calls.size
   claim every i in mark.progress.call..end { a[i] == b[i] }
@@ -459,7 +465,7 @@ spec fn agrees_with(times: Times, progress: Progress) -> Bool {
 }
 
 // Whether a mark's own times keep the forecast's rules, and the calls before it were over by then.
-spec fn can_go_back_to(mark: Mark, calls: [Call], times: [Times]) -> Bool {
+spec fn can_go_back_to(mark: Mark, calls: [PlannedCall], times: [Times]) -> Bool {
   Progress { call, phase, time } = mark.progress
   call < calls.size
     and times.size == calls.size
@@ -471,7 +477,7 @@ spec fn can_go_back_to(mark: Mark, calls: [Call], times: [Times]) -> Bool {
     and every i in 0..call { times[i].departure <= min(mark.times.arrival, time) }
 }
 
-spec fn is_projected_from(mark: Mark, calls: [Call], times: [Times]) -> Bool {
+spec fn is_projected_from(mark: Mark, calls: [PlannedCall], times: [Times]) -> Bool {
   Progress { call, time, .. } = mark.progress
   cut_short = Times { arrival: min(mark.times.arrival, time), departure: time }
   times.size == calls.size
@@ -508,28 +514,28 @@ spec fn position(progress: Progress) -> Int {
   }
 }
 
-spec fn arrival_delay(calls: [Call], times: [Times], i: Int) -> Int {
+spec fn arrival_delay(calls: [PlannedCall], times: [Times], i: Int) -> Int {
   times[i].arrival - calls[i].scheduled.arrival
 }
 
-spec fn departure_delay(calls: [Call], times: [Times], i: Int) -> Int {
+spec fn departure_delay(calls: [PlannedCall], times: [Times], i: Int) -> Int {
   times[i].departure - calls[i].scheduled.departure
 }
 
 // The delay on reaching call i, of a bus that brought this one from the call before.
-spec fn delay_on_arrival(calls: [Call], i: Int, brought: Int) -> Int {
+spec fn delay_on_arrival(calls: [PlannedCall], i: Int, brought: Int) -> Int {
   layover = calls[i].scheduled.arrival - calls[i - 1].scheduled.departure
   if calls[i].starts_trip { max(brought - layover, 0) } else { brought }
 }
 
-spec fn delay_on_leaving(call: Call, on_arrival: Int) -> Int {
+spec fn delay_on_leaving(call: PlannedCall, on_arrival: Int) -> Int {
   if on_arrival < 0 and not call.is_timed { return on_arrival }
   max(on_arrival - (call.scheduled.departure - call.scheduled.arrival), 0)
 }
 
 // Whether call i has the delay that the bus had on leaving the call before, less any waiting time.
 // If it's cancelled, neither it nor the drive to it takes any time.
-spec fn carries_delay(calls: [Call], times: [Times], i: Int) -> Bool {
+spec fn carries_delay(calls: [PlannedCall], times: [Times], i: Int) -> Bool {
   if calls[i].is_run_cancelled {
     return times[i].arrival == times[i - 1].departure and times[i].departure == times[i].arrival
   }

@@ -4,8 +4,8 @@ fn call(
   departure: Int,
   is_timed: Bool,
   starts_trip: Bool = false,
-) -> Call {
-  Call { trip, scheduled: Times { arrival, departure }, is_timed, starts_trip }
+) -> PlannedCall {
+  PlannedCall { trip, scheduled: Times { arrival, departure }, is_timed, starts_trip }
 }
 
 // Two trips, with a layover of 10 between them. The first waits 2 at an untimed stop, and 3 at a
@@ -160,7 +160,7 @@ test "a bus that repeats itself needs no more memory" {
 
 // The two trips and a third, which follows at once, after these reports.
 fn three_trips(reports: [(Size, Phase, Int)]) -> Forecast {
-  third: List<Call> = [call(2, 150, 150, true, starts_trip: true), call(2, 160, 160, true)]
+  third: List<PlannedCall> = [call(2, 150, 150, true, starts_trip: true), call(2, 160, 160, true)]
   var forecast = Forecast(two_trips().calls + third)
   for (call, phase, time) in reports { _ = forecast.report(Progress { call, phase, time }) }
   forecast

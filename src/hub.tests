@@ -40,7 +40,7 @@ test "a subscriber that leaves doesn't take the others at its stop with it" {
 
 test "a tick forgets the forecasts of a day that's long over" {
   timetable = example()
-  [id] = timetable.visits_between("PARQUE", at("08:00:00"), at("09:00:00"))
+  [id] = timetable.calls_between("PARQUE", at("08:00:00"), at("09:00:00"))
     else panic("one bus calls there")
   depart("08:01:00")
   for (time, is_kept) in [("10:00:00", true), ("10:30:00", false)] {

@@ -1,16 +1,16 @@
 // Decides what a subscriber hears about one stop.
-import ./fleet { Fleet, Visit }
+import ./fleet { Fleet, Call }
 import ./forecast { Times }
 import ./news { Threshold, has_shifted, is_long_past, is_soon }
 import ./protocol { Refusal, WatchStop }
-import ./timetable { Timetable, VisitId, reach }
+import ./timetable { Timetable, CallId, reach }
 
 pub type StopWatch {
   pub readonly stop: Text,
   threshold: Threshold,
 
-  // The latest notice of each visit. Shifts are measured from it, so that small ones add up.
-  told: Map<VisitId, Visit> = Map(),
+  // The latest notice of each call. Shifts are measured from it, so that small ones add up.
+  told: Map<CallId, Call> = Map(),
 }
   claim every method { @stop == old @stop and @threshold == old @threshold }
 
@@ -23,129 +23,126 @@ pub fn StopWatch.new(timetable: Timetable, request: WatchStop) -> StopWatch fail
   StopWatch { stop: request.stop, threshold: request.threshold }
 }
 
-// Every visit to the stop that's within reach, unless the bus only drives past.
-pub fn StopWatch.look(self, timetable: Timetable, fleet: Fleet, now: Int) -> List<Visit> {
+// Every call at the stop that's within reach, unless the bus only drives past.
+pub fn StopWatch.look(self, timetable: Timetable, fleet: Fleet, now: Int) -> List<Call> {
   claim agree_on_each_id(result)
 
   // **A display never shows a bus that lets nobody on or off at its stop.**
-  claim every visit in result {
-    timetable.line_of(visit.id) is some(line)
+  claim every call in result {
+    timetable.line_of(call.id) is some(line)
       and line.stop == @stop
       and (line.can_board or line.can_alight)
   }
 
-  // **They're all the timetable's other visits to this stop, with the fleet's times.**
-  claim result.map(visit => visit.id)
-    == timetable.visits_between(@stop, now - 43_200, now + 43_200)
+  // **They're all the timetable's other calls at this stop, with the fleet's times.**
+  claim result.map(call => call.id)
+    == timetable.calls_between(@stop, now - 43_200, now + 43_200)
       .filter(id => timetable.stop_time(id).can_board or timetable.stop_time(id).can_alight)
-  claim every visit in result { visit == fleet.look_up(timetable, visit.id, now) }
+  claim every call in result { call == fleet.look_up(timetable, call.id, now) }
 
-  timetable.visits_between(@stop, now - reach, now + reach)
+  timetable.calls_between(@stop, now - reach, now + reach)
     .filter(id => timetable.stop_time(id).serves_riders())
     .map(id => fleet.look_up(timetable, id, now))
 }
 
-// Returns the visits that the subscriber has to be told of now, and takes them as told.
-pub fn StopWatch.catch_up(edit self, visits: [Visit], now: Int) -> List<Visit> {
-  proved require agree_on_each_id(visits)
+// Returns the calls that the subscriber has to be told of now, and takes them as told.
+pub fn StopWatch.catch_up(edit self, calls: [Call], now: Int) -> List<Call> {
+  proved require agree_on_each_id(calls)
 
   // **What's taken as told is exactly what's returned,** on top of what was told before.
-  claim every visit in result { visits.has(visit) and @told.get(visit.id) == visit }
-  claim every id: VisitId {
+  claim every call in result { calls.has(call) and @told.get(call.id) == call }
+  claim every id: CallId {
     if @told.get(id) is some(shown) { result.has(shown) or (old @told).get(id) == shown }
   }
 
   // A notice is remembered for as long as its bus is in view.
-  claim every id: VisitId {
+  claim every id: CallId {
     if (old self).shown(id, now) is not none { @told.has(id) }
   }
 
-  // **Every visit that needs a notice is returned,** and no other.
-  claim every visit in visits {
-    result.has(visit) == needs_notice((old self).shown(visit.id, now), visit, old @threshold, now)
+  // **Every call that needs a notice is returned,** and no other.
+  claim every call in calls {
+    result.has(call) == needs_notice((old self).shown(call.id, now), call, old @threshold, now)
   }
 
   // **No display is left off by its threshold.**
-  claim every visit in visits {
-    if @told.get(visit.id) is some(shown) { is_close(shown.expected, visit.expected, @threshold) }
+  claim every call in calls {
+    if @told.get(call.id) is some(shown) { is_close(shown.expected, call.expected, @threshold) }
   }
 
   // **No display is left counting on a cancelled bus.**
-  claim every visit in visits {
-    if @told.get(visit.id) is some(shown) {
-      shown.is_cancelled == visit.is_cancelled
+  claim every call in calls {
+    if @told.get(call.id) is some(shown) {
+      shown.is_cancelled == call.is_cancelled
     } else {
-      not visit.is_cancelled or visit.has_left or visit.expected.departure < now - 1_800
+      not call.is_cancelled or call.has_left or call.expected.departure < now - 1_800
     }
   }
 
-  @told.retain((_, visit) => visit.scheduled.departure >= now - reach)
+  @told.retain((_, call) => call.scheduled.departure >= now - reach)
 
   spec start = self
-  var notices = List<Visit>()
-  for at, visit in visits {
+  var notices = List<Call>()
+  for at, call in calls {
     invariant @threshold == start.threshold
-    invariant every notice in notices {
-      visits[..at].has(notice) and @told.get(notice.id) == notice
-    }
+    invariant every notice in notices { calls[..at].has(notice) and @told.get(notice.id) == notice }
 
-    invariant every id: VisitId {
+    invariant every id: CallId {
       @told.get(id) == start.told.get(id)
         or (@told.get(id) is some(shown) and shown.id == id and notices.has(shown))
     }
 
     invariant every i in 0..at {
-      notices.has(visits[i])
-        == needs_notice(start.told.get(visits[i].id), visits[i], @threshold, now)
+      notices.has(calls[i]) == needs_notice(start.told.get(calls[i].id), calls[i], @threshold, now)
     }
 
-    if @tell(visit, now) { notices.push(visit) }
+    if @tell(call, now) { notices.push(call) }
   }
 
-  notices.sort_by(visit => visit.expected.departure)
+  notices.sort_by(call => call.expected.departure)
   notices
 }
 
-// Returns whether this visit needs a notice.
-fn StopWatch.tell(edit self, visit: Visit, now: Int) -> Bool {
+// Returns whether this call needs a notice.
+fn StopWatch.tell(edit self, call: Call, now: Int) -> Bool {
   // What's taken as told is exactly what was announced.
-  claim if result { @told.get(visit.id) == visit } else { identical(self, old self) }
+  claim if result { @told.get(call.id) == call } else { identical(self, old self) }
 
-  claim every other: VisitId {
-    other == visit.id or @told.get(other) == (old @told).get(other)
+  claim every other: CallId {
+    other == call.id or @told.get(other) == (old @told).get(other)
   }
 
-  claim result == needs_notice((old @told).get(visit.id), visit, old @threshold, now)
+  claim result == needs_notice((old @told).get(call.id), call, old @threshold, now)
 
   // **A display is never off by its threshold,** and isn't sent smaller shifts.
-  claim if old @told.get(visit.id) is some(shown) {
+  claim if old @told.get(call.id) is some(shown) {
     result
-      == not (is_close(shown.expected, visit.expected, old @threshold)
-        and has_same_status(shown, visit))
+      == not (is_close(shown.expected, call.expected, old @threshold)
+        and has_same_status(shown, call))
   }
 
   // **A bus that's still to come is left off only if its timetable will do,** and it's over an hour
   // away.
-  claim if not @told.has(visit.id) and not visit.has_left and visit.expected.departure >= now {
-    is_close(visit.scheduled, visit.expected, @threshold)
-      and visit.expected.arrival > now + 3_600
-      and not visit.is_cancelled
+  claim if not @told.has(call.id) and not call.has_left and call.expected.departure >= now {
+    is_close(call.scheduled, call.expected, @threshold)
+      and call.expected.arrival > now + 3_600
+      and not call.is_cancelled
   }
 
-  is_news = if @told.get(visit.id) is some(shown) {
-    shown.has_left != visit.has_left
-      or shown.is_cancelled != visit.is_cancelled
-      or shown.is_overdue != visit.is_overdue
-      or @has_moved(shown.expected, visit.expected)
-  } else if visit.has_left or is_long_past(visit.expected.departure, now, visit.is_missing()) {
+  is_news = if @told.get(call.id) is some(shown) {
+    shown.has_left != call.has_left
+      or shown.is_cancelled != call.is_cancelled
+      or shown.is_overdue != call.is_overdue
+      or @has_moved(shown.expected, call.expected)
+  } else if call.has_left or is_long_past(call.expected.departure, now, call.is_missing()) {
     false
   } else {
-    visit.is_cancelled
-      or is_soon(visit.expected.arrival, now)
-      or @has_moved(visit.scheduled, visit.expected)
+    call.is_cancelled
+      or is_soon(call.expected.arrival, now)
+      or @has_moved(call.scheduled, call.expected)
   }
 
-  if is_news { @told[visit.id] = visit }
+  if is_news { @told[call.id] = call }
   is_news
 }
 
@@ -156,32 +153,32 @@ fn StopWatch.has_moved(self, from: Times, to: Times) -> Bool {
 
 // ## What the claims mean
 
-// The latest notice of a visit, unless it was due to leave over 12 hours ago.
-spec fn StopWatch.shown(self, id: VisitId, now: Int) -> Visit? {
+// The latest notice of a call, unless it was due to leave over 12 hours ago.
+spec fn StopWatch.shown(self, id: CallId, now: Int) -> Call? {
   notice = try @told.get(id)
   if notice.scheduled.departure >= now - 43_200 { notice } else { none }
 }
 
-spec fn agree_on_each_id(visits: [Visit]) -> Bool {
-  every a in visits {
-    every b in visits { a.id != b.id or a == b }
+spec fn agree_on_each_id(calls: [Call]) -> Bool {
+  every a in calls {
+    every b in calls { a.id != b.id or a == b }
   }
 }
 
-spec fn needs_notice(shown: Visit?, visit: Visit, threshold: Int, now: Int) -> Bool {
+spec fn needs_notice(shown: Call?, call: Call, threshold: Int, now: Int) -> Bool {
   if shown is some(last) {
-    return not (has_same_status(last, visit) and is_close(last.expected, visit.expected, threshold))
+    return not (has_same_status(last, call) and is_close(last.expected, call.expected, threshold))
   }
 
-  not visit.has_left
-    and visit.expected.departure
-      >= now - (if visit.is_cancelled or visit.is_overdue { 1_800 } else { 300 })
-    and (visit.is_cancelled
-      or visit.expected.arrival <= now + 3_600
-      or not is_close(visit.scheduled, visit.expected, threshold))
+  not call.has_left
+    and call.expected.departure
+      >= now - (if call.is_cancelled or call.is_overdue { 1_800 } else { 300 })
+    and (call.is_cancelled
+      or call.expected.arrival <= now + 3_600
+      or not is_close(call.scheduled, call.expected, threshold))
 }
 
-spec fn has_same_status(a: Visit, b: Visit) -> Bool {
+spec fn has_same_status(a: Call, b: Call) -> Bool {
   a.has_left == b.has_left and a.is_cancelled == b.is_cancelled and a.is_overdue == b.is_overdue
 }
 

@@ -11,9 +11,9 @@ fn watching(stop: Str, timetable: Timetable = example()) -> Scene {
 }
 
 fn Scene.notices(edit self, now: Int) -> List<Text> {
-  @watch.catch_up(@watch.look(@buses.timetable, @buses.fleet, now), now).map(visit => {
-    times = "{clock(visit.expected.arrival)} {clock(visit.expected.departure)}"
-    "{@buses.timetable.trips[visit.id.trip].id} {times}{if visit.has_left { " left" } else { "" }}"
+  @watch.catch_up(@watch.look(@buses.timetable, @buses.fleet, now), now).map(call => {
+    times = "{clock(call.expected.arrival)} {clock(call.expected.departure)}"
+    "{@buses.timetable.trips[call.id.trip].id} {times}{if call.has_left { " left" } else { "" }}"
   })
 }
 

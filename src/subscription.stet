@@ -1,6 +1,6 @@
 // One connection's watches, and the notices that they produce.
 import shared_state
-import ./fleet { Visit }
+import ./fleet { Call }
 import ./hub { Inbox, Shared, Subscriber }
 import ./protocol { Heartbeat, Message, Refusal, StopNotice, TransferNotice, Watching }
 import ./room
@@ -19,9 +19,12 @@ fn Watch.stops(self) -> List<Text> {
 
 fn Watch.bytes(self, timetable: Timetable) -> Int {
   match self {
-    :stop(watch) => room.stop_watch_bytes(timetable.count_calls(watch.stop, _ => true))
+    :stop(watch) => room.stop_watch_bytes(timetable.count_stop_times(watch.stop, _ => true))
     :transfer(watch) => room.transfer_watch_bytes(
-      timetable.count_calls(watch.request.from_stop, trip => trip.is_on(watch.request.from_route))
+      timetable.count_stop_times(
+        watch.request.from_stop,
+        trip => trip.is_on(watch.request.from_route),
+      )
     )
   }
 }
@@ -29,8 +32,8 @@ fn Watch.bytes(self, timetable: Timetable) -> Int {
 fn Watch.catch_up(edit self, number: Int, timetable: Timetable, now: Int) -> List<Message> {
   // A watch decides once, on what it has just seen.
   claim StopWatch.catch_up.calls.size + TransferWatch.catch_up.calls.size == 1
-  claim before StopWatch.catch_up(_, visits, time) {
-    time == now and last StopWatch.look returned seen and seen == visits
+  claim before StopWatch.catch_up(_, calls, time) {
+    time == now and last StopWatch.look returned seen and seen == calls
   }
 
   claim before TransferWatch.catch_up(_, transfers, time) {
@@ -38,9 +41,9 @@ fn Watch.catch_up(edit self, number: Int, timetable: Timetable, now: Int) -> Lis
   }
 
   // **Each thing that it takes as told becomes one notice,** which says just that.
-  claim every StopWatch.catch_up(_, _, _) returned visits {
-    result.size == visits.size
-      and every i in 0..visits.size { announces_visit(result[i], number, visits[i], timetable) }
+  claim every StopWatch.catch_up(_, _, _) returned calls {
+    result.size == calls.size
+      and every i in 0..calls.size { announces_call(result[i], number, calls[i], timetable) }
   }
 
   claim every TransferWatch.catch_up(_, _, _) returned transfers {
@@ -51,8 +54,8 @@ fn Watch.catch_up(edit self, number: Int, timetable: Timetable, now: Int) -> Lis
 
   match edit self {
     :stop(watch) => {
-      visits = shared_state.read(Shared, hub => watch.look(timetable, hub.fleet, now))
-      watch.catch_up(visits, now).map(visit => stop_notice(timetable, number, visit))
+      calls = shared_state.read(Shared, hub => watch.look(timetable, hub.fleet, now))
+      watch.catch_up(calls, now).map(call => stop_notice(timetable, number, call))
     }
     :transfer(watch) => {
       transfers = shared_state.read(Shared, hub => watch.look(timetable, hub.fleet, now))
@@ -110,24 +113,24 @@ pub fn Subscription.catch_up(edit self, timetable: Timetable, now: Int) -> Text 
   lines
 }
 
-fn stop_notice(timetable: Timetable, watch: Int, visit: Visit) -> Message {
-  claim announces_visit(result, watch, visit, timetable)
+fn stop_notice(timetable: Timetable, watch: Int, call: Call) -> Message {
+  claim announces_call(result, watch, call, timetable)
 
-  trip = timetable.trips[visit.id.trip]
-  is_last = visit.id.index == trip.stop_times.size - 1
+  trip = timetable.trips[call.id.trip]
+  is_last = call.id.index == trip.stop_times.size - 1
   :stop(StopNotice {
     watch,
     route: trip.route,
     trip: trip.id,
-    date: visit.id.day.date,
-    sequence: trip.stop_times[visit.id.index].sequence,
-    arrival: timetable.local_time(visit.expected.arrival),
-    departure: if is_last { none } else { timetable.local_time(visit.expected.departure) },
-    delay: visit.expected.departure - visit.scheduled.departure,
-    live: visit.is_live,
-    departed: visit.has_left,
-    cancelled: visit.is_cancelled,
-    overdue: visit.is_overdue,
+    date: call.id.day.date,
+    sequence: trip.stop_times[call.id.index].sequence,
+    arrival: timetable.local_time(call.expected.arrival),
+    departure: if is_last { none } else { timetable.local_time(call.expected.departure) },
+    delay: call.expected.departure - call.scheduled.departure,
+    live: call.is_live,
+    departed: call.has_left,
+    cancelled: call.is_cancelled,
+    overdue: call.is_overdue,
   })
 }
 
@@ -170,27 +173,27 @@ spec fn is_affected(watch: Watch, news: Inbox?) -> Bool {
   }
 }
 
-spec fn announces_visit(message: Message, watch: Int, visit: Visit, timetable: Timetable) -> Bool {
+spec fn announces_call(message: Message, watch: Int, call: Call, timetable: Timetable) -> Bool {
   :stop(notice) = message else return false
-  trip = timetable.trips.get(visit.id.trip) else return false
-  line = trip.stop_times.get(visit.id.index) else return false
-  has_departure = visit.id.index + 1 < trip.stop_times.size
+  trip = timetable.trips.get(call.id.trip) else return false
+  line = trip.stop_times.get(call.id.index) else return false
+  has_departure = call.id.index + 1 < trip.stop_times.size
   notice.watch == watch
     and notice.route == trip.route
     and notice.trip == trip.id
-    and notice.date == visit.id.day.date
+    and notice.date == call.id.day.date
     and notice.sequence == line.sequence
-    and notice.arrival == timetable.local_time(visit.expected.arrival)
+    and notice.arrival == timetable.local_time(call.expected.arrival)
     and (if has_departure {
-      notice.departure == timetable.local_time(visit.expected.departure)
+      notice.departure == timetable.local_time(call.expected.departure)
     } else {
       notice.departure is none
     })
-    and notice.delay == visit.expected.departure - visit.scheduled.departure
-    and notice.live == visit.is_live
-    and notice.departed == visit.has_left
-    and notice.cancelled == visit.is_cancelled
-    and notice.overdue == visit.is_overdue
+    and notice.delay == call.expected.departure - call.scheduled.departure
+    and notice.live == call.is_live
+    and notice.departed == call.has_left
+    and notice.cancelled == call.is_cancelled
+    and notice.overdue == call.is_overdue
 }
 
 spec fn announces_transfer(

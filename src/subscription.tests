@@ -41,7 +41,7 @@ data Display { arrival: Int, departure: Int, delay: Int }
 // A client that watches every stop and the transfer, and keeps the latest notice of each.
 unique type Client {
   subscription: Subscription,
-  visits: Map<(Text, Int), Display> = Map(),
+  calls: Map<(Text, Int), Display> = Map(),
   is_possible: Bool? = none,
 }
 
@@ -74,7 +74,7 @@ fn seconds(text: Str) -> Int { (time.parse(text) else panic("that isn't a time")
 fn Client.listen(edit self, timetable: Timetable, now: Int) {
   for line in @subscription.catch_up(timetable, now).lines() {
     match json.decode<Message>(line) {
-      :stop(notice) => @visits[(notice.trip, Int(notice.sequence))] = Display {
+      :stop(notice) => @calls[(notice.trip, Int(notice.sequence))] = Display {
         arrival: seconds(notice.arrival),
         departure: seconds(notice.departure else notice.arrival),
         delay: notice.delay,
@@ -86,7 +86,7 @@ fn Client.listen(edit self, timetable: Timetable, now: Int) {
 }
 
 fn Client.shown(self, row: Row) -> Display {
-  @visits.get((copy row.trip, row.sequence)) else panic("every row is due within the hour")
+  @calls.get((copy row.trip, row.sequence)) else panic("every row is due within the hour")
 }
 
 // After a bus leaves a stop, each later one has its delay, less the waiting time on the way.

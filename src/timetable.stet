@@ -9,7 +9,8 @@ import ./forecast { Times }
 // a day either way there's no doubt about which run is meant.
 pub const reach = 12 * hour
 
-// One line of a trip. Its times are in seconds from the start of the service day.
+// One line of a trip, which becomes a call on each day that the trip runs. Its times are in seconds
+// from the start of the service day.
 pub data StopTime {
   stop: Text,
   sequence: u32,
@@ -42,13 +43,15 @@ pub fn Trip.is_on(self, route: Str, direction: Direction? = none) -> Bool {
   @route == route and (direction is none or @direction == direction)
 }
 
-// One stop of one trip on one day. `index` is a position in the trip's stop times.
-pub data VisitId { day: ServiceDay, trip: Size, index: Size }
+// Names a call, which is one stop of one trip on one day. `index` is a position in the trip's stop
+// times.
+pub data CallId { day: ServiceDay, trip: Size, index: Size }
 
 // What the planners say about changing buses from one stop to another.
 pub type Walk = seconds(u32) | forbidden
 
-data StopCall { trip: Size, index: Size, departure: Int }
+// Where to find a stop time, in the index by stop.
+data IndexEntry { trip: Size, index: Size, departure: Int }
 
 pub type Timetable {
   pub readonly time_zone: Zone,
@@ -56,7 +59,7 @@ pub type Timetable {
   services: List<Service>,
   walks: Map<(Text, Text), Walk>,
   trips_by_id: Map<Text, Size>,
-  stops: Map<Text, List<StopCall>>,  // Each list is in order of departure.
+  stops: Map<Text, List<IndexEntry>>,  // Each list is in order of departure.
   pub readonly latest_time: Int,
   pub readonly longest_wait: Int,  // At any one stop.
   pub readonly call_count: Int,
@@ -96,7 +99,7 @@ pub fn Timetable.new(
     services,
     walks,
     trips_by_id,
-    stops: calls_by_stop(trips),
+    stops: index_by_stop(trips),
     latest_time,
     longest_wait,
     call_count: trips.sum(trip => trip.stop_times.size),
@@ -105,29 +108,29 @@ pub fn Timetable.new(
   }
 }
 
-fn calls_by_stop(trips: [Trip]) -> Map<Text, List<StopCall>> {
+fn index_by_stop(trips: [Trip]) -> Map<Text, List<IndexEntry>> {
   claim is_index_of(result, trips)
 
-  var stops = Map<Text, List<StopCall>>()
+  var stops = Map<Text, List<IndexEntry>>()
   for trip, Trip { stop_times, .. } in trips {
-    invariant has_only_real_calls(stops, trips)
-    invariant has_calls_before(stops, trips, trip, 0)
+    invariant has_only_real_entries(stops, trips)
+    invariant has_entries_before(stops, trips, trip, 0)
 
     for index, line in stop_times {
-      invariant has_only_real_calls(stops, trips)
-      invariant has_calls_before(stops, trips, trip, index)
+      invariant has_only_real_entries(stops, trips)
+      invariant has_entries_before(stops, trips, trip, index)
 
       stops.get_or_insert(line.stop, [])
-        .push(StopCall { trip, index, departure: line.times.departure })
+        .push(IndexEntry { trip, index, departure: line.times.departure })
     }
   }
 
-  for _, edit calls in stops { calls.sort_by_int(call => call.departure) }
+  for _, edit entries in stops { entries.sort_by_int(entry => entry.departure) }
 
   stops
 }
 
-pub fn Timetable.stop_time(self, id: VisitId) -> read StopTime {
+pub fn Timetable.stop_time(self, id: CallId) -> read StopTime {
   @trips[id.trip].stop_times[id.index]
 }
 
@@ -156,22 +159,22 @@ pub fn Timetable.walking_time(self, from: Str, to: Str) -> u32? {
 
 // Whether a route ever lets riders on at a stop, and whether it ever lets them off.
 pub fn Timetable.picks_up_at(self, route: Str, stop: Str, direction: Direction? = none) -> Bool {
-  @has_call(stop, (trip, line) => trip.is_on(route, direction) and line.can_board)
+  @has_stop_time(stop, (trip, line) => trip.is_on(route, direction) and line.can_board)
 }
 
 pub fn Timetable.drops_off_at(self, route: Str, stop: Str) -> Bool {
-  @has_call(stop, (trip, line) => trip.is_on(route) and line.can_alight)
+  @has_stop_time(stop, (trip, line) => trip.is_on(route) and line.can_alight)
 }
 
-fn Timetable.has_call(self, stop: Str, matches: fn(Trip, StopTime) -> Bool) -> Bool {
-  calls = @stops.get(stop) else return false
-  calls.any(call => matches(@trips[call.trip], @trips[call.trip].stop_times[call.index]))
+fn Timetable.has_stop_time(self, stop: Str, matches: fn(Trip, StopTime) -> Bool) -> Bool {
+  entries = @stops.get(stop) else return false
+  entries.any(entry => matches(@trips[entry.trip], @trips[entry.trip].stop_times[entry.index]))
 }
 
-// How many of the timetable's calls are at a stop, whatever their dates.
-pub fn Timetable.count_calls(self, stop: Str, matches: fn(Trip) -> Bool) -> Int {
-  calls = @stops.get(stop) else return 0
-  calls.count(call => matches(@trips[call.trip]))
+// How many of the timetable's stop times are at a stop, whatever their dates.
+pub fn Timetable.count_stop_times(self, stop: Str, matches: fn(Trip) -> Bool) -> Int {
+  entries = @stops.get(stop) else return 0
+  entries.count(entry => matches(@trips[entry.trip]))
 }
 
 // Writes a time as the city's clocks show it, as in 2027-01-07T08:10:00-06:00.
@@ -189,44 +192,44 @@ pub fn Timetable.days_between(self, from: Int, to: Int) -> List<ServiceDay> {
     .filter(day => day.start <= to and day.start + @latest_time >= from)
 }
 
-// The visits that are scheduled to leave a stop between two times, both included.
-pub fn Timetable.visits_between(self, stop: Str, from: Int, to: Int) -> List<VisitId> {
-  // **It finds every such visit on the days that `days_between` gives,** and nothing else.
+// The calls that are scheduled to leave a stop between two times, both included.
+pub fn Timetable.calls_between(self, stop: Str, from: Int, to: Int) -> List<CallId> {
+  // **It finds every such call on the days that `days_between` gives,** and nothing else.
   claim every id in result { @leaves_between(id, stop, from, to) }
   claim if @days_between(from, to) returns days {
     every day in days {
       every trip in 0..@trips.size {
         every index in 0..@trips[trip].stop_times.size {
-          id = VisitId { day, trip, index }
+          id = CallId { day, trip, index }
           if @leaves_between(id, stop, from, to) { result.has(id) }
         }
       }
     }
   }
 
-  calls = @stops.get(stop) else return []
-  var visits = List<VisitId>()
+  entries = @stops.get(stop) else return []
+  var calls = List<CallId>()
   days = @days_between(from, to)
   for at, day in days {
-    invariant every id in visits { @leaves_between(id, stop, from, to) }
-    invariant every i in 0..at { @has_all_of(visits, days[i], calls, stop, from, to) }
+    invariant every id in calls { @leaves_between(id, stop, from, to) }
+    invariant every i in 0..at { @has_all_of(calls, days[i], entries, stop, from, to) }
 
     earliest = from - day.start
-    first = calls.partition_point(call => call.departure < earliest)
-    prove every i in 0..calls.size { (i < first) == (calls[i].departure < earliest) }
-    for done, call in calls[first..] {
-      invariant every id in visits { @leaves_between(id, stop, from, to) }
-      invariant every i in 0..at { @has_all_of(visits, days[i], calls, stop, from, to) }
-      invariant @has_all_of(visits, day, calls[..first + done], stop, from, to)
+    first = entries.partition_point(entry => entry.departure < earliest)
+    prove every i in 0..entries.size { (i < first) == (entries[i].departure < earliest) }
+    for done, entry in entries[first..] {
+      invariant every id in calls { @leaves_between(id, stop, from, to) }
+      invariant every i in 0..at { @has_all_of(calls, days[i], entries, stop, from, to) }
+      invariant @has_all_of(calls, day, entries[..first + done], stop, from, to)
 
-      if day.start + call.departure > to { break }
-      if @runs_on(call.trip, day.date) {
-        visits.push(VisitId { day, trip: call.trip, index: call.index })
+      if day.start + entry.departure > to { break }
+      if @runs_on(entry.trip, day.date) {
+        calls.push(CallId { day, trip: entry.trip, index: entry.index })
       }
     }
   }
 
-  visits
+  calls
 }
 
 pub fn Timetable.runs_on(self, trip: Size, date: Date) -> Bool {
@@ -245,9 +248,9 @@ pub fn Timetable.block_on(self, block: Size, date: Date) -> List<Size> {
   @blocks[block].filter(trip => @runs_on(trip, date))
 }
 
-// If a visit ends a trip, and its vehicle's next trip of that day starts at the same stop, returns
+// If a call ends a trip, and its vehicle's next trip of that day starts at the same stop, returns
 // that start. Riders can stay on board from one to the other.
-pub fn Timetable.onward_visit(self, id: VisitId) -> VisitId? {
+pub fn Timetable.onward_call(self, id: CallId) -> CallId? {
   claim if result is some(next) {
     id.index == @trips[id.trip].stop_times.size - 1
       and next.day == id.day
@@ -262,7 +265,7 @@ pub fn Timetable.onward_visit(self, id: VisitId) -> VisitId? {
   block = @blocks[trip.block]
   position = block.find(id.trip) else panic("a trip is in its block")
   next = try block[position + 1..].first_where(later => @runs_on(later, id.day.date))
-  start = VisitId { day: id.day, trip: next, index: 0 }
+  start = CallId { day: id.day, trip: next, index: 0 }
   if @stop_time(start).stop == @stop_time(id).stop { start } else { none }
 }
 
@@ -283,14 +286,14 @@ pub fn Timetable.find_overlap(self) -> (Size, Size)? {
 
 // ## What the claims mean
 
-// A visit's line of the timetable, if there is one and its trip runs on that day.
-pub spec fn Timetable.line_of(self, id: VisitId) -> StopTime? {
+// A call's line of the timetable, if there is one and its trip runs on that day.
+pub spec fn Timetable.line_of(self, id: CallId) -> StopTime? {
   trip = try @trips.get(id.trip)
   service = try @services.get(trip.service)
   if service.runs_on(id.day.date) { trip.stop_times.get(id.index) } else { none }
 }
 
-pub spec fn Timetable.leaves_between(self, id: VisitId, stop: Str, from: Int, to: Int) -> Bool {
+pub spec fn Timetable.leaves_between(self, id: CallId, stop: Str, from: Int, to: Int) -> Bool {
   @line_of(id) is some(line)
     and line.stop == stop
     and from <= id.day.start + line.times.departure <= to
@@ -298,43 +301,43 @@ pub spec fn Timetable.leaves_between(self, id: VisitId, stop: Str, from: Int, to
 
 spec fn Timetable.has_all_of(
   self,
-  visits: [VisitId],
+  calls: [CallId],
   day: ServiceDay,
-  calls: [StopCall],
+  entries: [IndexEntry],
   stop: Str,
   from: Int,
   to: Int,
 ) -> Bool {
-  every call in calls {
-    id = VisitId { day, trip: call.trip, index: call.index }
-    if @leaves_between(id, stop, from, to) { visits.has(id) }
+  every entry in entries {
+    id = CallId { day, trip: entry.trip, index: entry.index }
+    if @leaves_between(id, stop, from, to) { calls.has(id) }
   }
 }
 
-spec fn is_index_of(stops: Map<Text, List<StopCall>>, trips: [Trip]) -> Bool {
-  has_only_real_calls(stops, trips)
-    and has_calls_before(stops, trips, trips.size, 0)
-    and every _, calls in stops {
-      every j in 0..calls.size {
-        every i in 0..j { calls[i].departure <= calls[j].departure }
+spec fn is_index_of(stops: Map<Text, List<IndexEntry>>, trips: [Trip]) -> Bool {
+  has_only_real_entries(stops, trips)
+    and has_entries_before(stops, trips, trips.size, 0)
+    and every _, entries in stops {
+      every j in 0..entries.size {
+        every i in 0..j { entries[i].departure <= entries[j].departure }
       }
     }
 }
 
-spec fn has_only_real_calls(stops: Map<Text, List<StopCall>>, trips: [Trip]) -> Bool {
-  every stop, calls in stops {
-    every call in calls {
-      trips.get(call.trip) is some(trip)
-        and trip.stop_times.get(call.index) is some(line)
+spec fn has_only_real_entries(stops: Map<Text, List<IndexEntry>>, trips: [Trip]) -> Bool {
+  every stop, entries in stops {
+    every entry in entries {
+      trips.get(entry.trip) is some(trip)
+        and trip.stop_times.get(entry.index) is some(line)
         and line.stop == stop
-        and line.times.departure == call.departure
+        and line.times.departure == entry.departure
     }
   }
 }
 
 // Whether each stop time that comes before this one of this trip is listed under its stop.
-spec fn has_calls_before(
-  stops: Map<Text, List<StopCall>>,
+spec fn has_entries_before(
+  stops: Map<Text, List<IndexEntry>>,
   trips: [Trip],
   end_trip: Int,
   end_index: Int,
@@ -343,8 +346,8 @@ spec fn has_calls_before(
     every index in 0..trips[trip].stop_times.size {
       line = trips[trip].stop_times[index]
       if trip < end_trip or (trip == end_trip and index < end_index) {
-        stops.get(line.stop) is some(calls)
-          and calls.has(StopCall { trip, index, departure: line.times.departure })
+        stops.get(line.stop) is some(entries)
+          and entries.has(IndexEntry { trip, index, departure: line.times.departure })
       }
     }
   }

@@ -9,7 +9,7 @@ fn utc(text: Str) -> Int {
   (time.parse("{text}Z") else panic("that isn't a time")).seconds()
 }
 
-test "a visit is found at its local time, however far the town is from UTC" {
+test "a call is found at its local time, however far the town is from UTC" {
   for (name, due, shown) in [
     ("America/Merida", "2027-01-07T14:12:00", "2027-01-07T08:12:00-06:00"),
     ("America/Cancun", "2027-01-07T13:12:00", "2027-01-07T08:12:00-05:00"),
@@ -19,7 +19,7 @@ test "a visit is found at its local time, however far the town is from UTC" {
     ("Pacific/Pago_Pago", "2027-01-07T19:12:00", "2027-01-07T08:12:00-11:00"),
   ] {
     timetable = in_zone(name)
-    found = timetable.visits_between("MERCADO", utc(due), utc(due))
+    found = timetable.calls_between("MERCADO", utc(due), utc(due))
     expect found.map(id => "{id.day.date}") == [shown.first_bytes(10)]
     expect timetable.local_time(utc(due)) == shown
   }

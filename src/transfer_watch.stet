@@ -1,17 +1,17 @@
 // Decides what a subscriber hears about changing from one route to another.
-import ./fleet { Fleet, Visit }
+import ./fleet { Fleet, Call }
 import ./news { has_shifted, is_long_past, is_soon }
 import ./protocol { Margin, Refusal, WatchTransfer }
-import ./timetable { Timetable, VisitId, reach }
+import ./timetable { Timetable, CallId, reach }
 
 // A bus that riders get off, and the one that the timetable has them catch.
 pub type Transfer {
-  pub readonly incoming: Visit,
-  pub readonly outgoing: Visit,
+  pub readonly incoming: Call,
+  pub readonly outgoing: Call,
   pub readonly walk: u32,
   pub readonly margin: Margin,
   pub readonly is_possible: Bool,
-  pub readonly next: Visit?,  // The bus to catch instead.
+  pub readonly next: Call?,  // The bus to catch instead.
 }
   // **A transfer is possible exactly when there's time to walk it with the margin to spare,** and
   // neither call is cancelled.
@@ -28,15 +28,15 @@ pub type Transfer {
 // `choices` are the uncancelled outgoing calls, in the order that they're predicted to leave.
 fn Transfer.new(
   arrival: Arrival,
-  outgoing: Visit,
-  choices: [Visit],
+  outgoing: Call,
+  choices: [Call],
   usual_walk: u32,
   usual_margin: Margin,
 ) -> Transfer {
   proved require are_running_in_order(choices)
   claim has_right_next_bus(arrival, choices, usual_walk, usual_margin, result)
 
-  incoming = arrival.visit
+  incoming = arrival.call
   walk = arrival.walk_to(outgoing, usual_walk)
   margin = arrival.margin_for(outgoing, usual_margin)
   is_possible = outgoing.expected.departure - incoming.expected.arrival >= walk + margin
@@ -61,7 +61,7 @@ pub type TransferWatch {
   walk: u32,
 
   // The latest notice of each transfer, by its incoming bus.
-  told: Map<VisitId, Transfer> = Map(),
+  told: Map<CallId, Transfer> = Map(),
 }
   claim every method { @request == old @request and @walk == old @walk }
 
@@ -111,7 +111,7 @@ pub fn TransferWatch.look(self, timetable: Timetable, fleet: Fleet, now: Int) ->
   // with the margin to spare.
   claim every transfer in result {
     if transfer.next is some(next) {
-      stays = timetable.onward_visit(transfer.incoming.id) == next.id
+      stays = timetable.onward_call(transfer.incoming.id) == next.id
       lets_on(timetable, next.id, @request)
         and changes_trip(transfer.incoming.id, next.id)
         and next == fleet.look_up(timetable, next.id, now)
@@ -123,63 +123,63 @@ pub fn TransferWatch.look(self, timetable: Timetable, fleet: Fleet, now: Int) ->
   // **Staying on board takes no time,** and needs none to spare. Any other transfer has the walk
   // that the watch began with, and the margin that was asked for.
   claim every transfer in result {
-    stays = timetable.onward_visit(transfer.incoming.id) == transfer.outgoing.id
+    stays = timetable.onward_call(transfer.incoming.id) == transfer.outgoing.id
     transfer.walk == (if stays { 0 } else { @walk })
       and transfer.margin == (if stays { 0 } else { @request.margin })
   }
 
-  arrivals = timetable.visits_between(@request.from_stop, now - reach, now + reach)
+  arrivals = timetable.calls_between(@request.from_stop, now - reach, now + reach)
     .filter(
       id => timetable.trips[id.trip].is_on(@request.from_route)
         and timetable.stop_time(id).can_alight
     )
     .map(id => Arrival {
-      visit: fleet.look_up(timetable, id, now),
-      onward: timetable.onward_visit(id),
+      call: fleet.look_up(timetable, id, now),
+      onward: timetable.onward_call(id),
     })
 
-  earliest = arrivals.map(arrival => arrival.visit.scheduled.arrival).min() else return []
+  earliest = arrivals.map(arrival => arrival.call.scheduled.arrival).min() else return []
 
   // A bus that was due before the rider may be late enough to be the next one.
-  departures = timetable.visits_between(@request.to_stop, earliest - reach, now + 2 * reach)
+  departures = timetable.calls_between(@request.to_stop, earliest - reach, now + 2 * reach)
     .filter(
       id => timetable.trips[id.trip].is_on(@request.to_route, @request.to_direction)
         and timetable.stop_time(id).can_board
     )
     .map(id => fleet.look_up(timetable, id, now))
-    .sorted_by(visit => visit.scheduled.departure)
+    .sorted_by(call => call.scheduled.departure)
 
   pair_up(arrivals, departures, @walk, @request.margin)
 }
 
-// An incoming bus, and the visit that its riders can stay on board for.
-data Arrival { visit: Visit, onward: VisitId? }
+// An incoming bus, and the call that its riders can stay on board for.
+data Arrival { call: Call, onward: CallId? }
 
-fn Arrival.walk_to(self, outgoing: Visit, walk: u32) -> u32 {
+fn Arrival.walk_to(self, outgoing: Call, walk: u32) -> u32 {
   if @onward == outgoing.id { 0 } else { walk }
 }
 
 // A margin is for getting off and on, so nobody needs one for the bus that they're sitting on.
-fn Arrival.margin_for(self, outgoing: Visit, margin: Margin) -> Margin {
+fn Arrival.margin_for(self, outgoing: Call, margin: Margin) -> Margin {
   if @onward == outgoing.id { 0 } else { margin }
 }
 
-fn is_same_run(a: Visit, b: Visit) -> Bool { a.id.trip == b.id.trip and a.id.day == b.id.day }
+fn is_same_run(a: Call, b: Call) -> Bool { a.id.trip == b.id.trip and a.id.day == b.id.day }
 
-fn Arrival.next_bus(self, choices: [Visit], walk: u32, margin: Margin) -> Visit? {
+fn Arrival.next_bus(self, choices: [Call], walk: u32, margin: Margin) -> Call? {
   proved require are_running_in_order(choices)
   claim is_first_to_catch(self, choices, walk, margin, result)
 
-  arrival = @visit.expected.arrival
-  first = choices.partition_point(visit => visit.expected.departure < arrival)
+  arrival = @call.expected.arrival
+  first = choices.partition_point(call => call.expected.departure < arrival)
   choices[first..].first_where(
-    visit => not is_same_run(@visit, visit)
-      and visit.expected.departure >= arrival + @walk_to(visit, walk) + @margin_for(visit, margin)
-      and (visit.scheduled.departure - @visit.scheduled.arrival).abs() <= reach
+    call => not is_same_run(@call, call)
+      and call.expected.departure >= arrival + @walk_to(call, walk) + @margin_for(call, margin)
+      and (call.scheduled.departure - @call.scheduled.arrival).abs() <= reach
   )
 }
 
-fn pair_up(arrivals: [Arrival], departures: [Visit], walk: u32, margin: Margin) -> List<Transfer> {
+fn pair_up(arrivals: [Arrival], departures: [Call], walk: u32, margin: Margin) -> List<Transfer> {
   proved require every j in 0..departures.size {
     every i in 0..j {
       departures[i].scheduled.departure <= departures[j].scheduled.departure
@@ -196,7 +196,7 @@ fn pair_up(arrivals: [Arrival], departures: [Visit], walk: u32, margin: Margin) 
   // **No bus that has a connection is left out.**
   claim every arrival in arrivals {
     if any outgoing in departures { is_planned(arrival, outgoing, walk) } {
-      any transfer in result { transfer.incoming == arrival.visit }
+      any transfer in result { transfer.incoming == arrival.call }
     }
   }
 
@@ -209,7 +209,7 @@ fn pair_up(arrivals: [Arrival], departures: [Visit], walk: u32, margin: Margin) 
 
   // An incoming bus that's listed twice gets the same next bus both times.
   claim if every a in arrivals {
-    every b in arrivals { a.visit != b.visit or a == b }
+    every b in arrivals { a.call != b.call or a == b }
   } {
     every a in result {
       every b in result { a.incoming != b.incoming or a.next == b.next }
@@ -217,22 +217,22 @@ fn pair_up(arrivals: [Arrival], departures: [Visit], walk: u32, margin: Margin) 
   }
 
   choices = departures
-    .filter(visit => not visit.is_cancelled)
-    .sorted_by(visit => (visit.expected.departure, visit.id.day.start, visit.id.trip))
+    .filter(call => not call.is_cancelled)
+    .sorted_by(call => (call.expected.departure, call.id.day.start, call.id.trip))
   var transfers = List<Transfer>()
   for arrival in arrivals {
     invariant every transfer in transfers {
       transfer.next is none or any done in arrivals {
-        transfer.incoming == done.visit and transfer.next == done.next_bus(choices, walk, margin)
+        transfer.incoming == done.call and transfer.next == done.next_bus(choices, walk, margin)
       }
     }
 
-    due = arrival.visit.scheduled.arrival
+    due = arrival.call.scheduled.arrival
     ready = if arrival.onward is none { due + walk } else { due }
-    first = departures.partition_point(visit => visit.scheduled.departure < ready)
+    first = departures.partition_point(call => call.scheduled.departure < ready)
     outgoing = departures[first..].first_where(
-      visit => not is_same_run(arrival.visit, visit)
-        and visit.scheduled.departure >= due + arrival.walk_to(visit, walk)
+      call => not is_same_run(arrival.call, call)
+        and call.scheduled.departure >= due + arrival.walk_to(call, walk)
     ) else continue
     if outgoing.scheduled.departure - due <= reach {
       transfers.push(Transfer(arrival, outgoing, choices, walk, margin))
@@ -246,7 +246,7 @@ fn pair_up(arrivals: [Arrival], departures: [Visit], walk: u32, margin: Margin) 
 // that are paired, nor their times, nor the walk.
 pub proof fn margin_only_breaks(
   arrivals: [Arrival],
-  departures: [Visit],
+  departures: [Call],
   walk: u32,
   more: Margin,
   less: Margin,
@@ -259,7 +259,7 @@ pub proof fn margin_only_breaks(
   }
 
   require every a in arrivals {
-    every b in arrivals { a.visit != b.visit or a == b }
+    every b in arrivals { a.call != b.call or a == b }
   }
 
   claim is_no_easier(
@@ -277,12 +277,12 @@ pub fn TransferWatch.catch_up(edit self, transfers: [Transfer], now: Int) -> Lis
     transfers.has(transfer) and @told.get(transfer.incoming.id) == transfer
   }
 
-  claim every id: VisitId {
+  claim every id: CallId {
     if @told.get(id) is some(shown) { result.has(shown) or (old @told).get(id) == shown }
   }
 
   // A notice is remembered for as long as its incoming bus is in view.
-  claim every id: VisitId {
+  claim every id: CallId {
     if (old self).shown(id, now) is not none { @told.has(id) }
   }
 
@@ -322,7 +322,7 @@ pub fn TransferWatch.catch_up(edit self, transfers: [Transfer], now: Int) -> Lis
       transfers[..at].has(notice) and @told.get(notice.incoming.id) == notice
     }
 
-    invariant every id: VisitId {
+    invariant every id: CallId {
       @told.get(id) == start.told.get(id)
         or (@told.get(id) is some(shown) and shown.incoming.id == id and notices.has(shown))
     }
@@ -349,7 +349,7 @@ fn TransferWatch.tell(edit self, transfer: Transfer, now: Int) -> Bool {
   // What's taken as told is exactly what was announced.
   claim if result { @told.get(id) == transfer } else { identical(self, old self) }
 
-  claim every other: VisitId { other == id or @told.get(other) == (old @told).get(other) }
+  claim every other: CallId { other == id or @told.get(other) == (old @told).get(other) }
   claim result == needs_notice((old @told).get(id), transfer, old @request.threshold, now)
 
   // **A broken transfer is announced, however small the delay,** if either bus is still to come.
@@ -403,7 +403,7 @@ fn TransferWatch.has_moved(self, arrival: Int, departure: Int, to: Transfer) -> 
     or has_shifted(departure, to.departure(), @request.threshold)
 }
 
-fn TransferWatch.has_next_changed(self, shown: Visit?, next: Visit?) -> Bool {
+fn TransferWatch.has_next_changed(self, shown: Call?, next: Call?) -> Bool {
   (some(from), some(to)) = (shown, next) else return shown != next
   from.id != to.id
     or has_shifted(from.expected.departure, to.expected.departure, @request.threshold)
@@ -412,19 +412,19 @@ fn TransferWatch.has_next_changed(self, shown: Visit?, next: Visit?) -> Bool {
 // ## What the claims mean
 
 // The latest notice of a transfer, unless its incoming bus was due to leave over 12 hours ago.
-spec fn TransferWatch.shown(self, id: VisitId, now: Int) -> Transfer? {
+spec fn TransferWatch.shown(self, id: CallId, now: Int) -> Transfer? {
   notice = try @told.get(id)
   if notice.incoming.scheduled.departure >= now - 43_200 { notice } else { none }
 }
 
-spec fn lets_off(timetable: Timetable, id: VisitId, request: WatchTransfer) -> Bool {
+spec fn lets_off(timetable: Timetable, id: CallId, request: WatchTransfer) -> Bool {
   timetable.line_of(id) is some(line)
     and timetable.trips[id.trip].route == request.from_route
     and line.stop == request.from_stop
     and line.can_alight
 }
 
-spec fn lets_on(timetable: Timetable, id: VisitId, request: WatchTransfer) -> Bool {
+spec fn lets_on(timetable: Timetable, id: CallId, request: WatchTransfer) -> Bool {
   timetable.line_of(id) is some(line)
     and timetable.trips[id.trip].route == request.to_route
     and (request.to_direction is none or timetable.trips[id.trip].direction == request.to_direction)
@@ -432,26 +432,26 @@ spec fn lets_on(timetable: Timetable, id: VisitId, request: WatchTransfer) -> Bo
     and line.can_board
 }
 
-spec fn changes_trip(from: VisitId, to: VisitId) -> Bool {
+spec fn changes_trip(from: CallId, to: CallId) -> Bool {
   from.trip != to.trip or from.day != to.day
 }
 
 // Whether the timetable leaves time to walk from one bus to another, and at most 12 hours.
-spec fn is_planned(arrival: Arrival, outgoing: Visit, walk: Int) -> Bool {
-  wait = outgoing.scheduled.departure - arrival.visit.scheduled.arrival
-  changes_trip(arrival.visit.id, outgoing.id)
+spec fn is_planned(arrival: Arrival, outgoing: Call, walk: Int) -> Bool {
+  wait = outgoing.scheduled.departure - arrival.call.scheduled.arrival
+  changes_trip(arrival.call.id, outgoing.id)
     and (wait >= walk or (wait >= 0 and arrival.onward == outgoing.id))
     and wait <= 43_200
 }
 
 spec fn is_first_in_time(
   arrival: Arrival,
-  departures: [Visit],
+  departures: [Call],
   walk: Int,
   margin: Int,
   transfer: Transfer,
 ) -> Bool {
-  transfer.incoming == arrival.visit
+  transfer.incoming == arrival.call
     and transfer.walk == (if arrival.onward == transfer.outgoing.id { 0 } else { walk })
     and transfer.margin == (if arrival.onward == transfer.outgoing.id { 0 } else { margin })
     and is_planned(arrival, transfer.outgoing, walk)
@@ -461,7 +461,7 @@ spec fn is_first_in_time(
     }
 }
 
-spec fn are_running_in_order(choices: [Visit]) -> Bool {
+spec fn are_running_in_order(choices: [Call]) -> Bool {
   every j in 0..choices.size {
     not choices[j].is_cancelled and every i in 0..j {
       choices[i].expected.departure <= choices[j].expected.departure
@@ -471,20 +471,20 @@ spec fn are_running_in_order(choices: [Visit]) -> Bool {
 
 // Whether the predicted times leave the walk and the margin to get to another bus that's running,
 // and is scheduled within 12 hours of the rider's.
-spec fn can_catch(arrival: Arrival, outgoing: Visit, walk: Int, margin: Int) -> Bool {
-  wait = outgoing.expected.departure - arrival.visit.expected.arrival
-  changes_trip(arrival.visit.id, outgoing.id)
+spec fn can_catch(arrival: Arrival, outgoing: Call, walk: Int, margin: Int) -> Bool {
+  wait = outgoing.expected.departure - arrival.call.expected.arrival
+  changes_trip(arrival.call.id, outgoing.id)
     and not outgoing.is_cancelled
     and (wait >= walk + margin or (wait >= 0 and arrival.onward == outgoing.id))
-    and -43_200 <= outgoing.scheduled.departure - arrival.visit.scheduled.arrival <= 43_200
+    and -43_200 <= outgoing.scheduled.departure - arrival.call.scheduled.arrival <= 43_200
 }
 
 spec fn is_first_to_catch(
   arrival: Arrival,
-  departures: [Visit],
+  departures: [Call],
   walk: Int,
   margin: Int,
-  next: Visit?,
+  next: Call?,
 ) -> Bool {
   (if next is some(chosen) {
     departures.has(chosen) and can_catch(arrival, chosen, walk, margin)
@@ -498,13 +498,13 @@ spec fn is_first_to_catch(
 
 spec fn has_right_next_bus(
   arrival: Arrival,
-  departures: [Visit],
+  departures: [Call],
   walk: Int,
   margin: Int,
   transfer: Transfer,
 ) -> Bool {
-  transfer.incoming == arrival.visit
-    and if transfer.is_possible or arrival.visit.is_cancelled {
+  transfer.incoming == arrival.call
+    and if transfer.is_possible or arrival.call.is_cancelled {
       transfer.next is none
     } else {
       is_first_to_catch(arrival, departures, walk, margin, transfer.next)

@@ -122,7 +122,7 @@ fn pairs(feed: Feed) -> List<Text> {
   Scene { watch, buses: Buses { timetable, fleet } } = watching(feed)
   watch.look(timetable, fleet, at("08:00:00", date: "2027-01-11")).map(transfer => {
     [transfer.incoming, transfer.outgoing]
-      .map(visit => copy timetable.trips[visit.id.trip].id)
+      .map(call => copy timetable.trips[call.id.trip].id)
       .join(" to ")
   })
 }
