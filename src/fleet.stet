@@ -5,7 +5,8 @@ import time { Date }
 import ./calendar { ServiceDay, hour }
 import ./forecast { PlannedCall, Forecast, Phase, Progress, Times }
 import ./protocol { Refusal }
-import ./timetable { StopTime, Timetable, Trip, CallId, reach }
+import ./timetable { StopTime, Timetable, Trip, CallId }
+import ./windows { cancel_window, report_window, transfer_window, watch_window }
 
 // A report from the future would make every true one stale until then.
 const max_seconds_ahead = 60
@@ -199,9 +200,9 @@ fn find_call(timetable: Timetable, report: Report, now: Int) -> CallId fails Ref
 
   due = stop_times[index].times.departure
   opens = timetable.trips[trip].start() - max_seconds_before_trip
-  days = timetable.days_between(report.time - reach, report.time + reach).filter(
+  days = timetable.days_between(report.time - report_window, report.time + report_window).filter(
     day => timetable.runs_on(trip, day.date)
-      and (day.start + due - report.time).abs() <= reach
+      and (day.start + due - report.time).abs() <= report_window
       and report.time >= day.start + opens
   )
   day = days.min_by(day => (day.start + due - report.time).abs()) else fail Refusal.not_running
@@ -247,7 +248,7 @@ fn find_run(timetable: Timetable, dispatch: Dispatch, now: Int) -> (ServiceDay, 
   day = ServiceDay(dispatch.date, timetable.time_zone)
   starts = day.start + timetable.trips[trip].start()
   if starts > now + max_seconds_to_cancel_ahead { fail Refusal.not_running }
-  if day.start + timetable.trips[trip].end() < now - reach { fail Refusal.too_late }
+  if day.start + timetable.trips[trip].end() < now - cancel_window { fail Refusal.too_late }
   (day, trip)
 }
 
@@ -283,11 +284,13 @@ fn Duty.check_dispatch(self, trip: Size) fails Refusal {
   }
 }
 
-// Drops the days whose calls are all out of reach. The furthest back is a next bus, which may be
-// scheduled 12 hours before the arrival of the oldest bus that a watch covers.
+// Drops the days that nothing can ask about any more. The furthest back that anything looks is for
+// the next bus of the oldest transfer that a watch sees. Reports and cancellations look less far.
 pub fn Fleet.forget_past(edit self, timetable: Timetable, now: Int) {
-  oldest = now - reach - timetable.longest_wait - reach
-  @duties.retain((_, duty) => duty.day.start + timetable.latest_time >= oldest)
+  oldest_departure = now - watch_window
+  oldest_arrival = oldest_departure - timetable.longest_dwell
+  oldest_next_bus = oldest_arrival - transfer_window
+  @duties.retain((_, duty) => duty.day.start + timetable.latest_time >= oldest_next_bus)
 }
 
 // How many more calls may need a forecast before the day is over, or overnight, on the next day.

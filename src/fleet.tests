@@ -130,7 +130,7 @@ test "a request that passed its check is still refused if another has overtaken 
 type Seen = (Text, Int, Int, List<Bool>)
 
 fn Fleet.seen_at(self, timetable: Timetable, stop: Str, now: Int) -> List<Seen> {
-  timetable.calls_between(stop, now - reach, now + reach).map(id => {
+  timetable.calls_between(stop, now - watch_window, now + watch_window).map(id => {
     Call { expected, is_live, has_left, is_cancelled, is_overdue, .. } =
       @look_up(timetable, id, now)
     name = "{timetable.trips[id.trip].id} {id.day.date} {timetable.stop_time(id).sequence}"

@@ -6,7 +6,7 @@ import tzdata
 import zone { Zone }
 import ./calendar { Service, Weekly, hour }
 import ./forecast { Times }
-import ./timetable { Direction, StopTime, Timetable, Trip, Walk, reach }
+import ./timetable { Direction, StopTime, Timetable, Trip, Walk }
 
 // The text of each file, by its name.
 pub type Feed = Map<Text, Text>
@@ -15,6 +15,9 @@ const file_names: List<Text> = [
   "agency.txt", "calendar.txt", "calendar_dates.txt", "trips.txt", "stop_times.txt",
   "frequencies.txt", "stops.txt", "transfers.txt",
 ]
+
+// A timetable has run out this long after its last run was due to end.
+const max_seconds_after_last_run = 12 * hour
 
 pub data Invalid { file: Text, problem: Text }
 
@@ -31,7 +34,7 @@ pub fn load(folder: Path, now: Int) -> Timetable {
 
   timetable = parse(feed)
   problem = match timetable.last_end() {
-    some(end) if end >= now - reach => return timetable
+    some(end) if end >= now - max_seconds_after_last_run => return timetable
     some(end) => "its last run was due to end at {timetable.local_time(end)}"
     none => "no trip runs on any date"
   }

@@ -3,7 +3,8 @@ import ./fleet { Fleet, Call }
 import ./forecast { Times }
 import ./news { Threshold, has_shifted, is_long_past, is_soon }
 import ./protocol { Refusal, WatchStop }
-import ./timetable { Timetable, CallId, reach }
+import ./timetable { Timetable, CallId }
+import ./windows { watch_window }
 
 pub type StopWatch {
   pub readonly stop: Text,
@@ -23,7 +24,7 @@ pub fn StopWatch.new(timetable: Timetable, request: WatchStop) -> StopWatch fail
   StopWatch { stop: request.stop, threshold: request.threshold }
 }
 
-// Every call at the stop that's within reach, unless the bus only drives past.
+// Every call at the stop that's in view, unless the bus only drives past.
 pub fn StopWatch.look(self, timetable: Timetable, fleet: Fleet, now: Int) -> List<Call> {
   claim agree_on_each_id(result)
 
@@ -40,7 +41,7 @@ pub fn StopWatch.look(self, timetable: Timetable, fleet: Fleet, now: Int) -> Lis
       .filter(id => timetable.stop_time(id).can_board or timetable.stop_time(id).can_alight)
   claim every call in result { call == fleet.look_up(timetable, call.id, now) }
 
-  timetable.calls_between(@stop, now - reach, now + reach)
+  timetable.calls_between(@stop, now - watch_window, now + watch_window)
     .filter(id => timetable.stop_time(id).serves_riders())
     .map(id => fleet.look_up(timetable, id, now))
 }
@@ -79,7 +80,7 @@ pub fn StopWatch.catch_up(edit self, calls: [Call], now: Int) -> List<Call> {
     }
   }
 
-  @told.retain((_, call) => call.scheduled.departure >= now - reach)
+  @told.retain((_, call) => call.scheduled.departure >= now - watch_window)
 
   spec start = self
   var notices = List<Call>()

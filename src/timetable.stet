@@ -5,10 +5,6 @@ import zone { Zone }
 import ./calendar { Service, ServiceDay, hour }
 import ./forecast { Times }
 
-// The furthest that a bus may be from its timetable. A trip runs at most once a day, so within half
-// a day either way there's no doubt about which run is meant.
-pub const reach = 12 * hour
-
 // One line of a trip, which becomes a call on each day that the trip runs. Its times are in seconds
 // from the start of the service day.
 pub data StopTime {
@@ -61,7 +57,7 @@ pub type Timetable {
   trips_by_id: Map<Text, Size>,
   stops: Map<Text, List<IndexEntry>>,  // Each list is in order of departure.
   pub readonly latest_time: Int,
-  pub readonly longest_wait: Int,  // At any one stop.
+  pub readonly longest_dwell: Int,  // The longest that a bus is scheduled to stand at one stop.
   pub readonly call_count: Int,
   pub readonly most_calls_in_block: Int,
   blocks: List<List<Size>>,  // The trips that one vehicle may run, in the order they start.
@@ -75,12 +71,12 @@ pub fn Timetable.new(
   take walks: Map<(Text, Text), Walk>,
 ) -> Timetable {
   var trips_by_id = Map<Text, Size>(), blocks = List<List<Size>>(), latest_time = 0
-  var longest_wait = 0
+  var longest_dwell = 0
   for index, trip in trips {
     trips_by_id[trip.id] = index
     latest_time = max(latest_time, trip.end())
     for line in trip.stop_times {
-      longest_wait = max(longest_wait, line.times.departure - line.times.arrival)
+      longest_dwell = max(longest_dwell, line.times.departure - line.times.arrival)
     }
 
     blocks.grow_to(trip.block + 1, [])
@@ -101,7 +97,7 @@ pub fn Timetable.new(
     trips_by_id,
     stops: index_by_stop(trips),
     latest_time,
-    longest_wait,
+    longest_dwell,
     call_count: trips.sum(trip => trip.stop_times.size),
     most_calls_in_block,
     blocks,

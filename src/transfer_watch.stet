@@ -2,7 +2,8 @@
 import ./fleet { Fleet, Call }
 import ./news { has_shifted, is_long_past, is_soon }
 import ./protocol { Margin, Refusal, WatchTransfer }
-import ./timetable { Timetable, CallId, reach }
+import ./timetable { Timetable, CallId }
+import ./windows { transfer_window, watch_window }
 
 // A bus that riders get off, and the one that the timetable has them catch.
 pub type Transfer {
@@ -86,7 +87,7 @@ pub fn TransferWatch.new(timetable: Timetable, request: WatchTransfer) -> Transf
   TransferWatch { request, walk }
 }
 
-// Every transfer that's within reach. Buses are paired by the timetable alone, so a rider who
+// Every transfer that's in view. Buses are paired by the timetable alone, so a rider who
 // misses one hears that the transfer broke, and isn't silently moved to a later bus.
 pub fn TransferWatch.look(self, timetable: Timetable, fleet: Fleet, now: Int) -> List<Transfer> {
   claim agree_on_each_id(result)
@@ -128,7 +129,7 @@ pub fn TransferWatch.look(self, timetable: Timetable, fleet: Fleet, now: Int) ->
       and transfer.margin == (if stays { 0 } else { @request.margin })
   }
 
-  arrivals = timetable.calls_between(@request.from_stop, now - reach, now + reach)
+  arrivals = timetable.calls_between(@request.from_stop, now - watch_window, now + watch_window)
     .filter(
       id => timetable.trips[id.trip].is_on(@request.from_route)
         and timetable.stop_time(id).can_alight
@@ -141,7 +142,8 @@ pub fn TransferWatch.look(self, timetable: Timetable, fleet: Fleet, now: Int) ->
   earliest = arrivals.map(arrival => arrival.call.scheduled.arrival).min() else return []
 
   // A bus that was due before the rider may be late enough to be the next one.
-  departures = timetable.calls_between(@request.to_stop, earliest - reach, now + 2 * reach)
+  (from, to) = (earliest - transfer_window, now + watch_window + transfer_window)
+  departures = timetable.calls_between(@request.to_stop, from, to)
     .filter(
       id => timetable.trips[id.trip].is_on(@request.to_route, @request.to_direction)
         and timetable.stop_time(id).can_board
@@ -175,7 +177,7 @@ fn Arrival.next_bus(self, choices: [Call], walk: u32, margin: Margin) -> Call? {
   choices[first..].first_where(
     call => not is_same_run(@call, call)
       and call.expected.departure >= arrival + @walk_to(call, walk) + @margin_for(call, margin)
-      and (call.scheduled.departure - @call.scheduled.arrival).abs() <= reach
+      and (call.scheduled.departure - @call.scheduled.arrival).abs() <= transfer_window
   )
 }
 
@@ -234,7 +236,7 @@ fn pair_up(arrivals: [Arrival], departures: [Call], walk: u32, margin: Margin) -
       call => not is_same_run(arrival.call, call)
         and call.scheduled.departure >= due + arrival.walk_to(call, walk)
     ) else continue
-    if outgoing.scheduled.departure - due <= reach {
+    if outgoing.scheduled.departure - due <= transfer_window {
       transfers.push(Transfer(arrival, outgoing, choices, walk, margin))
     }
   }
@@ -312,7 +314,7 @@ pub fn TransferWatch.catch_up(edit self, transfers: [Transfer], now: Int) -> Lis
     if is_broken and needs_warning { result.has(transfer) }
   }
 
-  @told.retain((_, transfer) => transfer.incoming.scheduled.departure >= now - reach)
+  @told.retain((_, transfer) => transfer.incoming.scheduled.departure >= now - watch_window)
 
   spec start = self
   var notices = List<Transfer>()
