@@ -33,7 +33,7 @@ pub fn Broker.now(self) -> Int { (Clock.now() + @clock_offset).seconds() }
 
 unique type Session {
   subscription: Subscription,
-  is_bus: Bool = false,
+  is_signed_in: Bool = false,  // As a bus or a dispatcher, either of which may report.
   is_dispatcher: Bool = false,
 }
 
@@ -95,8 +95,9 @@ pub fn handle_connection(edit connection: listener.Connection, broker: Broker) {
       refusal.message()
     }
 
-    // A bus may rest, and a subscriber may only listen. TCP drops one that has gone.
-    if session.is_bus or reply is :watching(_) { connection.idle_timeout = forever }
+    // A bus or a dispatcher may rest, and a subscriber may only listen. TCP drops one that has
+    // gone.
+    if session.is_signed_in or reply is :watching(_) { connection.idle_timeout = forever }
     connection.send(reply.line())
   }
 }
@@ -109,14 +110,14 @@ fn Session.respond(edit self, request: Request, broker: Broker, socket: net.Conn
       socket, token, broker.tokens,
     ) {
       :valid(name) => {
-        @is_bus = true
+        @is_signed_in = true
         @is_dispatcher = broker.dispatchers.has(name)
       }
       :invalid => fail Refusal.bad_token
       :try_later => fail Refusal.try_later
     }
     :report(BusReport { trip, sequence, phase, time }) => {
-      if not @is_bus { fail Refusal.not_signed_in }
+      if not @is_signed_in { fail Refusal.not_signed_in }
       report = Report { trip, sequence, phase, time: time.seconds() }
       hub.publish(broker.timetable, report, broker.now())
     }
