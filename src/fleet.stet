@@ -3,9 +3,9 @@
 import shared_state { Table, Visitor }
 import time { Date }
 import ./calendar { ServiceDay, hour }
-import ./forecast { PlannedCall, Forecast, Phase, Progress, Times }
+import ./forecast { Forecast, Phase, PlannedCall, Progress, Times }
 import ./protocol { Refusal }
-import ./timetable { StopTime, Timetable, Trip, CallId }
+import ./timetable { CallId, StopTime, Timetable, Trip }
 import ./windows { cancel_window, report_window, transfer_window, watch_window }
 
 // A report from the future would make every true one stale until then.

@@ -1,9 +1,9 @@
 // Decides what a subscriber hears about one stop.
-import ./fleet { Fleet, Call }
+import ./fleet { Call, Fleet }
 import ./forecast { Times }
 import ./news { Threshold, has_shifted, is_long_past, is_soon }
 import ./protocol { Refusal, WatchStop }
-import ./timetable { Timetable, CallId }
+import ./timetable { CallId, Timetable }
 import ./windows { watch_window }
 
 pub type StopWatch {

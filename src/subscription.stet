@@ -2,11 +2,12 @@
 import shared_state
 import ./fleet { Call }
 import ./hub { Inbox, Shared, Subscriber }
+import ./pairing { Transfer }
 import ./protocol { Heartbeat, Message, Refusal, StopNotice, TransferNotice, Watching }
 import ./room
 import ./stop_watch { StopWatch }
 import ./timetable { Timetable }
-import ./transfer_watch { Transfer, TransferWatch }
+import ./transfer_watch { TransferWatch }
 
 pub type Watch = stop(StopWatch) | transfer(TransferWatch)
 
