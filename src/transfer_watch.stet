@@ -1,7 +1,7 @@
 // Decides what a subscriber hears about changing from one route to another.
 import ./fleet { Call, Fleet }
 import ./news { has_shifted, is_long_past, is_soon }
-import ./pairing { Arrival, Transfer, changes_trip, pair_up }
+import ./pairing { Allowance, IncomingBus, Transfer, changes_trip, pair_up }
 import ./protocol { Refusal, WatchTransfer }
 import ./timetable { CallId, Timetable }
 import ./windows { transfer_window, watch_window }
@@ -77,17 +77,17 @@ pub fn TransferWatch.look(self, timetable: Timetable, fleet: Fleet, now: Int) ->
       and transfer.margin == (if stays { 0 } else { @request.margin })
   }
 
-  arrivals = timetable.calls_between(@request.from_stop, now - watch_window, now + watch_window)
+  buses = timetable.calls_between(@request.from_stop, now - watch_window, now + watch_window)
     .filter(
       id => timetable.trips[id.trip].is_on(@request.from_route)
         and timetable.stop_time(id).can_alight
     )
-    .map(id => Arrival {
+    .map(id => IncomingBus {
       call: fleet.look_up(timetable, id, now),
       onward: timetable.onward_call(id),
     })
 
-  earliest = arrivals.map(arrival => arrival.call.scheduled.arrival).min() else return []
+  earliest = buses.map(bus => bus.call.scheduled.arrival).min() else return []
 
   // A bus that was due before the rider may be late enough to be the next one.
   (from, to) = (earliest - transfer_window, now + watch_window + transfer_window)
@@ -99,7 +99,7 @@ pub fn TransferWatch.look(self, timetable: Timetable, fleet: Fleet, now: Int) ->
     .map(id => fleet.look_up(timetable, id, now))
     .sorted_by(call => call.scheduled.departure)
 
-  pair_up(arrivals, departures, @walk, @request.margin)
+  pair_up(buses, departures, Allowance { walk: @walk, margin: @request.margin })
 }
 
 // Returns the transfers that the subscriber has to be told of now, and takes them as told.
