@@ -26,6 +26,7 @@ There are none.
 
 ### The timetable
 - A trip's first stop is always timed, and a wait at either end of a trip counts as layover.
+- Riders can't get on where `pickup_type` is 1, or off where `drop_off_type` is 1. A bus can still report at a call that has both, and its times are worked out as usual.
 - Blank times are spread evenly between the stops that have times.
 - A trip with no `block_id` has a vehicle to itself. Trips of one block may not overlap on any date.
 - A `direction_id` may be blank or missing, but a feed with any value other than 0 or 1 is refused.
@@ -40,16 +41,17 @@ There are none.
 - Any token may report on any trip, and a report is taken to be from the vehicle of that trip's block.
 - A report's time may be up to an hour behind the broker's clock, or a minute ahead.
 - Of the runs that a report could be about, it's about the one that's due nearest to its time. If there's none, the reply is `not_running`.
-- One report is further along than another by its trip, its stop or its phase. The rules below count only the reports that haven't been withdrawn.
+- The newest report wins, and of two from the same second, the one that's further along, by trip, stop or phase. The rules below count only the reports that haven't been withdrawn.
 - Driving is taken to last as long as the timetable says. An early bus stays early until a timed stop.
 - A whole layover is waiting time, even if the next trip starts at another stop.
 - A bus that reports leaving a timed stop early is believed, and that can break a transfer.
-- Delays don't survive a restart. Until its next report, a bus is shown at its timetable times and marked as not live.
+- After a restart, a bus isn't `live` until its next report.
 - A delay doesn't cross into another service day. A night trip gets it if it's written as 24:05, but not as the next day's 00:05.
 - A bus that's approaching a stop gets there when its drive from the stop before ends, or at the report's time if that's later. At a trip's first stop, it's never expected before its scheduled time.
 - A bus that's at a stop got there when it first said so, and leaves no sooner than its latest report.
-- A bus that reports leaving late, but didn't report arriving, is taken to have arrived as late.
+- A bus that reports leaving late, but didn't report arriving, is taken to have arrived as late. A second `departed` at one stop keeps the arrival that the first gave it.
 - A stop that a bus passed without reporting keeps its last prediction, or the time of the later report if that's earlier.
+- Silence isn't delay, since a dead radio would then put false delays on every display.
 - A bus that's at a trip's last stop isn't overdue for staying there. One that hasn't got there is overdue by its predicted arrival, even if that's ahead of the timetable.
 
 ### Cancelling
@@ -60,7 +62,6 @@ There are none.
 - A cancellation isn't a report, so it doesn't make a bus `live`.
 
 ### Transfers
-- Riders can't transfer from a bus where `drop_off_type` is 1, or to one where `pickup_type` is 1.
 - Of several rows in transfers.txt for two stops or their stations, the strictest holds for all routes and trips.
 - Changing buses at one stop takes no time unless transfers.txt says so. A transfer between two stops can't be watched without a walking time.
 - Riders can stay on board only for the vehicle's very next trip of that service day, so not for the one after a cancelled trip. That walk of 0 counts in choosing the outgoing bus too. Every other pair keeps the timetable's walk, even if it's the same vehicle.
@@ -69,7 +70,7 @@ There are none.
 - A transfer that a delay or a cancellation breaks keeps its `to_trip`, and isn't paired again with a later bus.
 - Of two outgoing buses that are due in the same second, a transfer is to the one with the earlier service day, or else the one that's first in trips.txt.
 - A next bus has to suit the watch as in pairing, with the same walks and ties, but may be scheduled up to 12 hours before or after the rider's scheduled arrival.
-- Being overdue or having left doesn't rule out a next bus, and the notice doesn't say so. The same trip on another service day is another next bus.
+- Being overdue or having left doesn't rule out a next bus, and the notice doesn't say so. Another call of the same run, or the same trip on another service day, is a change of next bus.
 
 ### Subscribers
 - A `margin`, like a `threshold`, has to be written as an integer, so `60.0`, `6e1` and `null` get `bad_request`.
