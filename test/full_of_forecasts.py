@@ -46,10 +46,18 @@ async def refuse_in_order():
     desk, stranger = await Client.connect(), await Client.connect()
     assert await desk.sign_in() == "ok"
     buses = [f"{route}-{bus}" for route in range(ROUTES) for bus in range(BUSES_PER_ROUTE)]
-    await expect({"ok"}, "reports", (desk.depart(f"{bus}-13", 0, EVENING) for bus in buses))
-    await expect({"ok", "full"}, "cancellations", (
-        desk.ask(type="cancel", trip=f"{bus}-6", date="2027-01-08") for bus in buses
-    ))
+    for bus in buses:
+        assert await desk.depart(f"{bus}-13", 0, EVENING) == "ok"
+
+    # A request that's waiting takes memory too, so these go one at a time. And the broker only
+    # samples its memory, so a refused one is sent again after a pause, until none is taken.
+    while True:
+        replies = [await desk.ask(type="cancel", trip=f"{bus}-6", date="2027-01-08") for bus in buses]
+        assert set(replies) <= {"ok", "full"}, set(replies)
+        if "ok" not in replies:
+            break
+        buses = [bus for bus, reply in zip(buses, replies) if reply == "full"]
+        await asyncio.sleep(0.5)
 
     assert await desk.depart("0-0-13", 1, EVENING) == "full"
     assert await desk.depart("R9", 1, EVENING) == "unknown_trip"
